@@ -1,0 +1,52 @@
+// Territories nest: a city is inside its country, and every country is inside the world.
+import ./names { Name }
+
+const country_lines: Str = embed "countries.txt"
+const country_names: List<Text> = country_lines.lines().map(line => Text(line))
+
+pub type Country = Text where country_names.has(it), "Choose a country."
+pub const countries: List<Country> = country_names.filter_map(name => Country.of(name))
+
+// The country is part of a city, since London in Canada isn't London in the United Kingdom.
+pub data City { name: Name, country: Country }
+
+pub type Territory = world | country(Country) | city(City)
+
+// The levels are in order from the widest to the narrowest.
+pub type Level = world | country | city
+
+// Returns the territory at this level that the city is in.
+pub fn City.territory(self, level: Level) -> Territory {
+  match level {
+    :world => :world
+    :country => :country(@country)
+    :city => :city(self)
+  }
+}
+
+pub fn City.is_same(self, other: City) -> Bool {
+  @country == other.country and names.key(@name) == names.key(other.name)
+}
+
+// A territory contains itself too.
+pub fn Territory.contains(self, other: Territory) -> Bool {
+  match (self, other) {
+    (:world, _) => true
+    (:country(outer), :country(inner)) => outer == inner
+    (:country(outer), :city(inner)) => outer == inner.country
+    (:city(outer), :city(inner)) => outer.is_same(inner)
+    else => false
+  }
+}
+
+pub fn Territory.overlaps(self, other: Territory) -> Bool {
+  @contains(other) or other.contains(self)
+}
+
+pub proof fn territories_nest(outer: Territory, middle: Territory, inner: Territory) {
+  claim outer.contains(outer)
+  claim if outer.contains(middle) and middle.contains(inner) { outer.contains(inner) }
+
+  // Two territories never share a part unless one is inside the other.
+  claim if outer.contains(inner) and middle.contains(inner) { outer.overlaps(middle) }
+}
