@@ -1,0 +1,40 @@
+import ./fixtures { lisbon, paris, porto, shown, shown_in }
+import ./territory { Level }
+
+// Returns the place's presence in the world, in Portugal and in Porto.
+fn around_porto(place: Place) -> List<Presence> {
+  Level.all.map(level => place.presence_in(porto.territory(level)))
+}
+
+test "a screening in a city counts for its country and the world" {
+  expect around_porto(:venue(:city(porto))) == [:inside, :inside, :inside]
+  expect around_porto(:venue(:city(lisbon))) == [:inside, :inside, :outside]
+  expect around_porto(:venue(:city(paris))) == [:inside, :outside, :outside]
+}
+
+test "a screening whose city isn't known may have been in any that it could" {
+  expect around_porto(:venue(:country("Portugal"))) == [:inside, :inside, :unknown]
+  expect around_porto(:venue(:country("France"))) == [:inside, :outside, :outside]
+  expect around_porto(:venue(:world)) == [:inside, :unknown, :unknown]
+}
+
+test "an online release counts in every territory that it reached" {
+  expect around_porto(:online_in([:country("Spain"), :country("Portugal")]))
+    == [:inside, :inside, :inside]
+  expect around_porto(:online_in([:city(lisbon)])) == [:inside, :inside, :outside]
+  expect around_porto(:online_in([:country("France")])) == [:inside, :outside, :outside]
+  expect around_porto(:online_except([])) == [:inside, :inside, :inside]
+  expect around_porto(:online_except(["France"])) == [:inside, :inside, :inside]
+  expect around_porto(:online_except(["France", "Portugal"])) == [:inside, :outside, :outside]
+}
+
+test "a screening counts unless it's of a kind that's left out" (counting: Counting) {
+  public = shown_in(paris, 10)
+  link = shown(:online_except([]), 10)
+  expect counting.counts(public)
+  expect counting.counts(Screening { ..public, is_private: true }) == counting.private
+  expect counting.counts(Screening { ..public, is_unfinished: true }) == counting.unfinished
+  expect counting.counts(link) == counting.online
+  expect counting.counts(Screening { ..link, is_private: true })
+    == (counting.private and counting.online)
+}
