@@ -24,6 +24,9 @@ pub data Screening {
 
 pub fn Screening.is_online(self) -> Bool { @place is not :venue(_) }
 
+// One that's on today is still a booking.
+pub fn Screening.is_past(self, today: Day) -> Bool { @day is some(day) and day < today }
+
 // Which kinds of showing count against a premiere.
 pub data Counting { private: Bool, unfinished: Bool, online: Bool }
 
