@@ -1,6 +1,9 @@
 // Places and records that the rules' tests share.
 import ./days { Day }
-import ./screening { Place, Screening }
+import ./festival { Festival }
+import ./film { Details, Film }
+import ./screening { Counting, Place, Screening, public_showings }
+import ./section { Condition, Rule, Section }
 import ./territory { City }
 
 pub const porto = City { name: "Porto", country: "Portugal" }
@@ -10,3 +13,22 @@ pub const paris = City { name: "Paris", country: "France" }
 pub fn shown(place: Place, day: Day?) -> Screening { Screening { id: 0, day, place } }
 
 pub fn shown_in(city: City, day: Day?) -> Screening { shown(:venue(:city(city)), day) }
+
+pub const in_porto = Festival {
+  name: "Test",
+  host: porto,
+  opens: 50,
+  closes: 59,
+  counting: public_showings,
+}
+
+// A French fiction feature, proposed for day 55.
+pub fn film_with(screenings: [Screening]) -> Film {
+  details = Details { title: "Film", countries: ["France"], minutes: 90, year: 2026 }
+  Film { id: 1, details, proposed: 55, screenings }
+}
+
+pub fn section_with(rules: [Rule], counting: Counting = public_showings) -> Section {
+  conditions = List.filled_by(rules.size, id => Condition { id, rule: rules[id] })
+  Section { id: 1, name: "Section", counting, conditions }
+}

@@ -1,8 +1,11 @@
 // What must never happen to an audience or a film-maker, stated apart from how the rules decide.
 import ./days { Day }
+import ./festival { Festival }
+import ./film { Film }
 import ./premiere { Premiere }
 import ./screening { Counting, Screening }
-import ./territory { City }
+import ./section { Condition, Section }
+import ./territory { City, Level }
 
 // Whatever date an undated screening turns out to have, no firm answer has to be taken back.
 pub proof fn a_found_date_overturns_nothing(
@@ -44,4 +47,38 @@ pub proof fn a_wider_premiere_includes_the_narrower(
   spec in_city = Premiere { territory: :city(city), counting }.standing(history, day)
   claim if in_world == :holds { in_country == :holds }
   claim if in_country == :holds { in_city == :holds }
+}
+
+// However a section is set up, if it promises a premiere it takes no film that the host city's
+// public could already have seen in a cinema.
+pub proof fn no_premiere_for_a_film_the_town_has_seen(
+  section: Section,
+  condition: Condition,
+  film: Film,
+  festival: Festival,
+  seen: Screening,
+) {
+  require section.conditions.has(condition) and condition.rule is :premiere(_, :anywhere)
+  require film.screenings.has(seen) and seen.place == :venue(:city(festival.host))
+  require not seen.is_private and not seen.is_unfinished
+  require if seen.day is some(day) { day <= film.proposed }
+  claim section.verdict(film, festival) != :met
+}
+
+// A film that a section takes has every premiere that the section asks of it.
+pub proof fn an_eligible_film_has_its_premiere(
+  section: Section,
+  condition: Condition,
+  film: Film,
+  festival: Festival,
+  level: Level,
+) {
+  spec is_home = film.details.countries.has(festival.host.country)
+
+  require section.conditions.has(condition) and section.verdict(film, festival) == :met
+  require condition.rule == :premiere(level, :anywhere)
+    or condition.rule == :premiere(level, if is_home { :home } else { :abroad })
+
+  claim festival.premiere(level, section.counting).standing(film.screenings, film.proposed)
+    == :holds
 }

@@ -1,0 +1,18 @@
+import ./days { Day }
+import ./names { Name }
+import ./premiere { Premiere }
+import ./screening { Counting }
+import ./territory { City, Level }
+
+// One edition can't outlast a year, so a longer one has a slip in a date.
+pub const max_days = 366
+
+// `counting` decides how the festival bills a film. Each section has its own, for eligibility.
+pub data Festival { name: Name, host: City, opens: Day, closes: Day, counting: Counting }
+  where opens <= closes < opens + max_days
+
+pub fn Festival.premiere(self, level: Level, counting: Counting) -> Premiere {
+  Premiere { territory: @host.territory(level), counting }
+}
+
+pub fn Festival.is_on(self, day: Day) -> Bool { @opens <= day <= @closes }

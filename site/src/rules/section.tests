@@ -1,0 +1,50 @@
+import ./film { Details }
+import ./fixtures { film_with, in_porto, paris, section_with, shown, shown_in }
+import ./screening { public_showings }
+
+fn each_verdict(film: Film, rules: [Rule]) -> List<Verdict> {
+  rules.map(rule => section_with([rule]).verdict(film, in_porto))
+}
+
+test "a section with no conditions takes every film" {
+  expect section_with([]).verdict(film_with([shown_in(paris, none)]), in_porto) == :met
+}
+
+test "limits include their own value" {
+  film = film_with([])
+  expect each_verdict(film, [:at_least(90), :at_least(91)]) == [:met, :unmet]
+  expect each_verdict(film, [:at_most(90), :at_most(89)]) == [:met, :unmet]
+  expect each_verdict(film, [:finished_since(2026), :finished_since(2027)]) == [:met, :unmet]
+}
+
+test "a form can be asked for or ruled out" {
+  film = film_with([])
+  expect each_verdict(film, [:form(:fiction), :form(:animation)]) == [:met, :unmet]
+  expect each_verdict(film, [:not_form(:fiction), :not_form(:animation)]) == [:unmet, :met]
+}
+
+test "a premiere can be asked of home films alone, and a co-production is one" {
+  rules: List<Rule> = [
+    :made(:home), :made(:abroad), :premiere(:world, :home), :premiere(:world, :abroad),
+  ]
+  var film = film_with([shown_in(paris, 10)])
+  expect each_verdict(film, rules) == [:unmet, :met, :met, :unmet]
+  film.details.countries.push("Portugal")
+  expect each_verdict(film, rules) == [:met, :unmet, :unmet, :met]
+  film.details.countries.clear()
+  expect each_verdict(film, rules) == [:in_doubt, :in_doubt, :in_doubt, :in_doubt]
+}
+
+test "a missing fact is a doubt, unless another condition rules the film out" {
+  film = Film { ..film_with([]), details: Details { title: "Untitled" } }
+  expect each_verdict(film, [:at_least(60), :finished_since(2020)]) == [:in_doubt, :in_doubt]
+  expect section_with([:at_least(60), :form(:animation)]).verdict(film, in_porto) == :unmet
+}
+
+test "each section decides which showings count" {
+  film = film_with([shown(:online_except([]), 10)])
+  rules = [Rule.premiere(:city, :anywhere)]
+  rooms_only = Counting { ..public_showings, online: false }
+  expect section_with(rules).verdict(film, in_porto) == :unmet
+  expect section_with(rules, counting: rooms_only).verdict(film, in_porto) == :met
+}
