@@ -1,0 +1,28 @@
+import ./fixtures { film_with, in_porto, lisbon, paris, porto, section_with, shown_in }
+import ./screening { Counting, Screening }
+
+const everything = Counting { private: true, unfinished: true, online: true }
+
+test "a film is billed as the widest premiere that holds" {
+  billings = [paris, lisbon, porto].map(
+    city => assess(film_with([shown_in(city, 10)]), in_porto, []).billing
+  )
+  expect billings == [some(Level.country), some(Level.city), none]
+  expect assess(film_with([]), in_porto, []).billing == :world
+}
+
+test "a film goes for review although a section is sure to take it" {
+  found = assess(film_with([shown_in(paris, none)]), in_porto, [section_with([])])
+  expect found.status == :review and found.eligible.size == 1
+  expect found.billing == :country and found.hoped == :world
+}
+
+test "an undated private showing matters only to a section that counts it and could take the film" {
+  film = film_with([Screening { ..shown_in(paris, none), is_private: true }])
+  lenient = section_with([:premiere(:world, :anywhere)])
+  strict = section_with([:premiere(:world, :anywhere)], counting: everything)
+  shorts = section_with([:premiere(:world, :anywhere), :at_most(30)], counting: everything)
+  expect assess(film, in_porto, [lenient, shorts]).status == :eligible
+  expect assess(film, in_porto, [lenient, strict]).status == :review
+  expect assess(film, in_porto, [shorts]).status == :ineligible
+}

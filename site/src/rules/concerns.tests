@@ -1,0 +1,62 @@
+import ./film { Details }
+import ./fixtures { film_with, in_porto, lisbon, paris, porto, section_with, shown, shown_in }
+import ./screening { Counting, Place }
+
+const today = 20
+const everything = Counting { private: true, unfinished: true, online: true }
+
+test "a booking is named with the widest premiere that moving it could save" {
+  booking = shown_in(lisbon, 52)
+  expect find(film_with([booking]), in_porto, [], today) == [:clash(booking, :world)]
+  expect find(film_with([booking, shown_in(paris, 10)]), in_porto, [], today)
+    == [:clash(booking, :country("Portugal"))]
+  expect find(film_with([booking, shown_in(lisbon, 10)]), in_porto, [], today).is_empty()
+  expect find(film_with([shown_in(lisbon, 56)]), in_porto, [], today).is_empty()
+}
+
+test "a private booking clashes only with a section that counts it and could take the film" {
+  booking = Screening { ..shown_in(paris, 30), is_private: true }
+  strict = section_with([:premiere(:world, :anywhere)], counting: everything)
+  shorts = section_with([:premiere(:world, :anywhere), :at_most(30)], counting: everything)
+  home = section_with([:premiere(:world, :home)], counting: everything)
+  expect find(film_with([booking]), in_porto, [strict], today) == [:clash(booking, :world)]
+  expect find(film_with([booking]), in_porto, [shorts, home], today).is_empty()
+}
+
+test "a missing fact is asked for once, and only if a section turns on it" {
+  film = Film { ..film_with([]), details: Details { title: "Untitled" } }
+  sections = [
+    section_with([:at_least(60), :made(:home)]),
+    section_with([:at_most(30)]),
+    section_with([:form(:animation), :finished_since(2020)]),
+  ]
+  expect find(film, in_porto, sections, today) == [:missing(:minutes), :missing(:countries)]
+}
+
+const places: List<Place> = [
+  :venue(:city(porto)), :venue(:city(lisbon)), :venue(:city(paris)), :venue(:country("Portugal")),
+  :venue(:world), :online_in([:country("Portugal")]), :online_except(["Portugal"]),
+]
+
+type PlaceNumber = Int where 0 <= it < places.size
+type NearDay = Int where 0 <= it <= 80
+data Sketch { place: PlaceNumber, day: NearDay?, is_private: Bool }
+
+test "a film goes for review just when there's a question to put" (
+  sketches: List<Sketch>,
+  rules: List<Rule>,
+  counting: Counting,
+  has_facts: Bool,
+) {
+  var film = film_with(sketches.map(it => Screening {
+    ..shown(places[it.place], it.day),
+    is_private: it.is_private,
+  }))
+
+  if not has_facts { film.details = Details { title: "Untitled" } }
+  var sections = List<Section>()
+  for pair in rules.chunks(2) { sections.push(section_with(pair, counting: counting)) }
+
+  has_question = find(film, in_porto, sections, today).any(concern => concern is not :clash(_, _))
+  expect has_question == (assessment.assess(film, in_porto, sections).status == :review)
+}
