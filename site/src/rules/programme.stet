@@ -1,0 +1,61 @@
+// Everything that the page saves, and the changes that can be made to it. A change to something
+// that has gone, as when another tab has removed it, does nothing.
+import json { Json }
+import ./days { Day }
+import ./festival { Festival }
+import ./film { Details, Film }
+import ./screening { Screening }
+import ./section { Rule, Section }
+
+pub data Programme { festival: Festival, sections: List<Section>, films: List<Film> }
+Programme is Json
+
+// Returns none unless the text is a whole programme, in which no two rows of a list share an id.
+pub fn read(text: Str) -> Programme? {
+  found = try json.try_decode<Programme>(text)
+  is_sound = are_distinct(found.films.map(film => film.id))
+    and are_distinct(found.sections.map(section => section.id))
+    and found.films.all(film => are_distinct(film.screenings.map(it => it.id)))
+    and found.sections.all(section => are_distinct(section.conditions.map(it => it.id)))
+  if is_sound { found } else { none }
+}
+
+fn are_distinct(ids: [Int]) -> Bool { Set.of(ids).size == ids.size }
+
+// Adds the film, or changes the one that has this id and keeps its screenings.
+pub fn Programme.put_film(edit self, id: Int, details: Details, proposed: Day) {
+  if edit @films.first_where(film => film.id == id) is some(film) {
+    film.details = details
+    film.proposed = proposed
+  } else {
+    @films.push(Film { id, details, proposed })
+  }
+}
+
+pub fn Programme.change_film(edit self, id: Int, change: fn(edit Film)) {
+  if edit @films.first_where(film => film.id == id) is some(film) { change(edit film) }
+}
+
+pub fn Programme.change_section(edit self, id: Int, change: fn(edit Section)) {
+  if edit @sections.first_where(section => section.id == id) is some(section) {
+    change(edit section)
+  }
+}
+
+pub fn Programme.put_screening(edit self, film_id: Int, screening: Screening) {
+  @change_film(film_id, film => {
+    if film.screenings.find_where(other => other.id == screening.id) is some(position) {
+      film.screenings[position] = screening
+    } else {
+      film.screenings.push(screening)
+    }
+  })
+}
+
+pub fn Programme.set_rule(edit self, section_id: Int, condition_id: Int, rule: Rule) {
+  @change_section(section_id, section => {
+    for edit condition in section.conditions {
+      if condition.id == condition_id { condition.rule = rule }
+    }
+  })
+}
