@@ -1,0 +1,45 @@
+// What the list of films says about each one.
+import fields
+import time
+import ../rules/assessment { Status }
+import ../rules/days { Day }
+import ../rules/festival { Festival }
+import ../rules/film { Film }
+import ../rules/section { Section }
+import ../wording
+
+// `latest` is the latest day for the premiere that the film is billed as.
+pub data FilmRow {
+  id: Int,
+  title: Text,
+  credits: Text,
+  proposed: time.Date,
+  is_in_festival: Bool,
+  premiere: Text?,
+  hoped: Text?,
+  latest: time.Date?,
+  eligible: List<Text>,
+  in_doubt: List<Text>,
+  status: Status,
+}
+
+pub FilmRow is fields.Fields
+
+pub fn row_for(film: Film, festival: Festival, sections: [Section]) -> FilmRow {
+  found = assessment.assess(film, festival, sections)
+  deadline =
+    found.billing.map(level => assessment.billed(festival, level).deadline(film.screenings))
+  FilmRow {
+    id: film.id,
+    title: film.details.title,
+    credits: wording.credits(film.details),
+    proposed: days.date(film.proposed),
+    is_in_festival: festival.is_on(film.proposed),
+    premiere: found.billing.map(level => wording.premiere_in(festival.host.territory(level))),
+    hoped: found.hoped.map(level => wording.premiere_in(festival.host.territory(level))),
+    latest: if deadline is some(:until(last)) { days.date(last) } else { none },
+    eligible: found.eligible.map(section => Text(section.name)),
+    in_doubt: found.in_doubt.map(section => Text(section.name)),
+    status: found.status,
+  }
+}

@@ -1,0 +1,34 @@
+import ../state
+import ../wording
+import ./film_rows { FilmRow }
+import ./film_table { FilmTable }
+
+pub view Overview() {
+  live rows = state.films.map(film => film_rows.row_for(film, state.festival, state.sections))
+
+  <title>"{state.festival.name} · First Showing"</title>
+  <Marquee rows={@rows}/>
+  <section>
+    <header><h2>"Films"</h2></header>
+    <FilmTable rows={@rows}/>
+  </section>
+}
+
+view Marquee(rows: [FilmRow]) {
+  festival = state.festival
+
+  <div class="marquee">
+    <div>
+      <p class="eyebrow">
+        "{festival.host.name}, {festival.host.country} · {wording.day(festival.opens)} to {wording.day(festival.closes)}"
+      </p>
+      <h1>{festival.name}</h1>
+      <p>"Which premiere can you promise, in which section, and until when?"</p>
+    </div>
+    <dl>
+      <div><dt>"Eligible"</dt><dd>"{rows.count(row => row.status == :eligible)}"</dd></div>
+      <div><dt>"To review"</dt><dd>"{rows.count(row => row.status == :review)}"</dd></div>
+      <div><dt>"No section"</dt><dd>"{rows.count(row => row.status == :ineligible)}"</dd></div>
+    </dl>
+  </div>
+}

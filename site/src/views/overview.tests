@@ -1,0 +1,49 @@
+// A test's clock starts on March 1, 2027, so the sample festival runs from April 30 to May 8.
+import test_tabs { css, open_tab }
+
+with test_tabs
+
+test "each film is listed with its premiere, that premiere's latest day and its sections" {
+  tab = open_tab("/")
+  expect tab.texts(css("tbody .title")) == [
+    "The Salt Cartographer",
+    "Paper Herons",
+    "A Grammar of Bees",
+    "Seven Winters",
+    "The Last Ferryman",
+    "Night Bus to Tromsø",
+    "Marrow",
+    "Low Tide Radio",
+  ]
+  expect tab.texts(css(".proposed")) == [
+    "Apr 30, 2027", "May 1, 2027", "May 2, 2027", "May 3, 2027", "May 4, 2027", "May 5, 2027",
+    "May 6, 2027", "May 8, 2027",
+  ]
+  expect tab.texts(css(".billing")) == [
+    "World premiere",
+    "Not a premiere",
+    "Porto premiere Portugal premiere in doubt",
+    "Not a premiere",
+    "Porto premiere",
+    "Portugal premiere",
+    "Portugal premiere",
+    "Porto premiere",
+  ]
+  expect tab.texts(css(".latest"))
+    == ["May 19, 2027", "—", "No limit", "—", "May 6, 2027", "Jun 13, 2027", "No limit", "No limit"]
+  expect tab.texts(css(".section-names")) == [
+    "Main Competition Home Ground Panorama",
+    "Short Cuts",
+    "Panorama Real Lives, if cleared",
+    "None",
+    "Panorama",
+    "Panorama",
+    "Main Competition Panorama",
+    "Panorama",
+  ]
+  expect tab.texts(css("tbody .answer")) == [
+    "Eligible", "Eligible", "Needs review", "No section", "Eligible", "Eligible", "Eligible",
+    "Eligible",
+  ]
+  expect tab.texts(css(".marquee dl div")) == ["Eligible 6", "To review 1", "No section 1"]
+}
