@@ -4,6 +4,7 @@ import time { DayNumber }
 import ./rules/days
 import ./rules/film { Details }
 import ./rules/premiere { Deadline }
+import ./rules/screening { Counting, Place, Screening }
 import ./rules/territory { Territory }
 
 pub fn day(number: DayNumber) -> Text { locale.date(days.date(number)) }
@@ -34,4 +35,38 @@ pub fn credits(details: Details) -> Text {
     details.minutes.map(minutes => "{minutes} min") else "",
   ]
   parts.filter(part => not part.is_empty()).join(" · ")
+}
+
+pub fn full_name_of(territory: Territory) -> Text {
+  if territory is :city(city) { "{city.name}, {city.country}" } else { name_of(territory) }
+}
+
+pub fn place(shown_at: Place) -> Text {
+  match shown_at {
+    :venue(:world) => "Place unknown"
+    :venue(:country(country)) => "{country}, city unknown"
+    :venue(city) => full_name_of(city)
+    :online_in(reached) => "Online in {locale.list(reached.map(name_of))}"
+    :online_except(blocked) if blocked.is_empty() => "Online worldwide"
+    :online_except(blocked) => "Online worldwide except {locale.list(blocked.map(it => Text(it)))}"
+  }
+}
+
+pub fn event(screening: Screening) -> Text {
+  if not screening.event.is_blank() { return screening.event }
+  if screening.is_online() { "Online release" } else { "Screening" }
+}
+
+// Names a screening, with where and when it is.
+pub fn summary(screening: Screening) -> Text {
+  "{event(screening)} ({place(screening.place)}; {screening.day.map(it => day(it)) else "undated"})"
+}
+
+pub fn what_counts(counting: Counting) -> Text {
+  var ignored = List<Text>()
+  if not counting.private { ignored.push("private") }
+  if not counting.unfinished { ignored.push("unfinished") }
+  if not counting.online { ignored.push("online") }
+  if ignored.is_empty() { return "Every showing counts." }
+  "Every showing counts except {locale.list(ignored)} ones."
 }

@@ -27,6 +27,9 @@ pub fn Screening.is_online(self) -> Bool { @place is not :venue(_) }
 // One that's on today is still a booking.
 pub fn Screening.is_past(self, today: Day) -> Bool { @day is some(day) and day < today }
 
+// A key that sorts screenings by day, with the undated ones last.
+pub fn Screening.order(self) -> (Bool, Int) { (@day is none, @day else 0) }
+
 // Which kinds of showing count against a premiere.
 pub data Counting { private: Bool, unfinished: Bool, online: Bool }
 

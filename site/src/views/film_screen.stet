@@ -1,0 +1,64 @@
+import icons { Icon }
+import locale
+import ../rules/assessment
+import ../rules/film { Film }
+import ../state
+import ../wording
+import ./premiere_cards { PremiereCards }
+import ./section_verdicts { SectionVerdicts }
+
+pub view FilmScreen(id: Int?) {
+  if state.films.first_where(film => id == film.id) is some(film) {
+    <FilmDetail film={film}/>
+  } else {
+    <title>"No such film · First Showing"</title>
+    <div class="empty">
+      <p>"This film isn't in the programme."</p>
+      <a class="button" href="?">"All films"</a>
+    </div>
+  }
+}
+
+view FilmDetail(film: Film) {
+  // The section whose way of counting is shown, or none for the festival's own.
+  var section_id: Int? = none
+  live section = state.sections.first_where(it => @section_id == it.id)
+  live counting = @section?.counting else state.festival.counting
+
+  <title>"{film.details.title} · First Showing"</title>
+  <FilmHeader film={film}/>
+  <section>
+    <header>
+      <hgroup>
+        <h2>"Premieres on {wording.day(film.proposed)}"</h2>
+        <p>{wording.what_counts(@counting)}</p>
+      </hgroup>
+      <select aria-label="Count showings as" value={@section?.id} on.change={@section_id = value}>
+        <option value="">"As the festival counts"</option>
+        for choice in state.sections {
+          <option value="{choice.id}">"As {choice.name} counts"</option>
+        }
+      </select>
+    </header>
+    <PremiereCards film={film} counting={@counting}/>
+  </section>
+  <SectionVerdicts film={film}/>
+}
+
+view FilmHeader(film: Film) {
+  live found = assessment.assess(film, state.festival, state.sections)
+
+  <header>
+    <div class="heading">
+      <a class="back" href="?"><Icon name={icons.arrow_left}/>"All films"</a>
+      <h1>{film.details.title}</h1>
+      <p class="muted">{wording.credits(film.details)}</p>
+      <p class="outcome">
+        <span class="answer is-{@found.status.name}">{@found.status.label}</span>
+        if not @found.eligible.is_empty() {
+          " It can play in {locale.list(@found.eligible.map(section => Text(section.name)))}."
+        }
+      </p>
+    </div>
+  </header>
+}

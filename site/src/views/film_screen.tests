@@ -1,0 +1,58 @@
+import test_tabs { css, open_tab }
+
+with test_tabs
+
+test "a film's screen gives each premiere's standing, latest day and reason" {
+  tab = open_tab("/")
+  tab.click(css("tbody a", text: "Night Bus to Tromsø"))
+  expect tab.texts(css(".outcome")) == ["Eligible It can play in Panorama."]
+  expect tab.texts(css(".premiere h3")) == ["World premiere", "Portugal premiere", "Porto premiere"]
+  expect tab.texts(css(".premiere .answer")) == ["Lost", "Holds", "Holds"]
+  expect tab.texts(css(".premiere strong")) == ["May 2, 2027", "Jun 13, 2027", "Jul 28, 2027"]
+  expect tab.texts(css(".premiere .reason")) == [
+    "Spoiled by Nordic Frames (Aarhus, Denmark; May 3, 2027).",
+    "It has to come before Tejo Open Air (Lisbon, Portugal; Jun 14, 2027).",
+    "It has to come before Streaming release (Online worldwide; Jul 29, 2027).",
+  ]
+  tab.back()
+  expect tab.texts(css("h1")) == ["Douro Lights Film Festival"]
+}
+
+test "an undated screening is named as the reason for a review" {
+  tab = open_tab("/?film=3")
+  expect tab.texts(css(".premiere .answer")) == ["Lost", "In doubt", "Holds"]
+  expect tab.texts(css(".premiere strong")) == ["Oct 31, 2026 at best", "Unknown", "No limit"]
+  expect tab.texts(css(".verdict h3"))
+    == ["Panorama", "Real Lives", "Main Competition", "Home Ground", "Short Cuts"]
+  expect tab.texts(css(".verdict .answer"))
+    == ["Eligible", "Needs review", "Not eligible", "Not eligible", "Not eligible"]
+  expect tab.texts(css(".verdict:nth-child(2) li.is-met")) == [
+    "Is a documentary It's a documentary.",
+    "World premiere, if made in Portugal This isn't asked of it.",
+  ]
+  expect tab.texts(css(".verdict:nth-child(2) li.is-in_doubt")) == [
+    "Portugal premiere, if made outside Portugal Campus film club (Coimbra, Portugal; undated) may spoil it.",
+  ]
+  expect tab.texts(css(".verdict li.is-unmet")) == [
+    "World premiere Spoiled by Adriatic Docs (Trieste, Italy; Nov 1, 2026).",
+    "Made in Portugal It was made in Slovenia and Italy.",
+    "At most 30 min It runs 82 min.",
+  ]
+}
+
+test "the premieres can be seen as a section counts them" {
+  tab = open_tab("/?film=6")
+  expect tab.texts(css(".premiere .answer")) == ["Lost", "Holds", "Holds"]
+  expect tab.texts(css(".verdict:first-child li:first-child"))
+    == ["World premiere It holds on any day."]
+  tab.type("Count showings as", "As Main Competition counts")
+  expect tab.texts(css(".premiere .answer")) == ["Holds", "Holds", "Holds"]
+  expect tab.is_visible("Every showing counts except private and unfinished ones.")
+}
+
+test "an address that names no film says so" {
+  tab = open_tab(each("/?film=99", "/?film=abc"))
+  expect tab.is_visible("This film isn't in the programme.")
+  tab.click("All films")
+  expect tab.count(css("tbody .title")) == 8
+}

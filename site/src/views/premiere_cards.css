@@ -1,0 +1,34 @@
+.premieres { display: grid; grid-template-columns: repeat(auto-fit, minmax(14rem, 1fr)); gap: 1rem }
+
+.premiere {
+  padding: 1.25rem;
+  border: 1px solid var(--border);
+  border-radius: calc(var(--radius) * 1.5);
+  background: var(--card);
+  text-align: center;
+  print-color-adjust: exact;
+}
+
+.wreath {
+  --laurel-height: 6rem;
+  display: flex;
+  align-items: center;
+  justify-content: center;
+  color: var(--muted-foreground);
+}
+
+h3 { margin: 0 0 .4rem; color: inherit; font-size: 1.7rem; line-height: 1.15 }
+h3 span { display: block; font-family: var(--font-sans) }
+p { margin: .5rem 0 0 }
+.reason { color: var(--muted-foreground); font-size: .85rem; text-wrap: balance }
+
+.premiere.is-holds {
+  border-color: transparent;
+  background: radial-gradient(80% 90% at 50% 0, #c8465a55, transparent), var(--curtain);
+}
+
+.is-holds .wreath { color: #ecc877 }
+.is-holds .reason { color: #dcc3be }
+.premiere.is-in_doubt { border: 1px dashed var(--doubt) }
+.is-in_doubt .wreath { color: var(--doubt) }
+.is-lost .wreath :global(svg) { opacity: .25 }
