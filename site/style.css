@@ -41,3 +41,21 @@ h1, h2, h3 { font-family: var(--font-heading); overflow-wrap: anywhere }
   font-size: .8rem;
   font-weight: 600;
 }
+
+/* A screening's number, which is the same in the list, the tree and the timeline. */
+.pin {
+  display: inline-grid;
+  flex: none;
+  place-items: center;
+  width: 1.4rem;
+  height: 1.4rem;
+  border: 1.5px solid var(--foreground);
+  border-radius: 50%;
+  background: var(--foreground);
+  color: var(--background);
+  font: 600 .72rem / 1 var(--font-sans);
+  print-color-adjust: exact;
+}
+
+.pin.unsure { border: 1.5px dashed var(--doubt); background: var(--card); color: var(--doubt) }
+.pin.uncounted { border: 1px solid var(--muted-foreground); background: var(--card); color: var(--muted-foreground) }

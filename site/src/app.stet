@@ -2,6 +2,7 @@
 import icons { Icon }
 import router
 import site
+import widgets/tooltips
 import ./views/film_screen { FilmScreen }
 import ./views/overview { Overview }
 
@@ -20,5 +21,6 @@ view Page() {
         <Overview/>
       }
     </main>
+    <tooltips.Tooltips/>
   </div>
 }

@@ -25,3 +25,8 @@ pub data Details {
 
 // `screenings` has every showing but the festival's own, which is on the `proposed` day.
 pub data Film { key id: Int, details: Details, proposed: Day, screenings: List<Screening> = [] }
+
+// The screenings in order, which is how the page numbers them.
+pub fn Film.history(self) -> List<Screening> {
+  @screenings.sorted_by(screening => screening.order())
+}

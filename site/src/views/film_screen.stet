@@ -5,7 +5,9 @@ import ../rules/film { Film }
 import ../state
 import ../wording
 import ./premiere_cards { PremiereCards }
+import ./screening_list { ScreeningList }
 import ./section_verdicts { SectionVerdicts }
+import ./territory_tree { TerritoryTree }
 
 pub view FilmScreen(id: Int?) {
   if state.films.first_where(film => id == film.id) is some(film) {
@@ -42,6 +44,20 @@ view FilmDetail(film: Film) {
     </header>
     <PremiereCards film={film} counting={@counting}/>
   </section>
+  <div class="columns">
+    <section class="wide">
+      <header>
+        <hgroup><h2>"Screenings"</h2><p>"Every showing but the festival's own."</p></hgroup>
+      </header>
+      <ScreeningList film={film} counting={@counting}/>
+    </section>
+    <section>
+      <header>
+        <hgroup><h2>"Territories"</h2><p>"The screenings that count in each."</p></hgroup>
+      </header>
+      <TerritoryTree film={film} counting={@counting}/>
+    </section>
+  </div>
   <SectionVerdicts film={film}/>
 }
 

@@ -56,3 +56,24 @@ test "an address that names no film says so" {
   tab.click("All films")
   expect tab.count(css("tbody .title")) == 8
 }
+
+test "screenings are listed in order, with what each does to the premieres" {
+  tab = open_tab("/?film=2")
+  expect tab.texts(css(".screening .description")) == [
+    "Buyers' preview Private Shown Feb 15, 2027 · Berlin, Germany",
+    "Nordic Frames Booked for May 3, 2027 · Aarhus, Denmark",
+    "Tejo Open Air Booked for Jun 14, 2027 · Lisbon, Portugal",
+    "Streaming release Booked for Jul 29, 2027 · Online worldwide",
+  ]
+  expect tab.texts(css(".effects")) == ["Not counted", "Spoils World", "Comes after", "Comes after"]
+}
+
+test "each territory shows the screenings that count in it" {
+  tab = open_tab("/?film=7")
+
+  // The first was in Galway, the second online except in Portugal and Spain, and the third in
+  // Braga.
+  expect tab.texts(css(".territory")) == [
+    "World 1 2 3", "Portugal 3", "Porto none", "Braga 3", "Ireland 1 2", "Galway 1 2", "Spain none",
+  ]
+}

@@ -1,0 +1,69 @@
+import ../rules/film { Film }
+import ../rules/premiere { Effect }
+import ../rules/screening { Counting, Screening }
+import ../rules/territory { Level }
+import ../state
+import ../wording
+
+pub view ScreeningList(film: Film, counting: Counting) {
+  if film.screenings.is_empty() {
+    <p class="empty">"No screenings are on record. Add every other showing, past or booked."</p>
+  }
+  <ul tabindex="-1" aria-label="Screenings">
+    for index, screening in film.history() {
+      <li class="screening">
+        <span
+          class="pin"
+          class.unsure={screening.day is none}
+          class.uncounted={not counting.counts(screening)}
+        >
+          "{index + 1}"
+        </span>
+        <Description screening={screening}/>
+        <Effects screening={screening} film={film} counting={counting}/>
+      </li>
+    }
+  </ul>
+}
+
+view Description(screening: Screening) {
+  <div class="description">
+    <div>
+      <strong>{wording.event(screening)}</strong>
+      if screening.is_private { " " <span class="badge">"Private"</span> }
+      if screening.is_unfinished { " " <span class="badge">"Unfinished"</span> }
+    </div>
+    <small class="muted">
+      match screening.day {
+        none => "Undated"
+        some(day) if screening.is_past(state.today) => "Shown {wording.day(day)}"
+        some(day) => "Booked for {wording.day(day)}"
+      }
+      " · {wording.place(screening.place)}"
+    </small>
+  </div>
+}
+
+view Effects(screening: Screening, film: Film, counting: Counting) {
+  fn premieres(effect: Effect) -> Text {
+    Level.all
+      .map(level => state.festival.premiere(level, counting))
+      .filter(premiere => premiere.effect_of(screening, film.proposed) == effect)
+      .map(premiere => wording.name_of(premiere.territory))
+      .join(", ")
+  }
+
+  (spoiled, threatened) = (premieres(:spoils), premieres(:may_spoil))
+
+  <div class="effects">
+    if not spoiled.is_empty() { <div class="answer is-spoils">"Spoils {spoiled}"</div> }
+    if not threatened.is_empty() {
+      <div class="answer is-may_spoil">"May spoil {threatened}"</div>
+    }
+    if spoiled.is_empty() and threatened.is_empty() {
+      <div class="answer is-harmless">
+        if counting.counts(screening) { "Comes after" } else { "Not counted" }
+      </div>
+    }
+  </div>
+}
