@@ -8,6 +8,7 @@ import ./premiere_cards { PremiereCards }
 import ./screening_list { ScreeningList }
 import ./section_verdicts { SectionVerdicts }
 import ./territory_tree { TerritoryTree }
+import ./timeline { Timeline }
 
 pub view FilmScreen(id: Int?) {
   if state.films.first_where(film => id == film.id) is some(film) {
@@ -43,6 +44,7 @@ view FilmDetail(film: Film) {
       </select>
     </header>
     <PremiereCards film={film} counting={@counting}/>
+    <Timeline film={film} counting={@counting}/>
   </section>
   <div class="columns">
     <section class="wide">

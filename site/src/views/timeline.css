@@ -1,0 +1,73 @@
+figure { --lane: 1.9rem; --names: 4.75rem; margin: 1.5rem 0 0 }
+.timeline { padding-inline: var(--names) 1.25rem; overflow: clip; print-color-adjust: exact }
+.pins, .lanes, .lane, .months { position: relative }
+.lane { height: var(--lane) }
+.lane .stretch { position: absolute; inset-block: .2rem }
+
+.name {
+  position: absolute;
+  right: 100%;
+  width: var(--names);
+  overflow: hidden;
+  font-weight: 600;
+  line-height: var(--lane);
+  text-overflow: ellipsis;
+  white-space: nowrap;
+}
+
+.stretch { border-radius: 3px }
+.stretch.is-holds { background: light-dark(#e6c371, #b38c35) }
+.stretch.is-lost { background: color-mix(in srgb, var(--foreground) 8%, transparent) }
+.stretch.is-in_doubt { background: repeating-linear-gradient(135deg, #e0a040aa 0 3px, #e0a04018 3px 8px) }
+
+.mark { position: absolute; bottom: 0 }
+.mark .pin { position: absolute; z-index: 2; bottom: 100%; translate: -50% }
+.mark .beyond { border-radius: 3px }
+.lanes-0 { --depth: 0 }
+.lanes-1 { --depth: 1 }
+.lanes-2 { --depth: 2 }
+.lanes-3 { --depth: 3 }
+
+.mark::before {
+  content: "";
+  position: absolute;
+  z-index: 1;
+  inset-block: 0 calc(.2rem - var(--depth) * var(--lane));
+  border-left: 2px solid var(--foreground);
+  translate: -50%;
+}
+
+.festival { border: 1px solid color-mix(in srgb, var(--primary-text) 45%, transparent); border-radius: 3px; background: #c8465a1c }
+.today { border-left: 1.5px dashed var(--muted-foreground) }
+.lanes > .festival, .lanes > .today { position: absolute; inset-block: -.15rem }
+.chosen { position: absolute; z-index: 1; inset-block: -.15rem -1.6rem; border-left: 2px solid var(--primary-text) }
+
+.chosen span {
+  position: absolute;
+  top: 100%;
+  padding: .05rem .5rem;
+  border-radius: 1rem;
+  background: var(--primary);
+  color: var(--primary-foreground);
+  font-size: .75rem;
+  font-weight: 600;
+  white-space: nowrap;
+  translate: -50%;
+}
+
+.months { height: 3rem; color: var(--muted-foreground); font-size: .72rem }
+.months span { position: absolute; padding: .35rem 0 0 .25rem; border-left: 1px solid var(--border); white-space: nowrap }
+
+figcaption { display: flex; flex-wrap: wrap; justify-content: center; gap: .25rem 1.1rem; color: var(--muted-foreground); font-size: .78rem }
+figcaption span { display: inline-flex; align-items: center; gap: .35rem }
+i { width: 1.1rem; height: .8rem; print-color-adjust: exact }
+i.today { width: 0 }
+
+@media (max-width: 40rem) {
+  figure { --names: 4rem }
+  .months span:nth-child(even) { display: none }
+}
+
+@media (prefers-reduced-motion: no-preference) {
+  .chosen { transition: left .2s }
+}

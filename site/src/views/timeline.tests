@@ -1,0 +1,27 @@
+import test_tabs { BrowserTab, css, open_tab }
+
+with test_tabs
+
+// Night Bus to Tromsø has screenings from 14 days ago to 150 days ahead. With a margin of 13 days,
+// its timeline begins 27 days ago and is 191 days long. This returns where things begin on it, in
+// days from today.
+fn days_ahead(tab: BrowserTab, selector: Str) -> List<F64> {
+  lanes = tab.bounding_box(css(".lanes"))
+  tab.bounding_boxes(css(selector))
+    .map(box => ((box.x - lanes.x) / lanes.width * 191.0 + 0.1).floor() - 27.0)
+}
+
+test "the timeline draws each screening and each premiere's end on its day" {
+  tab = open_tab("/?film=2")
+  expect days_ahead(tab, ".mark") == [-14.0, 63.0, 105.0, 150.0]
+  expect days_ahead(tab, ".lane .is-holds") == [-27.0, -27.0, -27.0]
+  expect days_ahead(tab, ".lane .is-lost") == [63.0, 105.0, 150.0]
+  expect days_ahead(tab, ".lanes .festival, .lanes .today, .lanes .chosen") == [60.0, 0.0, 65.0]
+  expect days_ahead(tab, ".months span") == [0.0, 31.0, 61.0, 92.0, 122.0, 153.0]
+  expect tab.texts(css(".months span:first-child")) == ["Mar 2027"]
+
+  // The first screening is private, and each of the others reaches one lane further.
+  for lanes in 0..=3 {
+    expect tab.texts(css(".lanes-{lanes} .pin")) == ["{lanes + 1}"]
+  }
+}
