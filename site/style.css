@@ -6,7 +6,7 @@
 :root {
   --font-heading: "Iowan Old Style", "Palatino Linotype", Palatino, Georgia, "Liberation Serif", serif;
   --curtain: #3a0c17;
-  --gold: light-dark(#8a6410, #e3bd66);
+  --gold: light-dark(#7d5a0b, #e3bd66);
   --good: light-dark(#1f7048, #6fcf9b);
   --doubt: light-dark(#9a5700, #f2b45a);
   --bad: light-dark(#b3261e, #ff8f87);

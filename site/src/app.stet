@@ -2,17 +2,37 @@
 import icons { Icon }
 import router
 import site
+import widgets/shortcuts { Command }
 import widgets/tooltips
+import ./state
 import ./views/film_screen { FilmScreen }
 import ./views/overview { Overview }
 
 // The screen is named in the query string, so the page works from any folder of any static host.
 const config = site.Config { base: "./" }
 
+type Shortcut = undo | redo
+
+const commands = [
+  Command { id: Shortcut.undo, label: "Undo", keys: "mod+z" },
+  Command { id: Shortcut.redo, label: "Redo", keys: "mod+shift+z" },
+]
+
 view Page() {
-  <div class="shell">
+  var listener = shortcuts.Listener()
+
+  fn press(key: KeyEvent) {
+    match @listener.press(key, commands) {
+      some(:undo) => state.step_back()
+      some(:redo) => state.step_forward()
+      none => {}
+    }
+  }
+
+  <div class="shell" on.keydown={press(event)}>
     <header>
       <a class="brand" href="?"><Icon name={icons.clapperboard}/>"First Showing"</a>
+      <UndoButtons/>
     </header>
     <main class="flow">
       if router.query("film") is some(id) {
@@ -22,5 +42,28 @@ view Page() {
       }
     </main>
     <tooltips.Tooltips/>
+  </div>
+}
+
+view UndoButtons() {
+  <div class="row">
+    <button
+      class="ghost icon"
+      aria-label="Undo"
+      data-tip="Undo"
+      disabled={not state.can_undo}
+      on.click={state.step_back()}
+    >
+      <Icon name={icons.undo_2}/>
+    </button>
+    <button
+      class="ghost icon"
+      aria-label="Redo"
+      data-tip="Redo"
+      disabled={not state.can_redo}
+      on.click={state.step_forward()}
+    >
+      <Icon name={icons.redo_2}/>
+    </button>
   </div>
 }

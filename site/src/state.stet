@@ -1,7 +1,9 @@
 // The programme, which is saved in the browser. Views change it only by the functions here.
 import locale
 import storage
+import extra/undo
 import ./rules/days { Day }
+import ./rules/programme { Programme }
 import ./sample
 
 pub var today = current_day()
@@ -9,11 +11,17 @@ pub var today = current_day()
 // This stays as it was when the page opened, so that the sample's dates don't move at midnight.
 var starting_sample = sample.as_of(current_day())
 
-live store = storage.slot("programme", @starting_sample, area: :unsent)
+var history = undo.History<Programme>.new(max_steps: 100)
+
+// Undo would erase another tab's work, so a change from outside ends the history.
+live store =
+  storage.slot("programme", @starting_sample, area: :unsent, on.outside_change: @history.clear())
 
 pub live festival = @store.value.festival
 pub live sections = @store.value.sections
 pub live films = @store.value.films
+pub live can_undo = @history.can_undo()
+pub live can_redo = @history.can_redo()
 
 fn current_day() -> Day {
   date = locale.local_date(Clock.now()) else panic("the device has no date")
@@ -25,4 +33,29 @@ task follow_the_date {
     await sleep(1m)
     @today = current_day()
   }
+}
+
+// Makes one step that can be undone.
+fn change(make_change: pure fn(edit Programme)) {
+  before = @store.change(programme => {
+    earlier = copy programme
+    make_change(edit programme)
+    earlier
+  })
+
+  if before != @store.value { @history.record(before) }
+}
+
+pub fn step_back() {
+  var programme = copy @store.value
+  if @history.undo(edit programme) { @store.set(programme) }
+}
+
+pub fn step_forward() {
+  var programme = copy @store.value
+  if @history.redo(edit programme) { @store.set(programme) }
+}
+
+pub fn propose(film_id: Int, day: Day) {
+  change(programme => programme.change_film(film_id, film => film.proposed = day))
 }

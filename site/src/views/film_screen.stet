@@ -4,6 +4,7 @@ import ../rules/assessment
 import ../rules/film { Film }
 import ../state
 import ../wording
+import ./day_picker { DayPicker }
 import ./premiere_cards { PremiereCards }
 import ./screening_list { ScreeningList }
 import ./section_verdicts { SectionVerdicts }
@@ -30,6 +31,7 @@ view FilmDetail(film: Film) {
 
   <title>"{film.details.title} · First Showing"</title>
   <FilmHeader film={film}/>
+  <DayPicker film={film}/>
   <section>
     <header>
       <hgroup>
