@@ -59,3 +59,6 @@ h1, h2, h3 { font-family: var(--font-heading); overflow-wrap: anywhere }
 
 .pin.unsure { border: 1.5px dashed var(--doubt); background: var(--card); color: var(--doubt) }
 .pin.uncounted { border: 1px solid var(--muted-foreground); background: var(--card); color: var(--muted-foreground) }
+
+/* Fields that sit side by side where there's room. */
+.fields { display: grid; grid-template-columns: repeat(auto-fit, minmax(8.5rem, 1fr)); align-items: start; gap: 1rem }

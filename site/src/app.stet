@@ -3,6 +3,7 @@ import icons { Icon }
 import router
 import site
 import widgets/shortcuts { Command }
+import widgets/toasts
 import widgets/tooltips
 import ./state
 import ./views/film_screen { FilmScreen }
@@ -36,11 +37,12 @@ view Page() {
     </header>
     <main class="flow">
       if router.query("film") is some(id) {
-        <FilmScreen key={id} id={id.to_int()}/>
+        <FilmScreen id={id.to_int()}/>
       } else {
         <Overview/>
       }
     </main>
+    <toasts.ToastList/>
     <tooltips.Tooltips/>
   </div>
 }

@@ -2,7 +2,9 @@
 import locale
 import storage
 import extra/undo
+import widgets/toasts
 import ./rules/days { Day }
+import ./rules/film { Details }
 import ./rules/programme { Programme }
 import ./sample
 
@@ -13,9 +15,8 @@ var starting_sample = sample.as_of(current_day())
 
 var history = undo.History<Programme>.new(max_steps: 100)
 
-// Undo would erase another tab's work, so a change from outside ends the history.
 live store =
-  storage.slot("programme", @starting_sample, area: :unsent, on.outside_change: @history.clear())
+  storage.slot("programme", @starting_sample, area: :unsent, on.outside_change: forget_history())
 
 pub live festival = @store.value.festival
 pub live sections = @store.value.sections
@@ -35,8 +36,22 @@ task follow_the_date {
   }
 }
 
+// Undo would erase another tab's work, so a change from outside ends the history.
+fn forget_history() {
+  offer_undo.stop()
+  @history.clear()
+}
+
+// The toast undoes the latest step, so any later one has to take it away.
+action offer_undo(message: Text) {
+  restart if running
+
+  if await toasts.show_with_button(message, "Undo that") { step_back() }
+}
+
 // Makes one step that can be undone.
 fn change(make_change: pure fn(edit Programme)) {
+  offer_undo.stop()
   before = @store.change(programme => {
     earlier = copy programme
     make_change(edit programme)
@@ -47,6 +62,7 @@ fn change(make_change: pure fn(edit Programme)) {
 }
 
 pub fn step_back() {
+  offer_undo.stop()
   var programme = copy @store.value
   if @history.undo(edit programme) { @store.set(programme) }
 }
@@ -58,4 +74,16 @@ pub fn step_forward() {
 
 pub fn propose(film_id: Int, day: Day) {
   change(programme => programme.change_film(film_id, film => film.proposed = day))
+}
+
+// Ids are random, so two tabs don't choose the same one, and an old link never finds a new film.
+pub fn new_id() -> Int { Random.below(1 << 40) }
+
+pub fn put_film(id: Int, details: Details, proposed: Day) {
+  change(programme => programme.put_film(id, details, proposed))
+}
+
+pub fn remove_film(id: Int, title: Str) {
+  change(programme => programme.films.retain(film => film.id != id))
+  offer_undo("Removed “{title}”.")
 }

@@ -24,6 +24,18 @@ pub fn City.territory(self, level: Level) -> Territory {
   }
 }
 
+pub fn of_countries(chosen: [Country]) -> List<Territory> {
+  chosen.map(country => Territory.country(country))
+}
+
+pub fn Territory.country_of(self) -> Country? {
+  match self {
+    :world => none
+    :country(country) => country
+    :city(city) => city.country
+  }
+}
+
 pub fn City.is_same(self, other: City) -> Bool {
   @country == other.country and names.key(@name) == names.key(other.name)
 }

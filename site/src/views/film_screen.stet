@@ -1,10 +1,12 @@
 import icons { Icon }
 import locale
+import router
 import ../rules/assessment
 import ../rules/film { Film }
 import ../state
 import ../wording
 import ./day_picker { DayPicker }
+import ./film_form { FilmForm }
 import ./premiere_cards { PremiereCards }
 import ./screening_list { ScreeningList }
 import ./section_verdicts { SectionVerdicts }
@@ -13,7 +15,7 @@ import ./timeline { Timeline }
 
 pub view FilmScreen(id: Int?) {
   if state.films.first_where(film => id == film.id) is some(film) {
-    <FilmDetail film={film}/>
+    <FilmDetail key={film.id} film={film}/>
   } else {
     <title>"No such film · First Showing"</title>
     <div class="empty">
@@ -80,5 +82,21 @@ view FilmHeader(film: Film) {
         }
       </p>
     </div>
+    <FilmButtons film={film}/>
   </header>
+}
+
+view FilmButtons(film: Film) {
+  var is_editing = false
+
+  fn remove() {
+    state.remove_film(film.id, film.details.title)
+    router.replace("?")
+  }
+
+  <div class="row">
+    <button on.click={@is_editing = true}><Icon name={icons.pencil}/>"Edit film"</button>
+    <button class="ghost" on.click={remove()}><Icon name={icons.trash}/>"Remove film"</button>
+    if @is_editing { <FilmForm film={film} on.close={@is_editing = false}/> }
+  </div>
 }

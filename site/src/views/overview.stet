@@ -1,17 +1,34 @@
+import icons { Icon }
+import router
 import ../state
 import ../wording
+import ./film_form { FilmForm }
 import ./film_rows { FilmRow }
 import ./film_table { FilmTable }
 
 pub view Overview() {
+  var is_adding = false
   live rows = state.films.map(film => film_rows.row_for(film, state.festival, state.sections))
 
   <title>"{state.festival.name} · First Showing"</title>
   <Marquee rows={@rows}/>
   <section>
-    <header><h2>"Films"</h2></header>
+    <header>
+      <h2>"Films"</h2>
+      <button class="primary" on.click={@is_adding = true}>
+        <Icon name={icons.plus}/>"Add film"
+      </button>
+    </header>
     <FilmTable rows={@rows}/>
   </section>
+  if @is_adding {
+    <FilmForm
+      key="new"
+      film={none}
+      on.close={@is_adding = false}
+      on.save={router.push("?film={value}")}
+    />
+  }
 }
 
 view Marquee(rows: [FilmRow]) {

@@ -1,0 +1,18 @@
+// Reads what a form's fields hold, or fails with what to tell the person.
+import time
+import ../rules/days { Day }
+import ../rules/names { Name }
+
+pub data Mistake { message: Text }
+
+pub fn name(typed: Str, if_blank: Str) -> Name {
+  names.read(typed) else fail Mistake { message: if_blank }
+}
+
+pub fn day(entered: time.Date?, if_blank: Str) -> Day {
+  optional_day(entered) else fail Mistake { message: if_blank }
+}
+
+pub fn optional_day(entered: time.Date?) -> Day? {
+  days.of(try entered) else fail Mistake { message: "Check the year. It can't be before 1880." }
+}

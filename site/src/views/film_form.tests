@@ -1,0 +1,72 @@
+import test_tabs { css, open_tab, role }
+
+with test_tabs
+
+test "a new film opens on its own screen, and is reviewed until its facts are known" {
+  tab = open_tab("/")
+  tab.click("Add film")
+  tab.type("Title", " Granite ")
+  tab.double_click("Save")
+  expect tab.texts(css("h1")) == ["Granite"]
+  expect tab.texts(css(".outcome")) == ["Needs review"]
+
+  tab.click("Edit film")
+  tab.type("Minutes", "25")
+  tab.type("Form", "Documentary")
+  tab.type("Countries of production", "portu")
+  tab.press("enter")
+  tab.click("Save")
+  expect tab.texts(css(".outcome"))
+    == ["Eligible It can play in Home Ground, Real Lives, and Short Cuts."]
+  tab.click("All films")
+  expect tab.count(css("tbody .title")) == 9
+}
+
+test "a film needs a title and a sensible date, and Cancel adds nothing" {
+  tab = open_tab("/")
+  tab.click("Add film")
+  tab.click("Save")
+  expect tab.is_visible("Give the film a title.")
+  tab.type("Title", "Granite")
+  tab.type("Proposed date", "0027-05-01")
+  tab.click("Save")
+  expect tab.count(css("input:invalid")) == 1
+  tab.type("Proposed date", "1027-05-01")
+  tab.click("Save")
+  expect tab.is_visible("Check the year. It can't be before 1880.")
+  tab.type("Proposed date", "2027-05-01")
+  tab.type("Minutes", "0")
+  tab.click("Save")
+  expect tab.is_visible(role(:heading, "New film"))
+  tab.click("Cancel")
+  expect tab.count(css("tbody .title")) == 8 and tab.is_disabled("Undo")
+}
+
+test "an edit keeps all that it didn't touch, and a date outside the festival is pointed out" {
+  tab = open_tab("/?film=1")
+  tab.click("Edit film")
+  tab.click("Save")
+  expect tab.is_disabled("Undo")
+  tab.click("Edit film")
+  tab.type("Proposed date", "2027-05-20")
+  tab.click("Save")
+  expect tab.is_visible("It's proposed for May 20, 2027, which is outside the festival.")
+  expect tab.texts(css(".premiere .answer")) == ["Lost", "Holds", "Holds"]
+}
+
+test "a removed film comes back from its toast" {
+  tab = open_tab("/?film=1")
+  tab.click("Remove film")
+  expect tab.count(css("tbody .title")) == 7
+  tab.click("Undo that")
+  expect tab.count(css("tbody .title")) == 8
+}
+
+test "a toast goes once there's a later change, which it would otherwise undo" {
+  tab = open_tab("/?film=1")
+  tab.click("Remove film")
+  tab.click("Marrow")
+  expect tab.is_visible("Undo that")
+  tab.click(css(".ticket", showing: "May 1"))
+  expect not tab.is_visible("Undo that")
+}
