@@ -6,6 +6,7 @@ import widgets/toasts
 import ./rules/days { Day }
 import ./rules/film { Details }
 import ./rules/programme { Programme }
+import ./rules/screening { Screening }
 import ./sample
 
 pub var today = current_day()
@@ -86,4 +87,15 @@ pub fn put_film(id: Int, details: Details, proposed: Day) {
 pub fn remove_film(id: Int, title: Str) {
   change(programme => programme.films.retain(film => film.id != id))
   offer_undo("Removed “{title}”.")
+}
+
+pub fn put_screening(film_id: Int, screening: Screening) {
+  change(programme => programme.put_screening(film_id, screening))
+}
+
+pub fn remove_screening(film_id: Int, id: Int, event: Str) {
+  change(
+    programme => programme.change_film(film_id, film => film.screenings.retain(it => it.id != id))
+  )
+  offer_undo("Removed “{event}”.")
 }

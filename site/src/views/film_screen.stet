@@ -51,12 +51,7 @@ view FilmDetail(film: Film) {
     <Timeline film={film} counting={@counting}/>
   </section>
   <div class="columns">
-    <section class="wide">
-      <header>
-        <hgroup><h2>"Screenings"</h2><p>"Every showing but the festival's own."</p></hgroup>
-      </header>
-      <ScreeningList film={film} counting={@counting}/>
-    </section>
+    <section class="wide"><ScreeningList film={film} counting={@counting}/></section>
     <section>
       <header>
         <hgroup><h2>"Territories"</h2><p>"The screenings that count in each."</p></hgroup>

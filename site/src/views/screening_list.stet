@@ -1,11 +1,23 @@
+import icons { Icon }
 import ../rules/film { Film }
 import ../rules/premiere { Effect }
 import ../rules/screening { Counting, Screening }
 import ../rules/territory { Level }
 import ../state
 import ../wording
+import ./screening_form { ScreeningForm }
 
 pub view ScreeningList(film: Film, counting: Counting) {
+  var editing: Screening? = none
+
+  fn add() {
+    @editing = Screening { id: state.new_id(), day: none, place: :venue(:world) }
+  }
+
+  <header>
+    <hgroup><h2>"Screenings"</h2><p>"Every showing but the festival's own."</p></hgroup>
+    <button class="primary" on.click={add()}><Icon name={icons.plus}/>"Add screening"</button>
+  </header>
   if film.screenings.is_empty() {
     <p class="empty">"No screenings are on record. Add every other showing, past or booked."</p>
   }
@@ -21,9 +33,36 @@ pub view ScreeningList(film: Film, counting: Counting) {
         </span>
         <Description screening={screening}/>
         <Effects screening={screening} film={film} counting={counting}/>
+        <RowButtons film_id={film.id} screening={screening} on.edit={@editing = screening}/>
       </li>
     }
   </ul>
+  if @editing is some(screening) {
+    <ScreeningForm
+      key={screening.id}
+      film_id={film.id}
+      screening={screening}
+      on.close={@editing = none}
+    />
+  }
+}
+
+view RowButtons(film_id: Int, screening: Screening, on.edit) {
+  name = wording.event(screening)
+
+  <div class="buttons">
+    <button class="ghost icon" aria-label="Edit {name}" data-tip="Edit" on.click={on.edit()}>
+      <Icon name={icons.pencil}/>
+    </button>
+    <button
+      class="ghost icon"
+      aria-label="Remove {name}"
+      data-tip="Remove"
+      on.click={state.remove_screening(film_id, screening.id, name)}
+    >
+      <Icon name={icons.trash}/>
+    </button>
+  </div>
 }
 
 view Description(screening: Screening) {

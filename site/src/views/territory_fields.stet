@@ -49,3 +49,14 @@ pub view CountriesField(id: HtmlName, label: Str, edit chosen: List<Country>) {
     on.change={@chosen = value.filter_map(it => it.country_of())}
   />
 }
+
+// `chosen` is empty for the first option, which `blank` names.
+pub view CountryField(blank: Str, edit chosen: Text) {
+  <label>
+    "Country"
+    <select value={edit @chosen}>
+      <option value="">{blank}</option>
+      for country in territory.countries { <option value={country}>{country}</option> }
+    </select>
+  </label>
+}

@@ -1,0 +1,70 @@
+import text_search
+import widgets/combobox
+import ../rules/atlas
+import ../rules/names
+import ../rules/territory { City, Territory }
+import ../state
+import ./place_entry { Kind, PlaceEntry }
+import ./territory_fields { CountriesField, CountryField, TerritoriesField }
+
+pub view PlaceFields(edit entry: PlaceEntry) {
+  // The cities that have been entered before are offered, so that each keeps one spelling.
+  live cities = atlas.of(state.films.flat_map(film => film.screenings), state.festival.host)
+    .values()
+    .flat_map(it => it)
+
+  <label>
+    "Where"
+    <select value={edit @entry.kind}>
+      for kind in Kind.all { <option value={kind.name}>{kind.label}</option> }
+    </select>
+  </label>
+  match @entry.kind {
+    :venue => <VenueFields cities={@cities} country={edit @entry.country} city={edit @entry.city}/>
+    :online_in => <TerritoriesField
+      id="reached"
+      label="Territories reached"
+      chosen={@entry.reached}
+      offered={
+        territory.of_countries(territory.countries) + @cities.map(city => Territory.city(city))
+      }
+      on.change={@entry.reached = value}
+    />
+    :online_except => <CountriesField
+      id="blocked"
+      label="Blocked in, if anywhere"
+      chosen={edit @entry.blocked}
+    />
+  }
+}
+
+view VenueFields(cities: [City], edit country: Text, edit city: Text) {
+  live suggestions = cities
+    .filter(it => it.country == @country and text_search.contains(it.name, @city))
+    .map(it => Text(it.name))
+
+  host = state.festival.host
+
+  <div class="fields">
+    <CountryField blank="Unknown" chosen={edit @country}/>
+    <label>
+      "City"
+      <combobox.Combobox
+        aria-label="City"
+        placeholder="Unknown"
+        text={@city}
+        options={@suggestions}
+        no_options=""
+        on.input={@city = value}
+        on.pick={@city = value}
+      >
+        view row(name) { {name} }
+      </combobox.Combobox>
+    </label>
+  </div>
+  if @country == host.country
+      and not @city.is_blank()
+      and names.key(@city) != names.key(host.name) {
+    <small class="muted">"“{@city.trim()}” counts as a different city from {host.name}."</small>
+  }
+}

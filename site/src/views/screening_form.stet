@@ -1,0 +1,53 @@
+import time
+import unicode
+import ../rules/days
+import ../rules/screening { Screening }
+import ../state
+import ./entries
+import ./form_dialog { FormDialog }
+import ./place_entry
+import ./place_fields { PlaceFields }
+
+pub view ScreeningForm(film_id: Int, screening: Screening, on.close) {
+  var name = screening.event
+  var date: time.Date? = screening.day.map(day => days.date(day))
+  var entry = place_entry.of(screening.place)
+  var is_private = screening.is_private
+  var is_unfinished = screening.is_unfinished
+  var problem: Text? = none
+
+  fn save() {
+    entered = Screening {
+      id: screening.id,
+      event: unicode.trim(@name),
+      day: entries.optional_day(@date),
+      place: @entry.place(),
+      is_private: @is_private,
+      is_unfinished: @is_unfinished,
+    }
+
+    state.put_screening(film_id, entered)
+    on.close()
+  }
+
+  <FormDialog
+    title="Past or planned screening"
+    problem={@problem}
+    on.save={save() catch mistake { @problem = mistake.message }}
+    on.close={on.close()}
+  >
+    <div class="fields">
+      <label>"Event or platform" <input autofocus value={edit @name}/></label>
+      <label>
+        if @entry.kind == :venue { "Date" } else { "First day online" }
+        <input type="date" value={edit @date}/>
+        <small>"Leave it blank if it isn't known."</small>
+      </label>
+    </div>
+    <PlaceFields entry={edit @entry}/>
+    <label><input type="checkbox" checked={edit @is_private}/>"Private, by invitation only"</label>
+    <label>
+      <input type="checkbox" checked={edit @is_unfinished}/>"Unfinished, a work in progress"
+    </label>
+  </FormDialog>
+}

@@ -1,0 +1,102 @@
+// The Salt Cartographer, which is film 1, is a world premiere on April 30, 2027.
+import test_tabs { BrowserTab, css, open_tab }
+
+with test_tabs
+
+fn begin(tab: BrowserTab, date: Str) {
+  tab.click("Add screening")
+  tab.type(css("input[type=date]"), date)
+}
+
+fn standings(tab: BrowserTab) -> List<Text> { tab.texts(css(".premiere .answer")) }
+
+test "a booking in a city spoils the premiere of each territory that it's in" {
+  tab = open_tab("/?film=1")
+  begin(tab, "2027-04-30")
+  tab.type("Country", "Portugal")
+  tab.type("City", "Oporto")
+  expect tab.is_visible("“Oporto” counts as a different city from Porto.")
+  tab.click("Save")
+  expect standings(tab) == ["Lost", "Lost", "Holds"]
+
+  tab.click("Edit Screening")
+  tab.type("City", " porto ")
+  tab.click("Save")
+  expect standings(tab) == ["Lost", "Lost", "Lost"]
+  expect tab.texts(css(".premiere strong")) == ["Apr 29, 2027", "Apr 29, 2027", "Apr 29, 2027"]
+
+  tab.click("Edit Screening")
+  tab.click("Unfinished, a work in progress")
+  tab.click("Save")
+  expect tab.texts(css(".outcome")) == ["Eligible It can play in Main Competition."]
+
+  tab.click("Edit Screening")
+  tab.click("Private, by invitation only")
+  tab.click("Save")
+  expect standings(tab) == ["Holds", "Holds", "Holds"]
+  expect tab.count(css(".screening")) == 4
+}
+
+test "an online release counts where it reached" {
+  tab = open_tab("/?film=1")
+  begin(tab, "2027-01-10")
+  tab.type("Where", "Online, in some territories")
+  tab.click("Save")
+  expect tab.is_visible("Choose the territories that it reached.")
+  tab.type("Territories reached", "portugal")
+  tab.press("enter")
+  tab.click("Save")
+  expect standings(tab) == ["Lost", "Lost", "Lost"]
+
+  tab.click("Edit Online release")
+  tab.type("Where", "Online, worldwide")
+  tab.type("Blocked in, if anywhere", "portugal")
+  tab.press("enter")
+  tab.click("Save")
+  expect standings(tab) == ["Lost", "Holds", "Holds"]
+}
+
+test "a city needs its country, and a country alone leaves the city in doubt" {
+  tab = open_tab("/?film=1")
+  begin(tab, "2027-01-10")
+  tab.type("City", "Faro")
+  tab.click("Save")
+  expect tab.is_visible("Choose the country that Faro is in.")
+  tab.type("City", "")
+  tab.type("Country", "Portugal")
+  tab.click("Save")
+  expect standings(tab) == ["Lost", "Lost", "In doubt"]
+  expect tab.texts(css(".effects"))[0] == "Spoils World, Portugal May spoil Porto"
+  expect tab.texts(css(".territory")).has("Porto 1?")
+}
+
+test "finding a screening's date ends the review, one way or the other" {
+  (date, sections) = each(("2027-05-02", "Panorama"), ("2027-05-03", "Real Lives and Panorama"))
+  tab = open_tab("/?film=3")
+  tab.click("Edit Campus film club")
+  tab.type(css("input[type=date]"), date)
+  tab.click("Save")
+  expect tab.texts(css(".outcome")) == ["Eligible It can play in {sections}."]
+}
+
+test "a form that's left or saved untouched changes nothing" {
+  tab = open_tab("/?film=7")
+  begin(tab, "2027-01-10")
+  tab.press("escape")
+  for event in ["Atlantic Reels", "Rental release"] {
+    tab.click("Edit {event}")
+    tab.click("Save")
+  }
+
+  expect tab.is_disabled("Undo")
+  tab.click("Add screening")
+  expect tab.value(css("input[type=date]")) == ""
+}
+
+test "removing a booking gives the premiere back, and a double click removes only one" {
+  tab = open_tab("/?film=2")
+  tab.double_click("Remove Nordic Frames")
+  expect standings(tab) == ["Holds", "Holds", "Holds"] and tab.count(css(".screening")) == 3
+  tab.click("Undo that")
+  expect standings(tab) == ["Lost", "Holds", "Holds"]
+}
