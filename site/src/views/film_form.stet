@@ -58,7 +58,7 @@ pub view FilmForm(film: Film?, on.save: Int, on.close) {
     </div>
     <CountriesField id="made-in" label="Countries of production" chosen={edit @countries}/>
     <small class="muted">
-      "Leave out what you don't know. The film goes for review if a section turns on it."
+      "Leave out what you don't know. The film goes for review if a section depends on it."
     </small>
   </FormDialog>
 }

@@ -5,6 +5,7 @@ import ../rules/assessment
 import ../rules/film { Film }
 import ../state
 import ../wording
+import ./concern_cards { FilmConcerns }
 import ./day_picker { DayPicker }
 import ./film_form { FilmForm }
 import ./premiere_cards { PremiereCards }
@@ -34,6 +35,7 @@ view FilmDetail(film: Film) {
   <title>"{film.details.title} · First Showing"</title>
   <FilmHeader film={film}/>
   <DayPicker film={film}/>
+  <FilmConcerns film={film}/>
   <section>
     <header>
       <hgroup>

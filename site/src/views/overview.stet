@@ -2,6 +2,7 @@ import icons { Icon }
 import router
 import ../state
 import ../wording
+import ./concern_cards { AllConcerns }
 import ./film_form { FilmForm }
 import ./film_rows { FilmRow }
 import ./film_table { FilmTable }
@@ -12,6 +13,7 @@ pub view Overview() {
 
   <title>"{state.festival.name} · First Showing"</title>
   <Marquee rows={@rows}/>
+  <AllConcerns/>
   <section>
     <header>
       <h2>"Films"</h2>

@@ -1,0 +1,76 @@
+// The bookings to move and the facts to find, for one film or for them all.
+import icons { Icon }
+import ../rules/concerns { Concern }
+import ../rules/film { Film }
+import ../rules/screening { Screening }
+import ../state
+import ../wording
+
+const shown_at_first = 3
+
+fn concerns_of(film: Film) -> List<Concern> {
+  concerns.find(film, state.festival, state.sections, state.today)
+}
+
+pub view FilmConcerns(film: Film) {
+  found = concerns_of(film)
+
+  if found.is_empty() { return }
+  <div class="concerns">
+    for index, concern in found key index { <ConcernCard film={film} concern={concern}/> }
+  </div>
+}
+
+pub view AllConcerns() {
+  var shows_all = false
+  live found = state.films
+    .sorted_by(film => film.proposed)
+    .flat_map(film => concerns_of(film).map(concern => (film, concern)))
+
+  if @found.is_empty() { return }
+  <div class="concerns">
+    for index, (film, concern) in @found if @shows_all or index < shown_at_first key index {
+      <ConcernCard film={film} concern={concern} names_film={true}/>
+    }
+  </div>
+  if @found.size > shown_at_first {
+    <button class="link more" on.click={@shows_all = not @shows_all}>
+      if @shows_all { "Show fewer" } else { "Show all {@found.size} things to chase" }
+    </button>
+  }
+}
+
+view ConcernCard(film: Film, concern: Concern, names_film: Bool = false) {
+  is_clash = concern is :clash(_, _)
+
+  <article class="concern" class.is-spoils={is_clash} class.is-review={not is_clash}>
+    <div class="eyebrow">
+      if is_clash {
+        <Icon name={icons.calendar_x}/>"Booking clash"
+      } else {
+        <Icon name={icons.circle_question_mark}/>"To review"
+      }
+    </div>
+    if names_film {
+      <h3><a href="?film={film.id}">{film.details.title}</a></h3>
+    }
+    <p>{explain(concern, film)}</p>
+  </article>
+}
+
+fn explain(concern: Concern, film: Film) -> Text {
+  match concern {
+    :clash(booking, premiere) => "{wording.summary(booking)} would spoil the {wording.premiere_in(premiere)}. {way_round(booking, film)}"
+    :vague(screening, premiere) => {
+      wanted = if screening.day is none { "date" } else { "city" }
+      "{wording.summary(screening)} may spoil the {wording.premiere_in(premiere)}. Find its {wanted}."
+    }
+    :missing(fact) => "A section depends on the film's {fact.label}, which isn't known."
+  }
+}
+
+fn way_round(booking: Screening, film: Film) -> Text {
+  can_go_first = booking.day is some(day) and day > max(state.festival.opens, state.today)
+  ask = "Ask to move it past {wording.day(film.proposed)}"
+  if can_go_first { "{ask}, or show the film before it." } else { "{ask}." }
+}

@@ -1,0 +1,33 @@
+import test_tabs { css, open_tab }
+
+with test_tabs
+
+test "the first screen names each clash and each question, with what to do" {
+  tab = open_tab("/")
+  expect tab.texts(css(".concern h3"))
+    == ["A Grammar of Bees", "Night Bus to Tromsø", "Low Tide Radio"]
+  expect tab.texts(css(".concern p")) == [
+    "Campus film club (Coimbra, Portugal; undated) may spoil the Portugal premiere. Find its date.",
+    "Nordic Frames (Aarhus, Denmark; May 3, 2027) would spoil the World premiere. Ask to move it past May 5, 2027, or show the film before it.",
+    "Irish Film Week (Braga, Portugal; Apr 18, 2027) would spoil the Portugal premiere. Ask to move it past May 8, 2027.",
+  ]
+}
+
+test "a clash goes when the film is moved ahead of the booking" {
+  tab = open_tab("/?film=2")
+  expect tab.count(css(".concern")) == 1
+  tab.click(css(".ticket", showing: "May 2"))
+  expect tab.count(css(".concern")) == 0
+}
+
+test "a long list of things to chase is folded" {
+  tab = open_tab("/")
+  tab.click("Add film")
+  tab.type("Title", "Granite")
+  tab.click("Save")
+  expect tab.is_visible("A section depends on the film's running time, which isn't known.")
+  tab.click("All films")
+  expect tab.count(css(".concern")) == 3
+  tab.click("Show all 6 things to chase")
+  expect tab.count(css(".concern")) == 6
+}
