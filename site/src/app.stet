@@ -8,9 +8,17 @@ import widgets/tooltips
 import ./state
 import ./views/film_screen { FilmScreen }
 import ./views/overview { Overview }
+import ./views/sections_screen { SectionsScreen }
 
 // The screen is named in the query string, so the page works from any folder of any static host.
 const config = site.Config { base: "./" }
+
+table Screen | label: Str {
+  films      | "Films"
+  sections   | "Sections"
+}
+
+live screen = Screen.from_name(router.query("screen") else "") else Screen.films
 
 type Shortcut = undo | redo
 
@@ -33,18 +41,35 @@ view Page() {
   <div class="shell" on.keydown={press(event)}>
     <header>
       <a class="brand" href="?"><Icon name={icons.clapperboard}/>"First Showing"</a>
+      <Navigation/>
       <UndoButtons/>
     </header>
-    <main class="flow">
-      if router.query("film") is some(id) {
-        <FilmScreen id={id.to_int()}/>
-      } else {
-        <Overview/>
-      }
-    </main>
+    <main class="flow"><CurrentScreen/></main>
     <toasts.ToastList/>
     <tooltips.Tooltips/>
   </div>
+}
+
+view CurrentScreen() {
+  match @screen {
+    :films if router.query("film") is some(id) => <FilmScreen id={id.to_int()}/>
+    :films => <Overview/>
+    :sections => <SectionsScreen id={router.query("section")?.to_int()}/>
+  }
+}
+
+view Navigation() {
+  <nav>
+    for target in Screen.all {
+      <a href="?screen={target.name}" aria-current={if target == @screen { "page" }}>
+        match target {
+          :films => <Icon name={icons.film}/>
+          :sections => <Icon name={icons.list_checks}/>
+        }
+        {target.label}
+      </a>
+    }
+  </nav>
 }
 
 view UndoButtons() {

@@ -1,12 +1,15 @@
 // The programme, which is saved in the browser. Views change it only by the functions here.
 import locale
 import storage
+import extra/sortable
 import extra/undo
 import widgets/toasts
 import ./rules/days { Day }
 import ./rules/film { Details }
+import ./rules/names { Name }
 import ./rules/programme { Programme }
-import ./rules/screening { Screening }
+import ./rules/screening { Counting, Screening }
+import ./rules/section { Condition, Rule, Section }
 import ./sample
 
 pub var today = current_day()
@@ -98,4 +101,53 @@ pub fn remove_screening(film_id: Int, id: Int, event: Str) {
     programme => programme.change_film(film_id, film => film.screenings.retain(it => it.id != id))
   )
   offer_undo("Removed “{event}”.")
+}
+
+// Returns the new section's id.
+pub fn add_section() -> Int {
+  first = Condition { id: new_id(), rule: :premiere(:country, :anywhere) }
+  section = Section {
+    id: new_id(),
+    name: "New section",
+    counting: @festival.counting,
+    conditions: [first],
+  }
+
+  change(programme => programme.sections.push(section))
+  section.id
+}
+
+pub fn remove_section(id: Int, name: Str) {
+  change(programme => programme.sections.retain(section => section.id != id))
+  offer_undo("Removed “{name}”.")
+}
+
+pub fn move_section(move: sortable.Move<Int>) {
+  change(programme => move.apply(edit programme.sections, section => section.id))
+}
+
+pub fn rename_section(id: Int, name: Name) {
+  change(programme => programme.change_section(id, section => section.name = name))
+}
+
+pub fn set_counting(id: Int, counting: Counting) {
+  change(programme => programme.change_section(id, section => section.counting = counting))
+}
+
+pub fn add_condition(section_id: Int, rule: Rule) {
+  condition = Condition { id: new_id(), rule }
+  change(programme => programme.change_section(section_id, it => it.conditions.push(condition)))
+}
+
+pub fn set_rule(section_id: Int, id: Int, rule: Rule) {
+  change(programme => programme.set_rule(section_id, id, rule))
+}
+
+pub fn remove_condition(section_id: Int, id: Int) {
+  change(
+    programme => programme.change_section(
+      section_id,
+      section => section.conditions.retain(it => it.id != id),
+    )
+  )
 }

@@ -1,0 +1,2 @@
+select { width: auto; max-width: 100% }
+input { width: 5rem }
