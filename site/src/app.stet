@@ -6,6 +6,7 @@ import widgets/shortcuts { Command }
 import widgets/toasts
 import widgets/tooltips
 import ./state
+import ./views/festival_screen { FestivalScreen }
 import ./views/film_screen { FilmScreen }
 import ./views/overview { Overview }
 import ./views/sections_screen { SectionsScreen }
@@ -16,6 +17,7 @@ const config = site.Config { base: "./" }
 table Screen | label: Str {
   films      | "Films"
   sections   | "Sections"
+  festival   | "Festival"
 }
 
 live screen = Screen.from_name(router.query("screen") else "") else Screen.films
@@ -55,6 +57,7 @@ view CurrentScreen() {
     :films if router.query("film") is some(id) => <FilmScreen id={id.to_int()}/>
     :films => <Overview/>
     :sections => <SectionsScreen id={router.query("section")?.to_int()}/>
+    :festival => <FestivalScreen/>
   }
 }
 
@@ -65,6 +68,7 @@ view Navigation() {
         match target {
           :films => <Icon name={icons.film}/>
           :sections => <Icon name={icons.list_checks}/>
+          :festival => <Icon name={icons.map_pin}/>
         }
         {target.label}
       </a>

@@ -5,6 +5,7 @@ import extra/sortable
 import extra/undo
 import widgets/toasts
 import ./rules/days { Day }
+import ./rules/festival { Festival }
 import ./rules/film { Details }
 import ./rules/names { Name }
 import ./rules/programme { Programme }
@@ -150,4 +151,16 @@ pub fn remove_condition(section_id: Int, id: Int) {
       section => section.conditions.retain(it => it.id != id),
     )
   )
+}
+
+pub fn set_festival(changed: Festival) { change(programme => programme.festival = changed) }
+
+// The sections stay, since one edition's are a good start for the next.
+pub fn start_festival(started: Festival) {
+  change(programme => {
+    programme.festival = started
+    programme.films.clear()
+  })
+
+  offer_undo("Started “{started.name}”.")
 }

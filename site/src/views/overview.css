@@ -21,3 +21,5 @@ dl { display: flex; gap: 2.25rem; margin: 0 }
 dl div { display: flex; flex-direction: column-reverse; text-align: center }
 dt { color: inherit; font-size: .85rem }
 dd { margin: 0; font: 600 2.8rem / 1.1 var(--font-heading) }
+.sample { margin-top: .3rem }
+.sample a { color: #ecc877 }

@@ -1,5 +1,6 @@
 import icons { Icon }
 import router
+import ../sample
 import ../state
 import ../wording
 import ./concern_cards { AllConcerns }
@@ -43,6 +44,11 @@ view Marquee(rows: [FilmRow]) {
       </p>
       <h1>{festival.name}</h1>
       <p>"Which premiere can you promise, in which section, and until when?"</p>
+      if festival.name == sample.festival_name {
+        <p class="sample">
+          "This is an invented sample. " <a href="?screen=festival">"Set up your own festival"</a>
+        </p>
+      }
     </div>
     <dl>
       <div><dt>"Eligible"</dt><dd>"{rows.count(row => row.status == :eligible)}"</dd></div>

@@ -1,0 +1,65 @@
+import time
+import ../rules/days
+import ../rules/festival { Festival }
+import ../rules/territory { City, Country }
+import ../state
+import ./counting_switches { CountingSwitches }
+import ./entries { Mistake }
+import ./form_dialog { FormDialog }
+import ./territory_fields { CountryField }
+
+// Edits `current`, or sets up a new festival if that's none.
+pub view FestivalForm(current: Festival?, on.save: Festival, on.close) {
+  var name: Text = current?.name else ""
+  var country: Text = current?.host.country else ""
+  var city: Text = current?.host.name else ""
+  var first_date: time.Date? = current.map(it => days.date(it.opens))
+  var last_date: time.Date? = current.map(it => days.date(it.closes))
+  var counting = state.festival.counting
+  var problem: Text? = none
+
+  fn save() {
+    title = entries.name(@name, "Give the festival a name.")
+    host = City {
+      name: entries.name(@city, "Enter its city."),
+      country: Country.of(@country) else fail Mistake { message: "Choose its country." },
+    }
+
+    opens = entries.day(@first_date, "Enter its opening day.")
+    closes = entries.day(@last_date, "Enter its closing day.")
+    if closes < opens { fail Mistake { message: "It can't close before it opens." } }
+    if closes >= opens + festival.max_days {
+      fail Mistake { message: "It can't last more than a year." }
+    }
+
+    on.save(Festival { name: title, host, opens, closes, counting: @counting })
+    on.close()
+  }
+
+  <FormDialog
+    title={if current is none { "New festival" } else { "Festival details" }}
+    problem={@problem}
+    on.save={save() catch mistake { @problem = mistake.message }}
+    on.close={on.close()}
+  >
+    <label>"Name" <input autofocus value={edit @name}/></label>
+    <div class="fields">
+      <CountryField blank="Choose…" chosen={edit @country}/>
+      <label>"City" <input value={edit @city}/></label>
+    </div>
+    <div class="fields">
+      <label>"Opens" <input type="date" value={edit @first_date}/></label>
+      <label>"Closes" <input type="date" value={edit @last_date}/></label>
+    </div>
+    <CountingSwitches
+      legend="These count when a film is billed as a premiere"
+      counting={@counting}
+      on.change={@counting = value}
+    />
+    if current is none and not state.films.is_empty() {
+      <p class="alert warning">
+        "This removes the {state.films.size.with_noun("film", "films")} here now, and keeps the sections."
+      </p>
+    }
+  </FormDialog>
+}

@@ -1,0 +1,56 @@
+import test_tabs { css, open_tab }
+
+with test_tabs
+
+test "moving the festival to another city works every premiere out again" {
+  tab = open_tab("/?screen=festival")
+  tab.click("Edit festival")
+  tab.type("Country", "Spain")
+  tab.type("City", "Vigo")
+  tab.click("Unfinished cuts")
+  tab.click("Save")
+  expect tab.texts(css(".facts dd")) == [
+    "Vigo, Spain",
+    "Apr 30, 2027 to May 8, 2027",
+    "Every showing counts except private and unfinished ones.",
+  ]
+  tab.click("Films")
+  expect tab.count(css(".billing"), showing: "World premiere") == 2
+  expect tab.count(css(".billing"), showing: "Spain premiere") == 5
+  expect tab.texts(css(".marquee dd")) == ["8", "0", "0"]
+}
+
+test "a new festival is checked, and starts with no films and the same sections" {
+  tab = open_tab("/")
+  tab.click("Set up your own festival")
+  tab.click("Start a new festival")
+  expect tab.is_visible("This removes the 8 films here now, and keeps the sections.")
+  for (problem, field, entry) in [
+    ("Give the festival a name.", "Name", "Harbour Days"),
+    ("Enter its city.", "City", "Sydney"),
+    ("Choose its country.", "Country", "Australia"),
+    ("Enter its opening day.", "Opens", "2027-06-10"),
+    ("Enter its closing day.", "Closes", "2027-06-09"),
+    ("It can't close before it opens.", "Closes", "2028-06-10"),
+    ("It can't last more than a year.", "Closes", "2027-06-10"),
+  ] {
+    tab.click("Save")
+    expect tab.is_visible(problem)
+    tab.type(field, entry)
+  }
+
+  tab.click("Save")
+  expect tab.texts(css("h1")) == ["Harbour Days"] and not tab.is_visible("Set up your own festival")
+  expect tab.is_visible("No films yet. Add one to see which sections can take it.")
+  tab.click("Sections")
+  expect tab.count(css(".choice"), showing: "0 eligible") == 5
+}
+
+test "films that new dates leave outside the festival are pointed out" {
+  tab = open_tab("/?screen=festival")
+  tab.click("Edit festival")
+  tab.type("Closes", "2027-05-05")
+  tab.click("Save")
+  tab.click("Films")
+  expect tab.count(css(".proposed"), showing: "Outside the festival") == 2
+}
