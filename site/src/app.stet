@@ -2,6 +2,7 @@
 import icons { Icon }
 import router
 import site
+import widgets/dialog
 import widgets/shortcuts { Command }
 import widgets/toasts
 import widgets/tooltips
@@ -46,7 +47,15 @@ view Page() {
       <Navigation/>
       <UndoButtons/>
     </header>
-    <main class="flow"><CurrentScreen/></main>
+    <main class="flow">
+      if state.is_unreadable {
+        <p class="alert danger" role="alert">
+          "What this browser had saved couldn't be read, so this is the sample. If you have a backup, restore it under Festival."
+        </p>
+      }
+      <CurrentScreen/>
+    </main>
+    <dialog.ConfirmDialog/>
     <toasts.ToastList/>
     <tooltips.Tooltips/>
   </div>

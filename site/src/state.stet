@@ -8,7 +8,7 @@ import ./rules/days { Day }
 import ./rules/festival { Festival }
 import ./rules/film { Details }
 import ./rules/names { Name }
-import ./rules/programme { Programme }
+import ./rules/programme { Programme, read }
 import ./rules/screening { Counting, Screening }
 import ./rules/section { Condition, Rule, Section }
 import ./sample
@@ -20,9 +20,16 @@ var starting_sample = sample.as_of(current_day())
 
 var history = undo.History<Programme>.new(max_steps: 100)
 
-live store =
-  storage.slot("programme", @starting_sample, area: :unsent, on.outside_change: forget_history())
+live store = storage.slot(
+  "programme",
+  @starting_sample,
+  from_text: read,
+  area: :unsent,
+  on.outside_change: forget_history(),
+)
 
+pub live whole = @store.value
+pub live is_unreadable = @store.is_unreadable
 pub live festival = @store.value.festival
 pub live sections = @store.value.sections
 pub live films = @store.value.films
@@ -163,4 +170,9 @@ pub fn start_festival(started: Festival) {
   })
 
   offer_undo("Started “{started.name}”.")
+}
+
+pub fn replace_all(loaded: Programme) {
+  change(programme => programme = loaded)
+  offer_undo("Loaded “{loaded.festival.name}”.")
 }

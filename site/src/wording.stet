@@ -3,7 +3,7 @@ import locale
 import time { DayNumber }
 import ./rules/days
 import ./rules/film { Details }
-import ./rules/premiere { Deadline }
+import ./rules/premiere { Deadline, Standing }
 import ./rules/screening { Counting, Place, Screening }
 import ./rules/territory { Territory }
 
@@ -19,11 +19,19 @@ pub fn name_of(territory: Territory) -> Text {
 
 pub fn premiere_in(territory: Territory) -> Text { "{name_of(territory)} premiere" }
 
-pub fn latest_day(deadline: Deadline) -> Text {
+pub table standing(found: Standing) -> Str {
+  :holds    => "Holds"
+  :in_doubt => "In doubt"
+  :lost     => "Lost"
+}
+
+pub fn latest_day(deadline: Deadline) -> Text { latest_day_by(deadline, day) }
+
+pub fn latest_day_by(deadline: Deadline, write: fn(DayNumber) -> Text) -> Text {
   match deadline {
     :open => "No limit"
-    :until(last) => day(last)
-    :unknown(some(last)) => "{day(last)} at best"
+    :until(last) => write(last)
+    :unknown(some(last)) => "{write(last)} at best"
     :unknown(none) => "Unknown"
   }
 }

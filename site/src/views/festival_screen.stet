@@ -4,6 +4,7 @@ import ../rules/festival { Festival }
 import ../state
 import ../wording
 import ./festival_form { FestivalForm }
+import ./file_actions { FileActions }
 
 pub view FestivalScreen() {
   var is_editing = false
@@ -38,6 +39,7 @@ pub view FestivalScreen() {
       <dt class="eyebrow">"For billing"</dt><dd>{wording.what_counts(current.counting)}</dd>
     </div>
   </dl>
+  <FileActions/>
   if @is_editing {
     <FestivalForm
       key="edit"

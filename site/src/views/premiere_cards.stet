@@ -1,6 +1,6 @@
 import ../reasons
 import ../rules/film { Film }
-import ../rules/premiere { Premiere, Standing }
+import ../rules/premiere { Premiere }
 import ../rules/screening { Counting }
 import ../rules/territory { Level }
 import ../state
@@ -15,12 +15,6 @@ pub view PremiereCards(film: Film, counting: Counting) {
   </div>
 }
 
-table label_of(standing: Standing) -> Str {
-  :holds    => "Holds"
-  :in_doubt => "In doubt"
-  :lost     => "Lost"
-}
-
 view PremiereCard(film: Film, premiere: Premiere) {
   standing = premiere.standing(film.screenings, film.proposed)
 
@@ -29,7 +23,7 @@ view PremiereCard(film: Film, premiere: Premiere) {
       <Laurel/>
       <div>
         <h3>"{wording.name_of(premiere.territory)} " <span class="eyebrow">"premiere"</span></h3>
-        <span class="answer">{label_of(standing)}</span>
+        <span class="answer">{wording.standing(standing)}</span>
       </div>
       <Laurel is_right={true}/>
     </div>
