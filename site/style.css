@@ -18,6 +18,7 @@ h1 { font-size: 2.4rem; line-height: 1.1 }
 h2 { font-size: 1.45rem }
 h1, h2, h3 { font-family: var(--font-heading); overflow-wrap: anywhere }
 .brand { font-family: var(--font-heading); font-size: 1.25rem }
+.list small { white-space: normal }
 
 .eyebrow {
   font-size: .75rem;
@@ -58,7 +59,17 @@ h1, h2, h3 { font-family: var(--font-heading); overflow-wrap: anywhere }
 }
 
 .pin.unsure { border: 1.5px dashed var(--doubt); background: var(--card); color: var(--doubt) }
-.pin.uncounted { border: 1px solid var(--muted-foreground); background: var(--card); color: var(--muted-foreground) }
+
+.pin.uncounted {
+  border: 1px solid var(--muted-foreground);
+  background: var(--card);
+  color: var(--muted-foreground);
+}
 
 /* Fields that sit side by side where there's room. */
-.fields { display: grid; grid-template-columns: repeat(auto-fit, minmax(8.5rem, 1fr)); align-items: start; gap: 1rem }
+.fields {
+  display: grid;
+  grid-template-columns: repeat(auto-fit, minmax(8.5rem, 1fr));
+  align-items: start;
+  gap: 1rem;
+}

@@ -1,6 +1,11 @@
-.concerns { display: grid; grid-template-columns: repeat(auto-fit, minmax(min(19rem, 100%), 1fr)); gap: .75rem }
+.concerns {
+  display: grid;
+  grid-template-columns: repeat(auto-fit, minmax(min(19rem, 100%), 1fr));
+  gap: .75rem;
+}
 
 .concern {
+  display: block;
   position: relative;
   padding: .85rem 1rem;
   border: 1px solid color-mix(in srgb, var(--answer) 25%, transparent);
@@ -11,7 +16,7 @@
 
 .concern:has(a:hover) { border-color: var(--answer) }
 .eyebrow { display: flex; align-items: center; gap: .4rem; color: var(--answer) }
-h3, p { margin: .3rem 0 0 }
+h3, p { max-width: none; margin: .35rem 0 0 }
 h3 { font-size: 1.15rem }
 .more { align-self: start; justify-self: start }
 

@@ -1,6 +1,11 @@
 .picker { display: grid; gap: .5rem }
 .picker > p { margin: 0 }
-.tickets { display: grid; grid-template-columns: repeat(auto-fill, minmax(6.9rem, 1fr)); gap: .45rem }
+
+.tickets {
+  display: grid;
+  grid-template-columns: repeat(auto-fill, minmax(6.9rem, 1fr));
+  gap: .45rem;
+}
 
 .ticket {
   --paper: color-mix(in srgb, #e6c371 20%, var(--background));

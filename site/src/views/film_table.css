@@ -6,6 +6,7 @@ small { display: block; color: var(--muted-foreground); font-weight: normal }
 .wreath {
   --laurel-height: 1.7rem;
   display: inline-flex;
+  vertical-align: middle;
   align-items: center;
   gap: .15rem;
   color: var(--gold);

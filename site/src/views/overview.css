@@ -23,3 +23,4 @@ dt { color: inherit; font-size: .85rem }
 dd { margin: 0; font: 600 2.8rem / 1.1 var(--font-heading) }
 .sample { margin-top: .3rem }
 .sample a { color: #ecc877 }
+.eyebrow span { display: inline-block }

@@ -40,7 +40,8 @@ view Marquee(rows: [FilmRow]) {
   <div class="marquee">
     <div>
       <p class="eyebrow">
-        "{festival.host.name}, {festival.host.country} · {wording.day(festival.opens)} to {wording.day(festival.closes)}"
+        "{festival.host.name}, {festival.host.country} · "
+        <span>"{wording.day(festival.opens)} to {wording.day(festival.closes)}"</span>
       </p>
       <h1>{festival.name}</h1>
       <p>"Which premiere can you promise, in which section, and until when?"</p>

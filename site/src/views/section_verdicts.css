@@ -1,4 +1,9 @@
-.verdicts { display: grid; grid-template-columns: repeat(auto-fill, minmax(min(19rem, 100%), 1fr)); gap: 1rem }
+.verdicts {
+  display: grid;
+  grid-template-columns: repeat(auto-fill, minmax(min(19rem, 100%), 1fr));
+  gap: 1rem;
+}
+
 header { display: flex; align-items: baseline; justify-content: space-between; gap: .5rem }
 h3 { margin: 0; font-size: 1.15rem }
 .answer { flex: none }

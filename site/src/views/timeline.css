@@ -18,7 +18,10 @@ figure { --lane: 1.9rem; --names: 4.75rem; margin: 1.5rem 0 0 }
 .stretch { border-radius: 3px }
 .stretch.is-holds { background: light-dark(#e6c371, #b38c35) }
 .stretch.is-lost { background: color-mix(in srgb, var(--foreground) 8%, transparent) }
-.stretch.is-in_doubt { background: repeating-linear-gradient(135deg, #e0a040aa 0 3px, #e0a04018 3px 8px) }
+
+.stretch.is-in_doubt {
+  background: repeating-linear-gradient(135deg, #e0a040aa 0 3px, #e0a04018 3px 8px);
+}
 
 .mark { position: absolute; bottom: 0 }
 .mark .pin { position: absolute; z-index: 2; bottom: 100%; translate: -50% }
@@ -37,10 +40,21 @@ figure { --lane: 1.9rem; --names: 4.75rem; margin: 1.5rem 0 0 }
   translate: -50%;
 }
 
-.festival { border: 1px solid color-mix(in srgb, var(--primary-text) 45%, transparent); border-radius: 3px; background: #c8465a1c }
+.festival {
+  border: 1px solid color-mix(in srgb, var(--primary-text) 45%, transparent);
+  border-radius: 3px;
+  background: #c8465a1c;
+}
+
 .today { border-left: 1.5px dashed var(--muted-foreground) }
 .lanes > .festival, .lanes > .today { position: absolute; inset-block: -.15rem }
-.chosen { position: absolute; z-index: 1; inset-block: -.15rem -1.6rem; border-left: 2px solid var(--primary-text) }
+
+.chosen {
+  position: absolute;
+  z-index: 1;
+  inset-block: -.15rem -1.6rem;
+  border-left: 2px solid var(--primary-text);
+}
 
 .chosen span {
   position: absolute;
@@ -56,9 +70,27 @@ figure { --lane: 1.9rem; --names: 4.75rem; margin: 1.5rem 0 0 }
 }
 
 .months { height: 3rem; color: var(--muted-foreground); font-size: .72rem }
-.months span { position: absolute; padding: .35rem 0 0 .25rem; border-left: 1px solid var(--border); white-space: nowrap }
 
-figcaption { display: flex; flex-wrap: wrap; justify-content: center; gap: .25rem 1.1rem; color: var(--muted-foreground); font-size: .78rem }
+.months span {
+  position: absolute;
+  z-index: 2;
+  top: .4rem;
+  padding-left: .25rem;
+  background: var(--background);
+  line-height: 1.1;
+  border-left: 1px solid var(--border);
+  white-space: nowrap;
+}
+
+figcaption {
+  display: flex;
+  flex-wrap: wrap;
+  justify-content: center;
+  gap: .25rem 1.1rem;
+  color: var(--muted-foreground);
+  font-size: .78rem;
+}
+
 figcaption span { display: inline-flex; align-items: center; gap: .35rem }
 i { width: 1.1rem; height: .8rem; print-color-adjust: exact }
 i.today { width: 0 }
