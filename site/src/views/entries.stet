@@ -16,3 +16,10 @@ pub fn day(entered: time.Date?, if_blank: Str) -> Day {
 pub fn optional_day(entered: time.Date?) -> Day? {
   days.of(try entered) else fail Mistake { message: "Check the year. It can't be before 1880." }
 }
+
+// To drop a territory that wasn't recognized could give a film a premiere that it doesn't have.
+pub fn refuse_strays(strays: [Text]) {
+  if strays.first() is some(stray) {
+    fail Mistake { message: "“{stray}” isn't in the list. Correct it, or remove it." }
+  }
+}

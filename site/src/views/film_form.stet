@@ -15,12 +15,14 @@ pub view FilmForm(film: Film?, on.save: Int, on.close) {
   var director = film?.details.director else ""
   var kind = film?.details.form else Form.fiction
   var countries: List<Country> = film?.details.countries else []
+  var strays = List<Text>()
   var minutes: Minutes? = film?.details.minutes
   var year: Year? = film?.details.year
   var proposed: time.Date? = days.date(film?.proposed else state.festival.opens)
   var problem: Text? = none
 
   fn save() {
+    entries.refuse_strays(@strays)
     details = Details {
       title: entries.name(@title, "Give the film a title."),
       director: unicode.trim(@director),
@@ -56,7 +58,12 @@ pub view FilmForm(film: Film?, on.save: Int, on.close) {
       <label>"Minutes" <input inputmode="numeric" value={edit @minutes}/></label>
       <label>"Year completed" <input inputmode="numeric" value={edit @year}/></label>
     </div>
-    <CountriesField id="made-in" label="Countries of production" chosen={edit @countries}/>
+    <CountriesField
+      id="made-in"
+      label="Countries of production"
+      chosen={edit @countries}
+      strays={edit @strays}
+    />
     <small class="muted">
       "Leave out what you don't know. The film goes for review if a section depends on it."
     </small>

@@ -18,6 +18,7 @@ pub data PlaceEntry {
   city: Text = "",
   reached: List<Territory> = [],
   blocked: List<Country> = [],
+  strays: List<Text> = [],
 }
 
 pub fn of(place: Place) -> PlaceEntry {
@@ -31,6 +32,7 @@ pub fn of(place: Place) -> PlaceEntry {
 }
 
 pub fn PlaceEntry.place(self) -> Place {
+  if @kind != :venue { entries.refuse_strays(@strays) }
   match @kind {
     :venue => :venue(@venue())
     :online_in => :online_in(Reached.of(@reached)

@@ -25,6 +25,7 @@ pub view PlaceFields(edit entry: PlaceEntry) {
       id="reached"
       label="Territories reached"
       chosen={@entry.reached}
+      strays={edit @entry.strays}
       offered={
         territory.of_countries(territory.countries) + @cities.map(city => Territory.city(city))
       }
@@ -34,6 +35,7 @@ pub view PlaceFields(edit entry: PlaceEntry) {
       id="blocked"
       label="Blocked in, if anywhere"
       chosen={edit @entry.blocked}
+      strays={edit @entry.strays}
     />
   }
 }

@@ -100,3 +100,19 @@ test "removing a booking gives the premiere back, and a double click removes onl
   tab.click("Undo that")
   expect standings(tab) == ["Lost", "Holds", "Holds"]
 }
+
+test "a territory that's typed but not picked is kept, and one that's unknown stops the form" {
+  tab = open_tab("/?film=1")
+  begin(tab, "2027-01-10")
+  tab.type("Where", "Online, in some territories")
+  tab.paste("Territories reached", "spain, Benelux, SPAIN,")
+  tab.click("Save")
+  expect tab.is_visible("“Benelux” isn't in the list. Correct it, or remove it.")
+  tab.click("Remove: Benelux")
+  tab.type("Territories reached", "Iberia")
+  tab.click("Save")
+  tab.click("Remove: Iberia")
+  tab.type("Territories reached", "portugal")
+  tab.click("Save")
+  expect tab.is_visible("Shown Jan 10, 2027 · Online in Spain and Portugal")
+}

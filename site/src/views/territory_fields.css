@@ -1,1 +1,1 @@
-.field { display: grid; gap: .35rem }
+.field { position: relative; display: grid; gap: .35rem }

@@ -1,14 +1,17 @@
 import text_search
 import widgets/combobox { Option }
+import ../rules/names
 import ../rules/territory { Country, Territory }
 import ../wording
 
-// A field that takes several territories, which are found by typing.
+// A field that takes several territories, which are picked, typed or pasted. `strays` has the
+// entries that name no territory, for the form to refuse.
 pub view TerritoriesField(
   id: HtmlName,
   label: Str,
   chosen: [Territory],
   offered: [Territory],
+  edit strays: List<Text>,
   on.change: List<Territory>,
 ) {
   var search = ""
@@ -20,14 +23,24 @@ pub view TerritoriesField(
 
   fn choose(options: [Option]) {
     known = chosen + offered
-    on.change(options.filter_map(option => known.first_where(it => option_for(it) == option)))
+    var found = List<Territory>()
+    @strays.clear()
+    for option in options {
+      match named(option.label, known) {
+        some(territory) => if not found.has(territory) { found.push(territory) }
+        none => @strays.push(option.label)
+      }
+    }
+
+    on.change(found)
   }
 
   <div class="field">
     <label for={id}>{label}</label>
     <combobox.MultiSelect
       id={id}
-      chosen={chosen.map(option_for)}
+      allows_custom={true}
+      chosen={chosen.map(option_for) + @strays.map(stray => Option { value: stray, label: stray })}
       options={@matches}
       on.search={@search = value}
       on.change={choose(value)}
@@ -35,17 +48,28 @@ pub view TerritoriesField(
   </div>
 }
 
+fn named(name: Str, among: [Territory]) -> Territory? {
+  key = names.key(name)
+  among.first_where(territory => names.key(wording.full_name_of(territory)) == key)
+}
+
 fn option_for(territory: Territory) -> Option {
   name = wording.full_name_of(territory)
   Option { value: name, label: name }
 }
 
-pub view CountriesField(id: HtmlName, label: Str, edit chosen: List<Country>) {
+pub view CountriesField(
+  id: HtmlName,
+  label: Str,
+  edit chosen: List<Country>,
+  edit strays: List<Text>,
+) {
   <TerritoriesField
     id={id}
     label={label}
     chosen={territory.of_countries(@chosen)}
     offered={territory.of_countries(territory.countries)}
+    strays={edit @strays}
     on.change={@chosen = value.filter_map(it => it.country_of())}
   />
 }
