@@ -3,10 +3,11 @@ import ./assessment
 import ./days { Day }
 import ./festival { Festival }
 import ./film { Film }
+import ./names { Name }
 import ./premiere { Premiere }
 import ./screening { Screening }
 import ./section { Rule, Section }
-import ./territory { Level, Territory }
+import ./territory { Level }
 
 pub table Fact | label: Str {
   minutes      | "running time"
@@ -14,10 +15,14 @@ pub table Fact | label: Str {
   countries    | "country of production"
 }
 
-// `premiere` is the territory of the widest premiere that the screening threatens.
+// A premiere that's worth keeping. `section` names the one that asks for it, or is none if it's the
+// festival's billing.
+pub data Stake { premiere: Premiere, section: Name? }
+
+// The stake is the widest premiere that the screening threatens.
 pub type Concern =
-  | clash(booking: Screening, premiere: Territory)
-  | vague(screening: Screening, premiere: Territory)
+  | clash(booking: Screening, stake: Stake)
+  | vague(screening: Screening, stake: Stake)
   | missing(Fact)
 
 pub fn find(film: Film, festival: Festival, sections: [Section], today: Day) -> List<Concern> {
@@ -29,22 +34,22 @@ pub fn find(film: Film, festival: Festival, sections: [Section], today: Day) -> 
 fn clashes(film: Film, festival: Festival, sections: [Section], today: Day) -> List<Concern> {
   // A section that's lost only through bookings can be won back, so it's still at stake.
   unbooked = Film { ..film, screenings: film.screenings.filter(other => other.is_past(today)) }
-  premieres = at_stake(unbooked, festival, sections)
+  stakes = at_stake(unbooked, festival, sections)
   film.screenings.filter_map(booking => {
-    spoiled = try premieres.first_where(
-      it => it.clashes(film.screenings, film.proposed, today).has(booking)
+    spoiled = try stakes.first_where(
+      it => it.premiere.clashes(film.screenings, film.proposed, today).has(booking)
     )
-    Concern.clash(booking, spoiled.territory)
+    Concern.clash(booking, spoiled)
   })
 }
 
 fn vague_screenings(film: Film, festival: Festival, sections: [Section]) -> List<Concern> {
   doubtful = at_stake(film, festival, sections)
-    .filter(premiere => premiere.standing(film.screenings, film.proposed) == :in_doubt)
+    .filter(stake => stake.premiere.standing(film.screenings, film.proposed) == :in_doubt)
   film.screenings.filter_map(screening => {
     threatened =
-      try doubtful.first_where(it => it.effect_of(screening, film.proposed) == :may_spoil)
-    Concern.vague(screening, threatened.territory)
+      try doubtful.first_where(it => it.premiere.effect_of(screening, film.proposed) == :may_spoil)
+    Concern.vague(screening, threatened)
   })
 }
 
@@ -77,19 +82,20 @@ fn fact_needed(rule: Rule, film: Film, festival: Festival) -> Fact? {
 
 // Returns the premieres that the film is billed by, and those that a section which could still take
 // it asks for. The widest come first.
-fn at_stake(film: Film, festival: Festival, sections: [Section]) -> List<Premiere> {
+fn at_stake(film: Film, festival: Festival, sections: [Section]) -> List<Stake> {
   open = sections.filter(section => section.verdict(film, festival) != :unmet)
-  var premieres = List<Premiere>()
+  var stakes = List<Stake>()
   for level in Level.all {
-    premieres.push(assessment.billed(festival, level))
+    stakes.push(Stake { premiere: assessment.billed(festival, level), section: none })
     for section in open {
       if asks_for(section, level, film, festival) {
-        premieres.push(festival.premiere(level, section.counting))
+        premiere = festival.premiere(level, section.counting)
+        stakes.push(Stake { premiere, section: section.name })
       }
     }
   }
 
-  premieres
+  stakes
 }
 
 fn asks_for(section: Section, level: Level, film: Film, festival: Festival) -> Bool {

@@ -5,11 +5,15 @@ import ./screening { Counting, Place }
 const today = 20
 const everything = Counting { private: true, unfinished: true, online: true }
 
+fn billing(level: Level) -> Stake {
+  Stake { premiere: in_porto.premiere(level, in_porto.counting), section: none }
+}
+
 test "a booking is named with the widest premiere that moving it could save" {
   booking = shown_in(lisbon, 52)
-  expect find(film_with([booking]), in_porto, [], today) == [:clash(booking, :world)]
+  expect find(film_with([booking]), in_porto, [], today) == [:clash(booking, billing(:world))]
   expect find(film_with([booking, shown_in(paris, 10)]), in_porto, [], today)
-    == [:clash(booking, :country("Portugal"))]
+    == [:clash(booking, billing(:country))]
   expect find(film_with([booking, shown_in(lisbon, 10)]), in_porto, [], today).is_empty()
   expect find(film_with([shown_in(lisbon, 56)]), in_porto, [], today).is_empty()
 }
@@ -19,7 +23,12 @@ test "a private booking clashes only with a section that counts it and could tak
   strict = section_with([:premiere(:world, :anywhere)], counting: everything)
   shorts = section_with([:premiere(:world, :anywhere), :at_most(30)], counting: everything)
   home = section_with([:premiere(:world, :home)], counting: everything)
-  expect find(film_with([booking]), in_porto, [strict], today) == [:clash(booking, :world)]
+  expect find(film_with([booking]), in_porto, [strict], today) == [
+    :clash(booking, Stake {
+      premiere: in_porto.premiere(:world, everything),
+      section: strict.name,
+    }),
+  ]
   expect find(film_with([booking]), in_porto, [shorts, home], today).is_empty()
 }
 

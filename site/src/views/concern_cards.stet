@@ -1,6 +1,6 @@
 // The bookings to move and the facts to find, for one film or for them all.
 import icons { Icon }
-import ../rules/concerns { Concern }
+import ../rules/concerns { Concern, Stake }
 import ../rules/film { Film }
 import ../rules/screening { Screening }
 import ../state
@@ -60,13 +60,19 @@ view ConcernCard(film: Film, concern: Concern, names_film: Bool = false) {
 
 fn explain(concern: Concern, film: Film) -> Text {
   match concern {
-    :clash(booking, premiere) => "{wording.summary(booking)} would spoil the {wording.premiere_in(premiere)}. {way_round(booking, film)}"
-    :vague(screening, premiere) => {
+    :clash(booking, stake) =>
+      "{wording.summary(booking)} would spoil {name_of(stake)}. {way_round(booking, film)}"
+    :vague(screening, stake) => {
       wanted = if screening.day is none { "date" } else { "city" }
-      "{wording.summary(screening)} may spoil the {wording.premiere_in(premiere)}. Find its {wanted}."
+      "{wording.summary(screening)} may spoil {name_of(stake)}. Find its {wanted}."
     }
     :missing(fact) => "A section depends on the film's {fact.label}, which isn't known."
   }
+}
+
+fn name_of(stake: Stake) -> Text {
+  name = "the {wording.premiere_in(stake.premiere.territory)}"
+  if stake.section is some(section) { "{name} that {section} asks for" } else { name }
 }
 
 fn way_round(booking: Screening, film: Film) -> Text {

@@ -31,3 +31,15 @@ test "a long list of things to chase is folded" {
   tab.click("Show all 6 things to chase")
   expect tab.count(css(".concern")) == 6
 }
+
+test "a screening that only one section counts is explained by that section" {
+  tab = open_tab("/?screen=sections")
+  tab.click("Private showings")
+  tab.visit("/?film=1")
+  tab.click("Edit Cast and crew night")
+  tab.type(css("input[type=date]"), "")
+  tab.click("Save")
+  expect tab.texts(css(".concern p")) == [
+    "Cast and crew night (Lisbon, Portugal; undated) may spoil the World premiere that Main Competition asks for. Find its date.",
+  ]
+}
