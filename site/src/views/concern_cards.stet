@@ -12,12 +12,19 @@ fn concerns_of(film: Film) -> List<Concern> {
   concerns.find(film, state.festival, state.sections, state.today)
 }
 
-pub view FilmConcerns(film: Film) {
+pub view FilmConcerns(film: Film, on.edit: Screening) {
   found = concerns_of(film)
 
   if found.is_empty() { return }
   <div class="concerns">
-    for index, concern in found key index { <ConcernCard film={film} concern={concern}/> }
+    for index, concern in found key index {
+      <ConcernCard concern={concern}>
+        <p>{explain(concern, film)}</p>
+        if concern is :clash(screening, _) | :vague(screening, _) {
+          <button class="link" on.click={on.edit(screening)}>"Update this screening"</button>
+        }
+      </ConcernCard>
+    }
   </div>
 }
 
@@ -30,7 +37,10 @@ pub view AllConcerns() {
   if @found.is_empty() { return }
   <div class="concerns">
     for index, (film, concern) in @found if @shows_all or index < shown_at_first key index {
-      <ConcernCard film={film} concern={concern} names_film={true}/>
+      <ConcernCard concern={concern}>
+        <h3><a href="?film={film.id}">{film.details.title}</a></h3>
+        <p>{explain(concern, film)}</p>
+      </ConcernCard>
     }
   </div>
   if @found.size > shown_at_first {
@@ -40,7 +50,7 @@ pub view AllConcerns() {
   }
 }
 
-view ConcernCard(film: Film, concern: Concern, names_film: Bool = false) {
+view ConcernCard(concern: Concern, children: view()) {
   is_clash = concern is :clash(_, _)
 
   <article class="concern" class.is-spoils={is_clash} class.is-review={not is_clash}>
@@ -51,10 +61,7 @@ view ConcernCard(film: Film, concern: Concern, names_film: Bool = false) {
         <Icon name={icons.circle_question_mark}/>"To review"
       }
     </div>
-    if names_film {
-      <h3><a href="?film={film.id}">{film.details.title}</a></h3>
-    }
-    <p>{explain(concern, film)}</p>
+    children()
   </article>
 }
 

@@ -43,3 +43,12 @@ test "a screening that only one section counts is explained by that section" {
     "Cast and crew night (Lisbon, Portugal; undated) may spoil the World premiere that Main Competition asks for. Find its date.",
   ]
 }
+
+test "a clash leads to its booking, and goes when that's moved" {
+  tab = open_tab("/?film=2")
+  tab.click("Update this screening")
+  expect tab.value("Event or platform") == "Nordic Frames"
+  tab.type(css("input[type=date]"), "2027-05-06")
+  tab.click("Save")
+  expect tab.count(css(".concern")) == 0
+}

@@ -3,12 +3,14 @@ import locale
 import router
 import ../rules/assessment
 import ../rules/film { Film }
+import ../rules/screening { Counting, Screening }
 import ../state
 import ../wording
 import ./concern_cards { FilmConcerns }
 import ./day_picker { DayPicker }
 import ./film_form { FilmForm }
 import ./premiere_cards { PremiereCards }
+import ./screening_form { ScreeningForm }
 import ./screening_list { ScreeningList }
 import ./section_verdicts { SectionVerdicts }
 import ./territory_tree { TerritoryTree }
@@ -27,33 +29,37 @@ pub view FilmScreen(id: Int?) {
 }
 
 view FilmDetail(film: Film) {
+  var editing: Screening? = none
+
   // The section whose way of counting is shown, or none for the festival's own.
   var section_id: Int? = none
   live section = state.sections.first_where(it => @section_id == it.id)
   live counting = @section?.counting else state.festival.counting
 
+  fn add_screening() {
+    @editing = Screening { id: state.new_id(), day: none, place: :venue(:world) }
+  }
+
   <title>"{film.details.title} · First Showing"</title>
   <FilmHeader film={film}/>
+  if film.screenings.is_empty() { <NoHistory on.add={add_screening()}/> }
   <DayPicker film={film}/>
-  <FilmConcerns film={film}/>
-  <section>
-    <header>
-      <hgroup>
-        <h2>"Premieres on {wording.day(film.proposed)}"</h2>
-        <p>{wording.what_counts(@counting)}</p>
-      </hgroup>
-      <select aria-label="Count showings as" value={@section?.id} on.change={@section_id = value}>
-        <option value="">"As the festival counts"</option>
-        for choice in state.sections {
-          <option value="{choice.id}">"As {choice.name} counts"</option>
-        }
-      </select>
-    </header>
-    <PremiereCards film={film} counting={@counting}/>
-    <Timeline film={film} counting={@counting}/>
-  </section>
+  <FilmConcerns film={film} on.edit={@editing = value}/>
+  <Premieres
+    film={film}
+    counting={@counting}
+    section_id={@section?.id}
+    on.choose={@section_id = value}
+  />
   <div class="columns">
-    <section class="wide"><ScreeningList film={film} counting={@counting}/></section>
+    <section class="wide">
+      <ScreeningList
+        film={film}
+        counting={@counting}
+        on.add={add_screening()}
+        on.edit={@editing = value}
+      />
+    </section>
     <section>
       <header>
         <hgroup><h2>"Territories"</h2><p>"The screenings that count in each."</p></hgroup>
@@ -62,6 +68,42 @@ view FilmDetail(film: Film) {
     </section>
   </div>
   <SectionVerdicts film={film}/>
+  if @editing is some(screening) {
+    <ScreeningForm
+      key={screening.id}
+      film_id={film.id}
+      screening={screening}
+      on.close={@editing = none}
+    />
+  }
+}
+
+view NoHistory(on.add) {
+  <div class="alert warning">
+    <p>
+      "All of this assumes that the film hasn't been shown or booked anywhere else. "
+      <button class="link" on.click={on.add()}>"Add its first screening"</button>
+    </p>
+  </div>
+}
+
+view Premieres(film: Film, counting: Counting, section_id: Int?, on.choose: Int?) {
+  <section>
+    <header>
+      <hgroup>
+        <h2>"Premieres on {wording.day(film.proposed)}"</h2>
+        <p>{wording.what_counts(counting)}</p>
+      </hgroup>
+      <select aria-label="Count showings as" value={section_id} on.change={on.choose(value)}>
+        <option value="">"As the festival counts"</option>
+        for choice in state.sections {
+          <option value="{choice.id}">"As {choice.name} counts"</option>
+        }
+      </select>
+    </header>
+    <PremiereCards film={film} counting={counting}/>
+    <Timeline film={film} counting={counting}/>
+  </section>
 }
 
 view FilmHeader(film: Film) {

@@ -77,3 +77,15 @@ test "each territory shows the screenings that count in it" {
     "World 1 2 3", "Portugal 3", "Porto none", "Braga 3", "Ireland 1 2", "Galway 1 2", "Spain none",
   ]
 }
+
+test "a film with no history asks for it, and a first screening appears in the tree" {
+  tab = open_tab("/?film=6")
+  tab.click("Remove Rough Cut Lab")
+  tab.click("Add its first screening")
+  tab.type("Country", "Peru")
+  tab.type("City", "Lima")
+  tab.click("Save")
+  expect not tab.is_visible("Add its first screening")
+  expect tab.texts(css(".territory"))
+    == ["World 1", "Portugal none", "Porto none", "Peru 1", "Lima 1"]
+}

@@ -5,21 +5,14 @@ import ../rules/screening { Counting, Screening }
 import ../rules/territory { Level }
 import ../state
 import ../wording
-import ./screening_form { ScreeningForm }
 
-pub view ScreeningList(film: Film, counting: Counting) {
-  var editing: Screening? = none
-
-  fn add() {
-    @editing = Screening { id: state.new_id(), day: none, place: :venue(:world) }
-  }
-
+pub view ScreeningList(film: Film, counting: Counting, on.add, on.edit: Screening) {
   <header>
     <hgroup><h2>"Screenings"</h2><p>"Every showing but the festival's own."</p></hgroup>
-    <button class="primary" on.click={add()}><Icon name={icons.plus}/>"Add screening"</button>
+    <button class="primary" on.click={on.add()}><Icon name={icons.plus}/>"Add screening"</button>
   </header>
   if film.screenings.is_empty() {
-    <p class="empty">"No screenings are on record. Add every other showing, past or booked."</p>
+    <p class="empty">"No screenings are on record."</p>
   }
   <ul tabindex="-1" aria-label="Screenings">
     for index, screening in film.history() {
@@ -33,18 +26,10 @@ pub view ScreeningList(film: Film, counting: Counting) {
         </span>
         <Description screening={screening}/>
         <Effects screening={screening} film={film} counting={counting}/>
-        <RowButtons film_id={film.id} screening={screening} on.edit={@editing = screening}/>
+        <RowButtons film_id={film.id} screening={screening} on.edit={on.edit(screening)}/>
       </li>
     }
   </ul>
-  if @editing is some(screening) {
-    <ScreeningForm
-      key={screening.id}
-      film_id={film.id}
-      screening={screening}
-      on.close={@editing = none}
-    />
-  }
 }
 
 view RowButtons(film_id: Int, screening: Screening, on.edit) {
