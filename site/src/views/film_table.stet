@@ -1,8 +1,11 @@
 import locale
-import extra/data_table { DataTable, FilterOption, column }
+import extra/data_table { DataTable, FilterOption, Query, column }
 import ../rules/assessment { Status }
 import ./film_rows { FilmRow }
 import ./laurel { Laurel }
+
+// This outlasts the view, so the list is as it was left after a visit to a film.
+var query = Query {}
 
 pub view FilmTable(rows: List<FilmRow>) {
   live statuses = Status.all.map(status => FilterOption { value: status.name, label: status.label })
@@ -14,7 +17,7 @@ pub view FilmTable(rows: List<FilmRow>) {
     column("eligible", "Eligible sections", sortable: false, cell_class: "wrap"),
     column("status", "Status", options: @statuses),
   ]
-  live table = data_table.table(rows, row => "{row.id}", @columns, default_sort: "proposed")
+  live table = data_table.table(rows, row => "{row.id}", @columns, query: @query, default_sort: "proposed", on.query: @query = value)
 
   <DataTable
     table={@table}

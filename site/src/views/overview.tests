@@ -1,5 +1,7 @@
 // A test's clock starts on March 1, 2027, so the sample festival runs from April 30 to May 8.
-import test_tabs { css, open_tab }
+import json
+import test_tabs { css, open_tab, wait }
+import ../rules/film { Film }
 
 with test_tabs
 
@@ -46,4 +48,27 @@ test "each film is listed with its premiere, that premiere's latest day and its 
     "Eligible",
   ]
   expect tab.texts(css(".marquee dl div")) == ["Eligible 6", "To review 1", "No section 1"]
+}
+
+test "a search finds a section's films, and is kept while one of them is looked at" {
+  tab = open_tab("/")
+  tab.type(css("input[type=search]"), "main competition")
+  wait(1s)
+  tab.click("Marrow")
+  tab.back()
+  expect tab.texts(css("tbody .title")) == ["The Salt Cartographer", "Marrow"]
+}
+
+test "a programme of 800 films is counted, and one of them can be changed" {
+  set_time_limit(120s)
+  var large = sample.as_of(20_878)
+  eight = copy large.films
+  large.films = List.filled_by(800, id => Film { ..eight[id % 8], id })
+  tab = open_tab("/")
+  tab.store(:unsent, "programme", json.encode(large))
+  expect tab.texts(css(".marquee dd")) == ["600", "100", "100"]
+  tab.visit("/?film=2")
+  tab.click("Remove Campus film club")
+  tab.click("All films")
+  expect tab.texts(css(".marquee dd")) == ["601", "99", "100"]
 }
