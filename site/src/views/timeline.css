@@ -1,4 +1,4 @@
-figure { --lane: 1.9rem; --names: 4.75rem; margin: 1.5rem 0 0 }
+figure { --lane: 1.9rem; --names: 5.75rem; margin: 1.5rem 0 0 }
 .timeline { padding-inline: var(--names) 1.25rem; overflow: clip; print-color-adjust: exact }
 .pins, .lanes, .lane, .months { position: relative }
 .lane { height: var(--lane) }
@@ -7,12 +7,15 @@ figure { --lane: 1.9rem; --names: 4.75rem; margin: 1.5rem 0 0 }
 .name {
   position: absolute;
   right: 100%;
+  display: grid;
+  align-content: safe center;
   width: var(--names);
+  height: 100%;
   overflow: hidden;
   font-weight: 600;
-  line-height: var(--lane);
-  text-overflow: ellipsis;
-  white-space: nowrap;
+  font-size: .8rem;
+  line-height: 1.1;
+  overflow-wrap: anywhere;
 }
 
 .stretch { border-radius: 3px }
@@ -96,8 +99,8 @@ i { width: 1.1rem; height: .8rem; print-color-adjust: exact }
 i.today { width: 0 }
 
 @media (max-width: 40rem) {
-  figure { --names: 4rem }
-  .months span:nth-child(even) { display: none }
+  figure { --names: 4.25rem }
+  .months span:is(:nth-child(even), :last-child:not(:first-child)) { display: none }
 }
 
 @media (prefers-reduced-motion: no-preference) {

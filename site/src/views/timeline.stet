@@ -13,6 +13,9 @@ import ./timeline_layout { Span }
 // This is a pin's width on a phone, in percent.
 const pin_clearance = 7.0
 
+// A month's name that began further right than this would be cut off.
+const last_label = 95.0
+
 pub view Timeline(film: Film, counting: Counting) {
   live premieres = Level.all.map(level => state.festival.premiere(level, counting))
   live span = timeline_layout.span_around(
@@ -51,6 +54,9 @@ pub view Timeline(film: Film, counting: Counting) {
       <span><i class="stretch is-lost"></i>"Lost"</span>
       <span><i class="festival"></i>"Festival"</span>
       <span><i class="today"></i>"Today"</span>
+      if film.screenings.any(it => it.day is some(day) and not @span.has(day)) {
+        <span>"A square pin is further off than the line reaches."</span>
+      }
     </figcaption>
   </figure>
 }
@@ -102,7 +108,7 @@ view Pins(span: Span, history: [Screening], premieres: [Premiere]) {
 
 view Months(span: Span) {
   <div class="months">
-    for day in span.ticks() {
+    for day in span.ticks() if span.at(day) < last_label {
       date = days.date(day)
       <span style.left="{span.at(day)}%">
         "{locale.date(date, style: :short_month)} {date.year}"
