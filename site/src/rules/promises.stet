@@ -1,4 +1,5 @@
 // What must never happen to an audience or a film-maker, stated apart from how the rules decide.
+import ./assessment { assess }
 import ./days { Day }
 import ./festival { Festival }
 import ./film { Film }
@@ -81,4 +82,22 @@ pub proof fn an_eligible_film_has_its_premiere(
 
   claim festival.premiere(level, section.counting).standing(film.screenings, film.proposed)
     == :holds
+}
+
+// No audience is promised a premiere that a counted screening has taken, or may have.
+pub proof fn no_film_is_billed_above_its_history(
+  film: Film,
+  festival: Festival,
+  sections: List<Section>,
+  seen: Screening,
+  city: City,
+) {
+  require film.screenings.has(seen) and festival.counting.counts(seen)
+  require seen.place == :venue(:city(city))
+  require if seen.day is some(day) { day <= film.proposed }
+
+  spec billing = assess(film, festival, sections).billing
+  claim billing != :world
+  claim if city.country == festival.host.country { billing != :country }
+  claim if city == festival.host { billing is none }
 }

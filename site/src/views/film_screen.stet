@@ -136,6 +136,8 @@ view FilmButtons(film: Film) {
   <div class="row">
     <button on.click={@is_editing = true}><Icon name={icons.pencil}/>"Edit film"</button>
     <button class="ghost" on.click={remove()}><Icon name={icons.trash}/>"Remove film"</button>
-    if @is_editing { <FilmForm film={film} on.close={@is_editing = false}/> }
+    if @is_editing {
+      <FilmForm key={film.id} film={copy film} on.close={@is_editing = false}/>
+    }
   </div>
 }

@@ -17,7 +17,14 @@ pub view FilmTable(rows: List<FilmRow>) {
     column("eligible", "Eligible sections", sortable: false, cell_class: "wrap"),
     column("status", "Status", options: @statuses),
   ]
-  live table = data_table.table(rows, row => "{row.id}", @columns, query: @query, default_sort: "proposed", on.query: @query = value)
+  live table = data_table.table(
+    rows,
+    row => "{row.id}",
+    @columns,
+    query: @query,
+    default_sort: "proposed",
+    on.query: @query = value,
+  )
 
   <DataTable
     table={@table}
