@@ -43,3 +43,8 @@ test "two tabs keep each other's changes, and neither can undo the other's" {
   second.visit("/?film=2")
   expect chosen(second) == ["Sat May 1"]
 }
+
+test "a ticket promises no premiere or section that's in doubt" {
+  tab = open_tab("/?film=3")
+  expect tab.texts(css(".ticket"))[0] == "Fri Apr 30 Porto premiere 1 section"
+}

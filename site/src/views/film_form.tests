@@ -70,3 +70,19 @@ test "a toast goes once there's a later change, which it would otherwise undo" {
   tab.click(css(".ticket", showing: "May 1"))
   expect not tab.is_visible("Undo that")
 }
+
+test "each changed fact is shown, and judged" {
+  tab = open_tab("/?film=1")
+  tab.click("Edit film")
+  tab.type("Director", "Rui Sá")
+  tab.type("Minutes", "59")
+  tab.type("Year completed", "2025")
+  tab.click("Save")
+  expect tab.is_visible("Rui Sá · Fiction · 59 min")
+  expect tab.texts(css(".verdict:nth-child(2) li")) == [
+    "World premiere It holds until May 19, 2027.",
+    "At least 60 min It runs 59 min.",
+    "Completed in 2026 or later It was completed in 2025.",
+  ]
+  expect tab.texts(css(".outcome")) == ["Eligible It can play in Home Ground."]
+}

@@ -116,3 +116,12 @@ test "a territory that's typed but not picked is kept, and one that's unknown st
   tab.click("Save")
   expect tab.is_visible("Shown Jan 10, 2027 · Online in Spain and Portugal")
 }
+
+test "a release keeps its territories when its date is changed" {
+  tab = open_tab("/?film=5")
+  tab.click("Edit Catch-up TV")
+  tab.type(css("input[type=date]"), "2027-05-04")
+  tab.click("Save")
+  expect tab.is_visible("Booked for May 4, 2027 · Online in Portugal")
+  expect standings(tab) == ["Lost", "Lost", "Lost"]
+}

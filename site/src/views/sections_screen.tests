@@ -98,3 +98,10 @@ test "sections can be put in order and removed" {
   expect tab.texts(css(".choice strong"))
     == ["Home Ground", "Main Competition", "Short Cuts", "Panorama"]
 }
+
+test "a section can be kept for films from abroad" {
+  tab = open_tab("/?screen=sections&section=2")
+  tab.click("Remove condition 2")
+  tab.type("Where it's made", "outside Portugal")
+  expect tab.texts(css(".candidate.is-unmet a")) == ["The Salt Cartographer", "The Last Ferryman"]
+}

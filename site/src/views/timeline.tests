@@ -25,3 +25,19 @@ test "the timeline draws each screening and each premiere's end on its day" {
     expect tab.texts(css(".lanes-{lanes} .pin")) == ["{lanes + 1}"]
   }
 }
+
+test "the festival's band covers its closing day too" {
+  tab = open_tab("/?film=2")
+  share = tab.bounding_box(css(".lanes .festival")).width / tab.bounding_box(css(".lanes")).width
+  expect (share * 191.0).round() == 9.0
+}
+
+test "the timeline, the tree and the list follow the chosen way of counting" {
+  tab = open_tab("/?film=4")
+  expect tab.count(css(".lane .is-lost")) == 3
+  expect tab.texts(css(".territory"))[..2] == ["World 1 2", "Portugal 2"]
+  tab.type("Count showings as", "As Short Cuts counts")
+  expect tab.count(css(".lane .is-lost")) == 1
+  expect tab.texts(css(".territory"))[..2] == ["World 1", "Portugal none"]
+  expect tab.texts(css(".effects")) == ["Spoils World", "Not counted"]
+}
