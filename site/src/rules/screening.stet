@@ -25,7 +25,11 @@ pub data Screening {
 pub fn Screening.is_online(self) -> Bool { @place is not :venue(_) }
 
 // One that's on today is still a booking.
-pub fn Screening.is_past(self, today: Day) -> Bool { @day is some(day) and day < today }
+pub fn Screening.is_past(self, today: Day) -> Bool {
+  claim result == ((@day else today) < today)
+
+  @day is some(day) and day < today
+}
 
 // A key that sorts screenings by day, with the undated ones last.
 pub fn Screening.order(self) -> (Bool, Int) { (@day is none, @day else 0) }
@@ -42,10 +46,10 @@ pub fn Counting.counts(self, screening: Screening) -> Bool {
     result
   }
 
-  claim if @private and @unfinished and @online { result }
-  claim if screening.is_private and not @private { not result }
-  claim if screening.is_unfinished and not @unfinished { not result }
-  claim if screening.place is :online_in(_) | :online_except(_) and not @online { not result }
+  spec is_switched_off = (screening.is_private and not @private)
+    or (screening.is_unfinished and not @unfinished)
+    or (screening.place is :online_in(_) | :online_except(_) and not @online)
+  claim result == not is_switched_off
 
   (@private or not screening.is_private)
     and (@unfinished or not screening.is_unfinished)
@@ -81,6 +85,20 @@ pub proof fn a_city_screening_counts_upward(city: City, other: City) {
   claim if other.country != city.country { place.presence_in(:country(other.country)) == :outside }
 }
 
+pub proof fn an_unknown_city_could_be_any_in_its_country(country: Country, city: City) {
+  spec place = Place.venue(:country(country))
+  spec is_there = city.country == country
+  claim place.presence_in(:city(city)) == if is_there { Presence.unknown } else { :outside }
+  claim place.presence_in(:country(city.country))
+    == if is_there { Presence.inside } else { :outside }
+  claim place.presence_in(:world) == :inside
+}
+
+pub proof fn an_unknown_place_could_be_anywhere(territory: Territory) {
+  claim Place.venue(:world).presence_in(territory)
+    == if territory == :world { Presence.inside } else { :unknown }
+}
+
 pub proof fn any_screening_counts_upward(place: Place, inner: Territory, outer: Territory) {
   require outer.contains(inner)
   claim if place.presence_in(inner) == :inside { place.presence_in(outer) == :inside }
@@ -93,6 +111,15 @@ pub proof fn a_release_counts_where_it_reached(reached: Reached, city: City) {
   claim place.presence_in(:city(city)) == if was_reached { Presence.inside } else { :outside }
   claim if was_reached { place.presence_in(:country(city.country)) == :inside }
   claim place.presence_in(:world) == :inside
+}
+
+pub proof fn a_release_counts_in_just_the_countries_it_reached(reached: Reached, country: Country) {
+  spec was_reached = any part in reached {
+    part == :world or part == :country(country) or (part is :city(city) and city.country == country)
+  }
+
+  claim Place.online_in(reached).presence_in(:country(country))
+    == if was_reached { Presence.inside } else { :outside }
 }
 
 pub proof fn a_worldwide_release_counts_unless_blocked(blocked: List<Country>, city: City) {

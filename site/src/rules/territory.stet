@@ -55,6 +55,19 @@ pub fn Territory.overlaps(self, other: Territory) -> Bool {
   @contains(other) or other.contains(self)
 }
 
+pub proof fn only_the_world_spans_countries(country: Country, inner: Territory) {
+  claim Territory.world.contains(inner)
+  claim Territory.country(country).contains(inner)
+    == (inner == :country(country) or (inner is :city(city) and city.country == country))
+}
+
+pub proof fn a_city_contains_only_itself(city: City, inner: Territory) {
+  claim Territory.city(city).contains(inner)
+    == (inner is :city(other)
+      and other.country == city.country
+      and names.key(other.name) == names.key(city.name))
+}
+
 pub proof fn territories_nest(outer: Territory, middle: Territory, inner: Territory) {
   claim outer.contains(outer)
   claim if outer.contains(middle) and middle.contains(inner) { outer.contains(inner) }
