@@ -12,6 +12,13 @@ pub data Festival { name: Name, host: City, opens: Day, closes: Day, counting: C
   where opens <= closes < opens + max_days
 
 pub fn Festival.premiere(self, level: Level, counting: Counting) -> Premiere {
+  claim result.counting == counting
+  claim match level {
+    :world => result.territory == :world
+    :country => result.territory == :country(@host.country)
+    :city => result.territory == :city(@host)
+  }
+
   Premiere { territory: @host.territory(level), counting }
 }
 

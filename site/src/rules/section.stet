@@ -34,6 +34,26 @@ pub fn Section.verdict(self, film: Film, festival: Festival) -> Verdict {
 }
 
 pub fn Section.check(self, rule: Rule, film: Film, festival: Festival) -> Verdict {
+  // A premiere that holds is enough, wherever the film was made. To be shut out, the film has to be
+  // known both to need the premiere and to have lost it.
+  claim if rule is :premiere(level, origin) {
+    asked = origin.fits(film, festival)
+    found = festival.premiere(level, @counting).standing(film.screenings, film.proposed)
+    (result == :met) == (asked == :unmet or found == :holds)
+      and (result == :unmet) == (asked == :met and found == :lost)
+  }
+
+  claim match (rule, film.details.minutes, film.details.year) {
+    (:at_least(least), some(minutes), _) => result == firmly(least <= minutes)
+    (:at_most(most), some(minutes), _) => result == firmly(minutes <= most)
+    (:finished_since(first), _, some(year)) => result == firmly(first <= year)
+    (:at_least(_) | :at_most(_), none, _) | (:finished_since(_), _, none) => result == :in_doubt
+    (:form(form), _, _) => result == firmly(film.details.form == form)
+    (:not_form(form), _, _) => result == firmly(film.details.form != form)
+    (:made(origin), _, _) => result == origin.fits(film, festival)
+    (:premiere(_, _), _, _) => true
+  }
+
   details = film.details
   match rule {
     :premiere(level, origin) => {
@@ -54,10 +74,23 @@ pub fn Section.check(self, rule: Rule, film: Film, festival: Festival) -> Verdic
 }
 
 pub fn Origin.fits(self, film: Film, festival: Festival) -> Verdict {
+  spec made_in = film.details.countries
+  claim result == match self {
+    :anywhere => Verdict.met
+    _ if made_in.size == 0 => :in_doubt
+    :home => firmly(any country in made_in { country == festival.host.country })
+    :abroad => firmly(every country in made_in { country != festival.host.country })
+  }
+
   countries = film.details.countries
   if self == :anywhere { return :met }
   if countries.is_empty() { return :in_doubt }
   verdict_of(countries.has(festival.host.country) == (self == :home))
+}
+
+// The claims don't use verdict_of, so that a slip there can't change them too.
+spec fn firmly(is_met: Bool) -> Verdict {
+  if is_met { :met } else { :unmet }
 }
 
 table verdict_of(is_met: Bool?) -> Verdict {

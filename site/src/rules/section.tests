@@ -1,3 +1,4 @@
+import ./days { Day }
 import ./film { Details }
 import ./fixtures { film_with, in_porto, paris, section_with, shown, shown_in }
 import ./screening { public_showings }
@@ -33,6 +34,15 @@ test "a premiere can be asked of home films alone, and a co-production is one" {
   expect each_verdict(film, rules) == [:met, :unmet, :unmet, :met]
   film.details.countries.clear()
   expect each_verdict(film, rules) == [:in_doubt, :in_doubt, :in_doubt, :in_doubt]
+}
+
+test "a film of unknown origin is let in by a premiere that holds, and is never shut out" {
+  rules: List<Rule> = [:premiere(:world, :home), :premiere(:world, :abroad)]
+  for (day, expected) in [(some(Day(56)), Verdict.met), (none, :in_doubt), (55, :in_doubt)] {
+    var film = film_with([shown_in(paris, day)])
+    film.details.countries.clear()
+    expect each_verdict(film, rules) == [expected, expected]
+  }
 }
 
 test "a missing fact is a doubt, unless another condition rules the film out" {
