@@ -27,14 +27,25 @@ pub fn billed(festival: Festival, level: Level) -> Premiere {
 }
 
 fn standing_at(level: Level, film: Film, festival: Festival) -> Standing {
+  claim result
+    == festival.premiere(level, festival.counting).standing(film.screenings, film.proposed)
+
   billed(festival, level).standing(film.screenings, film.proposed)
 }
 
 pub fn assess(film: Film, festival: Festival, sections: [Section]) -> Assessment {
   claim result.eligible == sections.filter(it => it.verdict(film, festival) == :met)
+  claim result.in_doubt == sections.filter(it => it.verdict(film, festival) == :in_doubt)
   claim every level: Level {
     (standing_at(level, film, festival) == :holds)
       == (result.billing is some(widest) and Int(widest) <= Int(level))
+  }
+
+  claim if result.hoped is some(level) { standing_at(level, film, festival) == :in_doubt }
+  claim every level: Level {
+    if standing_at(level, film, festival) == :in_doubt {
+      result.hoped is some(widest) and Int(widest) <= Int(level)
+    }
   }
 
   // A doubt is never hidden, even by a section that's sure to take the film.
@@ -43,12 +54,19 @@ pub fn assess(film: Film, festival: Festival, sections: [Section]) -> Assessment
   claim (result.status == :review) == has_doubt
   claim (result.status == :eligible) == (not has_doubt and not result.eligible.is_empty())
 
+  proof narrower_premieres_hold(film, festival)
   billing = Level.all.first_where(level => standing_at(level, film, festival) == :holds)
   hoped = Level.all.first_where(level => standing_at(level, film, festival) == :in_doubt)
   eligible = sections.filter(section => section.verdict(film, festival) == :met)
   in_doubt = sections.filter(section => section.verdict(film, festival) == :in_doubt)
   status = status_of(hoped is not none or not in_doubt.is_empty(), not eligible.is_empty())
   Assessment { status, billing, hoped, eligible, in_doubt }
+}
+
+proof fn narrower_premieres_hold(film: Film, festival: Festival) {
+  spec in_country = standing_at(:country, film, festival)
+  claim if standing_at(:world, film, festival) == :holds { in_country == :holds }
+  claim if in_country == :holds { standing_at(:city, film, festival) == :holds }
 }
 
 table status_of(has_doubt: Bool, has_section: Bool) -> Status {

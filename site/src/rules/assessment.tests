@@ -26,3 +26,15 @@ test "an undated private showing matters only to a section that counts it and co
   expect assess(film, in_porto, [lenient, strict]).status == :review
   expect assess(film, in_porto, [shorts]).status == :ineligible
 }
+
+test "every section that's in doubt is listed, in the festival's order" {
+  sections = [
+    section_with([:premiere(:country, :anywhere)]),
+    section_with([:premiere(:city, :anywhere)]),
+    section_with([:at_most(30)]),
+    section_with([:premiere(:world, :anywhere)]),
+  ]
+  found = assess(film_with([shown_in(lisbon, none)]), in_porto, sections)
+  expect found.in_doubt == [sections[0], sections[3]] and found.eligible == [sections[1]]
+  expect found.billing == :city and found.hoped == :world
+}
