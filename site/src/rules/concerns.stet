@@ -1,5 +1,9 @@
 // What a programmer has to chase for a film: bookings to move, and facts to find out.
 import ./assessment
+import ./concerns_spec {
+  has_every_clash, has_every_vague, is_as_wide, is_at_stake, is_clash, is_needed, is_vague,
+  level_of, waits_for,
+}
 import ./days { Day }
 import ./festival { Festival }
 import ./film { Film }
@@ -26,12 +30,34 @@ pub type Concern =
   | missing(Fact)
 
 pub fn find(film: Film, festival: Festival, sections: [Section], today: Day) -> List<Concern> {
+  // Nothing is raised without cause.
+  claim every concern in result {
+    match concern {
+      :clash(booking, stake) => is_clash(booking, stake, film, festival, sections, today)
+      :vague(screening, stake) => is_vague(screening, stake, film, festival, sections)
+      :missing(fact) => is_needed(fact, film, festival, sections)
+    }
+  }
+
+  // Nothing is left out.
+  claim has_every_clash(result, film, festival, sections, today)
+  claim has_every_vague(result, film, festival, sections)
+  claim every fact: Fact {
+    if is_needed(fact, film, festival, sections) { result.has(:missing(fact)) }
+  }
+
   clashes(film, festival, sections, today)
     + vague_screenings(film, festival, sections)
     + missing_facts(film, festival, sections)
 }
 
 fn clashes(film: Film, festival: Festival, sections: [Section], today: Day) -> List<Concern> {
+  claim every it in result {
+    it is :clash(booking, stake) and is_clash(booking, stake, film, festival, sections, today)
+  }
+
+  claim has_every_clash(result, film, festival, sections, today)
+
   // A section that's lost only through bookings can be won back, so it's still at stake.
   unbooked = Film { ..film, screenings: film.screenings.filter(other => other.is_past(today)) }
   stakes = at_stake(unbooked, festival, sections)
@@ -44,8 +70,18 @@ fn clashes(film: Film, festival: Festival, sections: [Section], today: Day) -> L
 }
 
 fn vague_screenings(film: Film, festival: Festival, sections: [Section]) -> List<Concern> {
+  claim every it in result {
+    it is :vague(screening, stake) and is_vague(screening, stake, film, festival, sections)
+  }
+
+  claim has_every_vague(result, film, festival, sections)
+
   doubtful = at_stake(film, festival, sections)
     .filter(stake => stake.premiere.standing(film.screenings, film.proposed) == :in_doubt)
+  prove every later in 0..doubtful.size {
+    every earlier in 0..later { is_as_wide(doubtful[earlier], doubtful[later]) }
+  }
+
   film.screenings.filter_map(screening => {
     threatened =
       try doubtful.first_where(it => it.premiere.effect_of(screening, film.proposed) == :may_spoil)
@@ -54,16 +90,22 @@ fn vague_screenings(film: Film, festival: Festival, sections: [Section]) -> List
 }
 
 fn missing_facts(film: Film, festival: Festival, sections: [Section]) -> List<Concern> {
-  var needed = Set<Fact>()
-  for section in sections {
-    if section.verdict(film, festival) != :in_doubt { continue }
-    for condition in section.conditions {
-      if section.check(condition.rule, film, festival) != :in_doubt { continue }
-      if fact_needed(condition.rule, film, festival) is some(fact) { needed.add(fact) }
-    }
+  claim every it in result { it is :missing(_) }
+  claim every fact: Fact {
+    result.has(:missing(fact)) == is_needed(fact, film, festival, sections)
   }
 
+  needed = sections.flat_map(section => facts_needed(section, film, festival))
   Fact.all.filter(fact => needed.has(fact)).map(fact => Concern.missing(fact))
+}
+
+fn facts_needed(section: Section, film: Film, festival: Festival) -> List<Fact> {
+  claim every fact: Fact { result.has(fact) == waits_for(section, fact, film, festival) }
+
+  if section.verdict(film, festival) != :in_doubt { return [] }
+  section.conditions
+    .filter(it => section.check(it.rule, film, festival) == :in_doubt)
+    .filter_map(it => fact_needed(it.rule, film, festival))
 }
 
 // Returns the fact whose absence leaves this rule in doubt, or none if a screening is to blame.
@@ -83,19 +125,34 @@ fn fact_needed(rule: Rule, film: Film, festival: Festival) -> Fact? {
 // Returns the premieres that the film is billed by, and those that a section which could still take
 // it asks for. The widest come first.
 fn at_stake(film: Film, festival: Festival, sections: [Section]) -> List<Stake> {
-  open = sections.filter(section => section.verdict(film, festival) != :unmet)
-  var stakes = List<Stake>()
-  for level in Level.all {
-    stakes.push(Stake { premiere: assessment.billed(festival, level), section: none })
-    for section in open {
-      if asks_for(section, level, film, festival) {
-        premiere = festival.premiere(level, section.counting)
-        stakes.push(Stake { premiere, section: section.name })
-      }
-    }
+  claim every stake in result { is_at_stake(stake, film, festival, sections) }
+  claim every stake: Stake {
+    if is_at_stake(stake, film, festival, sections) { result.has(stake) }
   }
 
-  stakes
+  claim every later in 0..result.size {
+    every earlier in 0..later { is_as_wide(result[earlier], result[later]) }
+  }
+
+  open = sections.filter(section => section.verdict(film, festival) != :unmet)
+  stakes_at(:world, film, festival, open)
+    + stakes_at(:country, film, festival, open)
+    + stakes_at(:city, film, festival, open)
+}
+
+fn stakes_at(level: Level, film: Film, festival: Festival, open: [Section]) -> List<Stake> {
+  proved require every section in open { section.verdict(film, festival) != :unmet }
+  claim every stake in result {
+    level_of(stake) == level and is_at_stake(stake, film, festival, open)
+  }
+
+  claim every stake: Stake {
+    if level_of(stake) == level and is_at_stake(stake, film, festival, open) { result.has(stake) }
+  }
+
+  asking = open.filter(section => asks_for(section, level, film, festival))
+  [Stake { premiere: assessment.billed(festival, level), section: none }]
+    + asking.map(it => Stake { premiere: festival.premiere(level, it.counting), section: it.name })
 }
 
 fn asks_for(section: Section, level: Level, film: Film, festival: Festival) -> Bool {

@@ -18,6 +18,25 @@ test "a booking is named with the widest premiere that moving it could save" {
   expect find(film_with([shown_in(lisbon, 56)]), in_porto, [], today).is_empty()
 }
 
+test "a booking that spoils only the city's premiere is pointed out" {
+  booking = shown_in(porto, each(today, 55))
+  expect find(film_with([shown_in(lisbon, 10), booking]), in_porto, [], today)
+    == [:clash(booking, billing(:city))]
+}
+
+test "every booking and every vague screening is named, each with its own premiere" {
+  (in_lisbon, in_town) = (shown_in(lisbon, 30), shown_in(porto, 31))
+  expect find(film_with([in_town, in_lisbon]), in_porto, [], today)
+    == [:clash(in_town, billing(:world)), :clash(in_lisbon, billing(:world))]
+
+  (undated, unplaced) = (shown_in(porto, none), shown(:venue(:world), 5))
+  expect find(film_with([undated, unplaced, in_lisbon]), in_porto, [], today) == [
+    :clash(in_lisbon, billing(:country)),
+    :vague(undated, billing(:city)),
+    :vague(unplaced, billing(:city)),
+  ]
+}
+
 test "a private booking clashes only with a section that counts it and could take the film" {
   booking = Screening { ..shown_in(paris, 30), is_private: true }
   strict = section_with([:premiere(:world, :anywhere)], counting: everything)

@@ -26,6 +26,16 @@ pub fn Premiere.may_count(self, screening: Screening) -> Bool {
 
 // A screening on the same day spoils the premiere, since nothing says which of the two is first.
 pub fn Premiere.effect_of(self, screening: Screening, day: Day) -> Effect {
+  claim (result == :spoils)
+    == (@counting.counts(screening)
+      and screening.place.presence_in(@territory) == :inside
+      and screening.day is some(shown_on)
+      and shown_on <= day)
+  claim (result == :harmless)
+    == (not @counting.counts(screening)
+      or screening.place.presence_in(@territory) == :outside
+      or (screening.day is some(shown_on) and shown_on > day))
+
   if not @may_count(screening) { return :harmless }
   shown_on = screening.day else return :may_spoil
   if shown_on > day { return :harmless }

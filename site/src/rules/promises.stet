@@ -1,5 +1,7 @@
 // What must never happen to an audience or a film-maker, stated apart from how the rules decide.
 import ./assessment { assess }
+import ./concerns
+import ./concerns_spec
 import ./days { Day }
 import ./festival { Festival }
 import ./film { Film }
@@ -100,4 +102,35 @@ pub proof fn no_film_is_billed_above_its_history(
   claim billing != :world
   claim if city.country == festival.host.country { billing != :country }
   claim if city == festival.host { billing is none }
+}
+
+// While the host city hasn't seen a film, a booking that would get there first is always pointed
+// out, even if the wider premieres have gone.
+pub proof fn no_booking_takes_the_city_unnoticed(
+  film: Film,
+  festival: Festival,
+  sections: List<Section>,
+  today: Day,
+  booking: Screening,
+) {
+  require film.screenings.has(booking) and festival.counting.counts(booking)
+  require booking.place == :venue(:city(festival.host))
+  require booking.day is some(day) and today <= day <= film.proposed
+  require every other in film.screenings {
+    if other.day is some(day) and day < today {
+      other.place.presence_in(:city(festival.host)) != :inside
+    }
+  }
+
+  spec in_city = festival.premiere(:city, festival.counting)
+
+  // The prover can't tell that comparing two cities' names won't run out of memory.
+  require every other in film.screenings { in_city.effect_of(other, film.proposed) returns _ }
+
+  claim any concern in concerns.find(film, festival, sections, today) {
+    concern is :clash(named, _) and named == booking
+  }
+
+  spec stake = concerns.Stake { premiere: in_city, section: none }
+  prove concerns_spec.is_clash(booking, stake, film, festival, sections, today)
 }

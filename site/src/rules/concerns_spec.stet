@@ -1,0 +1,125 @@
+// What has to be chased, for the claims in concerns.stet. Nothing here calls the code there, so
+// that one slip can't change both.
+import ./concerns { Concern, Fact, Stake }
+import ./days { Day }
+import ./festival { Festival }
+import ./film { Film }
+import ./screening { Screening }
+import ./section { Rule, Section }
+import ./territory { Level }
+
+// The festival bills the film by this premiere, or a section that could take it may ask for it.
+pub spec fn is_at_stake(stake: Stake, film: Film, festival: Festival, sections: [Section]) -> Bool {
+  level = level_of(stake)
+  name = stake.section else return stake.premiere == festival.premiere(level, festival.counting)
+  any section in sections {
+    section.name == name
+      and stake.premiere == festival.premiere(level, section.counting)
+      and section.verdict(film, festival) != :unmet
+      and any it in section.conditions {
+        it.rule is :premiere(asked, origin)
+          and asked == level
+          and origin.fits(film, festival) != :unmet
+      }
+  }
+}
+
+pub spec fn level_of(stake: Stake) -> Level {
+  match stake.premiere.territory {
+    :world => :world
+    :country(_) => :country
+    :city(_) => :city
+  }
+}
+
+pub spec fn is_as_wide(stake: Stake, other: Stake) -> Bool {
+  Int(level_of(stake)) <= Int(level_of(other))
+}
+
+// The booking would spoil a premiere that the past screenings have left at stake.
+pub spec fn is_clash(
+  booking: Screening,
+  stake: Stake,
+  film: Film,
+  festival: Festival,
+  sections: [Section],
+  today: Day,
+) -> Bool {
+  so_far = Film { ..film, screenings: film.screenings.filter(other => other.is_past(today)) }
+  film.screenings.has(booking)
+    and is_at_stake(stake, so_far, festival, sections)
+    and stake.premiere.effect_of(booking, film.proposed) == :spoils
+    and every other in film.screenings {
+      not other.is_past(today) or stake.premiere.effect_of(other, film.proposed) != :spoils
+    }
+}
+
+// Each booking that clashes is named, with the widest premiere that it would spoil.
+pub spec fn has_every_clash(
+  found: [Concern],
+  film: Film,
+  festival: Festival,
+  sections: [Section],
+  today: Day,
+) -> Bool {
+  every booking in film.screenings {
+    every stake: Stake {
+      if is_clash(booking, stake, film, festival, sections, today) {
+        any it in found {
+          it is :clash(named, widest) and named == booking and is_as_wide(widest, stake)
+        }
+      }
+    }
+  }
+}
+
+// The screening's date or place has to be found before a premiere that's at stake can be settled.
+pub spec fn is_vague(
+  screening: Screening,
+  stake: Stake,
+  film: Film,
+  festival: Festival,
+  sections: [Section],
+) -> Bool {
+  film.screenings.has(screening)
+    and is_at_stake(stake, film, festival, sections)
+    and stake.premiere.standing(film.screenings, film.proposed) == :in_doubt
+    and stake.premiere.effect_of(screening, film.proposed) == :may_spoil
+}
+
+pub spec fn has_every_vague(
+  found: [Concern],
+  film: Film,
+  festival: Festival,
+  sections: [Section],
+) -> Bool {
+  every screening in film.screenings {
+    every stake: Stake {
+      if is_vague(screening, stake, film, festival, sections) {
+        any it in found {
+          it is :vague(named, widest) and named == screening and is_as_wide(widest, stake)
+        }
+      }
+    }
+  }
+}
+
+pub spec fn is_needed(fact: Fact, film: Film, festival: Festival, sections: [Section]) -> Bool {
+  any section in sections { waits_for(section, fact, film, festival) }
+}
+
+// The section could still take the film, and has a condition that's in doubt without this fact.
+pub spec fn waits_for(section: Section, fact: Fact, film: Film, festival: Festival) -> Bool {
+  section.verdict(film, festival) != :unmet and any it in section.conditions {
+    section.check(it.rule, film, festival) == :in_doubt and lacks(film, fact, it.rule)
+  }
+}
+
+spec fn lacks(film: Film, fact: Fact, rule: Rule) -> Bool {
+  match fact {
+    :minutes => film.details.minutes is none and rule is :at_least(_) | :at_most(_)
+    :year => film.details.year is none and rule is :finished_since(_)
+    :countries => film.details.countries.size == 0
+      and rule is :made(:home | :abroad) | :premiere(_, :home | :abroad)
+  }
+}
