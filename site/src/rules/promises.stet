@@ -26,6 +26,85 @@ pub proof fn a_found_date_overturns_nothing(
   claim before == :in_doubt or premiere.standing(dated, day) == before
 }
 
+// Nor does one have to be when a screening's country or city is found.
+pub proof fn a_found_place_overturns_nothing(
+  premiere: Premiere,
+  history: List<Screening>,
+  placed: List<Screening>,
+  day: Day,
+) {
+  require placed.size == history.size
+  require every i in 0..history.size {
+    placed[i] == history[i]
+      or (Screening { ..placed[i], place: history[i].place } == history[i]
+        and history[i].place is :venue(vague)
+        and placed[i].place is :venue(exact)
+        and vague.contains(exact))
+  }
+
+  spec before = premiere.standing(history, day)
+  claim before == :in_doubt or premiere.standing(placed, day) == before
+}
+
+// A section never has to take back a yes or a no because a blank on the film's form was filled in.
+pub proof fn a_found_fact_overturns_nothing(
+  section: Section,
+  film: Film,
+  festival: Festival,
+  filled: Film,
+) {
+  spec known = film.details
+
+  require filled.screenings == film.screenings and filled.proposed == film.proposed
+  require filled.details.form == known.form
+  require known.minutes is none or filled.details.minutes == known.minutes
+  require known.year is none or filled.details.year == known.year
+  require known.countries.is_empty() or filled.details.countries == known.countries
+
+  spec before = section.verdict(film, festival)
+  claim before == :in_doubt or section.verdict(filled, festival) == before
+}
+
+// Nor does it because a screening's date was found, so an undated one never shuts a film out.
+pub proof fn a_found_date_overturns_no_section(
+  section: Section,
+  film: Film,
+  festival: Festival,
+  dated: Film,
+) {
+  require dated.details == film.details and dated.proposed == film.proposed
+  require dated.screenings.size == film.screenings.size
+  require every i in 0..film.screenings.size {
+    dated.screenings[i] == film.screenings[i]
+      or Screening { ..dated.screenings[i], day: none } == film.screenings[i]
+  }
+
+  spec before = section.verdict(film, festival)
+  claim before == :in_doubt or section.verdict(dated, festival) == before
+
+  prove every premiere: Premiere {
+    stood = premiere.standing(film.screenings, film.proposed)
+    stood == :in_doubt or premiere.standing(dated.screenings, film.proposed) == stood
+  } by {
+    a_found_date_overturns_nothing(premiere, film.screenings, dated.screenings, film.proposed)
+  }
+}
+
+// No film-maker is kept waiting when every fact, date and city is on record.
+pub proof fn a_full_record_needs_no_review(
+  film: Film,
+  festival: Festival,
+  sections: List<Section>,
+) {
+  require film.details.minutes is not none and film.details.year is not none
+  require not film.details.countries.is_empty()
+  require every it in film.screenings {
+    it.day is not none and it.place is not :venue(:world | :country(_))
+  }
+
+  claim assess(film, festival, sections).status != :review
+}
+
 // Hearing of more screenings, in any order, never wins a premiere back.
 pub proof fn more_screenings_never_help(
   premiere: Premiere,
