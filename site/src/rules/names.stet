@@ -11,12 +11,18 @@ pub fn read(typed: Str) -> Name? { Name.of(unicode.trim(typed)) }
 pub fn key(name: Str) -> Text {
   var letters = ""
   for letter in text_search.fold(name).chars {
-    if not letter.is_space() and letter is not '-' | '.' | ',' | '\'' | '’' {
-      letters.push_char(letter)
-    }
+    if not is_ignored(letter) { letters.push_char(letter) }
   }
 
   letters
+}
+
+// Folding has made most hyphens and apostrophes plain, but not the marks that often stand in for an
+// apostrophe, or the invisible ones that come with pasted text.
+fn is_ignored(letter: Char) -> Bool {
+  letter.is_space()
+    or letter is '-' | '.' | ',' | '\'' | '’' | '´' | '`' | 'ʿ' | 'ʾ'
+    or unicode.is_default_ignorable(letter)
 }
 
 expect key("São  Paulo ") == key("sao-paulo")
