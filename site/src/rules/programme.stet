@@ -24,6 +24,13 @@ fn are_distinct(ids: [Int]) -> Bool { Set.of(ids).size == ids.size }
 
 // Adds the film, or changes the one that has this id and keeps its screenings.
 pub fn Programme.put_film(edit self, id: Int, details: Details, proposed: Day) {
+  spec before = old @films
+  claim identical(self, Programme { ..old self, films: @films })
+  claim match before.find_where(film => film.id == id) {
+    some(at) => replaces(@films, before, at, Film { ..before[at], details, proposed })
+    none => @films == before + [Film { id, details, proposed, screenings: [] }]
+  }
+
   if edit @films.first_where(film => film.id == id) is some(film) {
     film.details = details
     film.proposed = proposed
@@ -43,6 +50,21 @@ pub fn Programme.change_section(edit self, id: Int, change: fn(edit Section)) {
 }
 
 pub fn Programme.put_screening(edit self, film_id: Int, screening: Screening) {
+  spec before = old @films
+  claim identical(self, Programme { ..old self, films: @films })
+  claim match before.find_where(film => film.id == film_id) {
+    some(at) =>
+      replaces(@films, before, at, Film { ..before[at], screenings: @films[at].screenings })
+    none => @films == before
+  }
+
+  claim if before.find_where(film => film.id == film_id) is some(at) {
+    match before[at].screenings.find_where(other => other.id == screening.id) {
+      some(position) => replaces(@films[at].screenings, before[at].screenings, position, screening)
+      none => @films[at].screenings == before[at].screenings + [screening]
+    }
+  }
+
   @change_film(film_id, film => {
     if film.screenings.find_where(other => other.id == screening.id) is some(position) {
       film.screenings[position] = screening
@@ -58,4 +80,11 @@ pub fn Programme.set_rule(edit self, section_id: Int, condition_id: Int, rule: R
       if condition.id == condition_id { condition.rule = rule }
     }
   })
+}
+
+// `after` is `before` with this one row put in place of another.
+spec fn replaces<T: Equal>(after: [T], before: [T], at: Int, row: T) -> Bool {
+  after.size == before.size and every i in 0..before.size {
+    after[i] == if i == at { row } else { before[i] }
+  }
 }

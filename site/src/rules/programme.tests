@@ -1,4 +1,6 @@
 import ./fixtures { film_with, in_porto, lisbon, paris, section_with, shown_in }
+import ./screening { Counting }
+import ./territory { City }
 
 const small = Programme {
   festival: in_porto,
@@ -14,6 +16,44 @@ test "a damaged programme isn't read" {
   expect read(text.replace("France", "Atlantis")) is none
   expect read(text.replace(`"closes":59`, `"closes":49`)) is none
   expect read(json.encode(Programme { ..small, films: small.films + small.films })) is none
+}
+
+test "any festival, rules and screening read back as they were written" (
+  host: City,
+  counting: Counting,
+  rules: List<Rule>,
+  details: Details,
+  screening: Screening,
+) {
+  whole = Programme {
+    festival: Festival { ..in_porto, host, counting },
+    sections: [section_with(rules, counting: counting)],
+    films: [Film { ..film_with([screening]), details }],
+  }
+
+  expect read(json.encode(whole)) == whole
+}
+
+test "two sections, screenings or conditions with one id aren't read" {
+  var damaged = small
+  match each(0..3) {
+    0 => damaged.sections.push(section_with([]))
+    1 => damaged.films[0].screenings.push(shown_in(lisbon, 20))
+    else => damaged.sections[0].conditions[1].id = 0
+  }
+
+  expect read(json.encode(damaged)) is none
+}
+
+test "setting a rule changes just that condition of that section" {
+  var changed = small
+  changed.sections.push(Section { ..small.sections[0], id: 2 })
+  var expected = copy changed
+  expected.sections[1].conditions[1].rule = :at_most(30)
+  changed.set_rule(2, 1, :at_most(30))
+  changed.set_rule(2, 99, :made(:home))
+  changed.set_rule(99, 0, :made(:home))
+  expect changed == expected
 }
 
 test "changing a film keeps its screenings, and saving twice adds nothing" {
