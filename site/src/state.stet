@@ -61,8 +61,8 @@ action offer_undo(message: Text) {
   if await toasts.show_with_button(message, "Undo that") { step_back() }
 }
 
-// Makes one step that can be undone.
-fn change(make_change: pure fn(edit Programme)) {
+// Makes one step that can be undone. Returns false if nothing changed, since that isn't a step.
+fn take_step(make_change: pure fn(edit Programme)) -> Bool {
   offer_undo.stop()
   before = @store.change(programme => {
     earlier = copy programme
@@ -70,7 +70,16 @@ fn change(make_change: pure fn(edit Programme)) {
     earlier
   })
 
-  if before != @store.value { @history.record(before) }
+  if before == @store.value { return false }
+  @history.record(before)
+  true
+}
+
+fn change(make_change: pure fn(edit Programme)) { _ = take_step(make_change) }
+
+// If there's no step to undo, the toast has no button, or it would undo the one before.
+fn change_and_say(message: Str, make_change: pure fn(edit Programme)) {
+  if take_step(make_change) { offer_undo(message) } else { toasts.show(message) }
 }
 
 pub fn step_back() {
@@ -96,8 +105,7 @@ pub fn put_film(id: Int, details: Details, proposed: Day) {
 }
 
 pub fn remove_film(id: Int, title: Str) {
-  change(programme => programme.films.retain(film => film.id != id))
-  offer_undo("Removed “{title}”.")
+  change_and_say("Removed “{title}”.", programme => programme.films.retain(film => film.id != id))
 }
 
 pub fn put_screening(film_id: Int, screening: Screening) {
@@ -105,10 +113,10 @@ pub fn put_screening(film_id: Int, screening: Screening) {
 }
 
 pub fn remove_screening(film_id: Int, id: Int, event: Str) {
-  change(
-    programme => programme.change_film(film_id, film => film.screenings.retain(it => it.id != id))
+  change_and_say(
+    "Removed “{event}”.",
+    programme => programme.change_film(film_id, film => film.screenings.retain(it => it.id != id)),
   )
-  offer_undo("Removed “{event}”.")
 }
 
 // Returns the new section's id.
@@ -126,8 +134,7 @@ pub fn add_section() -> Int {
 }
 
 pub fn remove_section(id: Int, name: Str) {
-  change(programme => programme.sections.retain(section => section.id != id))
-  offer_undo("Removed “{name}”.")
+  change_and_say("Removed “{name}”.", programme => programme.sections.retain(it => it.id != id))
 }
 
 pub fn move_section(move: sortable.Move<Int>) {
@@ -164,15 +171,12 @@ pub fn set_festival(changed: Festival) { change(programme => programme.festival 
 
 // The sections stay, since one edition's are a good start for the next.
 pub fn start_festival(started: Festival) {
-  change(programme => {
+  change_and_say("Started “{started.name}”.", programme => {
     programme.festival = started
     programme.films.clear()
   })
-
-  offer_undo("Started “{started.name}”.")
 }
 
 pub fn replace_all(loaded: Programme) {
-  change(programme => programme = loaded)
-  offer_undo("Loaded “{loaded.festival.name}”.")
+  change_and_say("Loaded “{loaded.festival.name}”.", programme => programme = loaded)
 }

@@ -47,6 +47,17 @@ test "a backup carries the work to another browser, once that's agreed to" {
   expect other.count(css("tbody .title")) == 7
 }
 
+test "restoring what's already here doesn't offer to undo the change before it" {
+  tab = open_tab("/?film=2")
+  tab.click(css(".ticket", showing: "May 2"))
+  tab.click("Festival")
+  tab.click("Download backup")
+  choose_backup(tab, tab.downloads()[0].body)
+  tab.click("Replace")
+  expect tab.is_visible("Loaded “Douro Lights Film Festival”.")
+  expect not tab.is_visible("Undo that")
+}
+
 test "a file that isn't a backup changes nothing" {
   tab = open_tab("/?screen=festival")
   choose_backup(tab, `{"films": []}`)
