@@ -1,5 +1,6 @@
 import ../rules/fixtures { porto, shown, shown_in }
 import ../rules/screening { public_showings }
+import ../rules/territory { Level }
 
 test "a lane changes on the day of each screening that matters" {
   premiere = Premiere { territory: :city(porto), counting: public_showings }
@@ -9,6 +10,21 @@ test "a lane changes on the day of each screening that matters" {
     Stretch { first: 30, end: 60, standing: :in_doubt },
     Stretch { first: 60, end: 100, standing: :lost },
   ]
+}
+
+// These reach past both ends of the span below.
+type NearDay = Int where 0 <= it <= 12
+
+test "each day of a lane is drawn once, as the premiere would stand on it" (
+  showings: List<(Level, NearDay?)>,
+) {
+  premiere = Premiere { territory: :city(porto), counting: public_showings }
+  history = showings.map(((level, day)) => shown(:venue(porto.territory(level)), day))
+  lane = Span { first: 2, end: 11 }.stretches(premiere, history)
+  for day in 2..11 {
+    expect lane.filter(it => it.first <= day < it.end).map(it => it.standing)
+      == [premiere.standing(history, day)]
+  }
 }
 
 test "any dates give a short span that has the proposed day" (proposed: Day, others: List<Day>) {
