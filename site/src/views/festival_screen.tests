@@ -54,3 +54,27 @@ test "films that new dates leave outside the festival are pointed out" {
   tab.click("Films")
   expect tab.count(css(".proposed"), showing: "Outside the festival") == 2
 }
+
+test "a film that's proposed for the day before the opening is pointed out too" {
+  tab = open_tab("/?screen=festival")
+  tab.click("Edit festival")
+  tab.type("Opens", "2027-05-01")
+  tab.click("Save")
+  tab.click("Films")
+  expect tab.texts(css(".proposed"))[..2] == ["Apr 30, 2027 Outside the festival", "May 1, 2027"]
+}
+
+test "the festival's switches outlast another edit, and a new section starts with them" {
+  tab = open_tab("/?screen=festival")
+  tab.click("Edit festival")
+  tab.click("Online releases")
+  tab.click("Private showings")
+  tab.click("Save")
+  tab.click("Edit festival")
+  tab.type("Name", "Douro Nights")
+  tab.click("Save")
+  expect tab.is_visible("Every showing counts except online ones.")
+  tab.click("Sections")
+  tab.click("Add section")
+  expect tab.is_checked("Private showings") and not tab.is_checked("Online releases")
+}

@@ -86,3 +86,11 @@ test "each changed fact is shown, and judged" {
   ]
   expect tab.texts(css(".outcome")) == ["Eligible It can play in Home Ground."]
 }
+
+test "a country of production that's unknown stops the form" {
+  tab = open_tab("/?film=2")
+  tab.click("Edit film")
+  tab.type("Countries of production", "Portgual")
+  tab.click("Save")
+  expect tab.is_visible("“Portgual” isn't in the list. Correct it, or remove it.")
+}

@@ -1,5 +1,8 @@
 // The Salt Cartographer, which is film 1, is a world premiere on April 30, 2027.
 import test_tabs { BrowserTab, css, open_tab }
+import ../rules/fixtures { lisbon }
+import ../rules/screening { Place }
+import ./staging { open_changed }
 
 with test_tabs
 
@@ -124,4 +127,61 @@ test "a release keeps its territories when its date is changed" {
   tab.click("Save")
   expect tab.is_visible("Booked for May 4, 2027 · Online in Portugal")
   expect standings(tab) == ["Lost", "Lost", "Lost"]
+}
+
+test "a screening of any kind and place is the same after it's opened and saved" {
+  places: List<Place> = [
+    :venue(:world),
+    :venue(:country("Portugal")),
+    :venue(:city(lisbon)),
+    :online_in([:city(lisbon), :country("Spain")]),
+    :online_except([]),
+    :online_except(["Peru"]),
+  ]
+  tab = open_changed("/?film=1", whole => {
+    whole.films[0].screenings = List.filled_by(places.size, id => Screening {
+      id,
+      event: "Showing {id}",
+      day: none,
+      place: places[id],
+      is_private: id % 2 == 0,
+      is_unfinished: id < 3,
+    })
+  })
+
+  for id in 0..places.size {
+    tab.click("Edit Showing {id}")
+    tab.click("Save")
+    expect not tab.is_visible("Save") and tab.is_disabled("Undo")
+  }
+}
+
+test "a screening with no place puts the country and the city in doubt, and its city is asked for" {
+  tab = open_tab("/?film=1")
+  begin(tab, "2027-01-10")
+  tab.click("Save")
+  expect standings(tab) == ["Lost", "In doubt", "In doubt"]
+  expect tab.texts(css(".outcome")) == ["Needs review"]
+  expect tab.texts(css(".concern p"))
+    == ["Screening (Place unknown; Jan 10, 2027) may spoil the Portugal premiere. Find its city."]
+}
+
+test "a release elsewhere leaves the host's premieres alone" {
+  (reached, in_portugal) = each(("Spain", "Holds"), ("Lisbon", "Lost"))
+  tab = open_tab("/?film=1")
+  begin(tab, "2027-01-10")
+  tab.type("Where", "Online, in some territories")
+  tab.type("Territories reached", reached)
+  tab.press("enter")
+  tab.click("Save")
+  expect standings(tab) == ["Lost", in_portugal, "Holds"]
+}
+
+test "a blocked country that's unknown stops the form" {
+  tab = open_tab("/?film=1")
+  begin(tab, "2027-01-10")
+  tab.type("Where", "Online, worldwide")
+  tab.type("Blocked in, if anywhere", "Iberia")
+  tab.click("Save")
+  expect tab.is_visible("“Iberia” isn't in the list. Correct it, or remove it.")
 }

@@ -105,3 +105,11 @@ test "a section can be kept for films from abroad" {
   tab.type("Where it's made", "outside Portugal")
   expect tab.texts(css(".candidate.is-unmet a")) == ["The Salt Cartographer", "The Last Ferryman"]
 }
+
+test "changing a premiere's territory keeps which films it's asked of" {
+  tab = open_tab("/?screen=sections&section=5")
+  tab.click("Remove condition 2")
+  tab.type("Where it's made", "in Portugal")
+  tab.type("Territory", "the world")
+  expect tab.texts(css(".candidate.is-unmet a")) == ["The Last Ferryman"]
+}

@@ -1,0 +1,18 @@
+// Opens the page on a changed sample, for what the sample's own films don't show.
+import json
+import test_tabs { BrowserTab, open_tab }
+import ../rules/days { Day }
+import ../rules/programme { Programme }
+import ../sample
+
+// A test's clock starts on March 1, 2027, so the sample festival opens on April 30.
+pub const today: Day = 20_878
+pub const opens: Day = today + 60
+
+pub fn open_changed(address: Str, change: fn(edit Programme)) -> BrowserTab {
+  var whole = sample.as_of(today)
+  change(edit whole)
+  tab = open_tab(address)
+  tab.store(:unsent, "programme", json.encode(whole))
+  tab
+}
