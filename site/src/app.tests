@@ -1,4 +1,4 @@
-import test_tabs { css, open_tab, wait }
+import test_tabs { css, open_blank_tab, open_tab, wait }
 
 with test_tabs
 
@@ -19,6 +19,14 @@ test "a page that's left open overnight moves on to the next day" {
   tab.click("Download report")
   expect tab.downloads()[0].name == "premieres-2027-03-02.csv"
   expect tab.is_visible("Apr 30, 2027 to May 8, 2027")
+}
+
+test "today is the day where the programmer is" {
+  tab = open_blank_tab()
+  tab.set_time_zone("Pacific/Honolulu")
+  tab.visit("/?screen=festival")
+  tab.click("Download report")
+  expect tab.downloads()[0].name == "premieres-2027-02-28.csv"
 }
 
 test "random use never breaks the page" {

@@ -1,4 +1,5 @@
 import test_tabs { css, open_tab }
+import ./staging { open_changed, opens, today }
 
 with test_tabs
 
@@ -51,4 +52,28 @@ test "a clash leads to its booking, and goes when that's moved" {
   tab.type(css("input[type=date]"), "2027-05-06")
   tab.click("Save")
   expect tab.count(css(".concern")) == 0
+}
+
+test "a booking that spoils only the city's premiere has a card" {
+  tab = open_tab("/?film=5")
+  tab.click(css(".ticket", showing: "May 7"))
+  expect tab.texts(css(".concern p")) == [
+    "Catch-up TV (Online in Portugal; May 7, 2027) would spoil the Porto premiere. Ask to move it past May 7, 2027, or show the film before it.",
+  ]
+}
+
+test "going first is suggested only if the festival has a day left before the booking" {
+  (first_day, booked, can_go_first) = each(
+    (opens, opens, false),
+    (opens, opens + 1, true),
+    (today - 5, today, false),
+    (today - 5, today + 1, true),
+  )
+  tab = open_changed("/?film=2", whole => {
+    whole.festival.opens = first_day
+    whole.films[1].screenings[1].day = booked
+  })
+
+  expect tab.texts(css(".concern p")).map(it => it.ends_with("or show the film before it."))
+    == [can_go_first]
 }

@@ -48,3 +48,7 @@ test "a ticket promises no premiere or section that's in doubt" {
   tab = open_tab("/?film=3")
   expect tab.texts(css(".ticket"))[0] == "Fri Apr 30 Porto premiere 1 section"
 }
+
+test "a ticket says when there's no premiere left" {
+  expect open_tab("/?film=8").texts(css(".ticket"))[0] == "Fri Apr 30 No premiere 0 sections"
+}

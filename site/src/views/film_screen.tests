@@ -1,4 +1,7 @@
 import test_tabs { css, open_tab }
+import ../rules/film { Details }
+import ../rules/fixtures { section_with }
+import ./staging { open_changed }
 
 with test_tabs
 
@@ -88,4 +91,36 @@ test "a film with no history asks for it, and a first screening appears in the t
   expect not tab.is_visible("Add its first screening")
   expect tab.texts(css(".territory"))
     == ["World 1", "Portugal none", "Porto none", "Peru 1", "Lima 1"]
+}
+
+test "a screening has one number everywhere, whatever order it was entered in" {
+  tab = open_changed("/?film=7", whole => whole.films[6].screenings.reverse())
+  expect tab.texts(css(".screening strong"))
+    == ["Atlantic Reels", "Rental release", "Irish Film Week"]
+  expect tab.texts(css(".territory"))[1..5]
+    == ["Portugal 3", "Porto none", "Braga 3", "Ireland 1 2"]
+  expect tab.texts(css(".lanes-2 .pin")) == ["3"]
+}
+
+test "each condition is marked and explained for a film with no facts" {
+  tab = open_changed("/?film=6", whole => {
+    whole.films[5].details = Details { title: "Marrow" }
+    whole.sections = [
+      section_with([
+        :premiere(:city, :home), :premiere(:world, :abroad), :at_most(30), :finished_since(2026),
+        :not_form(:fiction),
+      ]),
+    ]
+  })
+
+  expect tab.texts(css(".verdict li")) == [
+    "Porto premiere, if made in Portugal It holds on any day. Its country of production isn't known.",
+    "World premiere, if made outside Portugal Spoiled by Rough Cut Lab (Oaxaca, Mexico; Aug 13, 2026). Its country of production isn't known.",
+    "At most 30 min Its running time isn't known.",
+    "Completed in 2026 or later Its year isn't known.",
+    "Isn't a fiction film It's a fiction film.",
+  ]
+  for index, mark in ["Met", "In doubt", "In doubt", "In doubt", "Not met"] {
+    expect tab.attribute(css(".verdict li:nth-child({index + 1}) > span"), "aria-label") == mark
+  }
 }

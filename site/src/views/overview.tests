@@ -2,6 +2,7 @@
 import json
 import test_tabs { css, open_tab, wait }
 import ../rules/film { Film }
+import ./staging { open_changed }
 
 with test_tabs
 
@@ -48,6 +49,30 @@ test "each film is listed with its premiere, that premiere's latest day and its 
     "Eligible",
   ]
   expect tab.texts(css(".marquee dl div")) == ["Eligible 6", "To review 1", "No section 1"]
+}
+
+test "a film whose every premiere is in doubt is neither promised nor ruled out, on any screen" {
+  tab = open_changed("/", whole => {
+    whole.films.truncate(1)
+    whole.films[0].screenings[1].day = none
+    whole.films[0].screenings[1].place = :venue(:world)
+  })
+
+  expect tab.texts(css(".billing")) == ["World premiere in doubt"]
+  expect tab.texts(css(".latest")) == ["—"]
+  expect tab.texts(css(".section-names .badge"))
+    == ["Main Competition, if cleared", "Home Ground, if cleared", "Panorama, if cleared"]
+
+  tab.visit("/?film=1")
+  expect tab.texts(css(".ticket"))[0] == "Fri Apr 30 In doubt 0 sections"
+
+  tab.click("Festival")
+  tab.click("Download report")
+  report = tab.downloads()[0].text()
+
+  // The CSV writer quotes all of a row that has a semicolon.
+  expect report.lines()[1]
+    == `"The Salt Cartographer","2027-04-30","Needs review","","Main Competition; Home Ground; Panorama","In doubt","2027-06-30 at best","In doubt","2027-06-30 at best","In doubt","Unknown"`
 }
 
 test "a search finds a section's films, and is kept while one of them is looked at" {

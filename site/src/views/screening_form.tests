@@ -32,6 +32,7 @@ test "a booking in a city spoils the premiere of each territory that it's in" {
   tab.click("Unfinished, a work in progress")
   tab.click("Save")
   expect tab.texts(css(".outcome")) == ["Eligible It can play in Main Competition."]
+  expect tab.texts(css(".screening .badge")) == ["Private", "Unfinished"]
 
   tab.click("Edit Screening")
   tab.click("Private, by invitation only")
