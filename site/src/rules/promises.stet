@@ -82,6 +82,7 @@ pub proof fn a_found_date_overturns_no_section(
   spec before = section.verdict(film, festival)
   claim before == :in_doubt or section.verdict(dated, festival) == before
 
+  // A section sees the screenings only through its premieres, and none of those is overturned.
   prove every premiere: Premiere {
     stood = premiere.standing(film.screenings, film.proposed)
     stood == :in_doubt or premiere.standing(dated.screenings, film.proposed) == stood
