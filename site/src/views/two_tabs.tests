@@ -1,5 +1,14 @@
 // A form is left open in one tab, while another tab changes what it shows.
-import test_tabs { css, open_tab }
+import json
+import test_tabs { BrowserTab, css, open_tab }
+import ../rules/festival { Festival }
+import ../rules/film { Details }
+import ../rules/fixtures { lisbon }
+import ../rules/programme { Programme }
+import ../rules/screening { Counting, Screening }
+import ../rules/territory { City }
+import ../sample
+import ./staging { opens, today }
 
 with test_tabs
 
@@ -14,4 +23,73 @@ test "renaming a screening keeps the date that another tab has given it" {
   expect second.texts(css(".screening .description"))[1]
     == "Harbour Nights Booked for Apr 1, 2027 · Sydney, Australia"
   expect second.texts(css(".premiere .answer")) == ["Lost", "Holds", "Holds"]
+}
+
+// The sample, with every field changed in the festival, its first film and one of its screenings.
+fn changed_throughout() -> Programme {
+  var whole = sample.as_of(today)
+  counting = Counting { private: true, unfinished: false, online: false }
+  whole.festival = Festival { name: "Other", host: lisbon, opens, closes: opens + 1, counting }
+  edit film = whole.films[0]
+  film.proposed = opens + 1
+  film.details = Details { title: "Other", form: :animation }
+  film.screenings[1] = Screening {
+    id: 2,
+    event: "Other",
+    day: none,
+    place: :venue(:city(City { name: "Perth", country: "Australia" })),
+    is_private: true,
+    is_unfinished: true,
+  }
+
+  whole
+}
+
+// Opens a form while `first` is saved, and then saves one entry over `second`.
+fn enter(
+  tab: BrowserTab,
+  button: Str,
+  entry: (Str, Str),
+  first: Programme,
+  second: Programme,
+) -> Programme {
+  tab.store(:unsent, "programme", json.encode(first))
+  tab.click(button)
+  tab.store(:unsent, "programme", json.encode(second))
+  tab.type(entry.0, entry.1)
+  tab.click("Save")
+  programme.read(tab.stored(:unsent, "programme") else "") else panic("nothing was saved")
+}
+
+// With entries in two fields, every field of the form is left alone at least once.
+fn expect_same_as_in_a_fresh_form(address: Str, button: Str, entries: [(Str, Str)]) {
+  tab = open_tab(address)
+  (earlier, later) = (sample.as_of(today), changed_throughout())
+  for entry in entries {
+    fresh = enter(tab, button, entry, later, later)
+    expect fresh != later
+    expect enter(tab, button, entry, earlier, later) == fresh
+  }
+}
+
+test "an entry in the film's form does the same however long the form has been open" {
+  set_time_limit(120s)
+  expect_same_as_in_a_fresh_form("/?film=1", "Edit film", [
+    ("Title", "New"), ("Proposed date", "2027-05-04"),
+  ])
+}
+
+test "an entry in a screening's form does the same however long the form has been open" {
+  set_time_limit(120s)
+  button = css("[aria-label='Edit Harbour Days'], [aria-label='Edit Other']")
+  expect_same_as_in_a_fresh_form("/?film=1", button, [
+    ("Event or platform", "New"), ("City", "Hobart"),
+  ])
+}
+
+test "an entry in the festival's form does the same however long the form has been open" {
+  set_time_limit(120s)
+  expect_same_as_in_a_fresh_form("/?screen=festival", "Edit festival", [
+    ("Name", "New"), ("Closes", "2027-05-04"),
+  ])
 }
