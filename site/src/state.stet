@@ -6,7 +6,8 @@ import extra/undo
 import widgets/toasts
 import ./rules/days { Day }
 import ./rules/festival { Festival }
-import ./rules/film { Details }
+import ./rules/film { Film }
+import ./rules/merge
 import ./rules/names { Name }
 import ./rules/programme { Programme, read }
 import ./rules/screening { Counting, Screening }
@@ -100,16 +101,16 @@ pub fn propose(film_id: Int, day: Day) {
 // Ids are random, so two tabs don't choose the same one, and an old link never finds a new film.
 pub fn new_id() -> Int { Random.below(1 << 40) }
 
-pub fn put_film(id: Int, details: Details, proposed: Day) {
-  change(programme => programme.put_film(id, details, proposed))
+pub fn put_film(opened: Film, entered: Film) {
+  change(programme => programme.put_film(opened, entered))
 }
 
 pub fn remove_film(id: Int, title: Str) {
   change_and_say("Removed “{title}”.", programme => programme.films.retain(film => film.id != id))
 }
 
-pub fn put_screening(film_id: Int, screening: Screening) {
-  change(programme => programme.put_screening(film_id, screening))
+pub fn put_screening(film_id: Int, opened: Screening, entered: Screening) {
+  change(programme => programme.put_screening(film_id, opened, entered))
 }
 
 pub fn remove_screening(film_id: Int, id: Int, event: Str) {
@@ -167,7 +168,9 @@ pub fn remove_condition(section_id: Int, id: Int) {
   )
 }
 
-pub fn set_festival(changed: Festival) { change(programme => programme.festival = changed) }
+pub fn put_festival(opened: Festival, entered: Festival) {
+  change(programme => programme.festival = merge.festivals(programme.festival, opened, entered))
+}
 
 // The sections stay, since one edition's are a good start for the next.
 pub fn start_festival(started: Festival) {

@@ -1,9 +1,9 @@
-// Everything that the page saves, and the changes that can be made to it. A change to something
-// that has gone, as when another tab has removed it, does nothing.
+// Everything that the page saves, and the changes that can be made to it. If another tab has
+// removed a row, saving its form puts it back, and any other change to it does nothing.
 import json { Json }
-import ./days { Day }
 import ./festival { Festival }
-import ./film { Details, Film }
+import ./film { Film }
+import ./merge
 import ./screening { Screening }
 import ./section { Rule, Section }
 
@@ -23,19 +23,18 @@ pub fn read(text: Str) -> Programme? {
 fn are_distinct(ids: [Int]) -> Bool { Set.of(ids).size == ids.size }
 
 // Adds the film, or changes the one that has this id and keeps its screenings.
-pub fn Programme.put_film(edit self, id: Int, details: Details, proposed: Day) {
+pub fn Programme.put_film(edit self, opened: Film, entered: Film) {
   spec before = old @films
   claim identical(self, Programme { ..old self, films: @films })
-  claim match before.find_where(film => film.id == id) {
-    some(at) => replaces(@films, before, at, Film { ..before[at], details, proposed })
-    none => @films == before + [Film { id, details, proposed, screenings: [] }]
+  claim match before.find_where(film => film.id == entered.id) {
+    some(at) => replaces(@films, before, at, merge.films(before[at], opened, entered))
+    none => @films == before + [entered]
   }
 
-  if edit @films.first_where(film => film.id == id) is some(film) {
-    film.details = details
-    film.proposed = proposed
+  if edit @films.first_where(film => film.id == entered.id) is some(film) {
+    film = merge.films(film, opened, entered)
   } else {
-    @films.push(Film { id, details, proposed })
+    @films.push(entered)
   }
 }
 
@@ -49,7 +48,7 @@ pub fn Programme.change_section(edit self, id: Int, change: fn(edit Section)) {
   }
 }
 
-pub fn Programme.put_screening(edit self, film_id: Int, screening: Screening) {
+pub fn Programme.put_screening(edit self, film_id: Int, opened: Screening, entered: Screening) {
   spec before = old @films
   claim identical(self, Programme { ..old self, films: @films })
   claim match before.find_where(film => film.id == film_id) {
@@ -59,17 +58,22 @@ pub fn Programme.put_screening(edit self, film_id: Int, screening: Screening) {
   }
 
   claim if before.find_where(film => film.id == film_id) is some(at) {
-    match before[at].screenings.find_where(other => other.id == screening.id) {
-      some(position) => replaces(@films[at].screenings, before[at].screenings, position, screening)
-      none => @films[at].screenings == before[at].screenings + [screening]
+    match before[at].screenings.find_where(other => other.id == entered.id) {
+      some(position) => replaces(
+        @films[at].screenings,
+        before[at].screenings,
+        position,
+        merge.screenings(before[at].screenings[position], opened, entered),
+      )
+      none => @films[at].screenings == before[at].screenings + [entered]
     }
   }
 
   @change_film(film_id, film => {
-    if film.screenings.find_where(other => other.id == screening.id) is some(position) {
-      film.screenings[position] = screening
+    if film.screenings.find_where(other => other.id == entered.id) is some(position) {
+      film.screenings[position] = merge.screenings(film.screenings[position], opened, entered)
     } else {
-      film.screenings.push(screening)
+      film.screenings.push(entered)
     }
   })
 }

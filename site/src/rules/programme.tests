@@ -1,3 +1,4 @@
+import ./film { Details }
 import ./fixtures { film_with, in_porto, lisbon, paris, section_with, shown_in }
 import ./screening { Counting }
 import ./territory { City }
@@ -58,11 +59,18 @@ test "setting a rule changes just that condition of that section" {
 
 test "changing a film keeps its screenings, and saving twice adds nothing" {
   var changed = small
+  added = Film { id: 2, details: Details { title: "New" }, proposed: 53 }
+  booking = Screening { ..shown_in(lisbon, 20), id: 7 }
   for _ in 0..2 {
-    changed.put_film(1, Details { title: "Renamed" }, 52)
-    changed.put_film(2, Details { title: "New" }, 53)
-    changed.put_screening(1, Screening { ..shown_in(lisbon, 20), id: 7 })
-    changed.put_screening(99, shown_in(lisbon, 20))
+    changed.put_film(small.films[0], Film {
+      id: 1,
+      details: Details { title: "Renamed" },
+      proposed: 52,
+    })
+
+    changed.put_film(added, added)
+    changed.put_screening(1, booking, booking)
+    changed.put_screening(99, booking, booking)
   }
 
   expect changed.films.map(it => "{it.details.title} {it.proposed} {it.screenings.size}")

@@ -7,7 +7,8 @@ import ./festival_form { FestivalForm }
 import ./file_actions { FileActions }
 
 pub view FestivalScreen() {
-  var is_editing = false
+  // The festival as it was when its form was opened.
+  var editing: Festival? = none
   var is_starting = false
 
   fn start(started: Festival) {
@@ -23,7 +24,7 @@ pub view FestivalScreen() {
       <h1>{current.name}</h1><p>"Its city decides which premieres it can promise."</p>
     </hgroup>
     <div class="row">
-      <button on.click={@is_editing = true}><Icon name={icons.pencil}/>"Edit festival"</button>
+      <button on.click={@editing = current}><Icon name={icons.pencil}/>"Edit festival"</button>
       <button class="primary" on.click={@is_starting = true}>"Start a new festival"</button>
     </div>
   </header>
@@ -40,12 +41,12 @@ pub view FestivalScreen() {
     </div>
   </dl>
   <FileActions/>
-  if @is_editing {
+  if @editing is some(opened) {
     <FestivalForm
       key="edit"
-      current={current}
-      on.save={state.set_festival(value)}
-      on.close={@is_editing = false}
+      current={opened}
+      on.save={state.put_festival(opened, value)}
+      on.close={@editing = none}
     />
   }
   if @is_starting {

@@ -10,6 +10,7 @@ import ./territory_fields { CountriesField }
 
 // Edits the film, or adds one if that's none. `on.save` is given its id.
 pub view FilmForm(film: Film?, on.save: Int, on.close) {
+  var opened = film
   var id = film?.id else state.new_id()
   var title: Text = film?.details.title else ""
   var director = film?.details.director else ""
@@ -32,7 +33,9 @@ pub view FilmForm(film: Film?, on.save: Int, on.close) {
       year: @year,
     }
 
-    state.put_film(@id, details, entries.day(@proposed, "Choose the day that you'd show it."))
+    day = entries.day(@proposed, "Choose the day that you'd show it.")
+    entered = Film { id: @id, details, proposed: day }
+    state.put_film(@opened else entered, entered)
     on.save(@id)
     on.close()
   }

@@ -8,6 +8,7 @@ import ./form_dialog { FormDialog }
 import ./place_entry
 import ./place_fields { PlaceFields }
 
+// `screening` is as it was when the form was opened.
 pub view ScreeningForm(film_id: Int, screening: Screening, on.close) {
   var name = screening.event
   var date: time.Date? = screening.day.map(day => days.date(day))
@@ -26,7 +27,7 @@ pub view ScreeningForm(film_id: Int, screening: Screening, on.close) {
       is_unfinished: @is_unfinished,
     }
 
-    state.put_screening(film_id, entered)
+    state.put_screening(film_id, screening, entered)
     on.close()
   }
 
