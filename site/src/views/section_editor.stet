@@ -4,15 +4,25 @@ import ../rules/names
 import ../rules/section { Section }
 import ../state
 import ./counting_switches { CountingSwitches }
+import ./leaving { AskBeforeLeaving }
 import ./rule_menus { Kind, RuleMenus }
 
 pub view SectionEditor(section: Section) {
+  // A name or a limit isn't saved until Enter is pressed or the focus leaves its field.
+  var is_typing = false
+
   // A blank name is turned down, and the field goes back to the old one.
   fn rename(typed: Str) {
     if names.read(typed) is some(name) { state.rename_section(section.id, name) }
   }
 
-  <div class="card stack">
+  if @is_typing { <AskBeforeLeaving/> }
+  <div
+    class="card stack"
+    on.input={@is_typing = true}
+    on.change={@is_typing = false}
+    on.focusout={@is_typing = false}
+  >
     <div class="top">
       <input
         id="section-name"
