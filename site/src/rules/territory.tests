@@ -46,3 +46,14 @@ test "each country is listed once, and nothing else is a country" {
   expect Set.of(countries.map(country => names.key(country))).size == 244
   expect Country.of("Atlantis") is none
 }
+
+test "a city is the same in brackets, with its own script's hyphen, or in capitals" {
+  (usual, typed) = each(
+    ("Frankfurt (Oder)", "Frankfurt/Oder"),
+    ("Donostia-San Sebastián", "Donostia / San Sebastián"),
+    ("תל אביב", "תל־אביב"),
+    ("Երևան", "ԵՐԵՒԱՆ"),
+    ("부산", "\u{1107}\u{116e}\u{1109}\u{1161}\u{11ab}"),
+  )
+  expect names.key(typed) == names.key(usual)
+}
