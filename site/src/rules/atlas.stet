@@ -1,17 +1,17 @@
 // The territories that some screenings name, nested under their countries.
+import ./names
 import ./screening { Place, Screening }
 import ./territory { City, Country, Territory }
 
 // The host's country and city come first, and are there even if no screening names them.
 pub fn of(screenings: [Screening], host: City) -> Map<Country, List<City>> {
-  var atlas = Map<Country, List<City>>()
+  var atlas = Map<Country, List<City>>(), seen = Set<(Country, Text)>()
   for territory in [Territory.city(host)] + screenings.flat_map(it => named_by(it.place)) {
     match territory {
       :world => {}
       :country(country) => _ = atlas.get_or_insert(country, [])
-      :city(city) => {
-        edit cities = atlas.get_or_insert(city.country, [])
-        if not cities.any(other => other.is_same(city)) { cities.push(city) }
+      :city(city) => if seen.add((city.country, names.key(city.name))) {
+        atlas.get_or_insert(city.country, []).push(city)
       }
     }
   }

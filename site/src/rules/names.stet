@@ -10,18 +10,24 @@ pub fn read(typed: Str) -> Name? { Name.of(unicode.trim(typed)) }
 // "São Paulo" and "sao-paulo" do.
 pub fn key(name: Str) -> Text {
   var letters = ""
-  for letter in text_search.fold(name).chars {
+
+  // The search's folding takes off accents, but doesn't know every script's capitals or the parts
+  // of its letters.
+  for letter in text_search.fold(unicode.nfd(unicode.fold_full(name))).chars {
     if not is_ignored(letter) { letters.push_char(letter) }
   }
 
   letters
 }
 
-// Folding has made most hyphens and apostrophes plain, but not the marks that often stand in for an
-// apostrophe, or the invisible ones that come with pasted text.
+// Unicode calls ʿ and ʾ letters, though they stand in for apostrophes.
 fn is_ignored(letter: Char) -> Bool {
+  // Looking up a category is slow, and a list of films compares a great many names.
+  if letter is 'a'..='z' { return false }
+
   letter.is_space()
-    or letter is '-' | '.' | ',' | '\'' | '’' | '´' | '`' | 'ʿ' | 'ʾ'
+    or unicode.is_punctuation_or_symbol(letter)
+    or letter is 'ʿ' | 'ʾ'
     or unicode.is_default_ignorable(letter)
 }
 
