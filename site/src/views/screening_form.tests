@@ -186,3 +186,14 @@ test "a blocked country that's unknown stops the form" {
   tab.click("Save")
   expect tab.is_visible("“Iberia” isn't in the list. Correct it, or remove it.")
 }
+
+test "a question mark or a dash for the city leaves it in doubt, as a blank does" {
+  tab = open_tab("/?film=1")
+  begin(tab, "2027-01-10")
+  tab.type("Country", "Portugal")
+  tab.type("City", each("?", "-"))
+  is_called_different = tab.has_text(css(".form-dialog"), "counts as a different city")
+  tab.click("Save")
+  expect standings(tab) == ["Lost", "Lost", "In doubt"]
+  expect not is_called_different
+}
