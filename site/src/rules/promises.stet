@@ -5,6 +5,7 @@ import ./concerns_spec
 import ./days { Day }
 import ./festival { Festival }
 import ./film { Film }
+import ./names
 import ./premiere { Premiere }
 import ./screening { Counting, Screening }
 import ./section { Condition, Section }
@@ -182,6 +183,11 @@ pub proof fn no_film_is_billed_above_its_history(
   claim billing != :world
   claim if city.country == festival.host.country { billing != :country }
   claim if city == festival.host { billing is none }
+
+  // It takes a name to show that a screening in the host's country was in another city.
+  claim if city.country == festival.host.country and billing is not none {
+    not names.key(city.name).is_empty()
+  }
 }
 
 // While the host city hasn't seen a film, a booking that would get there first is always pointed
