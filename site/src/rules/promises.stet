@@ -101,7 +101,9 @@ pub proof fn a_full_record_needs_no_review(
   require film.details.minutes is not none and film.details.year is not none
   require not film.details.countries.is_empty()
   require every it in film.screenings {
-    it.day is not none and it.place is not :venue(:world | :country(_))
+    it.day is not none
+      and it.place is not :venue(:world | :country(_))
+      and if it.place is :venue(:city(city)) { city.is_named() }
   }
 
   claim assess(film, festival, sections).status != :review

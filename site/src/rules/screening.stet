@@ -64,6 +64,8 @@ pub fn Place.presence_in(self, territory: Territory) -> Presence {
   match self {
     :venue(known) if territory.contains(known) => :inside
     :venue(known) if known.contains(territory) => :unknown
+    :venue(:city(city)) if territory.country_of() == city.country and not city.is_named() =>
+      :unknown
     :online_in(reached) if reached.any(part => part.overlaps(territory)) => :inside
     :online_except(blocked) if not is_blocked(territory, blocked) => :inside
     else => :outside
@@ -81,7 +83,10 @@ pub proof fn a_city_screening_counts_upward(city: City, other: City) {
   claim place.presence_in(:world) == :inside
 
   // It costs no other city or country its premiere.
-  claim if not other.is_same(city) { place.presence_in(:city(other)) == :outside }
+  claim if city.is_named() and not other.is_same(city) {
+    place.presence_in(:city(other)) == :outside
+  }
+
   claim if other.country != city.country { place.presence_in(:country(other.country)) == :outside }
 }
 
@@ -92,6 +97,12 @@ pub proof fn an_unknown_city_could_be_any_in_its_country(country: Country, city:
   claim place.presence_in(:country(city.country))
     == if is_there { Presence.inside } else { :outside }
   claim place.presence_in(:world) == :inside
+}
+
+pub proof fn so_could_a_city_with_no_name(nameless: City, city: City) {
+  require city.is_named() and not nameless.is_named()
+  claim Place.venue(:city(nameless)).presence_in(:city(city))
+    == Place.venue(:country(nameless.country)).presence_in(:city(city))
 }
 
 pub proof fn an_unknown_place_could_be_anywhere(territory: Territory) {

@@ -36,6 +36,9 @@ pub fn Territory.country_of(self) -> Country? {
   }
 }
 
+// A "?" or a "-" in place of a name says that the city isn't known.
+pub fn City.is_named(self) -> Bool { not names.key(@name).is_empty() }
+
 pub fn City.is_same(self, other: City) -> Bool {
   @country == other.country and names.key(@name) == names.key(other.name)
 }

@@ -65,7 +65,7 @@ view VenueFields(cities: [City], edit country: Text, edit city: Text) {
     </label>
   </div>
   if @country == host.country
-      and not @city.is_blank()
+      and not names.key(@city).is_empty()
       and names.key(@city) != names.key(host.name) {
     <small class="muted">"“{@city.trim()}” counts as a different city from {host.name}."</small>
   }
