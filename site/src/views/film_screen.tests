@@ -124,3 +124,11 @@ test "each condition is marked and explained for a film with no facts" {
     expect tab.attribute(css(".verdict li:nth-child({index + 1}) > span"), "aria-label") == mark
   }
 }
+
+test "a film that a section would refuse wherever it was made isn't held for review" {
+  // Real Lives asks a world premiere of home films and a Portugal premiere of others, and this one
+  // has been shown in Lisbon.
+  tab = open_changed("/?film=5", whole => whole.films[4].details.countries.clear())
+  expect tab.texts(css(".outcome")) == ["Eligible It can play in Panorama."]
+  expect tab.count(css(".concern")) == 0
+}
