@@ -4,11 +4,11 @@ import ./concerns
 import ./concerns_spec
 import ./days { Day }
 import ./festival { Festival }
-import ./film { Film }
+import ./film { Details, Film }
 import ./names
 import ./premiere { Premiere }
 import ./screening { Counting, Screening }
-import ./section { Condition, Section }
+import ./section { Condition, Origin, Section }
 import ./territory { City, Level }
 
 // Whatever date an undated screening turns out to have, no firm answer has to be taken back.
@@ -107,6 +107,24 @@ pub proof fn a_full_record_needs_no_review(
   }
 
   claim assess(film, festival, sections).status != :review
+}
+
+// Nor is one asked where a film was made by a section that would refuse it either way.
+pub proof fn no_section_waits_for_an_origin_that_cannot_help(
+  section: Section,
+  film: Film,
+  festival: Festival,
+  home: Film,
+  foreign: Film,
+) {
+  require film.details.countries.is_empty()
+  require home
+    == Film { ..film, details: Details { ..film.details, countries: home.details.countries } }
+  require foreign
+    == Film { ..film, details: Details { ..film.details, countries: foreign.details.countries } }
+  require Origin.home.fits(home, festival) == :met and Origin.abroad.fits(foreign, festival) == :met
+  require section.verdict(home, festival) == :unmet and section.verdict(foreign, festival) == :unmet
+  claim section.verdict(film, festival) == :unmet
 }
 
 // Hearing of more screenings, in any order, never wins a premiere back.

@@ -1,6 +1,6 @@
 import ./days { Day }
 import ./film { Details }
-import ./fixtures { film_with, in_porto, paris, section_with, shown, shown_in }
+import ./fixtures { film_with, in_porto, lisbon, paris, porto, section_with, shown, shown_in }
 import ./screening { public_showings }
 
 fn each_verdict(film: Film, rules: [Rule]) -> List<Verdict> {
@@ -57,4 +57,25 @@ test "each section decides which showings count" {
   rooms_only = Counting { ..public_showings, online: false }
   expect section_with(rules).verdict(film, in_porto) == :unmet
   expect section_with(rules, counting: rooms_only).verdict(film, in_porto) == :met
+}
+
+// Fills in the blanks with every origin and running time that these rules could tell apart.
+fn could_be_cleared(rules: [Rule], film: Film) -> Bool {
+  var lengths: List<Minutes> = [1]
+  for rule in rules {
+    if rule is :at_least(minutes) { lengths.push(minutes) }
+  }
+
+  [porto.country, paris.country].any(country => lengths.any(minutes => {
+    details = Details { ..film.details, countries: [country], minutes, year: 9999 }
+    section_with(rules).verdict(Film { ..film, details }, in_porto) == :met
+  }))
+}
+
+test "a film with no facts is refused just when no facts would get it in" (rules: List<Rule>) {
+  screenings = [shown_in(each(paris, lisbon, porto), 10)]
+  film = Film { ..film_with(screenings), details: Details { title: "Untitled" } }
+  for few in rules.chunks(3) {
+    expect (section_with(few).verdict(film, in_porto) != :unmet) == could_be_cleared(few, film)
+  }
 }
