@@ -51,6 +51,15 @@ pub fn finding(section: Section, rule: Rule, film: Film, festival: Festival) -> 
   }
 }
 
+// Says why a section refuses the film, if no one condition does.
+pub fn impasse(section: Section, film: Film, festival: Festival) -> Text? {
+  if section.conditions.any(it => section.check(it.rule, film, festival) == :unmet) { return none }
+  match try section.impasse(film, festival) {
+    :origin => "Wherever it was made, it misses one of the conditions."
+    :running_time => "No running time is within this section's limits."
+  }
+}
+
 fn production(film: Film) -> Text {
   countries = film.details.countries.map(country => Text(country))
   if countries.is_empty() { return "Its country of production isn't known." }

@@ -24,13 +24,45 @@ pub data Section { key id: Int, name: Name, counting: Counting, conditions: List
 
 pub type Verdict = met | in_doubt | unmet
 
+// A missing fact, whose every answer would fail one condition or another.
+pub type Impasse = origin | running_time
+
 pub fn Section.verdict(self, film: Film, festival: Festival) -> Verdict {
   claim (result == :met) == every it in @conditions { @check(it.rule, film, festival) == :met }
-  claim (result == :unmet) == any it in @conditions { @check(it.rule, film, festival) == :unmet }
+  claim (result == :unmet)
+    == (@impasse(film, festival) is not none
+      or any it in @conditions { @check(it.rule, film, festival) == :unmet })
 
   verdicts = @conditions.map(condition => @check(condition.rule, film, festival))
-  if verdicts.has(:unmet) { return :unmet }
+  if verdicts.has(:unmet) or @impasse(film, festival) is not none { return :unmet }
   if verdicts.has(:in_doubt) { :in_doubt } else { :met }
+}
+
+pub fn Section.impasse(self, film: Film, festival: Festival) -> Impasse? {
+  if film.details.countries.is_empty()
+      and @refuses_as(:home, film, festival)
+      and @refuses_as(:abroad, film, festival) {
+    return :origin
+  }
+
+  if film.details.minutes is none and @has_crossed_limits() { :running_time } else { none }
+}
+
+fn Section.refuses_as(self, origin: Origin, film: Film, festival: Festival) -> Bool {
+  @conditions.any(condition => match condition.rule {
+    :made(asked) => asked != :anywhere and asked != origin
+    :premiere(level, asked) => asked == origin
+      and festival.premiere(level, @counting).standing(film.screenings, film.proposed) == :lost
+    else => false
+  })
+}
+
+fn Section.has_crossed_limits(self) -> Bool {
+  @conditions.any(
+    low => @conditions.any(
+      high => low.rule is :at_least(least) and high.rule is :at_most(most) and most < least
+    )
+  )
 }
 
 pub fn Section.check(self, rule: Rule, film: Film, festival: Festival) -> Verdict {

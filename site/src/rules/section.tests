@@ -36,7 +36,7 @@ test "a premiere can be asked of home films alone, and a co-production is one" {
   expect each_verdict(film, rules) == [:in_doubt, :in_doubt, :in_doubt, :in_doubt]
 }
 
-test "a film of unknown origin is let in by a premiere that holds, and is never shut out" {
+test "a film of unknown origin is let in by a premiere that holds, and no one condition shuts it out" {
   rules: List<Rule> = [:premiere(:world, :home), :premiere(:world, :abroad)]
   for (day, expected) in [(some(Day(56)), Verdict.met), (none, :in_doubt), (55, :in_doubt)] {
     var film = film_with([shown_in(paris, day)])

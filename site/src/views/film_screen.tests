@@ -131,4 +131,19 @@ test "a film that a section would refuse wherever it was made isn't held for rev
   tab = open_changed("/?film=5", whole => whole.films[4].details.countries.clear())
   expect tab.texts(css(".outcome")) == ["Eligible It can play in Panorama."]
   expect tab.count(css(".concern")) == 0
+
+  reason = "Wherever it was made, it misses one of the conditions."
+  expect tab.texts(css(".verdict p")) == [reason]
+  tab.visit("/?screen=sections&section=3")
+  expect tab.texts(css(".candidate")).has("The Last Ferryman {reason} Not eligible")
+}
+
+test "nor is one whose running time couldn't fit a section's limits" {
+  tab = open_changed("/?film=1", whole => {
+    whole.films[0].details.minutes = none
+    whole.sections = [section_with([:at_least(60), :at_most(59)])]
+  })
+
+  expect tab.texts(css(".outcome")) == ["No section"]
+  expect tab.texts(css(".verdict p")) == ["No running time is within this section's limits."]
 }

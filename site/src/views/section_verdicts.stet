@@ -16,6 +16,9 @@ pub view SectionVerdicts(film: Film) {
             <h3>{section.name}</h3><VerdictBadge verdict={section.verdict(film, state.festival)}/>
           </header>
           if section.conditions.is_empty() { <p class="muted">"It has no conditions."</p> }
+          if reasons.impasse(section, film, state.festival) is some(reason) {
+            <p class="muted">{reason}</p>
+          }
           <ul>
             for condition in section.conditions {
               <Check section={section} rule={condition.rule} film={film}/>

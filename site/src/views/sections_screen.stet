@@ -80,6 +80,7 @@ view Candidate(section: Section, film: Film) {
   <li class="candidate is-{verdict.name}">
     <div>
       <a href="?film={film.id}">{film.details.title}</a>
+      if reasons.impasse(section, film, state.festival) is some(reason) { <small>{reason}</small> }
       for condition in deciding {
         <small>{reasons.finding(section, condition.rule, film, state.festival)}</small>
       }
