@@ -197,3 +197,17 @@ test "a question mark or a dash for the city leaves it in doubt, as a blank does
   expect standings(tab) == ["Lost", "Lost", "In doubt"]
   expect not is_called_different
 }
+
+test "a release in the UK or the US isn't entered as somewhere else" {
+  tab = open_tab("/?film=1")
+  begin(tab, "2027-01-10")
+  tab.type("Where", "Online, in some territories")
+  for typed in ["UK", "US"] {
+    tab.type("Territories reached", typed)
+    tab.press("enter")
+  }
+
+  tab.click("Save")
+  expect tab.texts(css(".screening small"))[0]
+    == "Shown Jan 10, 2027 · Online in United Kingdom and United States"
+}
