@@ -15,11 +15,7 @@ pub view TerritoriesField(
   on.change: List<Territory>,
 ) {
   var search = ""
-
-  // The shortest match comes first, so that Enter after "Oman" doesn't pick Romania.
-  live matches = offered.map(option_for)
-    .filter(option => text_search.contains(option.label, @search.trim()))
-    .sorted_by(option => if @search.is_blank() { 0 } else { option.label.size })
+  live matches = matching(@search, offered)
 
   fn choose(options: [Option]) {
     known = chosen + offered
@@ -46,6 +42,13 @@ pub view TerritoriesField(
       on.change={choose(value)}
     />
   </div>
+}
+
+// The shortest match comes first, so that Enter after "Oman" doesn't pick Romania.
+fn matching(search: Str, offered: [Territory]) -> List<Option> {
+  offered.map(option_for)
+    .filter(option => text_search.contains(option.label, search.trim()))
+    .sorted_by(option => if search.is_blank() { 0 } else { option.label.size })
 }
 
 fn named(name: Str, among: [Territory]) -> Territory? {
