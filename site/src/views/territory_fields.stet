@@ -44,11 +44,23 @@ pub view TerritoriesField(
   </div>
 }
 
-// The shortest match comes first, so that Enter after "Oman" doesn't pick Romania.
+// Enter picks the first match. So initials come first and then the shortest name, or "UK" would
+// pick Ukraine, and "Oman" Romania.
 fn matching(search: Str, offered: [Territory]) -> List<Option> {
-  offered.map(option_for)
-    .filter(option => text_search.contains(option.label, search.trim()))
-    .sorted_by(option => if search.is_blank() { 0 } else { option.label.size })
+  if search.is_blank() { return offered.map(option_for) }
+  key = names.key(search)
+  offered
+    .filter(
+      it => has_initials(it, key) or text_search.contains(option_for(it).label, search.trim())
+    )
+    .sorted_by(it => (not has_initials(it, key), option_for(it).label.size))
+    .map(option_for)
+}
+
+fn has_initials(territory: Territory, key: Str) -> Bool {
+  territory is :country(name)
+    and name.bytes.filter(it => it is 'A'..='Z').equals_no_case_ascii(key)
+    and key.size > 1
 }
 
 fn named(name: Str, among: [Territory]) -> Territory? {
