@@ -211,3 +211,15 @@ test "a release in the UK or the US isn't entered as somewhere else" {
   expect tab.texts(css(".screening small"))[0]
     == "Shown Jan 10, 2027 · Online in United Kingdom and United States"
 }
+
+test "a city that's typed just as the list shows it isn't entered as its whole country" {
+  tab = open_tab("/?film=1")
+  begin(tab, "2027-01-10")
+  tab.type("Where", "Online, in some territories")
+  tab.type("Territories reached", "Lisb")
+  listed = tab.texts(css("[role=option]"))[0]
+  tab.type("Territories reached", "")
+  tab.paste("Territories reached", listed)
+  tab.click("Save")
+  expect standings(tab) == ["Lost", "Lost", "Holds"]
+}
