@@ -15,3 +15,10 @@ test "a country is picked by its initials, if no other has the same" {
     expect picked(typed) == Text(territory.countries[index])
   }
 }
+
+test "a city's label is one entry, which names it" (name: names.Name) {
+  offered = Territory.city(territory.City { name, country: "Portugal" })
+  label = option_for(offered).label
+  expect not label.has(',')
+  expect named(label, [offered]) == offered
+}
