@@ -65,11 +65,17 @@ fn has_initials(territory: Territory, key: Str) -> Bool {
 
 fn named(name: Str, among: [Territory]) -> Territory? {
   key = names.key(name)
-  among.first_where(territory => names.key(wording.full_name_of(territory)) == key)
+  among.first_where(territory => names.key(option_for(territory).label) == key)
 }
 
+// A label has no comma, since the field would end an entry there.
 fn option_for(territory: Territory) -> Option {
-  name = wording.full_name_of(territory)
+  name = if territory is :city(city) {
+    "{city.name} ({city.country})".replace(",", "")
+  } else {
+    wording.name_of(territory)
+  }
+
   Option { value: name, label: name }
 }
 
