@@ -6,6 +6,7 @@ import ../state
 import ./counting_switches { CountingSwitches }
 import ./entries { Mistake }
 import ./form_dialog { FormDialog }
+import ./place_fields { OtherCityNote }
 import ./territory_fields { CountryField }
 
 // Edits `current`, or sets up a new festival if that's none.
@@ -47,6 +48,9 @@ pub view FestivalForm(current: Festival?, on.save: Festival, on.close) {
       <CountryField blank="Choose…" chosen={edit @country}/>
       <label>"City" <input value={edit @city}/></label>
     </div>
+    if current is some(edited) {
+      <OtherCityNote host={edited.host} country={@country} city={@city}/>
+    }
     <div class="fields">
       <label>"Opens" <input type="date" value={edit @first_date}/></label>
       <label>"Closes" <input type="date" value={edit @last_date}/></label>

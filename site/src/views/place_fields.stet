@@ -45,8 +45,6 @@ view VenueFields(cities: [City], edit country: Text, edit city: Text) {
     .filter(it => it.country == @country and text_search.contains(it.name, @city))
     .map(it => Text(it.name))
 
-  host = state.festival.host
-
   <div class="fields">
     <CountryField blank="Unknown" chosen={edit @country}/>
     <label>
@@ -64,9 +62,15 @@ view VenueFields(cities: [City], edit country: Text, edit city: Text) {
       </combobox.Combobox>
     </label>
   </div>
-  if @country == host.country
-      and not names.key(@city).is_empty()
-      and names.key(@city) != names.key(host.name) {
-    <small class="muted">"“{@city.trim()}” counts as a different city from {host.name}."</small>
+  <OtherCityNote host={state.festival.host} country={@country} city={@city}/>
+}
+
+// This goes under every field for a city, since another spelling of the host's would give a film
+// back a premiere that it has lost.
+pub view OtherCityNote(host: City, country: Str, city: Str) {
+  key = names.key(city)
+
+  if country == host.country and not key.is_empty() and key != names.key(host.name) {
+    <small class="muted">"“{city.trim()}” counts as a different city from {host.name}."</small>
   }
 }
