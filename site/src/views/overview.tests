@@ -97,3 +97,10 @@ test "a programme of 800 films is counted, and one of them can be changed" {
   tab.click("All films")
   expect tab.texts(css(".marquee dd")) == ["601", "99", "100"]
 }
+
+test "a search finds a film by a section that's in doubt" {
+  tab = open_tab("/")
+  tab.type(css("input[type=search]"), "real lives")
+  wait(1s)
+  expect tab.texts(css("tbody .title")) == ["A Grammar of Bees"]
+}
