@@ -104,3 +104,15 @@ test "a search finds a film by a section that's in doubt" {
   wait(1s)
   expect tab.texts(css("tbody .title")) == ["A Grammar of Bees"]
 }
+
+test "a search finds a film by every name and premiere in its row" {
+  // This film has a premiere and a section that are sure, and one of each that's in doubt.
+  tab = open_changed("/", whole => whole.films.retain(film => film.id == 3))
+  shown = tab.texts(css("tbody .title, tbody small, tbody .wreath, tbody .badge"))
+  expect shown.size == 6
+  for text in shown {
+    tab.type(css("input[type=search]"), text.replace(", if cleared", "").replace(" in doubt", ""))
+    wait(1s)
+    expect tab.count(css("tbody .title")) == 1
+  }
+}
