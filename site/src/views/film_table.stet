@@ -12,9 +12,11 @@ pub view FilmTable(rows: List<FilmRow>) {
   live columns = [
     column("title", "Film", cell_class: "wrap", also_shows: ["credits"]),
     column("proposed", "Proposed"),
-    column("premiere", "Billed as"),
+    column("premiere", "Billed as", also_shows: ["hoped"]),
     column("latest", "Holds until"),
-    column("eligible", "Eligible sections", sortable: false, cell_class: "wrap"),
+    column("eligible", "Eligible sections", sortable: false, cell_class: "wrap", also_shows: [
+      "in_doubt",
+    ]),
     column("status", "Status", options: @statuses),
   ]
   live table = data_table.table(
