@@ -77,3 +77,12 @@ test "going first is suggested only if the festival has a day left before the bo
   expect tab.texts(css(".concern p")).map(it => it.ends_with("or show the film before it."))
     == [can_go_first]
 }
+
+test "going first isn't suggested once the festival has closed" {
+  tab = open_changed("/?film=2", whole => {
+    whole.festival.opens = today - 9
+    whole.festival.closes = today - 1
+  })
+
+  expect tab.texts(css(".concern p"))[0].ends_with("Ask to move it past May 5, 2027.")
+}
