@@ -23,3 +23,9 @@ pub fn Festival.premiere(self, level: Level, counting: Counting) -> Premiere {
 }
 
 pub fn Festival.is_on(self, day: Day) -> Bool { @opens <= day <= @closes }
+
+pub fn Festival.has_day_left_before(self, booked: Day, today: Day) -> Bool {
+  claim result == any day: Day { @is_on(day) and today <= day < booked }
+
+  booked > max(@opens, today)
+}

@@ -83,7 +83,7 @@ fn name_of(stake: Stake) -> Text {
 }
 
 fn way_round(booking: Screening, film: Film) -> Text {
-  can_go_first = booking.day is some(day) and day > max(state.festival.opens, state.today)
+  can_go_first = booking.day is some(day) and state.festival.has_day_left_before(day, state.today)
   ask = "Ask to move it past {wording.day(film.proposed)}"
   if can_go_first { "{ask}, or show the film before it." } else { "{ask}." }
 }
