@@ -27,5 +27,6 @@ pub fn Festival.is_on(self, day: Day) -> Bool { @opens <= day <= @closes }
 pub fn Festival.has_day_left_before(self, booked: Day, today: Day) -> Bool {
   claim result == any day: Day { @is_on(day) and today <= day < booked }
 
-  booked > max(@opens, today)
+  first = max(@opens, today)
+  @is_on(first) and first < booked
 }
