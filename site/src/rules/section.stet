@@ -39,6 +39,9 @@ pub fn Section.verdict(self, film: Film, festival: Festival) -> Verdict {
 }
 
 pub fn Section.impasse(self, film: Film, festival: Festival) -> Impasse? {
+  claim if result == :origin { film.details.countries.is_empty() }
+  claim if result == :running_time { film.details.minutes is none }
+
   if film.details.countries.is_empty()
       and @refuses_as(:home, film, festival)
       and @refuses_as(:abroad, film, festival) {
