@@ -223,3 +223,14 @@ test "a city that's typed just as the list shows it isn't entered as its whole c
   tab.click("Save")
   expect standings(tab) == ["Lost", "Lost", "Holds"]
 }
+
+test "a city that may be the host's under another name leaves its premiere in doubt" {
+  tab = open_tab("/?film=1")
+  begin(tab, "2027-01-10")
+  tab.type("Country", "Portugal")
+  tab.type("City", each("Oporto", "Porto, Portugal", "TBC", "Unknown"))
+  tab.click("Save")
+  expect standings(tab) == ["Lost", "Lost", "In doubt"]
+  expect tab.texts(css(".outcome")) == ["Needs review"]
+  expect tab.texts(css(".verdict:has(.answer.is-in_doubt) h3")) == ["Panorama"]
+}
