@@ -210,6 +210,21 @@ pub proof fn no_film_is_billed_above_its_history(
   }
 }
 
+// The host city's premiere never holds over a counted, earlier screening in its country. No name
+// shows by itself that the screening was in another city.
+pub proof fn only_an_answer_clears_the_city(
+  festival: Festival,
+  counting: Counting,
+  history: List<Screening>,
+  day: Day,
+  seen: Screening,
+) {
+  require history.has(seen) and counting.counts(seen)
+  require if seen.day is some(shown_on) { shown_on <= day }
+  require seen.place.presence_in(:country(festival.host.country)) != :outside
+  claim festival.premiere(:city, counting).standing(history, day) != :holds
+}
+
 // While the host city hasn't seen a film, a booking that would get there first is always pointed
 // out, even if the wider premieres have gone.
 pub proof fn no_booking_takes_the_city_unnoticed(
