@@ -1,5 +1,6 @@
 // An invented festival for the first visit, with a film for each thing that the rules can find. Its
 // dates follow today's, so that it always has past screenings and bookings to come.
+import ./rules/answers { Answer }
 import ./rules/days { Day }
 import ./rules/festival { Festival }
 import ./rules/film { Details, Film, Year }
@@ -10,6 +11,8 @@ import ./rules/section { Condition, Rule, Section }
 import ./rules/territory { City, Country }
 
 pub const festival_name = "Douro Lights Film Festival"
+
+const other_cities: List<Name> = ["Lisbon", "Braga", "Coimbra"]
 
 pub fn as_of(today: Day) -> Programme {
   opens = today + 60
@@ -22,6 +25,7 @@ pub fn as_of(today: Day) -> Programme {
       opens,
       closes: opens + 8,
       counting: public_showings,
+      answers: answers.of(other_cities.map(name => Answer { name, meaning: :another_city })),
     },
     sections: sections(last_year),
     films: films(today, opens, last_year),

@@ -1,3 +1,4 @@
+import ./answers { Answers, Host }
 import ./days { Day }
 import ./names { Name }
 import ./premiere { Premiere }
@@ -8,18 +9,27 @@ import ./territory { City, Level }
 pub const max_days = 366
 
 // `counting` decides how the festival bills a film. Each section has its own, for eligibility.
-pub data Festival { name: Name, host: City, opens: Day, closes: Day, counting: Counting }
-  where opens <= closes < opens + max_days
+pub data Festival {
+  name: Name,
+  host: City,
+  opens: Day,
+  closes: Day,
+  counting: Counting,
+  answers: Answers = answers.none_given,
+} where opens <= closes < opens + max_days
+
+pub fn Festival.as_host(self) -> Host { Host { city: @host, answers: @answers } }
 
 pub fn Festival.premiere(self, level: Level, counting: Counting) -> Premiere {
   claim result.counting == counting
+  claim result.host.city == @host and result.host.answers == @answers
   claim match level {
     :world => result.territory == :world
     :country => result.territory == :country(@host.country)
     :city => result.territory == :city(@host)
   }
 
-  Premiere { territory: @host.territory(level), counting }
+  Premiere { territory: @host.territory(level), counting, host: @as_host() }
 }
 
 pub fn Festival.is_on(self, day: Day) -> Bool { @opens <= day <= @closes }

@@ -1,4 +1,5 @@
 // Places and records that the rules' tests share.
+import ./answers { Answer }
 import ./days { Day }
 import ./festival { Festival }
 import ./film { Details, Film }
@@ -8,18 +9,25 @@ import ./territory { City }
 
 pub const porto = City { name: "Porto", country: "Portugal" }
 pub const lisbon = City { name: "Lisbon", country: "Portugal" }
+pub const oporto = City { name: "Oporto", country: "Portugal" }
+pub const faro = City { name: "Faro", country: "Portugal" }
 pub const paris = City { name: "Paris", country: "France" }
 
 pub fn shown(place: Place, day: Day?) -> Screening { Screening { id: 0, day, place } }
 
 pub fn shown_in(city: City, day: Day?) -> Screening { shown(:venue(:city(city)), day) }
 
+// Faro is unanswered.
 pub const in_porto = Festival {
   name: "Test",
   host: porto,
   opens: 50,
   closes: 59,
   counting: public_showings,
+  answers: answers.of([
+    Answer { name: "Lisbon", meaning: :another_city },
+    Answer { name: "Oporto", meaning: :host_city },
+  ]),
 }
 
 // A French fiction feature, proposed for day 55.

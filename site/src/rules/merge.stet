@@ -50,7 +50,7 @@ pub fn screenings(saved: Screening, opened: Screening, entered: Screening) -> Sc
 
 pub fn festivals(saved: Festival, opened: Festival, entered: Festival) -> Festival {
   claim if entered == opened { result == saved }
-  claim if saved == opened { result == entered }
+  claim if saved == opened { result == Festival { ..entered, answers: result.answers } }
 
   // The dates go together, or one tab's opening could come after the other's closing.
   (opens, closes) = field(
@@ -64,6 +64,7 @@ pub fn festivals(saved: Festival, opened: Festival, entered: Festival) -> Festiv
     opens,
     closes,
     counting: switches(saved.counting, opened.counting, entered.counting),
+    answers: copy saved.answers,
   }
 }
 

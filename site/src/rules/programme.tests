@@ -1,3 +1,4 @@
+import ./answers { Answer }
 import ./film { Details }
 import ./fixtures { film_with, in_porto, lisbon, paris, section_with, shown_in }
 import ./screening { Counting }
@@ -25,9 +26,10 @@ test "any festival, rules and screening read back as they were written" (
   rules: List<Rule>,
   details: Details,
   screening: Screening,
+  given: List<Answer>,
 ) {
   whole = Programme {
-    festival: Festival { ..in_porto, host, counting },
+    festival: Festival { ..in_porto, host, counting, answers: answers.of(given) },
     sections: [section_with(rules, counting: counting)],
     films: [Film { ..film_with([screening]), details }],
   }

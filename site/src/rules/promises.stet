@@ -1,4 +1,5 @@
 // What must never happen to an audience or a film-maker, stated apart from how the rules decide.
+import ./answers { Host }
 import ./assessment { assess }
 import ./concerns
 import ./concerns_spec
@@ -9,7 +10,7 @@ import ./names
 import ./premiere { Premiere }
 import ./screening { Counting, Screening }
 import ./section { Condition, Origin, Section }
-import ./territory { City, Level }
+import ./territory { City, Level, Territory }
 
 // Whatever date an undated screening turns out to have, no firm answer has to be taken back.
 pub proof fn a_found_date_overturns_nothing(
@@ -92,7 +93,8 @@ pub proof fn a_found_date_overturns_no_section(
   }
 }
 
-// No film-maker is kept waiting when every fact, date and city is on record.
+// No film-maker is kept waiting when every fact, date and city is on record, and every name in the
+// host's country has been answered.
 pub proof fn a_full_record_needs_no_review(
   film: Film,
   festival: Festival,
@@ -103,10 +105,22 @@ pub proof fn a_full_record_needs_no_review(
   require every it in film.screenings {
     it.day is not none
       and it.place is not :venue(:world | :country(_))
-      and if it.place is :venue(:city(city)) { city.is_named() }
+      and (if it.place is :venue(territory) { is_known(territory, festival) })
+      and if it.place is :online_in(reached) {
+        every part in reached { is_known(part, festival) }
+      }
   }
 
   claim assess(film, festival, sections).status != :review
+}
+
+spec fn is_known(territory: Territory, festival: Festival) -> Bool {
+  if territory is :city(city) and city.country == festival.host.country {
+    city.is_named()
+      and (city.is_same(festival.host) or festival.answers.meaning_of(city.name) is not none)
+  } else {
+    true
+  }
 }
 
 // Nor is one asked where a film was made by a section that would refuse it either way.
@@ -143,12 +157,14 @@ pub proof fn more_screenings_never_help(
 pub proof fn a_wider_premiere_includes_the_narrower(
   city: City,
   counting: Counting,
+  host: Host,
   history: List<Screening>,
   day: Day,
 ) {
-  spec in_world = Premiere { territory: :world, counting }.standing(history, day)
-  spec in_country = Premiere { territory: :country(city.country), counting }.standing(history, day)
-  spec in_city = Premiere { territory: :city(city), counting }.standing(history, day)
+  spec in_world = Premiere { territory: :world, counting, host }.standing(history, day)
+  spec in_country =
+    Premiere { territory: :country(city.country), counting, host }.standing(history, day)
+  spec in_city = Premiere { territory: :city(city), counting, host }.standing(history, day)
   claim if in_world == :holds { in_country == :holds }
   claim if in_country == :holds { in_city == :holds }
 }
@@ -210,8 +226,8 @@ pub proof fn no_film_is_billed_above_its_history(
   }
 }
 
-// The host city's premiere never holds over a counted, earlier screening in its country. No name
-// shows by itself that the screening was in another city.
+// The host city's premiere never holds over a counted, earlier screening in its country, unless
+// someone has answered that it was in another city.
 pub proof fn only_an_answer_clears_the_city(
   festival: Festival,
   counting: Counting,
@@ -221,8 +237,22 @@ pub proof fn only_an_answer_clears_the_city(
 ) {
   require history.has(seen) and counting.counts(seen)
   require if seen.day is some(shown_on) { shown_on <= day }
-  require seen.place.presence_in(:country(festival.host.country)) != :outside
-  claim festival.premiere(:city, counting).standing(history, day) != :holds
+  require festival.premiere(:city, counting).standing(history, day) == :holds
+
+  claim match seen.place {
+    :venue(territory) => is_cleared(territory, festival)
+    :online_in(reached) => every part in reached { is_cleared(part, festival) }
+    :online_except(blocked) => blocked.has(festival.host.country)
+  }
+}
+
+spec fn is_cleared(territory: Territory, festival: Festival) -> Bool {
+  match territory {
+    :world => false
+    :country(country) => country != festival.host.country
+    :city(city) => city.country != festival.host.country
+      or festival.answers.meaning_of(city.name) == :another_city
+  }
 }
 
 // While the host city hasn't seen a film, a booking that would get there first is always pointed
@@ -239,7 +269,7 @@ pub proof fn no_booking_takes_the_city_unnoticed(
   require booking.day is some(day) and today <= day <= film.proposed
   require every other in film.screenings {
     if other.day is some(day) and day < today {
-      other.place.presence_in(:city(festival.host)) != :inside
+      other.place.presence_in(:city(festival.host), festival.as_host()) != :inside
     }
   }
 

@@ -1,4 +1,5 @@
 // A screening, whether it counts, and which territories it counts in.
+import ./answers { Host }
 import ./days { Day }
 import ./territory { City, Country, Territory }
 
@@ -57,18 +58,33 @@ pub fn Counting.counts(self, screening: Screening) -> Bool {
 }
 
 // It's `unknown` if the screening's place is too vague to tell, as "somewhere in France" is for
-// Paris.
+// Paris, or if its city may be the host's under another name.
 pub type Presence = inside | unknown | outside
 
-pub fn Place.presence_in(self, territory: Territory) -> Presence {
+pub fn Place.presence_in(self, territory: Territory, host: Host) -> Presence {
   match self {
     :venue(known) if territory.contains(known) => :inside
-    :venue(known) if known.contains(territory) => :unknown
-    :venue(:city(city)) if territory.country_of() == city.country and not city.is_named() =>
-      :unknown
+    :venue(:city(city)) => under_another_name(:city(city), territory, host)
+    :venue(known) => if known.contains(territory) { :unknown } else { :outside }
     :online_in(reached) if reached.any(part => part.overlaps(territory)) => :inside
-    :online_except(blocked) if not is_blocked(territory, blocked) => :inside
-    else => :outside
+    :online_in(reached) => {
+      found = reached.map(part => under_another_name(part, territory, host))
+      if found.has(:inside) { :inside } else if found.has(:unknown) { :unknown } else { :outside }
+    }
+    :online_except(blocked) => if is_blocked(territory, blocked) { :outside } else { :inside }
+  }
+}
+
+// Whether two territories that are written differently are one city all the same.
+fn under_another_name(written: Territory, territory: Territory, host: Host) -> Presence {
+  (:city(city), :city(other)) = (written, territory) else return :outside
+  if city.country != other.country { return :outside }
+  if not city.is_named() { return :unknown }
+  if not other.is_same(host.city) { return :outside }
+  match host.answers.meaning_of(city.name) {
+    some(:host_city) => :inside
+    some(:another_city) => :outside
+    none => :unknown
   }
 }
 
@@ -76,67 +92,105 @@ fn is_blocked(territory: Territory, blocked: [Country]) -> Bool {
   blocked.any(country => Territory.country(country).contains(territory))
 }
 
-pub proof fn a_city_screening_counts_upward(city: City, other: City) {
+pub proof fn a_city_screening_counts_upward(city: City, other: City, host: Host) {
   spec place = Place.venue(:city(city))
-  claim place.presence_in(:city(city)) == :inside
-  claim place.presence_in(:country(city.country)) == :inside
-  claim place.presence_in(:world) == :inside
+  claim place.presence_in(:city(city), host) == :inside
+  claim place.presence_in(:country(city.country), host) == :inside
+  claim place.presence_in(:world, host) == :inside
 
-  // It costs no other city or country its premiere.
-  claim if city.is_named() and not other.is_same(city) {
-    place.presence_in(:city(other)) == :outside
+  // It costs no other city or country its premiere, unless it may be the host city by another name.
+  claim if city.is_named() and not other.is_same(city) and not other.is_same(host.city) {
+    place.presence_in(:city(other), host) == :outside
   }
 
-  claim if other.country != city.country { place.presence_in(:country(other.country)) == :outside }
+  claim if other.country != city.country {
+    place.presence_in(:country(other.country), host) == :outside
+      and place.presence_in(:city(other), host) == :outside
+  }
 }
 
-pub proof fn an_unknown_city_could_be_any_in_its_country(country: Country, city: City) {
+// A name in the host's country counts in the host city as it has been answered. Until then it's as
+// good as a blank.
+pub proof fn a_name_counts_as_it_is_answered(city: City, host: Host) {
+  require city.country == host.city.country and city.is_named() and not city.is_same(host.city)
+
+  spec found = Place.venue(:city(city)).presence_in(:city(host.city), host)
+  claim match host.answers.meaning_of(city.name) {
+    some(:host_city) => found == :inside
+    some(:another_city) => found == :outside
+    none => found == Place.venue(:country(city.country)).presence_in(:city(host.city), host)
+  }
+}
+
+pub proof fn an_unknown_city_could_be_any_in_its_country(country: Country, city: City, host: Host) {
   spec place = Place.venue(:country(country))
   spec is_there = city.country == country
-  claim place.presence_in(:city(city)) == if is_there { Presence.unknown } else { :outside }
-  claim place.presence_in(:country(city.country))
+  claim place.presence_in(:city(city), host) == if is_there { Presence.unknown } else { :outside }
+  claim place.presence_in(:country(city.country), host)
     == if is_there { Presence.inside } else { :outside }
-  claim place.presence_in(:world) == :inside
+  claim place.presence_in(:world, host) == :inside
 }
 
-pub proof fn so_could_a_city_with_no_name(nameless: City, city: City) {
+pub proof fn so_could_a_city_with_no_name(nameless: City, city: City, host: Host) {
   require city.is_named() and not nameless.is_named()
-  claim Place.venue(:city(nameless)).presence_in(:city(city))
-    == Place.venue(:country(nameless.country)).presence_in(:city(city))
+  claim Place.venue(:city(nameless)).presence_in(:city(city), host)
+    == Place.venue(:country(nameless.country)).presence_in(:city(city), host)
 }
 
-pub proof fn an_unknown_place_could_be_anywhere(territory: Territory) {
-  claim Place.venue(:world).presence_in(territory)
+pub proof fn an_unknown_place_could_be_anywhere(territory: Territory, host: Host) {
+  claim Place.venue(:world).presence_in(territory, host)
     == if territory == :world { Presence.inside } else { :unknown }
 }
 
-pub proof fn any_screening_counts_upward(place: Place, inner: Territory, outer: Territory) {
+pub proof fn any_screening_counts_upward(
+  place: Place,
+  inner: Territory,
+  outer: Territory,
+  host: Host,
+) {
   require outer.contains(inner)
-  claim if place.presence_in(inner) == :inside { place.presence_in(outer) == :inside }
-  claim if place.presence_in(outer) == :outside { place.presence_in(inner) == :outside }
+  claim if place.presence_in(inner, host) == :inside { place.presence_in(outer, host) == :inside }
+  claim if place.presence_in(outer, host) == :outside { place.presence_in(inner, host) == :outside }
 }
 
-pub proof fn a_release_counts_where_it_reached(reached: Reached, city: City) {
+// Reaching a city counts just as a screening there would.
+pub proof fn a_release_counts_where_it_reached(reached: Reached, city: City, host: Host) {
   spec place = Place.online_in(reached)
-  spec was_reached = any part in reached { part.contains(:city(city)) }
-  claim place.presence_in(:city(city)) == if was_reached { Presence.inside } else { :outside }
-  claim if was_reached { place.presence_in(:country(city.country)) == :inside }
-  claim place.presence_in(:world) == :inside
+  spec was_reached = any part in reached {
+    part.contains(:city(city)) or Place.venue(part).presence_in(:city(city), host) == :inside
+  }
+
+  spec may_have_been = any part in reached {
+    Place.venue(part).presence_in(:city(city), host) != :outside
+  }
+
+  claim (place.presence_in(:city(city), host) == :inside) == was_reached
+  claim (place.presence_in(:city(city), host) != :outside) == may_have_been
+  claim if may_have_been { place.presence_in(:country(city.country), host) == :inside }
+  claim place.presence_in(:world, host) == :inside
 }
 
-pub proof fn a_release_counts_in_just_the_countries_it_reached(reached: Reached, country: Country) {
+pub proof fn a_release_counts_in_just_the_countries_it_reached(
+  reached: Reached,
+  country: Country,
+  host: Host,
+) {
   spec was_reached = any part in reached {
     part == :world or part == :country(country) or (part is :city(city) and city.country == country)
   }
 
-  claim Place.online_in(reached).presence_in(:country(country))
+  claim Place.online_in(reached).presence_in(:country(country), host)
     == if was_reached { Presence.inside } else { :outside }
 }
 
-pub proof fn a_worldwide_release_counts_unless_blocked(blocked: List<Country>, city: City) {
+pub proof fn a_worldwide_release_counts_unless_blocked(
+  blocked: List<Country>,
+  city: City,
+  host: Host,
+) {
   spec place = Place.online_except(blocked)
   spec expected = if blocked.has(city.country) { Presence.outside } else { :inside }
-  claim place.presence_in(:city(city)) == expected
-  claim place.presence_in(:country(city.country)) == expected
-  claim place.presence_in(:world) == :inside
+  claim place.presence_in(:city(city), host) == expected
+  claim place.presence_in(:country(city.country), host) == expected
+  claim place.presence_in(:world, host) == :inside
 }

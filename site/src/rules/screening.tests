@@ -1,9 +1,9 @@
-import ./fixtures { lisbon, paris, porto, shown, shown_in }
+import ./fixtures { faro, in_porto, lisbon, oporto, paris, porto, shown, shown_in }
 import ./territory { Level }
 
 // Returns the place's presence in the world, in Portugal and in Porto.
 fn around_porto(place: Place) -> List<Presence> {
-  Level.all.map(level => place.presence_in(porto.territory(level)))
+  Level.all.map(level => place.presence_in(porto.territory(level), in_porto.as_host()))
 }
 
 test "a screening in a city counts for its country and the world" {
@@ -16,6 +16,22 @@ test "a screening whose city isn't known may have been in any that it could" {
   expect around_porto(:venue(:country("Portugal"))) == [:inside, :inside, :unknown]
   expect around_porto(:venue(:country("France"))) == [:inside, :outside, :outside]
   expect around_porto(:venue(:world)) == [:inside, :unknown, :unknown]
+}
+
+test "a name counts in the host city as it's answered, and may be that city until then" {
+  (city, in_town) = each(
+    (oporto, Presence.inside),
+    (City { name: " OPÔRTO ", country: "Portugal" }, Presence.inside),
+    (lisbon, Presence.outside),
+    (faro, Presence.unknown),
+    (City { name: "?", country: "Portugal" }, Presence.unknown),
+  )
+  expect around_porto(:venue(:city(city))) == [:inside, :inside, in_town]
+  expect around_porto(:online_in([:city(lisbon), :city(city)])) == [:inside, :inside, in_town]
+  expect around_porto(:online_in([:city(city), :country("Portugal")]))
+    == [:inside, :inside, :inside]
+  expect around_porto(:venue(:city(City { ..city, country: "Brazil" })))
+    == [:inside, :outside, :outside]
 }
 
 test "an online release counts in every territory that it reached" {

@@ -40,7 +40,8 @@ pub fn Territory.country_of(self) -> Country? {
 pub fn City.is_named(self) -> Bool { not names.key(@name).is_empty() }
 
 pub fn City.is_same(self, other: City) -> Bool {
-  @country == other.country and names.key(@name) == names.key(other.name)
+  // A key is slow to work out, and the host is often compared with itself.
+  @country == other.country and (@name == other.name or names.key(@name) == names.key(other.name))
 }
 
 // A territory contains itself too.

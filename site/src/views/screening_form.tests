@@ -17,8 +17,8 @@ test "a booking in a city spoils the premiere of each territory that it's in" {
   tab = open_tab("/?film=1")
   begin(tab, "2027-04-30")
   tab.type("Country", "Portugal")
-  tab.type("City", "Oporto")
-  expect tab.is_visible("“Oporto” counts as a different city from Porto.")
+  tab.type("City", "Braga")
+  expect tab.is_visible("“Braga” counts as a different city from Porto.")
   tab.click("Save")
   expect standings(tab) == ["Lost", "Lost", "Holds"]
 

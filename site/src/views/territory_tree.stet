@@ -22,7 +22,10 @@ pub view TerritoryTree(film: Film, counting: Counting) {
       territory = @territories.first_where(it => wording.full_name_of(it) == row.id) else return
       <div class="territory" class.host={territory.contains(:city(state.festival.host))}>
         <div class="name">{row.label}</div>
-        <Pins history={film.history()} premiere={Premiere { territory, counting }}/>
+        <Pins
+          history={film.history()}
+          premiere={Premiere { territory, counting, host: state.festival.as_host() }}
+        />
       </div>
     }
   </tree_view.Tree>
@@ -40,7 +43,7 @@ fn item(territory: Territory, children: [Item]) -> Item {
 view Pins(history: [Screening], premiere: Premiere) {
   for index, screening in history {
     if not premiere.may_count(screening) { continue }
-    is_unsure = screening.place.presence_in(premiere.territory) == :unknown
+    is_unsure = screening.place.presence_in(premiere.territory, premiere.host) == :unknown
     <div
       class="pin"
       class.unsure={is_unsure or screening.day is none}

@@ -1,9 +1,9 @@
-import ../rules/fixtures { porto, shown, shown_in }
+import ../rules/fixtures { in_porto, porto, shown, shown_in }
 import ../rules/screening { public_showings }
 import ../rules/territory { Level }
 
 test "a lane changes on the day of each screening that matters" {
-  premiere = Premiere { territory: :city(porto), counting: public_showings }
+  premiere = in_porto.premiere(:city, public_showings)
   history = [shown_in(porto, 80), shown_in(porto, 60), shown(:venue(:world), 30)]
   expect Span { first: 0, end: 100 }.stretches(premiere, history) == [
     Stretch { first: 0, end: 30, standing: :holds },
@@ -18,7 +18,7 @@ type NearDay = Int where 0 <= it <= 12
 test "each day of a lane is drawn once, as the premiere would stand on it" (
   showings: List<(Level, NearDay?)>,
 ) {
-  premiere = Premiere { territory: :city(porto), counting: public_showings }
+  premiere = in_porto.premiere(:city, public_showings)
   history = showings.map(((level, day)) => shown(:venue(porto.territory(level)), day))
   lane = Span { first: 2, end: 11 }.stretches(premiere, history)
   for day in 2..11 {
