@@ -4,6 +4,7 @@ import storage
 import extra/sortable
 import extra/undo
 import widgets/toasts
+import ./rules/answers { Meaning, Question }
 import ./rules/days { Day }
 import ./rules/festival { Festival }
 import ./rules/film { Film }
@@ -166,6 +167,10 @@ pub fn remove_condition(section_id: Int, id: Int) {
       section => section.conditions.retain(it => it.id != id),
     )
   )
+}
+
+pub fn answer(question: Question, meaning: Meaning?) {
+  change(programme => programme.festival.answer(question, meaning))
 }
 
 pub fn put_festival(opened: Festival, entered: Festival) {

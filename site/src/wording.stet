@@ -1,6 +1,7 @@
 // How the page writes dates, places and premieres.
 import locale
 import time { DayNumber }
+import ./rules/answers { Meaning, Question }
 import ./rules/days
 import ./rules/film { Details }
 import ./rules/premiere { Deadline, Standing }
@@ -57,6 +58,16 @@ pub fn place(shown_at: Place) -> Text {
     :online_in(reached) => "Online in {locale.list(reached.map(name_of))}"
     :online_except(blocked) if blocked.is_empty() => "Online worldwide"
     :online_except(blocked) => "Online worldwide except {locale.list(blocked.map(it => Text(it)))}"
+  }
+}
+
+pub fn question(asked: Question) -> Text { "Is “{asked.name}” {asked.host.name}?" }
+
+pub fn answer(asked: Question, meaning: Meaning?) -> Text {
+  match meaning {
+    some(:host_city) => "“{asked.name}” counts as {asked.host.name}."
+    some(:another_city) => "“{asked.name}” counts as a different city from {asked.host.name}."
+    none => "Unanswered, so it could be {asked.host.name}."
   }
 }
 

@@ -1,4 +1,5 @@
 // The territories that some screenings name, nested under their countries.
+import ./answers { Host, Question }
 import ./names
 import ./screening { Place, Screening }
 import ./territory { City, Country, Territory }
@@ -17,6 +18,20 @@ pub fn of(screenings: [Screening], host: City) -> Map<Country, List<City>> {
   }
 
   atlas
+}
+
+// Every name that's asked about, if a screening has it or it has been answered. They're in order by
+// name, so that an answer doesn't move one.
+pub fn questions(screenings: [Screening], host: Host) -> List<Question> {
+  answered = host.answers.all().map(it => City { name: it.name, country: host.city.country })
+  var found = Map<Text, Question>()
+  for city in answered + screenings.flat_map(it => it.place.cities()) {
+    if host.asks_about(city) {
+      _ = found.get_or_insert(names.key(city.name), Question { name: city.name, host: host.city })
+    }
+  }
+
+  found.values().sorted_by(question => names.key(question.name))
 }
 
 fn named_by(place: Place) -> List<Territory> {

@@ -1,4 +1,4 @@
-import ./answers { Answers, Host }
+import ./answers { Answers, Host, Meaning, Question }
 import ./days { Day }
 import ./names { Name }
 import ./premiere { Premiere }
@@ -30,6 +30,17 @@ pub fn Festival.premiere(self, level: Level, counting: Counting) -> Premiere {
   }
 
   Premiere { territory: @host.territory(level), counting, host: @as_host() }
+}
+
+// An answer about another host does nothing.
+pub fn Festival.answer(edit self, question: Question, meaning: Meaning?) {
+  claim identical(self, Festival { ..old self, answers: @answers })
+  claim every name: Text {
+    is_asked = question.host.is_same(@host) and names.key(name) == names.key(question.name)
+    @answers.meaning_of(name) == if is_asked { meaning } else { old @answers.meaning_of(name) }
+  }
+
+  if question.host.is_same(@host) { @answers.set(question.name, meaning) }
 }
 
 pub fn Festival.is_on(self, day: Day) -> Bool { @opens <= day <= @closes }

@@ -12,6 +12,15 @@ pub type Place =
 
 pub type Reached = List<Territory> where not it.is_empty(), "must name a territory"
 
+// The cities that it names.
+pub fn Place.cities(self) -> List<City> {
+  match self {
+    :venue(:city(city)) => [city]
+    :online_in(reached) => reached.filter_map(part => if part is :city(city) { city } else { none })
+    else => []
+  }
+}
+
 // A screening may be past or planned, and the rules treat both alike. An online release's day is
 // the first on which it could be watched.
 pub data Screening {

@@ -3,6 +3,7 @@ import router
 import ../rules/festival { Festival }
 import ../state
 import ../wording
+import ./city_questions { CityNames }
 import ./festival_form { FestivalForm }
 import ./file_actions { FileActions }
 
@@ -40,6 +41,7 @@ pub view FestivalScreen() {
       <dt class="eyebrow">"For billing"</dt><dd>{wording.what_counts(current.counting)}</dd>
     </div>
   </dl>
+  <CityNames/>
   <FileActions/>
   if @editing is some(opened) {
     <FestivalForm

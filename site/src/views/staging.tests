@@ -1,6 +1,6 @@
 // Opens the page on a changed sample, for what the sample's own films don't show.
 import json
-import test_tabs { BrowserTab, open_tab }
+import test_tabs { BrowserTab, css, open_tab }
 import ../rules/days { Day }
 import ../rules/programme { Programme }
 import ../sample
@@ -15,4 +15,12 @@ pub fn open_changed(address: Str, change: fn(edit Programme)) -> BrowserTab {
   tab = open_tab(address)
   tab.store(:unsent, "programme", json.encode(whole))
   tab
+}
+
+// On a film's screen, opens a new screening's form and gives it a date and a city in Portugal.
+pub fn enter_screening(tab: BrowserTab, date: Str, city: Str) {
+  tab.click("Add screening")
+  tab.type(css("input[type=date]"), date)
+  tab.type("Country", "Portugal")
+  tab.type("City", city)
 }

@@ -1,0 +1,14 @@
+.city-question {
+  display: flex;
+  flex: 1;
+  flex-wrap: wrap;
+  align-items: center;
+  justify-content: space-between;
+  gap: .4rem 1rem;
+  overflow-wrap: anywhere;
+}
+
+.row { --gap: .4rem }
+small { display: block }
+button { height: auto; white-space: normal }
+button[aria-pressed="true"] { border-color: var(--primary); background: var(--primary); color: var(--primary-foreground) }
