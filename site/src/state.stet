@@ -180,7 +180,7 @@ pub fn put_festival(opened: Festival, entered: Festival) {
 // The sections stay, since one edition's are a good start for the next.
 pub fn start_festival(started: Festival) {
   change_and_say("Started “{started.name}”.", programme => {
-    programme.festival = started
+    programme.festival = programme.festival.followed_by(started)
     programme.films.clear()
   })
 }

@@ -43,6 +43,18 @@ pub fn Festival.answer(edit self, question: Question, meaning: Meaning?) {
   if question.host.is_same(@host) { @answers.set(question.name, meaning) }
 }
 
+// Returns the festival that takes this one's place. Answers are about one city, so it has this
+// one's if it stays there, and otherwise none.
+pub fn Festival.followed_by(self, next: Festival) -> Festival {
+  claim result == Festival { ..next, answers: result.answers }
+  claim every name: Text {
+    result.answers.meaning_of(name)
+      == if next.host.is_same(@host) { @answers.meaning_of(name) } else { none }
+  }
+
+  Festival { ..next, answers: if next.host.is_same(@host) { @answers } else { answers.none_given } }
+}
+
 pub fn Festival.is_on(self, day: Day) -> Bool { @opens <= day <= @closes }
 
 pub fn Festival.has_day_left_before(self, booked: Day, today: Day) -> Bool {

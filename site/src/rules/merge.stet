@@ -51,6 +51,10 @@ pub fn screenings(saved: Screening, opened: Screening, entered: Screening) -> Sc
 pub fn festivals(saved: Festival, opened: Festival, entered: Festival) -> Festival {
   claim if entered == opened { result == saved }
   claim if saved == opened { result == Festival { ..entered, answers: result.answers } }
+  claim every name: Text {
+    result.answers.meaning_of(name)
+      == if result.host.is_same(saved.host) { saved.answers.meaning_of(name) } else { none }
+  }
 
   // The dates go together, or one tab's opening could come after the other's closing.
   (opens, closes) = field(
@@ -58,14 +62,13 @@ pub fn festivals(saved: Festival, opened: Festival, entered: Festival) -> Festiv
     (opened.opens, opened.closes),
     (entered.opens, entered.closes),
   )
-  Festival {
+  saved.followed_by(Festival {
     name: field(saved.name, opened.name, entered.name),
     host: field(saved.host, opened.host, entered.host),
     opens,
     closes,
     counting: switches(saved.counting, opened.counting, entered.counting),
-    answers: copy saved.answers,
-  }
+  })
 }
 
 fn switches(saved: Counting, opened: Counting, entered: Counting) -> Counting {

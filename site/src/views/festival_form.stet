@@ -1,12 +1,12 @@
 import time
 import ../rules/days
 import ../rules/festival { Festival }
+import ../rules/names
 import ../rules/territory { City, Country }
 import ../state
 import ./counting_switches { CountingSwitches }
 import ./entries { Mistake }
 import ./form_dialog { FormDialog }
-import ./place_fields { OtherCityNote }
 import ./territory_fields { CountryField }
 
 // Edits `current`, or sets up a new festival if that's none.
@@ -48,8 +48,8 @@ pub view FestivalForm(current: Festival?, on.save: Festival, on.close) {
       <CountryField blank="Choose…" chosen={edit @country}/>
       <label>"City" <input value={edit @city}/></label>
     </div>
-    if current is some(edited) {
-      <OtherCityNote host={edited.host} country={@country} city={@city}/>
+    if (names.read(@city), Country.of(@country)) is (some(typed), some(chosen)) {
+      <MoveNote to={City { name: typed, country: chosen }} keeps_films={current is not none}/>
     }
     <div class="fields">
       <label>"Opens" <input type="date" value={edit @first_date}/></label>
@@ -66,4 +66,17 @@ pub view FestivalForm(current: Festival?, on.save: Festival, on.close) {
       </p>
     }
   </FormDialog>
+}
+
+view MoveNote(to: City, keeps_films: Bool) {
+  from = state.festival.host
+  dropped = state.festival.answers.all().size
+
+  if to.is_same(from) { return }
+  if keeps_films and to.country == from.country {
+    <small class="muted">"The page will ask whether “{from.name}” is {to.name}."</small>
+  }
+  if dropped > 0 {
+    <small class="muted">"This drops {dropped.with_noun("answer", "answers")} about city names."</small>
+  }
 }

@@ -79,12 +79,13 @@ test "the festival's switches outlast another edit, and a new section starts wit
   expect tab.is_checked("Private showings") and not tab.is_checked("Online releases")
 }
 
-test "respelling the festival's city warns that its screenings will be in another" {
-  warning = "“Oporto” counts as a different city from Porto."
+test "respelling the festival's city warns that the old name will be asked about" {
+  warning = "The page will ask whether “Porto” is Oporto."
   tab = open_tab("/?screen=festival")
   tab.click("Edit festival")
   tab.type("City", "Oporto")
   expect tab.is_visible(warning)
   tab.type("Country", "Spain")
   expect not tab.is_visible(warning)
+  expect tab.is_visible("This drops 3 answers about city names.")
 }

@@ -1,11 +1,7 @@
-import test_tabs { BrowserTab, css, open_tab }
+import test_tabs { css, open_tab }
+import ./staging { choose_backup }
 
 with test_tabs
-
-fn choose_backup(tab: BrowserTab, contents: [u8]) {
-  tab.add_file("backup.json", "application/json", contents)
-  tab.type(css("input[type=file]"), "backup.json")
-}
 
 test "the report has each film's sections and latest days" {
   tab = open_tab("/?screen=festival")

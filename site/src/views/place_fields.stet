@@ -65,9 +65,7 @@ view VenueFields(cities: [City], edit country: Text, edit city: Text) {
   <OtherCityNote host={state.festival.host} country={@country} city={@city}/>
 }
 
-// This goes under every field for a city, since another spelling of the host's would give a film
-// back a premiere that it has lost.
-pub view OtherCityNote(host: City, country: Str, city: Str) {
+view OtherCityNote(host: City, country: Str, city: Str) {
   key = names.key(city)
 
   if country == host.country and not key.is_empty() and key != names.key(host.name) {

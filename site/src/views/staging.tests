@@ -24,3 +24,8 @@ pub fn enter_screening(tab: BrowserTab, date: Str, city: Str) {
   tab.type("Country", "Portugal")
   tab.type("City", city)
 }
+
+pub fn choose_backup(tab: BrowserTab, contents: [u8]) {
+  tab.add_file("backup.json", "application/json", contents)
+  tab.type(css("input[type=file]"), "backup.json")
+}
