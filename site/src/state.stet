@@ -110,8 +110,16 @@ pub fn remove_film(id: Int, title: Str) {
   change_and_say("Removed “{title}”.", programme => programme.films.retain(film => film.id != id))
 }
 
-pub fn put_screening(film_id: Int, opened: Screening, entered: Screening) {
-  change(programme => programme.put_screening(film_id, opened, entered))
+// `given` has the answers from the screening's form. Those that it no longer asks for are left out,
+// as when the city was retyped, or another tab answered first.
+pub fn put_screening(film_id: Int, opened: Screening, entered: Screening, given: Map<Question, Meaning>) {
+  change(programme => {
+    programme.put_screening(film_id, opened, entered)
+    asked = entered.place.questions(programme.festival.as_host())
+    for question, meaning in given {
+      if asked.has(question) { programme.festival.answer(question, meaning) }
+    }
+  })
 }
 
 pub fn remove_screening(film_id: Int, id: Int, event: Str) {

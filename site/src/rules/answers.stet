@@ -54,3 +54,5 @@ pub fn Host.asks_about(self, city: City) -> Bool {
 pub fn Host.is_unanswered(self, city: City) -> Bool {
   @asks_about(city) and @answers.meaning_of(city.name) is none
 }
+
+pub fn Host.question(self, city: City) -> Question { Question { name: city.name, host: @city } }

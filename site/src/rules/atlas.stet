@@ -27,7 +27,7 @@ pub fn questions(screenings: [Screening], host: Host) -> List<Question> {
   var found = Map<Text, Question>()
   for city in answered + screenings.flat_map(it => it.place.cities()) {
     if host.asks_about(city) {
-      _ = found.get_or_insert(names.key(city.name), Question { name: city.name, host: host.city })
+      _ = found.get_or_insert(names.key(city.name), host.question(city))
     }
   }
 

@@ -1,5 +1,5 @@
 // A screening, whether it counts, and which territories it counts in.
-import ./answers { Host }
+import ./answers { Host, Question }
 import ./days { Day }
 import ./territory { City, Country, Territory }
 
@@ -95,6 +95,12 @@ fn under_another_name(written: Territory, territory: Territory, host: Host) -> P
     some(:another_city) => :outside
     none => :unknown
   }
+}
+
+// The unanswered names that leave it open whether this place is in the host city.
+pub fn Place.questions(self, host: Host) -> List<Question> {
+  if @presence_in(:city(host.city), host) != :unknown { return [] }
+  @cities().filter(city => host.is_unanswered(city)).map(city => host.question(city))
 }
 
 fn is_blocked(territory: Territory, blocked: [Country]) -> Bool {

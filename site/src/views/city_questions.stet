@@ -2,6 +2,7 @@
 import ../rules/answers { Meaning, Question }
 import ../rules/atlas
 import ../rules/names
+import ../rules/screening { Place }
 import ../state
 import ../wording
 
@@ -33,7 +34,33 @@ pub view CityNames() {
   </section>
 }
 
-pub view CityQuestion(question: Question, meaning: Meaning?, on.change: Meaning?) {
+// For a screening's form, which keeps its answers in `given` until it's saved.
+pub view PlaceQuestions(place: Place, edit given: Map<Question, Meaning>) {
+  fn give(question: Question, meaning: Meaning?) {
+    if meaning is some(chosen) {
+      @given[question] = chosen
+    } else {
+      _ = @given.swap_remove(question)
+    }
+  }
+
+  host = state.festival.as_host()
+
+  for index, question in place.questions(host) key index {
+    <CityQuestion
+      question={question}
+      meaning={@given.get(question)}
+      on.change={give(question, value)}
+    />
+  }
+  if place is :venue(:city(city))
+      and host.asks_about(city)
+      and host.answers.meaning_of(city.name) is some(meaning) {
+    <small class="muted">{wording.answer(host.question(city), meaning)}</small>
+  }
+}
+
+view CityQuestion(question: Question, meaning: Meaning?, on.change: Meaning?) {
   <div class="city-question">
     <div>
       <span>{wording.question(question)}</span>

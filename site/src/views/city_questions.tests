@@ -1,5 +1,6 @@
 // The Salt Cartographer, which is film 1, is a world premiere on April 30, 2027.
-import test_tabs { BrowserTab, css, in_row, open_tab }
+import test_tabs { BrowserTab, css, open_tab }
+import ../rules/fixtures { faro, lisbon, oporto }
 import ./staging { choose_backup, enter_screening, open_changed }
 
 with test_tabs
@@ -10,7 +11,7 @@ const old_backup: Str = embed "backup_without_answers.json"
 fn listed(tab: BrowserTab) -> List<Text> { tab.texts(css(".city-question small")) }
 
 fn answer(tab: BrowserTab, name: Str, button: Str) {
-  tab.click(in_row("Is “{name}” Porto?", button))
+  tab.click(css("[aria-label='Is “{name}” Porto?'] button", text: button))
 }
 
 fn latest_days(tab: BrowserTab) -> List<Text> { tab.texts(css(".premiere strong")) }
@@ -133,4 +134,76 @@ test "a new festival keeps the answers just if it's in the same city" {
   tab.click("Save")
   tab.click("Festival")
   expect listed(tab).size == kept
+}
+
+fn in_town(tab: BrowserTab) -> Text { tab.texts(css(".premiere .answer"))[2] }
+
+test "a screening's form takes an answer, which is saved and undone with the screening" {
+  (button, note, standing) = each(
+    ("Yes, it's Porto", "“Oporto” counts as Porto.", "Lost"),
+    ("No, another city", "“Oporto” counts as a different city from Porto.", "Holds"),
+  )
+  tab = open_tab("/?film=1")
+  enter_screening(tab, "2027-01-10", "Oporto")
+  expect listed(tab) == ["Unanswered, so it could be Porto."]
+  expect not tab.has_text(css(".form-dialog"), "different city")
+  tab.click(button)
+  expect listed(tab) == [note]
+  tab.click("Save")
+  expect in_town(tab) == standing
+
+  tab.click("Edit Screening")
+  expect listed(tab).is_empty() and tab.is_visible(note)
+  tab.click("Cancel")
+  tab.click("Undo")
+  expect tab.is_disabled("Undo")
+  tab.click("Festival")
+  expect listed(tab).size == 3
+}
+
+test "an answer in a form is dropped if it's withdrawn, its city is retyped or the form is left" {
+  tab = open_tab("/?film=1")
+  enter_screening(tab, "2027-01-10", "Oporto")
+  tab.click("No, another city")
+  match each(0..3) {
+    0 => tab.click("Withdraw")
+    1 => tab.type("City", "Faro")
+    else => {
+      tab.press("escape")
+      enter_screening(tab, "2027-01-10", "Oporto")
+    }
+  }
+
+  tab.click("Save")
+  expect in_town(tab) == "In doubt"
+  tab.click("Festival")
+  expect listed(tab).size == 4 and listed(tab).has("Unanswered, so it could be Porto.")
+}
+
+test "a form's answer doesn't outlast another tab's answer, or its moving the festival" {
+  (first, second) = (open_tab("/?film=1"), open_tab("/?film=2"))
+  enter_screening(first, "2027-01-10", "Oporto")
+  first.click("No, another city")
+  is_moved = each(false, true)
+  if is_moved {
+    second.click("Festival")
+    move_to(second, "Gaia")
+  } else {
+    enter_screening(second, "2027-01-10", "OPORTO")
+    second.click("Yes, it's Porto")
+    second.click("Save")
+  }
+
+  first.click("Save")
+  expect in_town(first) == if is_moved { "In doubt" } else { "Lost" }
+}
+
+test "a release's form asks about each city that it reached" {
+  tab = open_changed("/?film=6", whole => whole.films[5].screenings[0].place =
+    :online_in([:city(faro), :city(lisbon), :city(oporto)]))
+  tab.click("Edit Rough Cut Lab")
+  expect tab.texts(css(".city-question span")) == ["Is “Faro” Porto?", "Is “Oporto” Porto?"]
+  for name in ["Faro", "Oporto"] { answer(tab, name, "No, another city") }
+  tab.click("Save")
+  expect in_town(tab) == "Holds"
 }

@@ -1,7 +1,6 @@
 import text_search
 import widgets/combobox
 import ../rules/atlas
-import ../rules/names
 import ../rules/territory { City, Territory }
 import ../state
 import ./place_entry { Kind, PlaceEntry }
@@ -62,13 +61,4 @@ view VenueFields(cities: [City], edit country: Text, edit city: Text) {
       </combobox.Combobox>
     </label>
   </div>
-  <OtherCityNote host={state.festival.host} country={@country} city={@city}/>
-}
-
-view OtherCityNote(host: City, country: Str, city: Str) {
-  key = names.key(city)
-
-  if country == host.country and not key.is_empty() and key != names.key(host.name) {
-    <small class="muted">"“{city.trim()}” counts as a different city from {host.name}."</small>
-  }
 }

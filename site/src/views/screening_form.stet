@@ -1,8 +1,10 @@
 import time
 import unicode
+import ../rules/answers { Meaning, Question }
 import ../rules/days
-import ../rules/screening { Screening }
+import ../rules/screening { Place, Screening }
 import ../state
+import ./city_questions { PlaceQuestions }
 import ./entries
 import ./form_dialog { FormDialog }
 import ./place_entry
@@ -15,7 +17,9 @@ pub view ScreeningForm(film_id: Int, screening: Screening, on.close) {
   var entry = place_entry.of(screening.place)
   var is_private = screening.is_private
   var is_unfinished = screening.is_unfinished
+  var given = Map<Question, Meaning>()
   var problem: Text? = none
+  live place: Place? = some(@entry.place()) catch _ { none }
 
   fn save() {
     entered = Screening {
@@ -27,7 +31,7 @@ pub view ScreeningForm(film_id: Int, screening: Screening, on.close) {
       is_unfinished: @is_unfinished,
     }
 
-    state.put_screening(film_id, screening, entered)
+    state.put_screening(film_id, screening, entered, @given)
     on.close()
   }
 
@@ -46,6 +50,7 @@ pub view ScreeningForm(film_id: Int, screening: Screening, on.close) {
       </label>
     </div>
     <PlaceFields entry={edit @entry}/>
+    if @place is some(place) { <PlaceQuestions place={place} given={edit @given}/> }
     <label><input type="checkbox" checked={edit @is_private}/>"Private, by invitation only"</label>
     <label>
       <input type="checkbox" checked={edit @is_unfinished}/>"Unfinished, a work in progress"

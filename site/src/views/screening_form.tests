@@ -193,9 +193,10 @@ test "a question mark or a dash for the city leaves it in doubt, as a blank does
   tab.type("Country", "Portugal")
   tab.type("City", each("?", "-"))
   is_called_different = tab.has_text(css(".form-dialog"), "counts as a different city")
+  is_asked_about = tab.count(css(".city-question")) > 0
   tab.click("Save")
   expect standings(tab) == ["Lost", "Lost", "In doubt"]
-  expect not is_called_different
+  expect not is_called_different and not is_asked_about
 }
 
 test "a release in the UK or the US isn't entered as somewhere else" {
