@@ -1,8 +1,9 @@
 // What a programmer has to chase for a film: bookings to move, and facts to find out.
+import ./answers { Question }
 import ./assessment
 import ./concerns_spec {
-  has_every_clash, has_every_vague, is_as_wide, is_at_stake, is_clash, is_needed, is_vague,
-  level_of, waits_for,
+  has_every_clash, has_every_question, has_every_vague, is_as_wide, is_at_stake, is_clash,
+  is_needed, is_open_question, is_vague, level_of, waits_for,
 }
 import ./days { Day }
 import ./festival { Festival }
@@ -27,6 +28,7 @@ pub data Stake { premiere: Premiere, section: Name? }
 pub type Concern =
   | clash(booking: Screening, stake: Stake)
   | vague(screening: Screening, stake: Stake)
+  | unanswered(question: Question, screening: Screening, stake: Stake)
   | missing(Fact)
 
 pub fn find(film: Film, festival: Festival, sections: [Section], today: Day) -> List<Concern> {
@@ -35,6 +37,8 @@ pub fn find(film: Film, festival: Festival, sections: [Section], today: Day) -> 
     match concern {
       :clash(booking, stake) => is_clash(booking, stake, film, festival, sections, today)
       :vague(screening, stake) => is_vague(screening, stake, film, festival, sections)
+      :unanswered(question, screening, stake) =>
+        is_open_question(question, screening, stake, film, festival, sections)
       :missing(fact) => is_needed(fact, film, festival, sections)
     }
   }
@@ -42,12 +46,14 @@ pub fn find(film: Film, festival: Festival, sections: [Section], today: Day) -> 
   // Nothing is left out.
   claim has_every_clash(result, film, festival, sections, today)
   claim has_every_vague(result, film, festival, sections)
+  claim has_every_question(result, film, festival, sections)
   claim every fact: Fact {
     if is_needed(fact, film, festival, sections) { result.has(:missing(fact)) }
   }
 
   clashes(film, festival, sections, today)
     + vague_screenings(film, festival, sections)
+    + open_questions(film, festival, sections)
     + missing_facts(film, festival, sections)
 }
 
@@ -76,17 +82,51 @@ fn vague_screenings(film: Film, festival: Festival, sections: [Section]) -> List
 
   claim has_every_vague(result, film, festival, sections)
 
-  doubtful = at_stake(film, festival, sections)
-    .filter(stake => stake.premiere.standing(film.screenings, film.proposed) == :in_doubt)
-  prove every later in 0..doubtful.size {
-    every earlier in 0..later { is_as_wide(doubtful[earlier], doubtful[later]) }
-  }
-
+  doubtful = in_doubt(film, festival, sections)
   film.screenings.filter_map(screening => {
     threatened =
       try doubtful.first_where(it => it.premiere.effect_of(screening, film.proposed) == :may_spoil)
-    Concern.vague(screening, threatened)
+    is_unplaced = screening.place.questions(festival.as_host()).is_empty()
+    if screening.day is none or is_unplaced { Concern.vague(screening, threatened) } else { none }
   })
+}
+
+// A name is asked about once, however many of the film's screenings have it.
+fn open_questions(film: Film, festival: Festival, sections: [Section]) -> List<Concern> {
+  claim every it in result {
+    it is :unanswered(question, screening, stake)
+      and is_open_question(question, screening, stake, film, festival, sections)
+  }
+
+  claim has_every_question(result, film, festival, sections)
+
+  asked = film.screenings.flat_map(
+    screening => screening.place.questions(festival.as_host())
+      .map(question => (question, screening))
+  )
+  if asked.is_empty() { return [] }
+
+  doubtful =
+    in_doubt(film, festival, sections).filter(stake => stake.premiere.territory is :city(_))
+  var found = Map<Text, Concern>()
+  for (question, screening) in asked {
+    threatened = doubtful.first_where(
+      it => it.premiere.effect_of(screening, film.proposed) == :may_spoil
+    ) else continue
+    _ = found.get_or_insert(names.key(question.name), :unanswered(question, screening, threatened))
+  }
+
+  found.values()
+}
+
+// Returns the premieres at stake that are in doubt. The widest come first.
+fn in_doubt(film: Film, festival: Festival, sections: [Section]) -> List<Stake> {
+  claim every later in 0..result.size {
+    every earlier in 0..later { is_as_wide(result[earlier], result[later]) }
+  }
+
+  at_stake(film, festival, sections)
+    .filter(stake => stake.premiere.standing(film.screenings, film.proposed) == :in_doubt)
 }
 
 fn missing_facts(film: Film, festival: Festival, sections: [Section]) -> List<Concern> {

@@ -1,6 +1,9 @@
 import ./film { Details }
-import ./fixtures { film_with, in_porto, lisbon, paris, porto, section_with, shown, shown_in }
+import ./fixtures {
+  faro, film_with, in_porto, lisbon, oporto, paris, porto, section_with, shown, shown_in,
+}
 import ./screening { Counting, Place }
+import ./territory { City }
 
 const today = 20
 const everything = Counting { private: true, unfinished: true, online: true }
@@ -61,9 +64,29 @@ test "a missing fact is asked for once, and only if a section turns on it" {
   expect find(film, in_porto, sections, today) == [:missing(:minutes), :missing(:countries)]
 }
 
+test "a name is asked about once, and only if it leaves the city's premiere in doubt" {
+  question = in_porto.as_host().question(faro)
+  (dated, undated) = (shown_in(faro, 10), shown_in(City { ..faro, name: "FARO" }, none))
+  expect find(film_with([dated]), in_porto, [], today)
+    == [:unanswered(question, dated, billing(:city))]
+  expect find(film_with([shown_in(faro, 56), dated, undated]), in_porto, [], today)
+    == [:vague(undated, billing(:city)), :unanswered(question, dated, billing(:city))]
+  expect find(film_with([dated, shown_in(oporto, 11)]), in_porto, [], today).is_empty()
+
+  // A section that counts private showings may ask only for the country's premiere.
+  private = Screening { ..undated, is_private: true }
+  for (level, count) in [(Level.country, 0), (Level.city, 1)] {
+    section = section_with([:premiere(level, :anywhere)], counting: everything)
+    expect find(film_with([private]), in_porto, [section], today)
+        .count(it => it is :unanswered(_, _, _))
+      == count
+  }
+}
+
 const places: List<Place> = [
   :venue(:city(porto)), :venue(:city(lisbon)), :venue(:city(paris)), :venue(:country("Portugal")),
   :venue(:world), :online_in([:country("Portugal")]), :online_except(["Portugal"]),
+  :venue(:city(faro)), :venue(:city(oporto)), :online_in([:city(faro), :city(lisbon)]),
 ]
 
 type PlaceNumber = Int where 0 <= it < places.size

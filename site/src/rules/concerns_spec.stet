@@ -1,9 +1,11 @@
 // What has to be chased, for the claims in concerns.stet. Nothing here calls the code there, so
 // that one slip can't change both.
+import ./answers { Question }
 import ./concerns { Concern, Fact, Stake }
 import ./days { Day }
 import ./festival { Festival }
 import ./film { Film }
+import ./names
 import ./screening { Screening }
 import ./section { Rule, Section }
 import ./territory { Level }
@@ -73,8 +75,8 @@ pub spec fn has_every_clash(
   }
 }
 
-// The screening's date or place has to be found before a premiere that's at stake can be settled.
-pub spec fn is_vague(
+// The screening leaves a premiere that's at stake in doubt.
+spec fn raises_doubt(
   screening: Screening,
   stake: Stake,
   film: Film,
@@ -85,6 +87,13 @@ pub spec fn is_vague(
     and is_at_stake(stake, film, festival, sections)
     and stake.premiere.standing(film.screenings, film.proposed) == :in_doubt
     and stake.premiere.effect_of(screening, film.proposed) == :may_spoil
+}
+
+// Its date or place has to be found. If it has a date and an unanswered name, the name is asked
+// about instead.
+pub spec fn is_vague(screening: Screening, stake: Stake, film: Film, festival: Festival, sections: [Section]) -> Bool {
+  raises_doubt(screening, stake, film, festival, sections)
+    and (screening.day is none or screening.place.questions(festival.as_host()).is_empty())
 }
 
 pub spec fn has_every_vague(
@@ -98,6 +107,26 @@ pub spec fn has_every_vague(
       if is_vague(screening, stake, film, festival, sections) {
         any it in found {
           it is :vague(named, widest) and named == screening and is_as_wide(widest, stake)
+        }
+      }
+    }
+  }
+}
+
+// The screening has this unanswered name, and leaves a premiere for the host city in doubt.
+pub spec fn is_open_question(question: Question, screening: Screening, stake: Stake, film: Film, festival: Festival, sections: [Section]) -> Bool {
+  raises_doubt(screening, stake, film, festival, sections)
+    and level_of(stake) == :city
+    and screening.place.questions(festival.as_host()).has(question)
+}
+
+// Each such name is asked about, in one of its spellings.
+pub spec fn has_every_question(found: [Concern], film: Film, festival: Festival, sections: [Section]) -> Bool {
+  every screening in film.screenings {
+    every question in screening.place.questions(festival.as_host()) {
+      every stake: Stake {
+        if is_open_question(question, screening, stake, film, festival, sections) {
+          any it in found { it is :unanswered(asked, _, _) and names.key(asked.name) == names.key(question.name) }
         }
       }
     }

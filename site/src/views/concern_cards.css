@@ -20,6 +20,7 @@ h3, p { max-width: none; margin: .35rem 0 0 }
 h3 { font-size: 1.15rem }
 .more { align-self: start; justify-self: start }
 
-/* The link covers its whole card. */
+/* The link covers its whole card, but for the answers. */
+.row { --gap: .4rem; position: relative; width: fit-content; margin-block: .6rem .2rem }
 a { color: inherit; text-decoration: none }
 a::after { content: ""; position: absolute; inset: 0 }

@@ -5,6 +5,7 @@ import ../rules/film { Film }
 import ../rules/screening { Screening }
 import ../state
 import ../wording
+import ./city_questions { AnswerButtons }
 
 const shown_at_first = 3
 
@@ -19,8 +20,8 @@ pub view FilmConcerns(film: Film, on.edit: Screening) {
   <div class="concerns">
     for index, concern in found key index {
       <ConcernCard concern={concern}>
-        <p>{explain(concern, film)}</p>
-        if concern is :clash(screening, _) | :vague(screening, _) {
+        <Explanation concern={concern} film={film}/>
+        if concern is :clash(screening, _) | :vague(screening, _) | :unanswered(_, screening, _) {
           <button class="link" on.click={on.edit(screening)}>"Update this screening"</button>
         }
       </ConcernCard>
@@ -39,7 +40,7 @@ pub view AllConcerns() {
     for index, (film, concern) in @found if @shows_all or index < shown_at_first key index {
       <ConcernCard concern={concern}>
         <h3><a href="?film={film.id}">{film.details.title}</a></h3>
-        <p>{explain(concern, film)}</p>
+        <Explanation concern={concern} film={film}/>
       </ConcernCard>
     }
   </div>
@@ -65,6 +66,16 @@ view ConcernCard(concern: Concern, children: view()) {
   </article>
 }
 
+view Explanation(concern: Concern, film: Film) {
+  <p>{explain(concern, film)}</p>
+  if concern is :unanswered(question, _, _) {
+    // The key keeps a double click from answering the next card, which takes this one's place.
+    <div key={question.name} class="row" role="group" aria-label={wording.question(question)}>
+      <AnswerButtons question={question} on.answer={state.answer(question, value)}/>
+    </div>
+  }
+}
+
 fn explain(concern: Concern, film: Film) -> Text {
   match concern {
     :clash(booking, stake) =>
@@ -73,6 +84,8 @@ fn explain(concern: Concern, film: Film) -> Text {
       wanted = if screening.day is none { "date" } else { "city" }
       "{wording.summary(screening)} may spoil {name_of(stake)}. Find its {wanted}."
     }
+    :unanswered(question, screening, stake) =>
+      "{wording.summary(screening)} may spoil {name_of(stake)}. {wording.question(question)}"
     :missing(fact) => "A section depends on the film's {fact.label}, which isn't known."
   }
 }

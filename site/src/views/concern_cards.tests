@@ -1,5 +1,6 @@
-import test_tabs { css, open_tab }
-import ./staging { open_changed, opens, today }
+import test_tabs { BrowserTab, css, open_tab }
+import ../rules/answers
+import ./staging { choose_backup, enter_screening, open_changed, opens, today }
 
 with test_tabs
 
@@ -85,4 +86,93 @@ test "going first isn't suggested once the festival has closed" {
   })
 
   expect tab.texts(css(".concern p"))[0].ends_with("Ask to move it past May 5, 2027.")
+}
+
+fn standings(tab: BrowserTab) -> List<Text> { tab.texts(css(".premiere .answer")) }
+
+fn latest_days(tab: BrowserTab) -> List<Text> { tab.texts(css(".premiere strong")) }
+
+fn open_after_a_screening_in_oporto() -> BrowserTab {
+  tab = open_tab("/?film=1")
+  enter_screening(tab, "2027-01-10", "Oporto")
+  tab.click("Save")
+  tab
+}
+
+test "one click says that a name is another city, and can be undone" {
+  tab = open_after_a_screening_in_oporto()
+  tab.click("No, another city")
+  expect standings(tab) == ["Lost", "Lost", "Holds"] and latest_days(tab)[2] == "No limit"
+  expect tab.texts(css(".outcome")) == ["Eligible It can play in Panorama."]
+  expect tab.count(css(".concern")) == 0
+  tab.press("ctrl+z")
+  expect standings(tab) == ["Lost", "Lost", "In doubt"]
+}
+
+fn expect_oporto_is_porto(tab: BrowserTab) {
+  tab.visit("/?film=1")
+  expect standings(tab) == ["Lost", "Lost", "Lost"]
+  expect latest_days(tab) == ["Jan 9, 2027", "Jan 9, 2027", "Jan 9, 2027"]
+  expect tab.texts(css(".outcome")) == ["No section"]
+  tab.visit("/?film=6")
+  expect standings(tab)[1..] == ["Lost", "Lost"]
+  expect latest_days(tab)[1..] == ["Apr 19, 2027", "Apr 19, 2027"]
+  expect tab.texts(css(".concern .eyebrow")) == ["Booking clash"]
+}
+
+test "a name that's answered as the host city is that city for every film, and in a backup" {
+  tab = open_after_a_screening_in_oporto()
+  tab.click("Yes, it's Porto")
+  tab.visit("/?film=6")
+  enter_screening(tab, "2027-04-20", " OPORTO ")
+  expect not tab.is_visible("Yes, it's Porto") and tab.is_visible("“OPORTO” counts as Porto.")
+  tab.click("Save")
+  expect standings(tab)[1..] == ["Lost", "Lost"]
+  expect_oporto_is_porto(tab)
+
+  tab.click("Festival")
+  tab.click("Download backup")
+  other = open_tab("/?screen=festival", browser: "colleague")
+  choose_backup(other, tab.downloads()[0].body)
+  other.click("Replace")
+  expect_oporto_is_porto(other)
+}
+
+test "a release's city is asked about, unless the release reached the whole country" {
+  tab = open_tab("/?film=6")
+  enter_screening(tab, "2027-06-01", "Faro")
+  tab.click("Save")
+  tab.click("Add screening")
+  tab.type(css("input[type=date]"), "2027-01-10")
+  tab.type("Where", "Online, in some territories")
+  tab.type("Territories reached", "Faro")
+  tab.click(css("[role=option]", text: "Faro (Portugal)"))
+  tab.click("Save")
+  expect standings(tab)[1..] == ["Lost", "In doubt"]
+  expect tab.texts(css(".concern p")) == [
+    "Online release (Online in Faro; Jan 10, 2027) may spoil the Porto premiere. Is “Faro” Porto?",
+  ]
+
+  tab.click("Update this screening")
+  tab.type("Territories reached", "Portugal")
+  tab.press("enter")
+  expect tab.count(css(".city-question")) == 0
+  tab.click("Save")
+  expect standings(tab)[1..] == ["Lost", "Lost"] and tab.count(css(".concern")) == 0
+}
+
+test "the first screen takes an answer too, and a double click gives only one" {
+  tab = open_changed("/", whole => {
+    whole.festival.answers = answers.none_given
+    whole.films.retain(film => film.id == 5 or film.id == 7)
+    whole.films[1].screenings[2].day = today - 1
+  })
+
+  // This takes the test to Chromium, where the card's link could cover a button.
+  tab.resize(390, 800)
+  expect not tab.overflows_horizontally(css("html"))
+  tab.double_click(css(".concern:first-child button", text: "No, another city"))
+  expect tab.texts(css(".concern p")) == [
+    "Irish Film Week (Braga, Portugal; Feb 28, 2027) may spoil the Porto premiere. Is “Braga” Porto?",
+  ]
 }

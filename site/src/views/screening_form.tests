@@ -229,9 +229,13 @@ test "a city that may be the host's under another name leaves its premiere in do
   tab = open_tab("/?film=1")
   begin(tab, "2027-01-10")
   tab.type("Country", "Portugal")
-  tab.type("City", each("Oporto", "Porto, Portugal", "TBC", "Unknown"))
+  city = each("Oporto", "Porto, Portugal", "TBC", "Unknown")
+  tab.type("City", city)
   tab.click("Save")
   expect standings(tab) == ["Lost", "Lost", "In doubt"]
   expect tab.texts(css(".outcome")) == ["Needs review"]
   expect tab.texts(css(".verdict:has(.answer.is-in_doubt) h3")) == ["Panorama"]
+  expect tab.texts(css(".concern p")) == [
+    "Screening ({city}, Portugal; Jan 10, 2027) may spoil the Porto premiere. Is “{city}” Porto?",
+  ]
 }
