@@ -55,4 +55,8 @@ pub fn Host.is_unanswered(self, city: City) -> Bool {
   @asks_about(city) and @answers.meaning_of(city.name) is none
 }
 
+pub fn Host.is_also_called(self, city: City) -> Bool {
+  @asks_about(city) and @answers.meaning_of(city.name) == :host_city
+}
+
 pub fn Host.question(self, city: City) -> Question { Question { name: city.name, host: @city } }

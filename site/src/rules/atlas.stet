@@ -20,6 +20,13 @@ pub fn of(screenings: [Screening], host: City) -> Map<Country, List<City>> {
   atlas
 }
 
+// The same, but the host city is there under its own name alone.
+pub fn merged(screenings: [Screening], host: Host) -> Map<Country, List<City>> {
+  var atlas = of(screenings, host.city)
+  for _, edit cities in atlas { cities.retain(city => not host.is_also_called(city)) }
+  atlas
+}
+
 // Every name that's asked about, if a screening has it or it has been answered. They're in order by
 // name, so that an answer doesn't move one.
 pub fn questions(screenings: [Screening], host: Host) -> List<Question> {

@@ -207,3 +207,12 @@ test "a release's form asks about each city that it reached" {
   tab.click("Save")
   expect in_town(tab) == "Holds"
 }
+
+test "the tree has a name apart from the host city, unless it's answered as that city" {
+  tab = open_tab("/?film=1")
+  enter_screening(tab, "2027-01-10", "Oporto")
+  tab.click("Save")
+  expect tab.texts(css(".territory"))[1..5] == ["Portugal 1 4", "Porto 1?", "Oporto 1", "Lisbon 4"]
+  tab.click("Yes, it's Porto")
+  expect tab.texts(css(".territory"))[1..4] == ["Portugal 1 4", "Porto 1", "Lisbon 4"]
+}

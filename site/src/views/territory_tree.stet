@@ -9,7 +9,7 @@ import ../state
 import ../wording
 
 pub view TerritoryTree(film: Film, counting: Counting) {
-  live countries = atlas.of(film.history(), state.festival.host)
+  live countries = atlas.merged(film.history(), state.festival.as_host())
   live branches = @countries.map(
     (country, cities) => item(:country(country), cities.map(city => item(:city(city), [])))
   )
