@@ -8,7 +8,7 @@
   overflow-wrap: anywhere;
 }
 
-.row { --gap: .4rem }
+.row { --gap: .4rem; flex: 0 1 auto }
 small { display: block }
 button { height: auto; white-space: normal }
 button[aria-pressed="true"] { border-color: var(--primary); background: var(--primary); color: var(--primary-foreground) }
