@@ -239,3 +239,46 @@ test "a city that may be the host's under another name leaves its premiere in do
     "Screening ({city}, Portugal; Jan 10, 2027) may spoil the Porto premiere. Is “{city}” Porto?",
   ]
 }
+
+fn begin_release() -> BrowserTab {
+  tab = open_tab("/?film=1")
+  begin(tab, "2027-01-10")
+  tab.type("Where", "Online, in some territories")
+  tab
+}
+
+test "Enter leaves part of a name, or initials that two countries share, to stop the form" {
+  typed = each("Korea", "America", "SA")
+  tab = begin_release()
+  tab.type("Territories reached", typed)
+  tab.press("enter")
+  tab.click("Save")
+  expect tab.is_visible("“{typed}” isn't in the list. Correct it, or remove it.")
+}
+
+test "Enter takes a whole name, or one country's initials" {
+  tab = begin_release()
+  for typed in ["south korea", "UK", "Guinea"] {
+    tab.type("Territories reached", typed)
+    tab.press("enter")
+  }
+
+  tab.click("Save")
+  expect tab.is_visible("Shown Jan 10, 2027 · Online in South Korea, United Kingdom, and Guinea")
+}
+
+test "part of a name offers each match, which a click or the arrow keys take" {
+  (presses, country) = each((1, "North Korea"), (2, "South Korea"))
+  tab = begin_release()
+  tab.type("Territories reached", "Korea")
+  expect tab.texts(css("[role=option]")) == ["North Korea", "South Korea", "Seoul (South Korea)"]
+  if each(true, false) {
+    tab.click(css("[role=option]", text: country))
+  } else {
+    for _ in 0..presses { tab.press("down") }
+    tab.press("enter")
+  }
+
+  tab.click("Save")
+  expect tab.is_visible("Shown Jan 10, 2027 · Online in {country}")
+}
