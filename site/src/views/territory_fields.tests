@@ -1,18 +1,59 @@
+import test_tabs { css, open_tab }
+
 const every_country = territory.of_countries(territory.countries)
 
-// Enter picks the first match.
-fn picked(typed: Str) -> Text? { matching(typed, every_country).first()?.label }
+const capitals: List<Text> =
+  territory.countries.map(country => country.bytes.filter(it => it is 'A'..='Z').utf8_lossy())
+
+// Enter takes the first row of the list, or the text if there's none.
+fn picked(typed: Str) -> Text { matching(typed, every_country).first()?.label else typed }
 
 test "every country is picked by its name" {
   for country in territory.countries { expect picked(country) == Text(country) }
 }
 
-test "a country is picked by its initials, if no other has the same" {
-  capitals =
-    territory.countries.map(country => country.bytes.filter(it => it is 'A'..='Z').utf8_lossy())
+test "a country is picked by its initials if no other has the same, and otherwise they stay" {
   for index, typed in capitals {
-    if typed.size < 2 or capitals.count(other => other == typed) > 1 { continue }
-    expect picked(typed) == Text(territory.countries[index])
+    if typed.size < 2 { continue }
+    is_shared = capitals.count(other => other == typed) > 1
+    expect picked(typed) == if is_shared { typed } else { Text(territory.countries[index]) }
+  }
+}
+
+test "the start or a word of any country's name stays as typed, unless it's a name or initials" {
+  set_time_limit(120s)
+  whole = Set.of((territory.countries.map(it => Text(it)) + capitals).map(it => names.key(it)))
+  for country in territory.countries {
+    starts = [3, 5, country.size - 1].map(size => Text(country.first_bytes(size).trim()))
+    for typed in starts + country.split(' ').list().map(word => Text(word)) {
+      if not whole.has(names.key(typed)) { expect picked(typed) == typed }
+    }
+  }
+}
+
+test "in every such field, Enter adds nothing that wasn't asked for" with test_tabs {
+  set_time_limit(120s)
+  (button, kind, field) = each(
+    ("Edit film", "", "Countries of production"),
+    ("Add screening", "Online, in some territories", "Territories reached"),
+    ("Add screening", "Online, worldwide", "Blocked in, if anywhere"),
+  )
+  tab = open_tab("/?film=6")
+  tab.click(button)
+  if not kind.is_empty() { tab.type("Where", kind) }
+
+  // The second time, what's named has left the list, and only partial matches are in it.
+  for typed in ["Mexico", "Guinea", "UK", "Korea", "Guinea", "UK", "Korea"] {
+    tab.type(field, typed)
+    tab.press("enter")
+  }
+
+  tab.click(field)
+  expect tab.is_visible(css("[role=option]", text: "Afghanistan"))
+  tab.press("enter")
+  expect tab.count(css(".field [aria-label^='Remove: ']")) == 4
+  for kept in ["Mexico", "Guinea", "United Kingdom", "Korea"] {
+    expect tab.is_visible("Remove: {kept}")
   }
 }
 
