@@ -146,7 +146,7 @@ test "a release's city is asked about, unless the release reached the whole coun
   tab.type(css("input[type=date]"), "2027-01-10")
   tab.type("Where", "Online, in some territories")
   tab.type("Territories reached", "Faro")
-  tab.click(css("[role=option]", text: "Faro (Portugal)"))
+  tab.press("enter")
   tab.click("Save")
   expect standings(tab)[1..] == ["Lost", "In doubt"]
   expect tab.texts(css(".concern p")) == [

@@ -13,7 +13,7 @@ test "a new film opens on its own screen, and is reviewed until its facts are kn
   tab.click("Edit film")
   tab.type("Minutes", "25")
   tab.type("Form", "Documentary")
-  tab.type("Countries of production", "portu")
+  tab.type("Countries of production", "portugal")
   tab.press("enter")
   tab.click("Save")
   expect tab.texts(css(".outcome"))

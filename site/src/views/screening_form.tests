@@ -218,7 +218,7 @@ test "a city that's typed just as the list shows it isn't entered as its whole c
   begin(tab, "2027-01-10")
   tab.type("Where", "Online, in some territories")
   tab.type("Territories reached", "Lisb")
-  listed = tab.texts(css("[role=option]"))[0]
+  listed = tab.texts(css("[role=option]", showing: "Lisbon"))[0]
   tab.type("Territories reached", "")
   tab.paste("Territories reached", listed)
   tab.click("Save")
@@ -271,7 +271,8 @@ test "part of a name offers each match, which a click or the arrow keys take" {
   (presses, country) = each((1, "North Korea"), (2, "South Korea"))
   tab = begin_release()
   tab.type("Territories reached", "Korea")
-  expect tab.texts(css("[role=option]")) == ["North Korea", "South Korea", "Seoul (South Korea)"]
+  expect tab.texts(css("[role=option]"))
+    == ["Leave it as “Korea”", "North Korea", "South Korea", "Seoul (South Korea)"]
   if each(true, false) {
     tab.click(css("[role=option]", text: country))
   } else {

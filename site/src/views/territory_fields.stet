@@ -15,16 +15,16 @@ pub view TerritoriesField(
   on.change: List<Territory>,
 ) {
   var search = ""
-  live matches = matching(@search, offered)
+  live listed = rows(@search, offered, chosen)
 
   fn choose(options: [Option]) {
     known = chosen + offered
     var found = List<Territory>()
     @strays.clear()
-    for option in options {
+    for option in options.filter(it => it != as_typed("")) {
       match named(option.label, known) {
         some(territory) => if not found.has(territory) { found.push(territory) }
-        none => @strays.push(option.label)
+        none => if not @strays.has(option.label) { @strays.push(option.label) }
       }
     }
 
@@ -37,15 +37,55 @@ pub view TerritoriesField(
       id={id}
       allows_custom={true}
       chosen={chosen.map(option_for) + @strays.map(stray => Option { value: stray, label: stray })}
-      options={@matches}
+      options={@listed}
       on.search={@search = value}
       on.change={choose(value)}
-    />
+    >
+      view row(option) {
+        if option != as_typed(option.label) {
+          {option.label}
+        } else if option.label.is_blank() {
+          <span class="muted">"Type a name, or choose one"</span>
+        } else {
+          <span class="muted">"Leave it as “{option.label}”"</span>
+        }
+      }
+    </combobox.MultiSelect>
   </div>
 }
 
-// Enter picks the first match. So initials come first and then the shortest name, or "UK" would
-// pick Ukraine, and "Oman" Romania.
+// The list always starts on its first row, and Enter takes that. So unless the search means one
+// territory that's in the list, the first row only keeps the text. `chosen` are left out of the
+// list.
+fn rows(search: Str, offered: [Territory], chosen: [Territory]) -> List<Option> {
+  found = matching(search, offered)
+  if meant_by(search, offered) is some(territory) {
+    option = option_for(territory)
+    is_listed = not chosen.any(it => option_for(it) == option)
+    return [if is_listed { option } else { as_typed(option.label) }]
+      + found.filter(it => it != option)
+  }
+
+  if found.is_empty() { [] } else { [as_typed(search.trim())] + found }
+}
+
+// Its value is no chip's, so it's always in the list.
+fn as_typed(text: Str) -> Option { Option { value: "", label: text } }
+
+// Takes a whole name, initials that just one country has, or a name that just one city has.
+fn meant_by(search: Str, offered: [Territory]) -> Territory? {
+  key = names.key(search)
+  if key.is_empty() { return none }
+  named(search, offered)
+    else only(offered.filter(it => has_initials(it, key)))
+    else only(offered.filter(it => it is :city(city) and names.key(city.name) == key))
+}
+
+fn only(found: [Territory]) -> Territory? {
+  if found.size == 1 { found[0] } else { none }
+}
+
+// Initials come first, and then the shortest name.
 fn matching(search: Str, offered: [Territory]) -> List<Option> {
   if search.is_blank() { return offered.map(option_for) }
   key = names.key(search)

@@ -6,7 +6,7 @@ const capitals: List<Text> =
   territory.countries.map(country => country.bytes.filter(it => it is 'A'..='Z').utf8_lossy())
 
 // Enter takes the first row of the list, or the text if there's none.
-fn picked(typed: Str) -> Text { matching(typed, every_country).first()?.label else typed }
+fn picked(typed: Str) -> Text { rows(typed, every_country, []).first()?.label else typed }
 
 test "every country is picked by its name" {
   for country in territory.countries { expect picked(country) == Text(country) }
@@ -62,4 +62,16 @@ test "a city's label is one entry, which names it" (name: names.Name) {
   label = option_for(offered).label
   expect not label.has(',')
   expect named(label, [offered]) == offered
+}
+
+test "a city is picked by its own name, unless that's a country's or another city's too" {
+  cities: List<(names.Name, Country)> = [
+    ("Faro", "Portugal"), ("London", "Canada"), ("London", "United Kingdom"),
+    ("Singapore", "Singapore"), ("?", "Peru"),
+  ]
+  offered = every_country
+    + cities.map(((name, country)) => Territory.city(territory.City { name, country }))
+  expect ["faro", "London", "london (canada)", "Singapore", "?"].map(
+    it => rows(it, offered, [])[0].label
+  ) == ["Faro (Portugal)", "London", "London (Canada)", "Singapore", "?"]
 }
