@@ -2,6 +2,7 @@
 import test_tabs { BrowserTab, css, open_tab }
 import ../rules/fixtures { lisbon }
 import ../rules/screening { Place }
+import ../rules/territory { City }
 import ./staging { open_changed }
 
 with test_tabs
@@ -282,4 +283,17 @@ test "part of a name offers each match, which a click or the arrow keys take" {
 
   tab.click("Save")
   expect tab.is_visible("Shown Jan 10, 2027 · Online in {country}")
+}
+
+test "a release that reached a city called “?” isn't entered as its whole country" {
+  tab = open_changed("/?film=1", whole => {
+    whole.films[1].screenings[0].place = :venue(:city(City { name: "?", country: "Portugal" }))
+  })
+
+  begin(tab, "2027-01-10")
+  tab.type("Where", "Online, in some territories")
+  tab.type("Territories reached", "Portugal")
+  tab.click(css("[role=option]", text: "? (Portugal)"))
+  tab.click("Save")
+  expect standings(tab) == ["Lost", "Lost", "In doubt"]
 }
