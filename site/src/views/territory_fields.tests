@@ -61,7 +61,7 @@ test "a city's label is one entry, which names it" (name: names.Name) {
   offered = Territory.city(territory.City { name, country: "Portugal" })
   label = option_for(offered).label
   expect not label.has(',')
-  expect named(label, [offered]) == offered
+  expect named(label, [:country("Portugal"), offered]) == offered
 }
 
 test "a city is picked by its own name, unless that's a country's or another city's too" {
