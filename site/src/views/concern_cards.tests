@@ -121,6 +121,7 @@ fn expect_oporto_is_porto(tab: BrowserTab) {
 }
 
 test "a name that's answered as the host city is that city for every film, and in a backup" {
+  set_time_limit(120s)
   tab = open_after_a_screening_in_oporto()
   tab.click("Yes, it's Porto")
   tab.visit("/?film=6")

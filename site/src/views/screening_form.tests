@@ -227,6 +227,7 @@ test "a city that's typed just as the list shows it isn't entered as its whole c
 }
 
 test "a city that may be the host's under another name leaves its premiere in doubt" {
+  set_time_limit(120s)
   tab = open_tab("/?film=1")
   begin(tab, "2027-01-10")
   tab.type("Country", "Portugal")

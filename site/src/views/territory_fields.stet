@@ -18,7 +18,7 @@ pub view TerritoriesField(
   live listed = rows(@search, offered, chosen)
 
   fn choose(options: [Option]) {
-    known = chosen + offered
+    known = offered + chosen
     var found = List<Territory>()
     @strays.clear()
     for option in options.filter(it => it != as_typed("")) {
@@ -103,9 +103,11 @@ fn has_initials(territory: Territory, key: Str) -> Bool {
     and key.size > 1
 }
 
+// A label that's the same to the letter comes first, since "? (Portugal)" has Portugal's key.
 fn named(name: Str, among: [Territory]) -> Territory? {
   key = names.key(name)
-  among.first_where(territory => names.key(option_for(territory).label) == key)
+  among.first_where(territory => option_for(territory).label == name)
+    else among.first_where(territory => names.key(option_for(territory).label) == key)
 }
 
 // A label has no comma, since the field would end an entry there.
