@@ -32,3 +32,43 @@ test "work that can't be read stays in reach through a change and a reload, unti
   tab.reload()
   expect not is_warned(tab) and tab.count(css("tbody .title")) == 7
 }
+
+// Each of these is downloaded to the letter.
+const damaged: List<Text> = ["", "\u{feff} \{\"films\": [\r\n", "Tromsø 🎬\n"]
+
+type Damage = Int where 0 <= it < damaged.size
+type Step = damage(Damage) | change | undo | reload | dismiss
+data Turn { is_in_second_tab: Bool, step: Step }
+
+fn take_step(tab: BrowserTab, step: Step) {
+  match step {
+    :damage(which) => {
+      tab.store(:unsent, "programme", damaged[which])
+      tab.reload()
+    }
+    :change => tab.click("Private showings")
+    :undo => if tab.is_enabled("Undo") { tab.click("Undo") }
+    :reload => tab.reload()
+    :dismiss => if is_warned(tab) { tab.click("Dismiss and delete") }
+  }
+}
+
+test "whatever two tabs do, each offers just the unread work that hasn't been dismissed" (
+  turns: [Turn; 6],
+) {
+  set_time_limit(120s)
+  tabs = [open_tab("/?screen=sections"), open_tab("/?screen=sections")]
+  var expected = Set<Text>()
+  for turn in turns {
+    // A text that's written over before the page has saved was never the page's to keep.
+    if turn.step is :damage(_) { take_step(tabs[0], :change) }
+    take_step(tabs[if turn.is_in_second_tab { 1 } else { 0 }], turn.step)
+    if turn.step is :damage(which) { _ = expected.add(damaged[which]) }
+    if turn.step == :dismiss { expected = Set() }
+    for tab in tabs {
+      found = offered(tab)
+      expect is_warned(tab) == (expected.size > 0)
+      expect found.size == expected.size and found.all(text => expected.has(text))
+    }
+  }
+}
