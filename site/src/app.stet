@@ -11,6 +11,7 @@ import ./views/festival_screen { FestivalScreen }
 import ./views/film_screen { FilmScreen }
 import ./views/overview { Overview }
 import ./views/sections_screen { SectionsScreen }
+import ./views/unread_warning { UnreadWarning }
 
 // The screen is named in the query string, so the page works from any folder of any static host.
 const config = site.Config { base: "./" }
@@ -48,11 +49,7 @@ view Page() {
       <UndoButtons/>
     </header>
     <main class="flow">
-      if state.is_unreadable {
-        <p class="alert danger" role="alert">
-          "What this browser had saved couldn't be read, so this is the sample. If you have a backup, restore it under Festival."
-        </p>
-      }
+      <UnreadWarning/>
       <CurrentScreen/>
     </main>
     <dialog.ConfirmDialog/>

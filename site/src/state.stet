@@ -15,6 +15,11 @@ import ./rules/screening { Counting, Screening }
 import ./rules/section { Condition, Rule, Section }
 import ./sample
 
+const store_key = "programme"
+
+// Before the slot saves over a text that it can't read, it copies that to a key which starts so.
+const set_aside = "{store_key}.unread"
+
 pub var today = current_day()
 
 // This stays as it was when the page opened, so that the sample's dates don't move at midnight.
@@ -23,15 +28,19 @@ var starting_sample = sample.as_of(current_day())
 var history = undo.History<Programme>.new(max_steps: 100)
 
 live store = storage.slot(
-  "programme",
+  store_key,
   @starting_sample,
   from_text: read,
   area: :unsent,
   on.outside_change: forget_history(),
 )
 
+// Each saved text that couldn't be read, and hasn't been dismissed.
+pub var unread = unread_texts()
+
+live other_tabs = storage.watch(store_key, on.outside_change: look_for_unread())
+
 pub live whole = @store.value
-pub live is_unreadable = @store.is_unreadable
 pub live festival = @store.value.festival
 pub live sections = @store.value.sections
 pub live films = @store.value.films
@@ -48,6 +57,41 @@ task follow_the_date {
     await sleep(1m)
     @today = current_day()
   }
+}
+
+fn unread_keys() -> List<Text> {
+  Storage.keys(:unsent).filter(
+    key => key.starts_with(set_aside) or (key == store_key and @store.is_unreadable)
+  )
+}
+
+fn unread_texts() -> List<Text> {
+  var texts = List<Text>()
+  for key in unread_keys() {
+    if Storage.get(:unsent, key) is some(text) and not texts.has(text) { texts.push(text) }
+  }
+
+  texts
+}
+
+// The slot may not have heard of another tab's save yet.
+fn look_for_unread() {
+  @store.read_again()
+  @unread = unread_texts()
+}
+
+// Deletes just the texts that the warning offered, whatever another tab has saved meanwhile.
+pub fn dismiss_unread() {
+  (current, is_unsaved) = (copy @store.value, @store.has_failed)
+  for key in unread_keys() {
+    if Storage.get(:unsent, key) is some(text) and @unread.has(text) {
+      _ = Storage.set(:unsent, key, none)
+    }
+  }
+
+  // The old work may have left no room to save the new.
+  if is_unsaved { @store.set(current) }
+  look_for_unread()
 }
 
 // Undo would erase another tab's work, so a change from outside ends the history.

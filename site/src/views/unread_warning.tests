@@ -72,3 +72,15 @@ test "whatever two tabs do, each offers just the unread work that hasn't been di
     }
   }
 }
+
+test "dismissing the warning keeps a change that the old work left no room to save" {
+  tab = open_tab("/?film=1")
+  tab.store(:unsent, "programme", "damaged")
+  tab.set_storage_full(true)
+  tab.click("Remove film")
+  expect offered(tab) == ["damaged"]
+  tab.set_storage_full(false)
+  tab.click("Dismiss and delete")
+  tab.reload()
+  expect not is_warned(tab) and tab.count(css("tbody .title")) == 7
+}
