@@ -1,4 +1,5 @@
-import test_tabs { BrowserTab, css, open_tab }
+import random
+import test_tabs { BrowserTab, becomes_true, css, open_tab }
 
 with test_tabs
 
@@ -6,8 +7,12 @@ with test_tabs
 fn offered(tab: BrowserTab) -> List<Text> {
   var texts = List<Text>()
   for label in tab.texts(css(".alert.danger button")).filter(it => it.starts_with("Download")) {
+    earlier = tab.downloads().size
     tab.click(label)
-    texts.push((tab.downloads().last() else panic("nothing was downloaded")).text())
+
+    // After ten in a row, a download waits its turn.
+    expect becomes_true(2s, () => tab.downloads().size > earlier)
+    texts.push(tab.downloads()[earlier].text())
   }
 
   texts
@@ -53,10 +58,7 @@ fn take_step(tab: BrowserTab, step: Step) {
   }
 }
 
-test "whatever two tabs do, each offers just the unread work that hasn't been dismissed" (
-  turns: [Turn; 6],
-) {
-  set_time_limit(120s)
+fn expect_unread_work_in_reach(turns: [Turn]) {
   tabs = [open_tab("/?screen=sections"), open_tab("/?screen=sections")]
   var expected = Set<Text>()
   for turn in turns {
@@ -71,6 +73,29 @@ test "whatever two tabs do, each offers just the unread work that hasn't been di
       expect found.size == expected.size and found.all(text => expected.has(text))
     }
   }
+}
+
+test "whatever two tabs do, each offers just the unread work that hasn't been dismissed" {
+  set_time_limit(120s)
+  steps: List<Step> = [
+    :damage(0), :damage(1), :damage(2), :change, :change, :undo, :reload, :dismiss,
+  ]
+  var generator = random.new(each(1, 2, 3, 4)), turns = List<Turn>()
+  for _ in 0..30 {
+    turns.push(Turn {
+      is_in_second_tab: generator.below(2) == 1,
+      step: steps[generator.below(steps.size)],
+    })
+  }
+
+  expect_unread_work_in_reach(turns)
+}
+
+test "what another tab saves over the damage isn't offered as unread" {
+  expect_unread_work_in_reach([Step.damage(0), :change].map(step => Turn {
+    is_in_second_tab: false,
+    step,
+  }))
 }
 
 test "dismissing the warning keeps a change that the old work left no room to save" {
