@@ -116,3 +116,13 @@ test "a search finds a film by every name and premiere in its row" {
     expect tab.count(css("tbody .title")) == 1
   }
 }
+
+test "sorting by the latest day puts “No limit” after every date, and “—” last both ways" {
+  tab = open_tab("/")
+  tab.click(css("th button", showing: "Holds until"))
+  expect tab.texts(css(".latest"))
+    == ["May 6, 2027", "May 19, 2027", "Jun 13, 2027", "No limit", "No limit", "No limit", "—", "—"]
+  tab.click(css("th button", showing: "Holds until"))
+  expect tab.texts(css(".latest"))
+    == ["No limit", "No limit", "No limit", "Jun 13, 2027", "May 19, 2027", "May 6, 2027", "—", "—"]
+}
