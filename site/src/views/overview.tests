@@ -1,8 +1,11 @@
 // A test's clock starts on March 1, 2027, so the sample festival runs from April 30 to May 8.
 import json
+import random
 import test_tabs { css, open_tab, wait }
+import ../rules/days { Day }
 import ../rules/film { Film }
-import ./staging { open_changed }
+import ../rules/fixtures { porto, shown_in }
+import ./staging { open_changed, opens }
 
 with test_tabs
 
@@ -125,4 +128,34 @@ test "sorting by the latest day puts “No limit” after every date, and “—
   tab.click(css("th button", showing: "Holds until"))
   expect tab.texts(css(".latest"))
     == ["No limit", "No limit", "No limit", "Jun 13, 2027", "May 19, 2027", "May 6, 2027", "—", "—"]
+}
+
+// The first day that's booked in Porto for each of some films, which are proposed for `opens`.
+const bookings: List<Day?> = [opens - 1, opens + 1, opens + 40, opens + 400, 2_932_896, none]
+
+test "films are sorted by how long they can wait, whatever their order and however far off that is" {
+  set_time_limit(120s)
+  var shuffled = bookings + bookings, generator = random.new(each(0..4))
+  generator.shuffle(edit shuffled)
+  tab = open_changed("/", whole => {
+    whole.films = List.filled_by(shuffled.size, id => Film {
+      ..whole.films[0],
+      id,
+      screenings: if shuffled[id] is some(day) { [shown_in(porto, day)] } else { [] },
+    })
+  })
+
+  rising: List<Text> = ["Apr 30, 2027", "Jun 8, 2027", "Jun 2, 2028", "Dec 30, 9999", "No limit"]
+  for order in [rising, rising.reversed()] {
+    tab.click(css("th button", showing: "Holds until"))
+    expect tab.texts(css(".latest")) == (order + ["—"]).flat_map(it => [Text(it), Text(it)])
+  }
+}
+
+test "a search finds a film by its latest day, and by no day that isn't shown" {
+  (typed, found) = each(("Jun 13", 1), ("9999", 0), ("Dec", 0))
+  tab = open_tab("/")
+  tab.type(css("input[type=search]"), typed)
+  wait(1s)
+  expect tab.count(css("tbody .title")) == found
 }
