@@ -8,7 +8,11 @@ import ../rules/film { Film }
 import ../rules/section { Section }
 import ../wording
 
-// `latest` is the latest day for the premiere that the film is billed as.
+// A latest day is the day before a screening, so none is as late as the calendar's last.
+const no_limit = time.Date { year: 9999, month: 12, day: 31 }
+
+// `latest` is the latest day for the premiere that the film is billed as. `latest_order` is
+// what that's sorted by, and is none if there's no such premiere.
 pub data FilmRow {
   id: Int,
   title: Text,
@@ -18,6 +22,7 @@ pub data FilmRow {
   premiere: Text?,
   hoped: Text?,
   latest: time.Date?,
+  latest_order: time.Date?,
   eligible: List<Text>,
   in_doubt: List<Text>,
   status: Status,
@@ -29,6 +34,7 @@ pub fn row_for(film: Film, festival: Festival, sections: [Section]) -> FilmRow {
   found = assessment.assess(film, festival, sections)
   deadline =
     found.billing.map(level => assessment.billed(festival, level).deadline(film.screenings))
+  latest = if deadline is some(:until(last)) { days.date(last) } else { none }
   FilmRow {
     id: film.id,
     title: film.details.title,
@@ -37,7 +43,8 @@ pub fn row_for(film: Film, festival: Festival, sections: [Section]) -> FilmRow {
     is_in_festival: festival.is_on(film.proposed),
     premiere: found.billing.map(level => wording.premiere_in(festival.host.territory(level))),
     hoped: found.hoped.map(level => wording.premiere_in(festival.host.territory(level))),
-    latest: if deadline is some(:until(last)) { days.date(last) } else { none },
+    latest,
+    latest_order: if deadline == :open { no_limit } else { latest },
     eligible: found.eligible.map(section => Text(section.name)),
     in_doubt: found.in_doubt.map(section => Text(section.name)),
     status: found.status,

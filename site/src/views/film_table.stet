@@ -13,7 +13,7 @@ pub view FilmTable(rows: List<FilmRow>) {
     column("title", "Film", cell_class: "wrap", also_shows: ["credits"]),
     column("proposed", "Proposed"),
     column("premiere", "Billed as", also_shows: ["hoped"]),
-    column("latest", "Holds until"),
+    column("latest_order", "Holds until", searchable: false, also_shows: ["latest"]),
     column("eligible", "Eligible sections", sortable: false, cell_class: "wrap", also_shows: [
       "in_doubt",
     ]),
@@ -44,7 +44,7 @@ pub view FilmTable(rows: List<FilmRow>) {
           if not row.is_in_festival { <small class="caution">"Outside the festival"</small> }
         </div>
         "premiere" => <Billing row={row}/>
-        "latest" => <span class="latest">
+        "latest_order" => <span class="latest">
           if row.latest is some(date) {
             {locale.date(date)}
           } else if row.premiere is none {
