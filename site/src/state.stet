@@ -60,9 +60,8 @@ task follow_the_date {
 }
 
 fn unread_keys() -> List<Text> {
-  Storage.keys(:unsent).filter(
-    key => key.starts_with(set_aside) or (key == store_key and @store.is_unreadable)
-  )
+  Storage.keys(:unsent)
+    .filter(key => key.starts_with(set_aside) or (key == store_key and @store.is_unreadable))
 }
 
 fn unread_texts() -> List<Text> {
@@ -156,7 +155,12 @@ pub fn remove_film(id: Int, title: Str) {
 
 // `given` has the answers from the screening's form. Those that it no longer asks for are left out,
 // as when the city was retyped, or another tab answered first.
-pub fn put_screening(film_id: Int, opened: Screening, entered: Screening, given: Map<Question, Meaning>) {
+pub fn put_screening(
+  film_id: Int,
+  opened: Screening,
+  entered: Screening,
+  given: Map<Question, Meaning>,
+) {
   change(programme => {
     programme.put_screening(film_id, opened, entered)
     asked = entered.place.questions(programme.festival.as_host())

@@ -2,8 +2,8 @@
 import ./answers { Question }
 import ./assessment
 import ./concerns_spec {
-  has_every_clash, has_every_question, has_every_vague, is_as_wide, is_at_stake, is_clash,
-  is_needed, is_open_question, is_vague, level_of, waits_for,
+  asks_about, has_every_clash, has_every_question, has_every_vague, is_as_wide, is_at_stake,
+  is_clash, is_in_doubt, is_needed, is_open_question, is_vague, level_of, waits_for,
 }
 import ./days { Day }
 import ./festival { Festival }
@@ -100,27 +100,92 @@ fn open_questions(film: Film, festival: Festival, sections: [Section]) -> List<C
 
   claim has_every_question(result, film, festival, sections)
 
-  asked = film.screenings.flat_map(
-    screening => screening.place.questions(festival.as_host())
-      .map(question => (question, screening))
-  )
-  if asked.is_empty() { return [] }
+  // Most films have none, and it's slow to find what's at stake.
+  if film.screenings.all(it => it.place.questions(festival.as_host()).is_empty()) { return [] }
 
-  doubtful =
-    in_doubt(film, festival, sections).filter(stake => stake.premiere.territory is :city(_))
-  var found = Map<Text, Concern>()
-  for (question, screening) in asked {
-    threatened = doubtful.first_where(
-      it => it.premiere.effect_of(screening, film.proposed) == :may_spoil
-    ) else continue
-    _ = found.get_or_insert(names.key(question.name), :unanswered(question, screening, threatened))
+  doubtful = in_doubt(film, festival, sections)
+  raised =
+    film.screenings.flat_map(screening => questions_raised(screening, doubtful, film, festival))
+  prove every screening in film.screenings {
+    every question in screening.place.questions(festival.as_host()) {
+      every stake: Stake {
+        if is_open_question(question, screening, stake, film, festival, sections) {
+          asks_about(raised, question)
+        }
+      }
+    }
+  } by {
+    prove every it in questions_raised(screening, doubtful, film, festival) {
+      any other in raised { identical(other, it) }
+    }
   }
 
-  found.values()
+  once_each(raised)
+}
+
+fn questions_raised(
+  screening: Screening,
+  doubtful: [Stake],
+  film: Film,
+  festival: Festival,
+) -> List<Concern> {
+  spec asked = screening.place.questions(festival.as_host())
+  claim every it in result {
+    it is :unanswered(question, named, stake)
+      and asked.has(question)
+      and named == screening
+      and (any other in doubtful { identical(other, stake) })
+      and level_of(stake) == :city
+      and stake.premiere.effect_of(screening, film.proposed) == :may_spoil
+  }
+
+  claim every stake in doubtful {
+    if level_of(stake) == :city
+        and stake.premiere.effect_of(screening, film.proposed) == :may_spoil {
+      every question in asked {
+        any it in result { name_asked(it) == names.key(question.name) }
+      }
+    }
+  }
+
+  threatened = doubtful.first_where(
+    it => it.premiere.territory is :city(_)
+      and it.premiere.effect_of(screening, film.proposed) == :may_spoil
+  ) else return []
+  screening.place.questions(festival.as_host())
+    .map(question => Concern.unanswered(question, screening, threatened))
+}
+
+fn once_each(raised: [Concern]) -> List<Concern> {
+  claim every kept in result {
+    any it in raised { identical(it, kept) }
+  }
+
+  claim every it in raised {
+    any kept in result { name_asked(kept) == name_asked(it) }
+  }
+
+  var kept = List<Concern>()
+  for concern in raised {
+    if not kept.any(it => name_asked(it) == name_asked(concern)) { kept.push(concern) }
+  }
+
+  kept
+}
+
+fn name_asked(concern: Concern) -> Text? {
+  if concern is :unanswered(question, _, _) { names.key(question.name) } else { none }
 }
 
 // Returns the premieres at stake that are in doubt. The widest come first.
 fn in_doubt(film: Film, festival: Festival, sections: [Section]) -> List<Stake> {
+  claim every stake in result { is_in_doubt(stake, film, festival, sections) }
+  claim every stake: Stake {
+    if is_in_doubt(stake, film, festival, sections) {
+      any it in result { identical(it, stake) }
+    }
+  }
+
   claim every later in 0..result.size {
     every earlier in 0..later { is_as_wide(result[earlier], result[later]) }
   }
@@ -167,7 +232,9 @@ fn fact_needed(rule: Rule, film: Film, festival: Festival) -> Fact? {
 fn at_stake(film: Film, festival: Festival, sections: [Section]) -> List<Stake> {
   claim every stake in result { is_at_stake(stake, film, festival, sections) }
   claim every stake: Stake {
-    if is_at_stake(stake, film, festival, sections) { result.has(stake) }
+    if is_at_stake(stake, film, festival, sections) {
+      any it in result { identical(it, stake) }
+    }
   }
 
   claim every later in 0..result.size {
@@ -187,7 +254,9 @@ fn stakes_at(level: Level, film: Film, festival: Festival, open: [Section]) -> L
   }
 
   claim every stake: Stake {
-    if level_of(stake) == level and is_at_stake(stake, film, festival, open) { result.has(stake) }
+    if level_of(stake) == level and is_at_stake(stake, film, festival, open) {
+      any it in result { identical(it, stake) }
+    }
   }
 
   asking = open.filter(section => asks_for(section, level, film, festival))

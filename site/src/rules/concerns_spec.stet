@@ -13,10 +13,11 @@ import ./territory { Level }
 // The festival bills the film by this premiere, or a section that could take it may ask for it.
 pub spec fn is_at_stake(stake: Stake, film: Film, festival: Festival, sections: [Section]) -> Bool {
   level = level_of(stake)
-  name = stake.section else return stake.premiere == festival.premiere(level, festival.counting)
+  name =
+    stake.section else return identical(stake.premiere, festival.premiere(level, festival.counting))
   any section in sections {
     section.name == name
-      and stake.premiere == festival.premiere(level, section.counting)
+      and identical(stake.premiere, festival.premiere(level, section.counting))
       and section.verdict(film, festival) != :unmet
       and any it in section.conditions {
         it.rule is :premiere(asked, origin)
@@ -75,6 +76,11 @@ pub spec fn has_every_clash(
   }
 }
 
+pub spec fn is_in_doubt(stake: Stake, film: Film, festival: Festival, sections: [Section]) -> Bool {
+  is_at_stake(stake, film, festival, sections)
+    and stake.premiere.standing(film.screenings, film.proposed) == :in_doubt
+}
+
 // The screening leaves a premiere that's at stake in doubt.
 spec fn raises_doubt(
   screening: Screening,
@@ -84,14 +90,19 @@ spec fn raises_doubt(
   sections: [Section],
 ) -> Bool {
   film.screenings.has(screening)
-    and is_at_stake(stake, film, festival, sections)
-    and stake.premiere.standing(film.screenings, film.proposed) == :in_doubt
+    and is_in_doubt(stake, film, festival, sections)
     and stake.premiere.effect_of(screening, film.proposed) == :may_spoil
 }
 
 // Its date or place has to be found. If it has a date and an unanswered name, the name is asked
 // about instead.
-pub spec fn is_vague(screening: Screening, stake: Stake, film: Film, festival: Festival, sections: [Section]) -> Bool {
+pub spec fn is_vague(
+  screening: Screening,
+  stake: Stake,
+  film: Film,
+  festival: Festival,
+  sections: [Section],
+) -> Bool {
   raises_doubt(screening, stake, film, festival, sections)
     and (screening.day is none or screening.place.questions(festival.as_host()).is_empty())
 }
@@ -114,22 +125,41 @@ pub spec fn has_every_vague(
 }
 
 // The screening has this unanswered name, and leaves a premiere for the host city in doubt.
-pub spec fn is_open_question(question: Question, screening: Screening, stake: Stake, film: Film, festival: Festival, sections: [Section]) -> Bool {
+pub spec fn is_open_question(
+  question: Question,
+  screening: Screening,
+  stake: Stake,
+  film: Film,
+  festival: Festival,
+  sections: [Section],
+) -> Bool {
   raises_doubt(screening, stake, film, festival, sections)
     and level_of(stake) == :city
     and screening.place.questions(festival.as_host()).has(question)
 }
 
-// Each such name is asked about, in one of its spellings.
-pub spec fn has_every_question(found: [Concern], film: Film, festival: Festival, sections: [Section]) -> Bool {
+// Each such name is asked about.
+pub spec fn has_every_question(
+  found: [Concern],
+  film: Film,
+  festival: Festival,
+  sections: [Section],
+) -> Bool {
   every screening in film.screenings {
     every question in screening.place.questions(festival.as_host()) {
       every stake: Stake {
         if is_open_question(question, screening, stake, film, festival, sections) {
-          any it in found { it is :unanswered(asked, _, _) and names.key(asked.name) == names.key(question.name) }
+          asks_about(found, question)
         }
       }
     }
+  }
+}
+
+// In any of its spellings.
+pub spec fn asks_about(found: [Concern], question: Question) -> Bool {
+  any it in found {
+    it is :unanswered(asked, _, _) and names.key(asked.name) == names.key(question.name)
   }
 }
 

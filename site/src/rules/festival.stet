@@ -52,7 +52,10 @@ pub fn Festival.followed_by(self, next: Festival) -> Festival {
       == if next.host.is_same(@host) { @answers.meaning_of(name) } else { none }
   }
 
-  Festival { ..next, answers: if next.host.is_same(@host) { @answers } else { answers.none_given } }
+  Festival {
+    ..next,
+    answers: if next.host.is_same(@host) { copy @answers } else { answers.none_given },
+  }
 }
 
 pub fn Festival.is_on(self, day: Day) -> Bool { @opens <= day <= @closes }

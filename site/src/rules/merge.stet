@@ -63,6 +63,7 @@ pub fn festivals(saved: Festival, opened: Festival, entered: Festival) -> Festiv
     (entered.opens, entered.closes),
   )
   saved.followed_by(Festival {
+    ..copy saved,
     name: field(saved.name, opened.name, entered.name),
     host: field(saved.host, opened.host, entered.host),
     opens,

@@ -93,6 +93,52 @@ pub proof fn a_found_date_overturns_no_section(
   }
 }
 
+// Nor is "holds" or "lost" taken back when an unanswered name is answered, either way.
+pub proof fn an_answer_overturns_nothing(
+  festival: Festival,
+  answered: Festival,
+  level: Level,
+  counting: Counting,
+  history: List<Screening>,
+  day: Day,
+) {
+  require only_adds_answers(answered, festival)
+
+  spec before = festival.premiere(level, counting).standing(history, day)
+  claim before == :in_doubt or answered.premiere(level, counting).standing(history, day) == before
+}
+
+// Nor is a section's yes or no.
+pub proof fn an_answer_overturns_no_section(
+  section: Section,
+  film: Film,
+  festival: Festival,
+  answered: Festival,
+) {
+  require only_adds_answers(answered, festival)
+
+  spec before = section.verdict(film, festival)
+  claim before == :in_doubt or section.verdict(film, answered) == before
+
+  prove every level: Level {
+    stood = festival.premiere(level, section.counting).standing(film.screenings, film.proposed)
+    stood == :in_doubt
+      or answered.premiere(level, section.counting).standing(film.screenings, film.proposed)
+        == stood
+  } by {
+    an_answer_overturns_nothing(
+      festival, answered, level, section.counting, film.screenings, film.proposed,
+    )
+  }
+}
+
+spec fn only_adds_answers(answered: Festival, festival: Festival) -> Bool {
+  answered.host == festival.host and every name: Text {
+    given = festival.answers.meaning_of(name)
+    given is none or answered.answers.meaning_of(name) == given
+  }
+}
+
 // No film-maker is kept waiting when every fact, date and city is on record, and every name in the
 // host's country has been answered.
 pub proof fn a_full_record_needs_no_review(
@@ -112,6 +158,14 @@ pub proof fn a_full_record_needs_no_review(
   }
 
   claim assess(film, festival, sections).status != :review
+
+  prove every level: Level {
+    every counting: Counting {
+      if festival.premiere(level, counting).standing(film.screenings, film.proposed) returns found {
+        found != :in_doubt
+      }
+    }
+  }
 }
 
 spec fn is_known(territory: Territory, festival: Festival) -> Bool {

@@ -76,11 +76,12 @@ pub fn Place.presence_in(self, territory: Territory, host: Host) -> Presence {
     :venue(:city(city)) => under_another_name(:city(city), territory, host)
     :venue(known) => if known.contains(territory) { :unknown } else { :outside }
     :online_in(reached) if reached.any(part => part.overlaps(territory)) => :inside
-    :online_in(reached) => {
-      found = reached.map(part => under_another_name(part, territory, host))
-      if found.has(:inside) { :inside } else if found.has(:unknown) { :unknown } else { :outside }
-    }
-    :online_except(blocked) => if is_blocked(territory, blocked) { :outside } else { :inside }
+    :online_in(reached)
+      if reached.any(part => under_another_name(part, territory, host) == :inside) => :inside
+    :online_in(reached)
+      if reached.any(part => under_another_name(part, territory, host) == :unknown) => :unknown
+    :online_except(blocked) if not is_blocked(territory, blocked) => :inside
+    else => :outside
   }
 }
 
@@ -99,6 +100,18 @@ fn under_another_name(written: Territory, territory: Territory, host: Host) -> P
 
 // The unanswered names that leave it open whether this place is in the host city.
 pub fn Place.questions(self, host: Host) -> List<Question> {
+  claim every question: Question {
+    city = City { name: question.name, country: host.city.country }
+    result.has(question)
+      == (question.host == host.city
+        and @presence_in(:city(host.city), host) == :unknown
+        and (self == :venue(:city(city))
+          or (self is :online_in(reached) and reached.has(:city(city))))
+        and city.is_named()
+        and not city.is_same(host.city)
+        and host.answers.meaning_of(city.name) is none)
+  }
+
   if @presence_in(:city(host.city), host) != :unknown { return [] }
   @cities().filter(city => host.is_unanswered(city)).map(city => host.question(city))
 }
@@ -170,6 +183,9 @@ pub proof fn any_screening_counts_upward(
 
 // Reaching a city counts just as a screening there would.
 pub proof fn a_release_counts_where_it_reached(reached: Reached, city: City, host: Host) {
+  // The prover can't tell that comparing two cities' names won't run out of memory.
+  require every part in reached { Place.venue(part).presence_in(:city(city), host) returns _ }
+
   spec place = Place.online_in(reached)
   spec was_reached = any part in reached {
     part.contains(:city(city)) or Place.venue(part).presence_in(:city(city), host) == :inside

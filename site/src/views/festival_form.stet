@@ -77,6 +77,8 @@ view MoveNote(to: City, keeps_films: Bool) {
     <small class="muted">"The page will ask whether “{from.name}” is {to.name}."</small>
   }
   if dropped > 0 {
-    <small class="muted">"This drops {dropped.with_noun("answer", "answers")} about city names."</small>
+    <small class="muted">
+      "This drops {dropped.with_noun("answer", "answers")} about city names."
+    </small>
   }
 }
