@@ -86,8 +86,12 @@ fn vague_screenings(film: Film, festival: Festival, sections: [Section]) -> List
   film.screenings.filter_map(screening => {
     threatened =
       try doubtful.first_where(it => it.premiere.effect_of(screening, film.proposed) == :may_spoil)
-    is_unplaced = screening.place.questions(festival.as_host()).is_empty()
-    if screening.day is none or is_unplaced { Concern.vague(screening, threatened) } else { none }
+    has_no_question = screening.place.questions(festival.as_host()).is_empty()
+    if screening.day is none or has_no_question {
+      Concern.vague(screening, threatened)
+    } else {
+      none
+    }
   })
 }
 

@@ -14,6 +14,11 @@ pub type Reached = List<Territory> where not it.is_empty(), "must name a territo
 
 // The cities that it names.
 pub fn Place.cities(self) -> List<City> {
+  claim every city: City {
+    result.has(city)
+      == (self == :venue(:city(city)) or (self is :online_in(reached) and reached.has(:city(city))))
+  }
+
   match self {
     :venue(:city(city)) => [city]
     :online_in(reached) => reached.filter_map(part => if part is :city(city) { city } else { none })
@@ -105,8 +110,7 @@ pub fn Place.questions(self, host: Host) -> List<Question> {
     result.has(question)
       == (question.host == host.city
         and @presence_in(:city(host.city), host) == :unknown
-        and (self == :venue(:city(city))
-          or (self is :online_in(reached) and reached.has(:city(city))))
+        and @cities().has(city)
         and city.is_named()
         and not city.is_same(host.city)
         and host.answers.meaning_of(city.name) is none)
