@@ -10,5 +10,5 @@
 
 .row { --gap: .4rem; flex: 0 1 auto }
 small { display: block }
-button { height: auto; white-space: normal }
+button { max-width: 100%; height: auto; white-space: normal; overflow-wrap: anywhere }
 button[aria-pressed="true"] { border-color: var(--primary); background: var(--primary); color: var(--primary-foreground) }

@@ -216,3 +216,12 @@ test "the tree has a name apart from the host city, unless it's answered as that
   tab.click("Yes, it's Porto")
   expect tab.texts(css(".territory"))[1..4] == ["Portugal 1 4", "Porto 1", "Lisbon 4"]
 }
+
+test "the answers fit a small phone, however long the host's name is" {
+  tab = open_tab("/?screen=festival")
+  move_to(tab, "Llanfairpwllgwyngyllgogerychwyrndrobwllllantysiliogogogoch")
+  tab.resize(340, 700)
+  expect not tab.overflows_horizontally(css("html"))
+  tab.visit("/")
+  expect not tab.overflows_horizontally(css(".concerns"))
+}
