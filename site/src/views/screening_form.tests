@@ -249,8 +249,8 @@ fn begin_release() -> BrowserTab {
   tab
 }
 
-test "Enter leaves part of a name, or initials that two countries share, to stop the form" {
-  typed = each("Korea", "America", "SA")
+test "Enter leaves part of a name, or unusual initials, to stop the form" {
+  typed = each("Korea", "America", "SA", "GB")
   tab = begin_release()
   tab.type("Territories reached", typed)
   tab.press("enter")
@@ -258,7 +258,7 @@ test "Enter leaves part of a name, or initials that two countries share, to stop
   expect tab.is_visible("“{typed}” isn't in the list. Correct it, or remove it.")
 }
 
-test "Enter takes a whole name, or one country's initials" {
+test "Enter takes a whole name, or the usual initials" {
   tab = begin_release()
   for typed in ["south korea", "UK", "Guinea"] {
     tab.type("Territories reached", typed)

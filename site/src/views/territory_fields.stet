@@ -72,12 +72,15 @@ fn rows(search: Str, offered: [Territory], chosen: [Territory]) -> List<Option> 
 // Its value is no chip's, so it's always in the list.
 fn as_typed(text: Str) -> Option { Option { value: "", label: text } }
 
-// Takes a whole name, initials that just one country has, or a name that just one city has.
+// Other initials can be mistaken for a country's code, as Guinea-Bissau's are for Great Britain's.
+const usual_initials: List<Text> = ["uk", "us", "uae"]
+
+// Takes a whole name, the usual initials, or a name that just one city has.
 fn meant_by(search: Str, offered: [Territory]) -> Territory? {
   key = names.key(search)
   if key.is_empty() { return none }
   named(search, offered)
-    else only(offered.filter(it => has_initials(it, key)))
+    else only(offered.filter(it => usual_initials.has(key) and has_initials(it, key)))
     else only(offered.filter(it => it is :city(city) and names.key(city.name) == key))
 }
 

@@ -12,11 +12,11 @@ test "every country is picked by its name" {
   for country in territory.countries { expect picked(country) == Text(country) }
 }
 
-test "a country is picked by its initials if no other has the same, and otherwise they stay" {
-  for index, typed in capitals {
-    if typed.size < 2 { continue }
-    is_shared = capitals.count(other => other == typed) > 1
-    expect picked(typed) == if is_shared { typed } else { Text(territory.countries[index]) }
+test "UK, US and UAE pick their countries, and all other initials stay as typed" {
+  expect ["UK", "us", "U.A.E."].map(picked)
+    == ["United Kingdom", "United States", "United Arab Emirates"]
+  for typed in capitals {
+    if typed.size > 1 and typed is not "UK" | "US" | "UAE" { expect picked(typed) == typed }
   }
 }
 
