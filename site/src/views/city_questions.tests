@@ -225,3 +225,16 @@ test "the answers fit a small phone, however long the host's name is" {
   tab.visit("/")
   expect not tab.overflows_horizontally(css(".concerns"))
 }
+
+test "on a phone, each question has the full width, above its buttons" {
+  tab = open_tab("/?screen=festival")
+  tab.resize(390, 800)
+  rows = tab.bounding_boxes(css(".city-question"))
+  questions = tab.bounding_boxes(css(".city-question > :first-child"))
+  buttons = tab.bounding_boxes(css(".city-question > .row"))
+  expect rows.size == 3
+  for index, question in questions {
+    expect question.width == rows[index].width and question.width > 340.0
+    expect question.y + question.height <= buttons[index].y
+  }
+}
