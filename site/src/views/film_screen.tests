@@ -99,7 +99,7 @@ test "a screening has one number everywhere, whatever order it was entered in" {
     == ["Atlantic Reels", "Rental release", "Irish Film Week"]
   expect tab.texts(css(".territory"))[1..5]
     == ["Portugal 3", "Porto none", "Braga 3", "Ireland 1 2"]
-  expect tab.texts(css(".lanes-2 .pin")) == ["3"]
+  expect tab.texts(css(".mark .pin[data-tip^='Irish Film Week']")) == ["3"]
 }
 
 test "each condition is marked and explained for a film with no facts" {

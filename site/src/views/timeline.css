@@ -29,16 +29,13 @@ figure { --lane: 1.9rem; --names: 5.75rem; margin: 1.5rem 0 0 }
 .mark { position: absolute; bottom: 0 }
 .mark .pin { position: absolute; z-index: 2; bottom: 100%; translate: -50% }
 .mark .beyond { border-radius: 3px }
-.lanes-0 { --depth: 0 }
-.lanes-1 { --depth: 1 }
-.lanes-2 { --depth: 2 }
-.lanes-3 { --depth: 3 }
+.crossing { position: absolute; inset-block: 0 }
 
-.mark::before {
+.mark::before, .crossing::before {
   content: "";
   position: absolute;
   z-index: 1;
-  inset-block: 0 calc(.2rem - var(--depth) * var(--lane));
+  inset-block: -.2rem .2rem;
   border-left: 2px solid var(--foreground);
   translate: -50%;
 }

@@ -1,5 +1,5 @@
-// A lane for each premiere shows how it would stand on every day. Each screening's line runs down
-// through the lanes that it counts in.
+// A lane for each premiere shows how it would stand on every day. Each screening's line crosses
+// the lanes that it counts in.
 import locale
 import ../rules/days
 import ../rules/film { Film }
@@ -30,7 +30,7 @@ pub view Timeline(film: Film, counting: Counting) {
       role="img"
       aria-label="A timeline of the premieres above and the screenings below"
     >
-      <Pins span={@span} history={film.history()} premieres={@premieres}/>
+      <Pins span={@span} history={film.history()} counting={counting}/>
       <div class="lanes">
         for index, premiere in @premieres key index {
           <Lane span={@span} premiere={premiere} history={film.screenings}/>
@@ -76,26 +76,29 @@ view Lane(span: Span, premiere: Premiere, history: [Screening]) {
         class="stretch is-{stretch.standing.name}"
       />
     }
+    for screening in history if premiere.may_count(screening) {
+      day = screening.day else continue
+      <div class="crossing" style.left="{span.at(day)}%"></div>
+    }
   </div>
 }
 
 // `history` is in order, so the undated screenings, which have no pin, are at its end.
-view Pins(span: Span, history: [Screening], premieres: [Premiere]) {
+view Pins(span: Span, history: [Screening], counting: Counting) {
   dated = history.filter_map(screening => screening.day)
   tiers = timeline_layout.tiers(dated.map(day => span.at(day)), pin_clearance)
 
   <div class="pins" style.height="{F64(tiers.max() else -1) * 1.5 + 1.9}rem">
     for index, day in dated key index {
       screening = history[index]
-      lanes = premieres.count(premiere => premiere.may_count(screening))
       <div
-        class="mark lanes-{lanes}"
+        class="mark"
         style.left="{span.at(day)}%"
         style.height="{F64(tiers[index]) * 1.5 + 0.5}rem"
       >
         <span
           class="pin"
-          class.uncounted={lanes == 0}
+          class.uncounted={not counting.counts(screening)}
           class.beyond={not span.has(day)}
           data-tip={wording.summary(screening)}
         >

@@ -21,9 +21,11 @@ test "the timeline draws each screening and each premiere's end on its day" {
   expect tab.texts(css(".months span:first-child")) == ["Mar 2027"]
 
   // The first screening is private, and each of the others reaches one lane further.
-  for lanes in 0..=3 {
-    expect tab.texts(css(".lanes-{lanes} .pin")) == ["{lanes + 1}"]
-  }
+  expect tab.texts(css(".mark .pin")) == ["1", "2", "3", "4"]
+  expect tab.texts(css(".mark .uncounted")) == ["1"]
+  expect days_ahead(tab, ".lane:nth-child(1) .crossing") == [63.0, 105.0, 150.0]
+  expect days_ahead(tab, ".lane:nth-child(2) .crossing") == [105.0, 150.0]
+  expect days_ahead(tab, ".lane:nth-child(3) .crossing") == [150.0]
 }
 
 test "the festival's band covers its closing day too" {
