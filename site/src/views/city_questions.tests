@@ -1,7 +1,7 @@
 // The Salt Cartographer, which is film 1, is a world premiere on April 30, 2027.
 import test_tabs { BrowserTab, css, open_tab }
 import ../rules/fixtures { faro, lisbon, oporto }
-import ./staging { choose_backup, enter_screening, open_changed }
+import ./staging { choose_backup, enter_screening, latest_days, open_changed, standings }
 
 with test_tabs
 
@@ -13,8 +13,6 @@ fn listed(tab: BrowserTab) -> List<Text> { tab.texts(css(".city-question small")
 fn answer(tab: BrowserTab, name: Str, button: Str) {
   tab.click(css("[aria-label='Is “{name}” Porto?'] button", text: button))
 }
-
-fn latest_days(tab: BrowserTab) -> List<Text> { tab.texts(css(".premiere strong")) }
 
 test "a name that can't matter yet sends no film for review, and is answered under Festival" {
   tab = open_tab("/?film=1")
@@ -47,7 +45,7 @@ test "an answer can be changed, withdrawn and undone, and is saved" {
   expect listed(tab)[0] == "“Braga” counts as a different city from Porto."
   tab.click("Redo")
   tab.visit("/?film=7")
-  expect tab.texts(css(".premiere .answer"))[2] == standing
+  expect standings(tab)[2] == standing
 }
 
 test "a name that no screening has is listed until its answer is withdrawn" {
@@ -105,8 +103,8 @@ test "an old backup has no answers, and those given last until the festival move
   move_to(tab, "Oporto")
   expect listed(tab) == List.filled(4, Text("Unanswered, so it could be Oporto."))
   tab.visit("/?film=8")
-  expect tab.texts(css(".premiere h3"))[2] == "Oporto premiere"
-  expect tab.texts(css(".premiere .answer"))[2] == "In doubt"
+  expect tab.texts(css(".premiere:last-child h3")) == ["Oporto premiere"]
+  expect standings(tab)[2] == "In doubt"
 }
 
 test "work that was saved before there were answers opens with none" {
@@ -136,7 +134,7 @@ test "a new festival keeps the answers just if it's in the same city" {
   expect listed(tab).size == kept
 }
 
-fn in_town(tab: BrowserTab) -> Text { tab.texts(css(".premiere .answer"))[2] }
+fn in_town(tab: BrowserTab) -> Text { standings(tab)[2] }
 
 test "a screening's form takes an answer, which is saved and undone with the screening" {
   (button, note, standing) = each(

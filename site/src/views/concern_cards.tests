@@ -1,6 +1,8 @@
 import test_tabs { BrowserTab, css, open_tab }
 import ../rules/answers
-import ./staging { choose_backup, enter_screening, open_changed, opens, today }
+import ./staging {
+  choose_backup, enter_screening, latest_days, open_changed, opens, standings, today,
+}
 
 with test_tabs
 
@@ -87,10 +89,6 @@ test "going first isn't suggested once the festival has closed" {
 
   expect tab.texts(css(".concern p"))[0].ends_with("Ask to move it past May 5, 2027.")
 }
-
-fn standings(tab: BrowserTab) -> List<Text> { tab.texts(css(".premiere .answer")) }
-
-fn latest_days(tab: BrowserTab) -> List<Text> { tab.texts(css(".premiere strong")) }
 
 fn open_after_a_screening_in_oporto() -> BrowserTab {
   tab = open_tab("/?film=1")

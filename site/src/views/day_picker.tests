@@ -1,4 +1,5 @@
 import test_tabs { BrowserTab, css, open_tab }
+import ./staging { standings }
 
 with test_tabs
 
@@ -12,7 +13,7 @@ test "an earlier day wins back the world premiere and its section, and is saved"
   expect tab.texts(css(".ticket"))[2..4]
     == ["Sun May 2 World premiere 2 sections", "Mon May 3 Portugal premiere 1 section"]
   choose(tab, "May 2")
-  expect tab.texts(css(".premiere .answer")) == ["Holds", "Holds", "Holds"]
+  expect standings(tab) == ["Holds", "Holds", "Holds"]
   expect tab.texts(css(".outcome")) == ["Eligible It can play in Main Competition and Panorama."]
   tab.reload()
   expect chosen(tab) == ["Sun May 2"]

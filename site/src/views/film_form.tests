@@ -1,4 +1,5 @@
 import test_tabs { css, open_tab, role }
+import ./staging { standings }
 
 with test_tabs
 
@@ -51,7 +52,7 @@ test "an edit keeps all that it didn't touch, and a date outside the festival is
   tab.type("Proposed date", "2027-05-20")
   tab.click("Save")
   expect tab.is_visible("It's proposed for May 20, 2027, which is outside the festival.")
-  expect tab.texts(css(".premiere .answer")) == ["Lost", "Holds", "Holds"]
+  expect standings(tab) == ["Lost", "Holds", "Holds"]
 }
 
 test "a removed film comes back from its toast" {

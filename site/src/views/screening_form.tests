@@ -3,7 +3,7 @@ import test_tabs { BrowserTab, css, open_tab }
 import ../rules/fixtures { lisbon }
 import ../rules/screening { Place }
 import ../rules/territory { City }
-import ./staging { open_changed }
+import ./staging { latest_days, open_changed, standings }
 
 with test_tabs
 
@@ -11,8 +11,6 @@ fn begin(tab: BrowserTab, date: Str) {
   tab.click("Add screening")
   tab.type(css("input[type=date]"), date)
 }
-
-fn standings(tab: BrowserTab) -> List<Text> { tab.texts(css(".premiere .answer")) }
 
 test "a booking in a city spoils the premiere of each territory that it's in" {
   tab = open_tab("/?film=1")
@@ -27,7 +25,7 @@ test "a booking in a city spoils the premiere of each territory that it's in" {
   tab.type("City", " porto ")
   tab.click("Save")
   expect standings(tab) == ["Lost", "Lost", "Lost"]
-  expect tab.texts(css(".premiere strong")) == ["Apr 29, 2027", "Apr 29, 2027", "Apr 29, 2027"]
+  expect latest_days(tab) == ["Apr 29, 2027", "Apr 29, 2027", "Apr 29, 2027"]
 
   tab.click("Edit Screening")
   tab.click("Unfinished, a work in progress")

@@ -29,3 +29,11 @@ pub fn choose_backup(tab: BrowserTab, contents: [u8]) {
   tab.add_file("backup.json", "application/json", contents)
   tab.type(css("input[type=file]"), "backup.json")
 }
+
+// On a film's screen, these read the first card and the last two, which are the world's, the
+// country's and the city's.
+const nested_cards = ".premiere:is(:first-child, :nth-last-child(-n + 2))"
+
+pub fn standings(tab: BrowserTab) -> List<Text> { tab.texts(css("{nested_cards} .answer")) }
+
+pub fn latest_days(tab: BrowserTab) -> List<Text> { tab.texts(css("{nested_cards} strong")) }

@@ -8,7 +8,7 @@ import ../rules/programme { Programme }
 import ../rules/screening { Counting, Screening }
 import ../rules/territory { City }
 import ../sample
-import ./staging { opens, today }
+import ./staging { opens, standings, today }
 
 with test_tabs
 
@@ -22,7 +22,7 @@ test "renaming a screening keeps the date that another tab has given it" {
   first.click("Save")
   expect second.texts(css(".screening .description"))[1]
     == "Harbour Nights Booked for Apr 1, 2027 · Sydney, Australia"
-  expect second.texts(css(".premiere .answer")) == ["Lost", "Holds", "Holds"]
+  expect standings(second) == ["Lost", "Holds", "Holds"]
 }
 
 // The sample, with every field changed in the festival, its first film and one of its screenings.
