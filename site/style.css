@@ -31,7 +31,7 @@ h1, h2, h3 { font-family: var(--font-heading); overflow-wrap: anywhere }
 .is-holds, .is-met, .is-eligible { --answer: var(--good) }
 .is-in_doubt, .is-may_spoil, .is-review { --answer: var(--doubt) }
 .is-lost, .is-unmet, .is-spoils { --answer: var(--bad) }
-.is-harmless, .is-ineligible { --answer: var(--muted-foreground) }
+.is-harmless, .is-ineligible, .is-inapplicable { --answer: var(--muted-foreground) }
 
 .answer {
   display: inline-block;

@@ -4,15 +4,16 @@ import ./rules/festival { Festival }
 import ./rules/film { Film }
 import ./rules/premiere { Effect, Premiere }
 import ./rules/screening { Screening }
-import ./rules/section { Origin, Rule, Section }
-import ./rules/territory { City }
+import ./rules/section { Origin, Rule, Section, needed_level }
+import ./rules/territory { City, Level }
 import ./wording
 
-pub fn requirement(rule: Rule, host: City) -> Text {
+pub fn requirement(rule: Rule, festival: Festival) -> Text {
+  host = festival.host
   match rule {
-    :premiere(level, :anywhere) => wording.premiere_in(host.territory(level))
+    :premiere(level, :anywhere) => wording.premiere_at(level, festival)
     :premiere(level, origin) =>
-      "{wording.premiere_in(host.territory(level))}, if made {made(origin, host)}"
+      "{wording.premiere_at(level, festival)}, if made {made(origin, host)}"
     :at_least(minutes) => "At least {minutes} min"
     :at_most(minutes) => "At most {minutes} min"
     :form(form) => "Is {form.noun}"
@@ -35,10 +36,13 @@ pub fn finding(section: Section, rule: Rule, film: Film, festival: Festival) -> 
   details = film.details
   match rule {
     :premiere(level, origin) => {
-      about_premiere = for_premiere(festival.premiere(level, section.counting), film)
+      about_premiere = for_condition(section, level, film, festival)
+      needs_countries = level == :international
+        and details.countries.is_empty()
+        and section.check(rule, film, festival) == :in_doubt
       match origin.fits(film, festival) {
-        :met => about_premiere
-        :in_doubt => "{about_premiere} {production(film)}"
+        :met if not needs_countries => about_premiere
+        :met | :in_doubt => "{about_premiere} {production(film)}"
         :unmet => "This isn't asked of it."
       }
     }
@@ -66,6 +70,24 @@ fn production(film: Film) -> Text {
   "It was made in {locale.list(countries)}."
 }
 
+fn for_condition(section: Section, level: Level, film: Film, festival: Festival) -> Text {
+  needed = needed_level(level, film, festival)
+  premiere = festival.premiere(needed, section.counting, film)
+    else panic("no section asks for a premiere that isn't there")
+  found = for_premiere(premiere, film)
+  if needed == level { found } else { "A home film needs its world premiere. {found}" }
+}
+
+pub fn for_card(premiere: Premiere, film: Film) -> Text {
+  reason = obstacle(premiere, film) else return limit(premiere, film)
+  needs_countries =
+    premiere.area == :abroad([]) and premiere.standing(film.screenings, film.proposed) == :in_doubt
+  if needs_countries { "{reason} {production(film)}" } else { reason }
+}
+
+// Says why a home film has no international premiere.
+pub fn home_film(film: Film) -> Text { "A home film has none. {production(film)}" }
+
 fn for_premiere(premiere: Premiere, film: Film) -> Text {
   if obstacle(premiere, film) is some(sentence) { return sentence }
   :until(last) = premiere.deadline(film.screenings) else return "It holds on any day."
@@ -73,7 +95,7 @@ fn for_premiere(premiere: Premiere, film: Film) -> Text {
 }
 
 // Names the screening that costs the film this premiere or puts it in doubt, if there is one.
-pub fn obstacle(premiere: Premiere, film: Film) -> Text? {
+fn obstacle(premiere: Premiere, film: Film) -> Text? {
   if earliest(:spoils, premiere, film) is some(first) {
     return "Spoiled by {wording.summary(first)}."
   }
@@ -82,7 +104,7 @@ pub fn obstacle(premiere: Premiere, film: Film) -> Text? {
 }
 
 // For a premiere that holds, names the screening that would end it.
-pub fn limit(premiere: Premiere, film: Film) -> Text {
+fn limit(premiere: Premiere, film: Film) -> Text {
   next = earliest(:harmless, premiere, film) else return "No screening on record counts against it."
   "It has to come before {wording.summary(next)}."
 }

@@ -18,7 +18,7 @@ pub fn as_csv(whole: Programme) -> Text {
     "Film", "Proposed", "Status", "Eligible sections", "Sections in doubt",
   ]
   for level in Level.all {
-    name = wording.premiere_in(whole.festival.host.territory(level))
+    name = wording.premiere_at(level, whole.festival)
     headings += [name, "Latest day for {name}"]
   }
 
@@ -37,9 +37,12 @@ fn cells_for(film: Film, whole: Programme) -> List<Text> {
     names_of(found.in_doubt),
   ]
   for level in Level.all {
-    billed = assessment.billed(whole.festival, level)
-    cells.push(wording.standing(billed.standing(film.screenings, film.proposed)))
-    cells.push(latest_day(billed.deadline(film.screenings)))
+    if assessment.billed(whole.festival, level, film) is some(billed) {
+      cells.push(wording.standing(billed.standing(film.screenings, film.proposed)))
+      cells.push(latest_day(billed.deadline(film.screenings)))
+    } else {
+      cells += [wording.not_applicable, wording.not_applicable]
+    }
   }
 
   cells

@@ -3,10 +3,11 @@ import locale
 import time { DayNumber }
 import ./rules/answers { Meaning, Question }
 import ./rules/days
+import ./rules/festival { Festival }
 import ./rules/film { Details }
 import ./rules/premiere { Deadline, Standing }
 import ./rules/screening { Counting, Place, Screening }
-import ./rules/territory { Territory }
+import ./rules/territory { Level, Territory }
 
 pub fn day(number: DayNumber) -> Text { locale.date(days.date(number)) }
 
@@ -18,7 +19,12 @@ pub fn name_of(territory: Territory) -> Text {
   }
 }
 
-pub fn premiere_in(territory: Territory) -> Text { "{name_of(territory)} premiere" }
+pub fn premiere_at(level: Level, festival: Festival) -> Text {
+  "{festival.name_at(level)} premiere"
+}
+
+// The standing and the latest day of a premiere that the film doesn't have.
+pub const not_applicable = "Doesn't apply"
 
 pub table standing(found: Standing) -> Str {
   :holds    => "Holds"

@@ -11,8 +11,8 @@ pub table Status | label: Str {
   ineligible     | "No section"
 }
 
-// `billing` is the widest premiere that's safe to announce, and `hoped` is a wider one that's in
-// doubt.
+// `billing` is the first premiere that's safe to announce, and `hoped` is the first that's in
+// doubt, unless that comes later.
 pub data Assessment {
   status: Status,
   billing: Level?,
@@ -22,29 +22,39 @@ pub data Assessment {
 }
 
 // The premiere at this level, by the festival's own way of counting.
-pub fn billed(festival: Festival, level: Level) -> Premiere {
-  festival.premiere(level, festival.counting)
+pub fn billed(festival: Festival, level: Level, film: Film) -> Premiere? {
+  festival.premiere(level, festival.counting, film)
 }
 
-fn standing_at(level: Level, film: Film, festival: Festival) -> Standing {
+fn standing_at(level: Level, film: Film, festival: Festival) -> Standing? {
   claim result
-    == festival.premiere(level, festival.counting).standing(film.screenings, film.proposed)
+    == festival.premiere(level, festival.counting, film)?.standing(film.screenings, film.proposed)
 
-  billed(festival, level).standing(film.screenings, film.proposed)
+  festival.standing(level, festival.counting, film)
 }
 
 pub fn assess(film: Film, festival: Festival, sections: [Section]) -> Assessment {
   claim result.eligible == sections.filter(it => it.verdict(film, festival) == :met)
   claim result.in_doubt == sections.filter(it => it.verdict(film, festival) == :in_doubt)
+  claim if result.billing is some(level) { standing_at(level, film, festival) == :holds }
   claim every level: Level {
-    (standing_at(level, film, festival) == :holds)
-      == (result.billing is some(widest) and Int(widest) <= Int(level))
+    if standing_at(level, film, festival) == :holds { is_by(result.billing, level) }
   }
 
-  claim if result.hoped is some(level) { standing_at(level, film, festival) == :in_doubt }
+  // Whatever a film is billed as, the premieres of the territories inside that hold too.
+  claim every level: Level {
+    if level is :world | :country | :city and is_by(result.billing, level) {
+      standing_at(level, film, festival) == :holds
+    }
+  }
+
+  claim if result.hoped is some(level) {
+    standing_at(level, film, festival) == :in_doubt and not is_by(result.billing, level)
+  }
+
   claim every level: Level {
     if standing_at(level, film, festival) == :in_doubt {
-      result.hoped is some(widest) and Int(widest) <= Int(level)
+      is_by(result.hoped, level) or is_by(result.billing, level)
     }
   }
 
@@ -56,16 +66,24 @@ pub fn assess(film: Film, festival: Festival, sections: [Section]) -> Assessment
 
   proof narrower_premieres_hold(film, festival)
   billing = Level.all.first_where(level => standing_at(level, film, festival) == :holds)
-  hoped = Level.all.first_where(level => standing_at(level, film, festival) == :in_doubt)
+  doubted = Level.all.first_where(level => standing_at(level, film, festival) == :in_doubt)
+  comes_later = (billing, doubted) is (some(sure), some(unsure)) and Int(sure) < Int(unsure)
+  hoped = if comes_later { none } else { doubted }
   eligible = sections.filter(section => section.verdict(film, festival) == :met)
   in_doubt = sections.filter(section => section.verdict(film, festival) == :in_doubt)
-  status = status_of(hoped is not none or not in_doubt.is_empty(), not eligible.is_empty())
+  status = status_of(doubted is not none or not in_doubt.is_empty(), not eligible.is_empty())
   Assessment { status, billing, hoped, eligible, in_doubt }
+}
+
+// There is such a premiere, and it's at this level or an earlier one.
+spec fn is_by(found: Level?, level: Level) -> Bool {
+  found is some(first) and Int(first) <= Int(level)
 }
 
 proof fn narrower_premieres_hold(film: Film, festival: Festival) {
   spec in_country = standing_at(:country, film, festival)
   claim if standing_at(:world, film, festival) == :holds { in_country == :holds }
+  claim if standing_at(:international, film, festival) == :holds { in_country == :holds }
   claim if in_country == :holds { standing_at(:city, film, festival) == :holds }
 }
 

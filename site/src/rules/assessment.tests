@@ -3,18 +3,18 @@ import ./screening { Counting, Screening }
 
 const everything = Counting { private: true, unfinished: true, online: true }
 
-test "a film is billed as the widest premiere that holds" {
+test "a film is billed as the first premiere that holds" {
   billings = [paris, lisbon, porto].map(
     city => assess(film_with([shown_in(city, 10)]), in_porto, []).billing
   )
-  expect billings == [some(Level.country), some(Level.city), none]
+  expect billings == [some(Level.international), some(Level.city), none]
   expect assess(film_with([]), in_porto, []).billing == :world
 }
 
 test "a film goes for review although a section is sure to take it" {
   found = assess(film_with([shown_in(paris, none)]), in_porto, [section_with([])])
   expect found.status == :review and found.eligible.size == 1
-  expect found.billing == :country and found.hoped == :world
+  expect found.billing == :international and found.hoped == :world
 }
 
 test "an undated private showing matters only to a section that counts it and could take the film" {
@@ -37,4 +37,16 @@ test "every section that's in doubt is listed, in the festival's order" {
   found = assess(film_with([shown_in(lisbon, none)]), in_porto, sections)
   expect found.in_doubt == [sections[0], sections[3]] and found.eligible == [sections[1]]
   expect found.billing == :city and found.hoped == :world
+}
+
+test "only a film that's known to be foreign is billed as an international premiere" {
+  var film = film_with([shown_in(paris, 10)])
+  film.details.countries.push("Portugal")
+  at_home = assess(film, in_porto, [])
+  expect at_home.billing == :country and at_home.hoped is none and at_home.status == :ineligible
+  film.details.countries.clear()
+  unknown = assess(film, in_porto, [])
+  expect unknown.billing == :country
+    and unknown.hoped == :international
+    and unknown.status == :review
 }

@@ -1,8 +1,7 @@
 // What a programmer has to chase for a film: bookings to move, and facts to find out.
 import ./answers { Question }
-import ./assessment
 import ./concerns_spec {
-  asks_about, has_every_clash, has_every_question, has_every_vague, is_as_wide, is_at_stake,
+  asks_about, has_every_clash, has_every_question, has_every_vague, is_as_early, is_at_stake,
   is_clash, is_in_doubt, is_needed, is_open_question, is_vague, level_of, waits_for,
 }
 import ./days { Day }
@@ -11,7 +10,7 @@ import ./film { Film }
 import ./names { Name }
 import ./premiere { Premiere }
 import ./screening { Screening }
-import ./section { Rule, Section }
+import ./section { Rule, Section, needed_level }
 import ./territory { Level }
 
 pub table Fact | label: Str {
@@ -24,7 +23,7 @@ pub table Fact | label: Str {
 // festival's billing.
 pub data Stake { premiere: Premiere, section: Name? }
 
-// The stake is the widest premiere that the screening threatens.
+// The stake is the first premiere that the screening threatens.
 pub type Concern =
   | clash(booking: Screening, stake: Stake)
   | vague(screening: Screening, stake: Stake)
@@ -84,8 +83,7 @@ fn vague_screenings(film: Film, festival: Festival, sections: [Section]) -> List
 
   doubtful = in_doubt(film, festival, sections)
   film.screenings.filter_map(screening => {
-    threatened =
-      try doubtful.first_where(it => it.premiere.effect_of(screening, film.proposed) == :may_spoil)
+    threatened = try doubtful.first_where(it => is_to_blame(screening, it.premiere, film.proposed))
     has_no_question = screening.place.questions(festival.as_host()).is_empty()
     if screening.day is none or has_no_question {
       Concern.vague(screening, threatened)
@@ -93,6 +91,14 @@ fn vague_screenings(film: Film, festival: Festival, sections: [Section]) -> List
       none
     }
   })
+}
+
+// If a screening's date and country are known, an international premiere waits only for the film's
+// own countries.
+fn is_to_blame(screening: Screening, premiere: Premiere, day: Day) -> Bool {
+  is_pinned_down = screening.day is not none and screening.place != :venue(:world)
+  premiere.effect_of(screening, day) == :may_spoil
+    and not (premiere.area is :abroad(_) and is_pinned_down)
 }
 
 // A name is asked about once, however many of the film's screenings have it.
@@ -153,7 +159,7 @@ fn questions_raised(
   }
 
   threatened = doubtful.first_where(
-    it => it.premiere.territory is :city(_)
+    it => it.premiere.area is :within(:city(_))
       and it.premiere.effect_of(screening, film.proposed) == :may_spoil
   ) else return []
   screening.place.questions(festival.as_host())
@@ -181,7 +187,7 @@ fn name_asked(concern: Concern) -> Text? {
   if concern is :unanswered(question, _, _) { names.key(question.name) } else { none }
 }
 
-// Returns the premieres at stake that are in doubt. The widest come first.
+// Returns the premieres at stake that are in doubt. They're in order of billing.
 fn in_doubt(film: Film, festival: Festival, sections: [Section]) -> List<Stake> {
   claim every stake in result { is_in_doubt(stake, film, festival, sections) }
   claim every stake: Stake {
@@ -191,7 +197,7 @@ fn in_doubt(film: Film, festival: Festival, sections: [Section]) -> List<Stake> 
   }
 
   claim every later in 0..result.size {
-    every earlier in 0..later { is_as_wide(result[earlier], result[later]) }
+    every earlier in 0..later { is_as_early(result[earlier], result[later]) }
   }
 
   at_stake(film, festival, sections)
@@ -204,8 +210,14 @@ fn missing_facts(film: Film, festival: Festival, sections: [Section]) -> List<Co
     result.has(:missing(fact)) == is_needed(fact, film, festival, sections)
   }
 
-  needed = sections.flat_map(section => facts_needed(section, film, festival))
+  var needed = sections.flat_map(section => facts_needed(section, film, festival))
+  if billing_needs_countries(film, festival) { needed.push(:countries) }
   Fact.all.filter(fact => needed.has(fact)).map(fact => Concern.missing(fact))
+}
+
+pub fn billing_needs_countries(film: Film, festival: Festival) -> Bool {
+  film.details.countries.is_empty()
+    and festival.standing(:international, festival.counting, film) == :in_doubt
 }
 
 fn facts_needed(section: Section, film: Film, festival: Festival) -> List<Fact> {
@@ -222,6 +234,7 @@ fn fact_needed(rule: Rule, film: Film, festival: Festival) -> Fact? {
   match rule {
     :at_least(_) | :at_most(_) => :minutes
     :finished_since(_) => :year
+    :premiere(:international, _) if film.details.countries.is_empty() => :countries
     :made(origin) | :premiere(_, origin) => if origin.fits(film, festival) == :in_doubt {
       :countries
     } else {
@@ -232,7 +245,7 @@ fn fact_needed(rule: Rule, film: Film, festival: Festival) -> Fact? {
 }
 
 // Returns the premieres that the film is billed by, and those that a section which could still take
-// it asks for. The widest come first.
+// it asks for. They're in order of billing.
 fn at_stake(film: Film, festival: Festival, sections: [Section]) -> List<Stake> {
   claim every stake in result { is_at_stake(stake, film, festival, sections) }
   claim every stake: Stake {
@@ -242,11 +255,12 @@ fn at_stake(film: Film, festival: Festival, sections: [Section]) -> List<Stake> 
   }
 
   claim every later in 0..result.size {
-    every earlier in 0..later { is_as_wide(result[earlier], result[later]) }
+    every earlier in 0..later { is_as_early(result[earlier], result[later]) }
   }
 
   open = sections.filter(section => section.verdict(film, festival) != :unmet)
   stakes_at(:world, film, festival, open)
+    + stakes_at(:international, film, festival, open)
     + stakes_at(:country, film, festival, open)
     + stakes_at(:city, film, festival, open)
 }
@@ -263,15 +277,18 @@ fn stakes_at(level: Level, film: Film, festival: Festival, open: [Section]) -> L
     }
   }
 
+  billed = festival.premiere(level, festival.counting, film) else return []
   asking = open.filter(section => asks_for(section, level, film, festival))
-  [Stake { premiere: assessment.billed(festival, level), section: none }]
-    + asking.map(it => Stake { premiere: festival.premiere(level, it.counting), section: it.name })
+  [Stake { premiere: billed, section: none }] + asking.map(it => Stake {
+    premiere: Premiere { ..billed, counting: it.counting },
+    section: it.name,
+  })
 }
 
 fn asks_for(section: Section, level: Level, film: Film, festival: Festival) -> Bool {
   section.conditions.any(condition => {
     condition.rule is :premiere(asked, origin)
-      and asked == level
+      and needed_level(asked, film, festival) == level
       and origin.fits(film, festival) != :unmet
   })
 }

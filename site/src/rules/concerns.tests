@@ -1,21 +1,23 @@
 import ./film { Details }
 import ./fixtures {
-  faro, film_with, in_porto, lisbon, oporto, paris, porto, section_with, shown, shown_in,
+  faro, film_with, in_porto, lisbon, madrid, oporto, paris, porto, premiere_at, section_with, shown,
+  shown_in,
 }
 import ./screening { Counting, Place }
 import ./territory { City }
+import ./assessment
 
 const today = 20
 const everything = Counting { private: true, unfinished: true, online: true }
 
-fn billing(level: Level) -> Stake {
-  Stake { premiere: in_porto.premiere(level, in_porto.counting), section: none }
-}
+fn billing(level: Level) -> Stake { Stake { premiere: premiere_at(level), section: none } }
 
-test "a booking is named with the widest premiere that moving it could save" {
+test "a booking is named with the first premiere that moving it could save" {
   booking = shown_in(lisbon, 52)
   expect find(film_with([booking]), in_porto, [], today) == [:clash(booking, billing(:world))]
   expect find(film_with([booking, shown_in(paris, 10)]), in_porto, [], today)
+    == [:clash(booking, billing(:international))]
+  expect find(film_with([booking, shown_in(madrid, 10)]), in_porto, [], today)
     == [:clash(booking, billing(:country))]
   expect find(film_with([booking, shown_in(lisbon, 10)]), in_porto, [], today).is_empty()
   expect find(film_with([shown_in(lisbon, 56)]), in_porto, [], today).is_empty()
@@ -34,7 +36,7 @@ test "every booking and every vague screening is named, each with its own premie
 
   (undated, unplaced) = (shown_in(porto, none), shown(:venue(:world), 5))
   expect find(film_with([undated, unplaced, in_lisbon]), in_porto, [], today) == [
-    :clash(in_lisbon, billing(:country)),
+    :clash(in_lisbon, billing(:international)),
     :vague(undated, billing(:city)),
     :vague(unplaced, billing(:city)),
   ]
@@ -47,7 +49,7 @@ test "a private booking clashes only with a section that counts it and could tak
   home = section_with([:premiere(:world, :home)], counting: everything)
   expect find(film_with([booking]), in_porto, [strict], today) == [
     :clash(booking, Stake {
-      premiere: in_porto.premiere(:world, everything),
+      premiere: premiere_at(:world, counting: everything),
       section: strict.name,
     }),
   ]
@@ -81,6 +83,43 @@ test "a name is asked about once, and only if it leaves the city's premiere in d
         .count(it => it is :unanswered(_, _, _))
       == count
   }
+}
+
+test "a film's unknown countries are asked for, and not a place that's known" {
+  places_known: List<Place> = [
+    :venue(:city(paris)),
+    :venue(:country("Spain")),
+    :online_except(["Portugal"]),
+  ]
+  var film = film_with(places_known.map(place => shown(place, 10)))
+  film.details.countries.clear()
+  expect find(film, in_porto, [], today) == [:missing(:countries)]
+
+  // A date or a country that's missing is still asked for.
+  unclear = each(shown_in(paris, none), shown(:venue(:world), 10))
+  film.screenings.push(unclear)
+  stake = Stake {
+    premiere: Premiere { ..premiere_at(:international), area: :abroad([]) },
+    section: none,
+  }
+
+  expect find(film, in_porto, [], today) == [:vague(unclear, stake), :missing(:countries)]
+}
+
+test "a section's international premiere is chased by its own switches, and as a home film needs it" {
+  booking = Screening { ..shown_in(paris, 30), is_private: true }
+  section = section_with([:premiere(:international, :anywhere)], counting: everything)
+  var film = film_with([booking])
+  expect find(film, in_porto, [section], today).is_empty()
+  film.details.countries.clear()
+  expect find(film, in_porto, [section], today) == [:missing(:countries)]
+  film.details.countries.push("Portugal")
+  expect find(film, in_porto, [section], today) == [
+    :clash(booking, Stake {
+      premiere: premiere_at(:world, counting: everything),
+      section: section.name,
+    }),
+  ]
 }
 
 const places: List<Place> = [

@@ -13,29 +13,31 @@ import ./territory { Level }
 // The festival bills the film by this premiere, or a section that could take it may ask for it.
 pub spec fn is_at_stake(stake: Stake, film: Film, festival: Festival, sections: [Section]) -> Bool {
   level = level_of(stake)
-  name =
-    stake.section else return identical(stake.premiere, festival.premiere(level, festival.counting))
+  is_home = film.details.countries.has(festival.host.country)
+  name = stake.section
+    else return identical(some(stake.premiere), festival.premiere(level, festival.counting, film))
   any section in sections {
     section.name == name
-      and identical(stake.premiere, festival.premiere(level, section.counting))
+      and identical(some(stake.premiere), festival.premiere(level, section.counting, film))
       and section.verdict(film, festival) != :unmet
       and any it in section.conditions {
         it.rule is :premiere(asked, origin)
-          and asked == level
+          and level == (if asked == :international and is_home { Level.world } else { asked })
           and origin.fits(film, festival) != :unmet
       }
   }
 }
 
 pub spec fn level_of(stake: Stake) -> Level {
-  match stake.premiere.territory {
-    :world => :world
-    :country(_) => :country
-    :city(_) => :city
+  match stake.premiere.area {
+    :within(:world) => :world
+    :abroad(_) => :international
+    :within(:country(_)) => :country
+    :within(:city(_)) => :city
   }
 }
 
-pub spec fn is_as_wide(stake: Stake, other: Stake) -> Bool {
+pub spec fn is_as_early(stake: Stake, other: Stake) -> Bool {
   Int(level_of(stake)) <= Int(level_of(other))
 }
 
@@ -57,7 +59,7 @@ pub spec fn is_clash(
     }
 }
 
-// Each booking that clashes is named, with the widest premiere that it would spoil.
+// Each booking that clashes is named, with the first premiere that it would spoil.
 pub spec fn has_every_clash(
   found: [Concern],
   film: Film,
@@ -69,7 +71,7 @@ pub spec fn has_every_clash(
     every stake: Stake {
       if is_clash(booking, stake, film, festival, sections, today) {
         any it in found {
-          it is :clash(named, widest) and named == booking and is_as_wide(widest, stake)
+          it is :clash(named, first) and named == booking and is_as_early(first, stake)
         }
       }
     }
@@ -95,7 +97,7 @@ spec fn raises_doubt(
 }
 
 // Its date or place has to be found. If it has a date and an unanswered name, the name is asked
-// about instead.
+// about instead. An international premiere never asks where one was, if its country is known.
 pub spec fn is_vague(
   screening: Screening,
   stake: Stake,
@@ -105,6 +107,9 @@ pub spec fn is_vague(
 ) -> Bool {
   raises_doubt(screening, stake, film, festival, sections)
     and (screening.day is none or screening.place.questions(festival.as_host()).is_empty())
+    and (level_of(stake) != :international
+      or screening.day is none
+      or screening.place is :venue(:world))
 }
 
 pub spec fn has_every_vague(
@@ -117,7 +122,7 @@ pub spec fn has_every_vague(
     every stake: Stake {
       if is_vague(screening, stake, film, festival, sections) {
         any it in found {
-          it is :vague(named, widest) and named == screening and is_as_wide(widest, stake)
+          it is :vague(named, first) and named == screening and is_as_early(first, stake)
         }
       }
     }
@@ -164,7 +169,9 @@ pub spec fn asks_about(found: [Concern], question: Question) -> Bool {
 }
 
 pub spec fn is_needed(fact: Fact, film: Film, festival: Festival, sections: [Section]) -> Bool {
-  any section in sections { waits_for(section, fact, film, festival) }
+  is_billing_in_doubt = festival.standing(:international, festival.counting, film) == :in_doubt
+  (fact == :countries and film.details.countries.size == 0 and is_billing_in_doubt)
+    or any section in sections { waits_for(section, fact, film, festival) }
 }
 
 // The section could still take the film, and has a condition that's in doubt without this fact.
@@ -179,6 +186,8 @@ spec fn lacks(film: Film, fact: Fact, rule: Rule) -> Bool {
     :minutes => film.details.minutes is none and rule is :at_least(_) | :at_most(_)
     :year => film.details.year is none and rule is :finished_since(_)
     :countries => film.details.countries.size == 0
-      and rule is :made(:home | :abroad) | :premiere(_, :home | :abroad)
+      and rule is :made(:home | :abroad)
+        | :premiere(_, :home | :abroad)
+        | :premiere(:international, _)
   }
 }

@@ -1,7 +1,9 @@
 import ./answers { Answers, Host, Meaning, Question }
+import ./area { Area }
 import ./days { Day }
+import ./film { Film }
 import ./names { Name }
-import ./premiere { Premiere }
+import ./premiere { Premiere, Standing }
 import ./screening { Counting }
 import ./territory { City, Level }
 
@@ -20,16 +22,50 @@ pub data Festival {
 
 pub fn Festival.as_host(self) -> Host { Host { city: @host, answers: @answers } }
 
-pub fn Festival.premiere(self, level: Level, counting: Counting) -> Premiere {
-  claim result.counting == counting
-  claim result.host.city == @host and result.host.answers == @answers
-  claim match level {
-    :world => result.territory == :world
-    :country => result.territory == :country(@host.country)
-    :city => result.territory == :city(@host)
+// A co-production with the host's country is a home film too.
+pub fn Festival.is_home_of(self, film: Film) -> Bool { film.details.countries.has(@host.country) }
+
+// Returns none if the film has no premiere at this level to win or lose.
+pub fn Festival.premiere(self, level: Level, counting: Counting, film: Film) -> Premiere? {
+  spec made_in = film.details.countries
+  claim (result is none) == (level == :international and made_in.has(@host.country))
+  claim if result is some(found) {
+    found.counting == counting
+      and found.host.city == @host
+      and found.host.answers == @answers
+      and match level {
+        :world => found.area == :within(:world)
+        :international => found.area == :abroad(made_in)
+        :country => found.area == :within(:country(@host.country))
+        :city => found.area == :within(:city(@host))
+      }
   }
 
-  Premiere { territory: @host.territory(level), counting, host: @as_host() }
+  area: Area = match level {
+    :world => :within(:world)
+    :international if @is_home_of(film) => return none
+    :international => :abroad(film.details.countries)
+    :country => :within(:country(@host.country))
+    :city => :within(:city(@host))
+  }
+
+  Premiere { area, counting, host: @as_host() }
+}
+
+// How that premiere stands on the film's proposed day.
+pub fn Festival.standing(self, level: Level, counting: Counting, film: Film) -> Standing? {
+  premiere = try @premiere(level, counting, film)
+  premiere.standing(film.screenings, film.proposed)
+}
+
+// The word that goes before "premiere".
+pub fn Festival.name_at(self, level: Level) -> Text {
+  match level {
+    :world => "World"
+    :international => "International"
+    :country => @host.country
+    :city => @host.name
+  }
 }
 
 // An answer about another host does nothing.

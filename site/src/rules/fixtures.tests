@@ -3,14 +3,16 @@ import ./answers { Answer }
 import ./days { Day }
 import ./festival { Festival }
 import ./film { Details, Film }
+import ./premiere { Premiere }
 import ./screening { Counting, Place, Screening, public_showings }
 import ./section { Condition, Rule, Section }
-import ./territory { City }
+import ./territory { City, Level, Territory }
 
 pub const porto = City { name: "Porto", country: "Portugal" }
 pub const lisbon = City { name: "Lisbon", country: "Portugal" }
 pub const oporto = City { name: "Oporto", country: "Portugal" }
 pub const faro = City { name: "Faro", country: "Portugal" }
+pub const madrid = City { name: "Madrid", country: "Spain" }
 pub const paris = City { name: "Paris", country: "France" }
 
 pub fn shown(place: Place, day: Day?) -> Screening { Screening { id: 0, day, place } }
@@ -40,3 +42,10 @@ pub fn section_with(rules: [Rule], counting: Counting = public_showings) -> Sect
   conditions = List.filled_by(rules.size, id => Condition { id, rule: rules[id] })
   Section { id: 1, name: "Section", counting, conditions }
 }
+
+// For that film, in Porto.
+pub fn premiere_at(level: Level, counting: Counting = public_showings) -> Premiere {
+  in_porto.premiere(level, counting, film_with([])) else panic("a French film has every premiere")
+}
+
+pub const around_porto: List<Territory> = [:world, :country("Portugal"), :city(porto)]

@@ -1,12 +1,12 @@
 // Whether a premiere holds on a given day, and the latest day on which it would.
 import time { DayNumber }
 import ./answers { Host }
+import ./area { Area }
 import ./days { Day }
 import ./screening { Counting, Screening }
-import ./territory { Territory }
 
-// The promise that a showing is the film's first in a territory, among those that count.
-pub data Premiere { territory: Territory, counting: Counting, host: Host }
+// The promise that a showing is the film's first in an area, among those that count.
+pub data Premiere { area: Area, counting: Counting, host: Host }
 
 pub type Standing = holds | in_doubt | lost
 
@@ -18,23 +18,23 @@ pub type Effect = harmless | may_spoil | spoils
 pub type Deadline = open | until(DayNumber) | unknown(at_best: DayNumber?)
 
 fn Premiere.surely_counts(self, screening: Screening) -> Bool {
-  @counting.counts(screening) and screening.place.presence_in(@territory, @host) == :inside
+  @counting.counts(screening) and @area.presence_of(screening.place, @host) == :inside
 }
 
 pub fn Premiere.may_count(self, screening: Screening) -> Bool {
-  @counting.counts(screening) and screening.place.presence_in(@territory, @host) != :outside
+  @counting.counts(screening) and @area.presence_of(screening.place, @host) != :outside
 }
 
 // A screening on the same day spoils the premiere, since nothing says which of the two is first.
 pub fn Premiere.effect_of(self, screening: Screening, day: Day) -> Effect {
   claim (result == :spoils)
     == (@counting.counts(screening)
-      and screening.place.presence_in(@territory, @host) == :inside
+      and @area.presence_of(screening.place, @host) == :inside
       and screening.day is some(shown_on)
       and shown_on <= day)
   claim (result == :harmless)
     == (not @counting.counts(screening)
-      or screening.place.presence_in(@territory, @host) == :outside
+      or @area.presence_of(screening.place, @host) == :outside
       or (screening.day is some(shown_on) and shown_on > day))
 
   if not @may_count(screening) { return :harmless }
@@ -46,14 +46,14 @@ pub fn Premiere.effect_of(self, screening: Screening, day: Day) -> Effect {
 pub fn Premiere.standing(self, history: [Screening], day: Day) -> Standing {
   claim (result == :lost) == any other in history {
     @counting.counts(other)
-      and other.place.presence_in(@territory, @host) == :inside
+      and @area.presence_of(other.place, @host) == :inside
       and other.day is some(shown_on)
       and shown_on <= day
   }
 
   claim (result == :holds) == every other in history {
     not @counting.counts(other)
-      or other.place.presence_in(@territory, @host) == :outside
+      or @area.presence_of(other.place, @host) == :outside
       or (other.day is some(shown_on) and shown_on > day)
   }
 

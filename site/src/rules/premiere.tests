@@ -1,8 +1,7 @@
 import ./fixtures { lisbon, paris, porto, shown, shown_in }
-import ./screening { public_showings }
 
-const in_portugal = fixtures.in_porto.premiere(:country, public_showings)
-const in_porto = fixtures.in_porto.premiere(:city, public_showings)
+const in_portugal = fixtures.premiere_at(:country)
+const in_porto = fixtures.premiere_at(:city)
 
 test "a film that has never been shown is a premiere on any day" (day: Day) {
   expect in_portugal.standing([], day) == :holds

@@ -10,7 +10,7 @@ import ./names
 import ./premiere { Premiere }
 import ./screening { Counting, Screening }
 import ./section { Condition, Origin, Section }
-import ./territory { City, Level, Territory }
+import ./territory { City, Country, Level, Territory }
 
 // Whatever date an undated screening turns out to have, no firm answer has to be taken back.
 pub proof fn a_found_date_overturns_nothing(
@@ -99,13 +99,12 @@ pub proof fn an_answer_overturns_nothing(
   answered: Festival,
   level: Level,
   counting: Counting,
-  history: List<Screening>,
-  day: Day,
+  film: Film,
 ) {
   require only_adds_answers(answered, festival)
 
-  spec before = festival.premiere(level, counting).standing(history, day)
-  claim before == :in_doubt or answered.premiere(level, counting).standing(history, day) == before
+  spec before = festival.standing(level, counting, film)
+  claim before == :in_doubt or answered.standing(level, counting, film) == before
 }
 
 // Nor is a section's yes or no.
@@ -121,14 +120,10 @@ pub proof fn an_answer_overturns_no_section(
   claim before == :in_doubt or section.verdict(film, answered) == before
 
   prove every level: Level {
-    stood = festival.premiere(level, section.counting).standing(film.screenings, film.proposed)
-    stood == :in_doubt
-      or answered.premiere(level, section.counting).standing(film.screenings, film.proposed)
-        == stood
+    stood = festival.standing(level, section.counting, film)
+    stood == :in_doubt or answered.standing(level, section.counting, film) == stood
   } by {
-    an_answer_overturns_nothing(
-      festival, answered, level, section.counting, film.screenings, film.proposed,
-    )
+    an_answer_overturns_nothing(festival, answered, level, section.counting, film)
   }
 }
 
@@ -161,9 +156,7 @@ pub proof fn a_full_record_needs_no_review(
 
   prove every level: Level {
     every counting: Counting {
-      if festival.premiere(level, counting).standing(film.screenings, film.proposed) returns found {
-        found != :in_doubt
-      }
+      if festival.standing(level, counting, film) returns found { found != :in_doubt }
     }
   }
 }
@@ -191,6 +184,14 @@ pub proof fn no_section_waits_for_an_origin_that_cannot_help(
   require foreign
     == Film { ..film, details: Details { ..film.details, countries: foreign.details.countries } }
   require Origin.home.fits(home, festival) == :met and Origin.abroad.fits(foreign, festival) == :met
+
+  // An international premiere depends on which countries made a foreign film, and stands best if
+  // they all did.
+  require (every it in section.conditions { it.rule is not :premiere(:international, _) })
+    or every country: Country {
+      country == festival.host.country or foreign.details.countries.has(country)
+    }
+
   require section.verdict(home, festival) == :unmet and section.verdict(foreign, festival) == :unmet
   claim section.verdict(film, festival) == :unmet
 }
@@ -215,10 +216,10 @@ pub proof fn a_wider_premiere_includes_the_narrower(
   history: List<Screening>,
   day: Day,
 ) {
-  spec in_world = Premiere { territory: :world, counting, host }.standing(history, day)
+  spec in_world = Premiere { area: :within(:world), counting, host }.standing(history, day)
   spec in_country =
-    Premiere { territory: :country(city.country), counting, host }.standing(history, day)
-  spec in_city = Premiere { territory: :city(city), counting, host }.standing(history, day)
+    Premiere { area: :within(:country(city.country)), counting, host }.standing(history, day)
+  spec in_city = Premiere { area: :within(:city(city)), counting, host }.standing(history, day)
   claim if in_world == :holds { in_country == :holds }
   claim if in_country == :holds { in_city == :holds }
 }
@@ -253,8 +254,8 @@ pub proof fn an_eligible_film_has_its_premiere(
   require condition.rule == :premiere(level, :anywhere)
     or condition.rule == :premiere(level, if is_home { :home } else { :abroad })
 
-  claim festival.premiere(level, section.counting).standing(film.screenings, film.proposed)
-    == :holds
+  spec needed = if level == :international and is_home { Level.world } else { level }
+  claim festival.standing(needed, section.counting, film) == :holds
 }
 
 // No audience is promised a premiere that a counted screening has taken, or may have.
@@ -271,7 +272,7 @@ pub proof fn no_film_is_billed_above_its_history(
 
   spec billing = assess(film, festival, sections).billing
   claim billing != :world
-  claim if city.country == festival.host.country { billing != :country }
+  claim if city.country == festival.host.country { billing is none | some(:city) }
   claim if city == festival.host { billing is none }
 
   // It takes a name to show that a screening in the host's country was in another city.
@@ -285,13 +286,12 @@ pub proof fn no_film_is_billed_above_its_history(
 pub proof fn only_an_answer_clears_the_city(
   festival: Festival,
   counting: Counting,
-  history: List<Screening>,
-  day: Day,
+  film: Film,
   seen: Screening,
 ) {
-  require history.has(seen) and counting.counts(seen)
-  require if seen.day is some(shown_on) { shown_on <= day }
-  require festival.premiere(:city, counting).standing(history, day) == :holds
+  require film.screenings.has(seen) and counting.counts(seen)
+  require if seen.day is some(day) { day <= film.proposed }
+  require festival.standing(:city, counting, film) == :holds
 
   claim match seen.place {
     :venue(territory) => is_cleared(territory, festival)
@@ -327,7 +327,11 @@ pub proof fn no_booking_takes_the_city_unnoticed(
     }
   }
 
-  spec in_city = festival.premiere(:city, festival.counting)
+  spec in_city = Premiere {
+    area: :within(:city(festival.host)),
+    counting: festival.counting,
+    host: festival.as_host(),
+  }
 
   // The prover can't tell that comparing two cities' names won't run out of memory.
   require every other in film.screenings { in_city.effect_of(other, film.proposed) returns _ }

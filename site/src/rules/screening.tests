@@ -1,9 +1,8 @@
 import ./fixtures { faro, in_porto, lisbon, oporto, paris, porto, shown, shown_in }
-import ./territory { Level }
 
 // Returns the place's presence in the world, in Portugal and in Porto.
 fn around_porto(place: Place) -> List<Presence> {
-  Level.all.map(level => place.presence_in(porto.territory(level), in_porto.as_host()))
+  fixtures.around_porto.map(territory => place.presence_in(territory, in_porto.as_host()))
 }
 
 test "a screening in a city counts for its country and the world" {

@@ -2,6 +2,7 @@
 import ./festival { Festival }
 import ./film { Film, Form, Minutes, Year }
 import ./names { Name }
+import ./premiere { Standing }
 import ./screening { Counting }
 import ./territory { Level }
 
@@ -54,10 +55,22 @@ pub fn Section.impasse(self, film: Film, festival: Festival) -> Impasse? {
 fn Section.refuses_as(self, origin: Origin, film: Film, festival: Festival) -> Bool {
   @conditions.any(condition => match condition.rule {
     :made(asked) => asked != :anywhere and asked != origin
-    :premiere(level, asked) => asked == origin
-      and festival.premiere(level, @counting).standing(film.screenings, film.proposed) == :lost
+    :premiere(level, asked) => {
+      needed = if origin == :home { level.for_home_film() } else { level }
+      (asked == :anywhere or asked == origin) and @standing(needed, film, festival) == :lost
+    }
     else => false
   })
+}
+
+// The premiere that this film needs, for a condition that asks for one at this level.
+pub fn needed_level(level: Level, film: Film, festival: Festival) -> Level {
+  if festival.is_home_of(film) { level.for_home_film() } else { level }
+}
+
+// A premiere that isn't there can't be promised.
+fn Section.standing(self, level: Level, film: Film, festival: Festival) -> Standing {
+  festival.standing(level, @counting, film) else :lost
 }
 
 fn Section.has_crossed_limits(self) -> Bool {
@@ -73,9 +86,11 @@ pub fn Section.check(self, rule: Rule, film: Film, festival: Festival) -> Verdic
   // known both to need the premiere and to have lost it.
   claim if rule is :premiere(level, origin) {
     asked = origin.fits(film, festival)
-    found = festival.premiere(level, @counting).standing(film.screenings, film.proposed)
+    is_home = film.details.countries.has(festival.host.country)
+    needed = if level == :international and is_home { Level.world } else { level }
+    found = festival.premiere(needed, @counting, film)?.standing(film.screenings, film.proposed)
     (result == :met) == (asked == :unmet or found == :holds)
-      and (result == :unmet) == (asked == :met and found == :lost)
+      and (result == :unmet) == (asked == :met and found is some(:lost) | none)
   }
 
   claim match (rule, film.details.minutes, film.details.year) {
@@ -92,7 +107,7 @@ pub fn Section.check(self, rule: Rule, film: Film, festival: Festival) -> Verdic
   details = film.details
   match rule {
     :premiere(level, origin) => {
-      standing = festival.premiere(level, @counting).standing(film.screenings, film.proposed)
+      standing = @standing(needed_level(level, film, festival), film, festival)
       match (origin.fits(film, festival), standing) {
         (:unmet, _) | (_, :holds) => :met
         (:met, :lost) => :unmet

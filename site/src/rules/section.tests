@@ -59,6 +59,19 @@ test "each section decides which showings count" {
   expect section_with(rules, counting: rooms_only).verdict(film, in_porto) == :met
 }
 
+test "a section asks a home film for a world premiere in place of an international one" {
+  rules = [Origin.anywhere, :home, :abroad].map(origin => Rule.premiere(:international, origin))
+  var film = film_with([shown_in(paris, 10)])
+  expect each_verdict(film, rules) == [:met, :met, :met]
+  film.details.countries.push("Portugal")
+  expect each_verdict(film, rules) == [:unmet, :unmet, :met]
+  film.details.countries.clear()
+  expect each_verdict(film, rules) == [:in_doubt, :in_doubt, :in_doubt]
+
+  // As a home film it would fail the one, and as a foreign film the other.
+  expect section_with([rules[0], :made(:home)]).verdict(film, in_porto) == :unmet
+}
+
 // Fills in the blanks with every origin and running time that these rules could tell apart.
 fn could_be_cleared(rules: [Rule], film: Film) -> Bool {
   var lengths: List<Minutes> = [1]

@@ -12,16 +12,12 @@ pub data City { name: Name, country: Country }
 
 pub type Territory = world | country(Country) | city(City)
 
-// The levels are in order from the widest to the narrowest.
-pub type Level = world | country | city
+// The kinds of premiere, in the order in which a film is billed by them.
+pub type Level = world | international | country | city
 
-// Returns the territory at this level that the city is in.
-pub fn City.territory(self, level: Level) -> Territory {
-  match level {
-    :world => :world
-    :country => :country(@country)
-    :city => :city(self)
-  }
+// A home film has no international premiere, so a section asks it for a world one instead.
+pub fn Level.for_home_film(self) -> Level {
+  if self == :international { :world } else { self }
 }
 
 pub fn of_countries(chosen: [Country]) -> List<Territory> {

@@ -1,11 +1,9 @@
-import ./fixtures { lisbon, paris, porto }
+import ./fixtures { around_porto, lisbon, paris, porto }
 
 test "a city is inside its own country and the world, and not the other way round" {
-  expect Level.all.map(level => porto.territory(level).contains(:city(porto))) == [true, true, true]
-  expect Level.all.map(level => porto.territory(level).contains(:city(lisbon)))
-    == [true, true, false]
-  expect Level.all.map(level => porto.territory(level).contains(:city(paris)))
-    == [true, false, false]
+  expect around_porto.map(it => it.contains(:city(porto))) == [true, true, true]
+  expect around_porto.map(it => it.contains(:city(lisbon))) == [true, true, false]
+  expect around_porto.map(it => it.contains(:city(paris))) == [true, false, false]
   expect not Territory.city(porto).contains(:country("Portugal"))
   expect not Territory.country("Portugal").contains(:world)
 }

@@ -86,12 +86,13 @@ fn explain(concern: Concern, film: Film) -> Text {
     }
     :unanswered(question, screening, stake) =>
       "{wording.summary(screening)} may spoil {name_of(stake)}. {wording.question(question)}"
+    :missing(:countries) if concerns.billing_needs_countries(film, state.festival) => "The International premiere depends on the film's countries of production, which aren't known."
     :missing(fact) => "A section depends on the film's {fact.label}, which isn't known."
   }
 }
 
 fn name_of(stake: Stake) -> Text {
-  name = "the {wording.premiere_in(stake.premiere.territory)}"
+  name = "the {wording.premiere_at(stake.premiere.area.level(), state.festival)}"
   if stake.section is some(section) { "{name} that {section} asks for" } else { name }
 }
 

@@ -11,7 +11,7 @@ test "the first screen names each clash and each question, with what to do" {
   expect tab.texts(css(".concern h3"))
     == ["A Grammar of Bees", "Night Bus to Tromsø", "Low Tide Radio"]
   expect tab.texts(css(".concern p")) == [
-    "Campus film club (Coimbra, Portugal; undated) may spoil the Portugal premiere. Find its date.",
+    "Campus film club (Coimbra, Portugal; undated) may spoil the International premiere. Find its date.",
     "Nordic Frames (Aarhus, Denmark; May 3, 2027) would spoil the World premiere. Ask to move it past May 5, 2027, or show the film before it.",
     "Irish Film Week (Braga, Portugal; Apr 18, 2027) would spoil the Portugal premiere. Ask to move it past May 8, 2027.",
   ]

@@ -34,7 +34,7 @@ view Ticket(film: Film, day: Day) {
     </strong>
     <span class="billed" class.none={found.billing is none}>
       if found.billing is some(level) {
-        {wording.premiere_in(state.festival.host.territory(level))}
+        {wording.premiere_at(level, state.festival)}
       } else if found.hoped is none {
         "No premiere"
       } else {

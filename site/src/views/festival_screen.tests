@@ -16,8 +16,11 @@ test "moving the festival to another city works every premiere out again" {
   ]
   tab.click("Films")
   expect tab.count(css(".billing"), showing: "World premiere") == 2
-  expect tab.count(css(".billing"), showing: "Spain premiere") == 5
-  expect tab.texts(css(".marquee dd")) == ["8", "0", "0"]
+  expect tab.count(css(".billing"), showing: "Spain premiere") == 4
+  expect tab.count(css(".wreath"), showing: "International premiere") == 1
+
+  // The undated screening in Coimbra may have been A Grammar of Bees' first abroad.
+  expect tab.texts(css(".marquee dd")) == ["7", "1", "0"]
 }
 
 test "a new festival is checked, and starts with no films and the same sections" {

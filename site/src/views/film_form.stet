@@ -68,7 +68,7 @@ pub view FilmForm(film: Film?, on.save: Int, on.close) {
       strays={edit @strays}
     />
     <small class="muted">
-      "Leave out what you don't know. The film goes for review if a section depends on it."
+      "Leave out what you don't know. The film goes for review if a premiere or a section depends on it."
     </small>
   </FormDialog>
 }

@@ -32,8 +32,13 @@ pub FilmRow is fields.Fields
 
 pub fn row_for(film: Film, festival: Festival, sections: [Section]) -> FilmRow {
   found = assessment.assess(film, festival, sections)
-  deadline =
-    found.billing.map(level => assessment.billed(festival, level).deadline(film.screenings))
+  billed = if found.billing is some(level) {
+    assessment.billed(festival, level, film)
+  } else {
+    none
+  }
+
+  deadline = billed?.deadline(film.screenings)
   latest = if deadline is some(:until(last)) { days.date(last) } else { none }
   FilmRow {
     id: film.id,
@@ -41,8 +46,8 @@ pub fn row_for(film: Film, festival: Festival, sections: [Section]) -> FilmRow {
     credits: wording.credits(film.details),
     proposed: days.date(film.proposed),
     is_in_festival: festival.is_on(film.proposed),
-    premiere: found.billing.map(level => wording.premiere_in(festival.host.territory(level))),
-    hoped: found.hoped.map(level => wording.premiere_in(festival.host.territory(level))),
+    premiere: found.billing.map(level => wording.premiere_at(level, festival)),
+    hoped: found.hoped.map(level => wording.premiere_at(level, festival)),
     latest,
     latest_order: if deadline == :open { no_limit } else { latest },
     eligible: found.eligible.map(section => Text(section.name)),

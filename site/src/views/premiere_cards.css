@@ -31,4 +31,4 @@ p { margin: .5rem 0 0 }
 .is-holds .reason { color: #dcc3be }
 .premiere.is-in_doubt { border: 1px dashed var(--doubt) }
 .is-in_doubt .wreath { color: var(--doubt) }
-.is-lost .wreath :global(svg) { opacity: .25 }
+:is(.is-lost, .is-inapplicable) .wreath :global(svg) { opacity: .25 }

@@ -1,6 +1,6 @@
 import ../reasons
 import ../rules/film { Film }
-import ../rules/premiere { Premiere }
+import ../rules/premiere { Standing }
 import ../rules/screening { Counting }
 import ../rules/territory { Level }
 import ../state
@@ -10,24 +10,38 @@ import ./laurel { Laurel }
 pub view PremiereCards(film: Film, counting: Counting) {
   <div class="premieres">
     for level in Level.all {
-      <PremiereCard film={film} premiere={state.festival.premiere(level, counting)}/>
+      if state.festival.premiere(level, counting, film) is some(premiere) {
+        <PremiereCard
+          level={level}
+          standing={premiere.standing(film.screenings, film.proposed)}
+          latest={wording.latest_day(premiere.deadline(film.screenings))}
+          reason={reasons.for_card(premiere, film)}
+        />
+      } else {
+        <PremiereCard
+          level={level}
+          standing={none}
+          latest={wording.not_applicable}
+          reason={reasons.home_film(film)}
+        />
+      }
     }
   </div>
 }
 
-view PremiereCard(film: Film, premiere: Premiere) {
-  standing = premiere.standing(film.screenings, film.proposed)
-
-  <article class="premiere is-{standing.name}" class.dark={standing == :holds}>
+view PremiereCard(level: Level, standing: Standing?, latest: Str, reason: Str) {
+  <article class="premiere is-{standing?.name else "inapplicable"}" class.dark={standing == :holds}>
     <div class="wreath">
       <Laurel/>
       <div>
-        <h3>"{wording.name_of(premiere.territory)} " <span class="eyebrow">"premiere"</span></h3>
-        <span class="answer">{wording.standing(standing)}</span>
+        <h3>"{state.festival.name_at(level)} " <span class="eyebrow">"premiere"</span></h3>
+        <span class="answer">
+          if standing is some(found) { {wording.standing(found)} } else { {wording.not_applicable} }
+        </span>
       </div>
       <Laurel is_right={true}/>
     </div>
-    <p>"Latest day: " <strong>{wording.latest_day(premiere.deadline(film.screenings))}</strong></p>
-    <p class="reason">{reasons.obstacle(premiere, film) else reasons.limit(premiere, film)}</p>
+    <p>"Latest day: " <strong>{latest}</strong></p>
+    <p class="reason">{reason}</p>
   </article>
 }

@@ -5,7 +5,6 @@ import ../rules/film { Form, Year }
 import ../rules/section { Origin, Rule }
 import ../rules/territory { Level }
 import ../state
-import ../wording
 
 pub table Kind   | label: Str              | verb: Str {
   premiere       | "Premiere"              | "be a premiere for"
@@ -56,6 +55,9 @@ pub view RuleMenus(rule: Rule, on.change: Rule) {
       <LevelMenu level={level} on.change={on.change(:premiere(value, origin))}/>
       <span>"if made"</span>
       <OriginMenu origin={origin} on.change={on.change(:premiere(level, value))}/>
+      if level == :international and origin != :abroad {
+        <small class="muted">"A home film needs a world premiere instead."</small>
+      }
     }
     :at_least(minutes) => {
       <input
@@ -94,12 +96,10 @@ view LevelMenu(level: Level, on.change: Level) {
   <select aria-label="Territory" value={level} on.change={on.change(value)}>
     for choice in Level.all {
       <option value={choice.name}>
-        {
-          if choice == :world {
-            "the world"
-          } else {
-            wording.name_of(state.festival.host.territory(choice))
-          }
+        match choice {
+          :world => "the world"
+          :international => "international audiences"
+          else => "{state.festival.name_at(choice)}"
         }
       </option>
     }

@@ -71,9 +71,9 @@ view Description(screening: Screening) {
 view Effects(screening: Screening, film: Film, counting: Counting) {
   fn premieres(effect: Effect) -> Text {
     Level.all
-      .map(level => state.festival.premiere(level, counting))
+      .filter_map(level => state.festival.premiere(level, counting, film))
       .filter(premiere => premiere.effect_of(screening, film.proposed) == effect)
-      .map(premiere => wording.name_of(premiere.territory))
+      .map(premiere => state.festival.name_at(premiere.area.level()))
       .join(", ")
   }
 

@@ -52,7 +52,7 @@ view Check(section: Section, rule: Rule, film: Film) {
       :unmet => <span role="img" aria-label="Not met"><Icon name={icons.x}/></span>
     }
     <div>
-      <div>{reasons.requirement(rule, state.festival.host)}</div>
+      <div>{reasons.requirement(rule, state.festival)}</div>
       <small class="muted">{reasons.finding(section, rule, film, state.festival)}</small>
     </div>
   </li>

@@ -24,7 +24,7 @@ pub view TerritoryTree(film: Film, counting: Counting) {
         <div class="name">{row.label}</div>
         <Pins
           history={film.history()}
-          premiere={Premiere { territory, counting, host: state.festival.as_host() }}
+          premiere={Premiere { area: :within(territory), counting, host: state.festival.as_host() }}
         />
       </div>
     }
@@ -43,7 +43,7 @@ fn item(territory: Territory, children: [Item]) -> Item {
 view Pins(history: [Screening], premiere: Premiere) {
   for index, screening in history {
     if not premiere.may_count(screening) { continue }
-    is_unsure = screening.place.presence_in(premiere.territory, premiere.host) == :unknown
+    is_unsure = premiere.area.presence_of(screening.place, premiere.host) == :unknown
     <div
       class="pin"
       class.unsure={is_unsure or screening.day is none}

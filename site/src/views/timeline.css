@@ -3,6 +3,7 @@ figure { --lane: 1.9rem; --names: 5.75rem; margin: 1.5rem 0 0 }
 .pins, .lanes, .lane, .months { position: relative }
 .lane { height: var(--lane) }
 .lane .stretch { position: absolute; inset-block: .2rem }
+.unused { color: var(--muted-foreground); font-size: .8rem; line-height: var(--lane) }
 
 .name {
   position: absolute;

@@ -17,7 +17,6 @@ const pin_clearance = 7.0
 const last_label = 95.0
 
 pub view Timeline(film: Film, counting: Counting) {
-  live premieres = Level.all.map(level => state.festival.premiere(level, counting))
   live span = timeline_layout.span_around(
     film.proposed,
     film.screenings.filter_map(it => it.day)
@@ -32,8 +31,15 @@ pub view Timeline(film: Film, counting: Counting) {
     >
       <Pins span={@span} history={film.history()} counting={counting}/>
       <div class="lanes">
-        for index, premiere in @premieres key index {
-          <Lane span={@span} premiere={premiere} history={film.screenings}/>
+        for level in Level.all {
+          <div class="lane">
+            <span class="name">{state.festival.name_at(level)}</span>
+            if state.festival.premiere(level, counting, film) is some(premiere) {
+              <Lane span={@span} premiere={premiere} history={film.screenings}/>
+            } else {
+              <span class="unused">{wording.not_applicable}</span>
+            }
+          </div>
         }
         <Band
           span={@span}
@@ -66,21 +72,18 @@ view Band(span: Span, first: Int, end: Int, ...div) {
 }
 
 view Lane(span: Span, premiere: Premiere, history: [Screening]) {
-  <div class="lane">
-    <span class="name">{wording.name_of(premiere.territory)}</span>
-    for stretch in span.stretches(premiere, history) {
-      <Band
-        span={span}
-        first={stretch.first}
-        end={stretch.end}
-        class="stretch is-{stretch.standing.name}"
-      />
-    }
-    for screening in history if premiere.may_count(screening) {
-      day = screening.day else continue
-      <div class="crossing" style.left="{span.at(day)}%"></div>
-    }
-  </div>
+  for stretch in span.stretches(premiere, history) {
+    <Band
+      span={span}
+      first={stretch.first}
+      end={stretch.end}
+      class="stretch is-{stretch.standing.name}"
+    />
+  }
+  for screening in history if premiere.may_count(screening) {
+    day = screening.day else continue
+    <div class="crossing" style.left="{span.at(day)}%"></div>
+  }
 }
 
 // `history` is in order, so the undated screenings, which have no pin, are at its end.

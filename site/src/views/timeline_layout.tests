@@ -1,9 +1,7 @@
-import ../rules/fixtures { in_porto, porto, shown, shown_in }
-import ../rules/screening { public_showings }
-import ../rules/territory { Level }
+import ../rules/fixtures { around_porto, porto, premiere_at, shown, shown_in }
 
 test "a lane changes on the day of each screening that matters" {
-  premiere = in_porto.premiere(:city, public_showings)
+  premiere = premiere_at(:city)
   history = [shown_in(porto, 80), shown_in(porto, 60), shown(:venue(:world), 30)]
   expect Span { first: 0, end: 100 }.stretches(premiere, history) == [
     Stretch { first: 0, end: 30, standing: :holds },
@@ -14,12 +12,13 @@ test "a lane changes on the day of each screening that matters" {
 
 // These reach past both ends of the span below.
 type NearDay = Int where 0 <= it <= 12
+type Depth = Int where 0 <= it < around_porto.size
 
 test "each day of a lane is drawn once, as the premiere would stand on it" (
-  showings: List<(Level, NearDay?)>,
+  showings: List<(Depth, NearDay?)>,
 ) {
-  premiere = in_porto.premiere(:city, public_showings)
-  history = showings.map(((level, day)) => shown(:venue(porto.territory(level)), day))
+  premiere = premiere_at(:city)
+  history = showings.map(((depth, day)) => shown(:venue(around_porto[depth]), day))
   lane = Span { first: 2, end: 11 }.stretches(premiere, history)
   for day in 2..11 {
     expect lane.filter(it => it.first <= day < it.end).map(it => it.standing)

@@ -1,0 +1,46 @@
+// Where a premiere has to be the first showing. Unlike territories, areas don't always nest.
+import ./answers { Host }
+import ./screening { Place, Presence }
+import ./territory { Country, Level, Territory }
+
+pub type Area =
+  | within(Territory)
+  // Everywhere outside a film's countries of production. The list is empty if they aren't known.
+  | abroad(made_in: List<Country>)
+
+pub fn Area.level(self) -> Level {
+  match self {
+    :within(:world) => :world
+    :abroad(_) => :international
+    :within(:country(_)) => :country
+    :within(:city(_)) => :city
+  }
+}
+
+pub fn Area.presence_of(self, place: Place, host: Host) -> Presence {
+  match self {
+    :within(territory) => place.presence_in(territory, host)
+
+    // The film could have been made anywhere but the host's country, or it has no such premiere.
+    :abroad(made_in) if made_in.is_empty() => if place.presence_in(
+      :country(host.city.country),
+      host,
+    ) == :inside {
+      :inside
+    } else {
+      :unknown
+    }
+    :abroad(made_in) => presence_among(place, country => not made_in.has(country))
+  }
+}
+
+// For an area that's made of whole countries.
+fn presence_among(place: Place, is_in_area: fn(Country) -> Bool) -> Presence {
+  is_inside = match place {
+    :venue(known) => is_in_area(known.country_of() else return :unknown)
+    :online_in(reached) => reached.any(part => is_in_area(part.country_of() else return true))
+    :online_except(blocked) => territory.countries.any(it => is_in_area(it) and not blocked.has(it))
+  }
+
+  if is_inside { :inside } else { :outside }
+}

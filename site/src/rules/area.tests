@@ -1,0 +1,37 @@
+import ./fixtures { faro, in_porto, lisbon, paris }
+
+fn abroad(made_in: [Country], place: Place) -> Presence {
+  Area.abroad(made_in).presence_of(place, in_porto.as_host())
+}
+
+test "a showing is abroad if it's outside every country of production" {
+  (place, expected) = each(
+    (Place.venue(:city(paris)), Presence.outside),
+    (:venue(:country("Italy")), :outside),
+    (:venue(:country("Spain")), :inside),
+    (:venue(:city(faro)), :inside),
+    (:venue(:world), :unknown),
+    (:online_in([:city(paris), :country("Italy")]), :outside),
+    (:online_in([:country("France"), :city(lisbon)]), :inside),
+    (:online_in([:world]), :inside),
+    (:online_except(["Portugal"]), :inside),
+  )
+  expect abroad(["France", "Italy"], place) == expected
+}
+
+test "a worldwide release is abroad unless it's blocked in every other country" {
+  others = territory.countries.filter(it => it != "France")
+  expect abroad(["France"], :online_except(others)) == :outside
+  expect abroad(["France"], :online_except(others[1..])) == :inside
+}
+
+test "if a film's countries aren't known, only the host's country is sure to be abroad" {
+  (place, expected) = each(
+    (Place.venue(:city(lisbon)), Presence.inside),
+    (:venue(:city(paris)), :unknown),
+    (:venue(:world), :unknown),
+    (:online_except([]), :inside),
+    (:online_except(["Portugal"]), :unknown),
+  )
+  expect abroad([], place) == expected
+}
