@@ -1,6 +1,7 @@
 // An invented festival for the first visit, with a film for each thing that the rules can find. Its
 // dates follow today's, so that it always has past screenings and bookings to come.
 import ./rules/answers { Answer }
+import ./rules/continents
 import ./rules/days { Day }
 import ./rules/festival { Festival }
 import ./rules/film { Details, Film, Year }
@@ -26,6 +27,7 @@ pub fn as_of(today: Day) -> Programme {
       closes: opens + 8,
       counting: public_showings,
       answers: answers.of(other_cities.map(name => Answer { name, meaning: :another_city })),
+      region: continents.europe,
     },
     sections: sections(last_year),
     films: films(today, opens, last_year),

@@ -107,7 +107,7 @@ action offer_undo(message: Text) {
 }
 
 // Makes one step that can be undone. Returns false if nothing changed, since that isn't a step.
-fn take_step(make_change: pure fn(edit Programme)) -> Bool {
+fn take_step<E>(make_change: pure fn(edit Programme) fails E) -> Bool {
   offer_undo.stop()
   before = @store.change(programme => {
     earlier = copy programme
@@ -120,7 +120,7 @@ fn take_step(make_change: pure fn(edit Programme)) -> Bool {
   true
 }
 
-fn change(make_change: pure fn(edit Programme)) { _ = take_step(make_change) }
+fn change<E>(make_change: pure fn(edit Programme) fails E) { _ = take_step(make_change) }
 
 // If there's no step to undo, the toast has no button, or it would undo the one before.
 fn change_and_say(message: Str, make_change: pure fn(edit Programme)) {

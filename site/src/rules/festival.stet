@@ -4,6 +4,7 @@ import ./days { Day }
 import ./film { Film }
 import ./names { Name }
 import ./premiere { Premiere, Standing }
+import ./region { Region }
 import ./screening { Counting }
 import ./territory { City, Level }
 
@@ -18,7 +19,8 @@ pub data Festival {
   closes: Day,
   counting: Counting,
   answers: Answers = answers.none_given,
-} where opens <= closes < opens + max_days
+  region: Region? = none,
+} where opens <= closes < opens + max_days and (region?.countries.has(host.country) else true)
 
 pub fn Festival.as_host(self) -> Host { Host { city: @host, answers: @answers } }
 

@@ -4,6 +4,7 @@ import ./days { Day }
 import ./festival { Festival }
 import ./film { Details, Film }
 import ./premiere { Premiere }
+import ./region { Region }
 import ./screening { Counting, Place, Screening, public_showings }
 import ./section { Condition, Rule, Section }
 import ./territory { City, Level, Territory }
@@ -14,6 +15,8 @@ pub const oporto = City { name: "Oporto", country: "Portugal" }
 pub const faro = City { name: "Faro", country: "Portugal" }
 pub const madrid = City { name: "Madrid", country: "Spain" }
 pub const paris = City { name: "Paris", country: "France" }
+
+pub const iberia = Region { name: "Iberia", countries: ["Portugal", "Spain"] }
 
 pub fn shown(place: Place, day: Day?) -> Screening { Screening { id: 0, day, place } }
 

@@ -48,13 +48,26 @@ pub fn screenings(saved: Screening, opened: Screening, entered: Screening) -> Sc
   }
 }
 
+// Fails if one tab's region doesn't suit the other's host.
 pub fn festivals(saved: Festival, opened: Festival, entered: Festival) -> Festival {
-  claim if entered == opened { result == saved }
-  claim if saved == opened { result == Festival { ..entered, answers: result.answers } }
-  claim every name: Text {
-    result.answers.meaning_of(name)
-      == if result.host.is_same(saved.host) { saved.answers.meaning_of(name) } else { none }
+  claim if entered == opened and is_sound(saved) { succeeds }
+  claim if saved == opened and is_sound(entered) { succeeds }
+  claim if succeeds { is_sound(result) }
+  claim if succeeds and entered == opened { result == saved }
+  claim if succeeds and saved == opened {
+    result == Festival { ..entered, answers: result.answers }
   }
+
+  claim if succeeds {
+    every name: Text {
+      result.answers.meaning_of(name)
+        == if result.host.is_same(saved.host) { saved.answers.meaning_of(name) } else { none }
+    }
+  }
+
+  host = field(saved.host, opened.host, entered.host)
+  region = field(saved.region, opened.region, entered.region)
+  if region is some(chosen) { chosen.check_for(host) }
 
   // The dates go together, or one tab's opening could come after the other's closing.
   (opens, closes) = field(
@@ -65,11 +78,18 @@ pub fn festivals(saved: Festival, opened: Festival, entered: Festival) -> Festiv
   saved.followed_by(Festival {
     ..copy saved,
     name: field(saved.name, opened.name, entered.name),
-    host: field(saved.host, opened.host, entered.host),
+    host,
+    region,
     opens,
     closes,
     counting: switches(saved.counting, opened.counting, entered.counting),
   })
+}
+
+spec fn is_sound(festival: Festival) -> Bool {
+  if festival.region is some(region) {
+    region.countries.has(festival.host.country) and region.has_own_name(festival.host)
+  }
 }
 
 fn switches(saved: Counting, opened: Counting, entered: Counting) -> Counting {

@@ -78,3 +78,13 @@ test "changing a film keeps its screenings, and saving twice adds nothing" {
   expect changed.films.map(it => "{it.details.title} {it.proposed} {it.screenings.size}")
     == ["Renamed 52 2", "New 53 0"]
 }
+
+test "a region isn't read if it lacks the host's country, or has no name of its own" {
+  text =
+    json.encode(Programme { ..small, festival: Festival { ..in_porto, region: fixtures.iberia } })
+  expect read(text)?.festival.region == fixtures.iberia
+  expect read(text.replace(`["Portugal","Spain"]`, `["Spain"]`)) is none
+  for name in [" ", "World", "INTERNATIONAL", "Portugal", "Pôrto"] {
+    expect read(text.replace("Iberia", name)) is none
+  }
+}

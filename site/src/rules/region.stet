@@ -1,5 +1,23 @@
 // The countries that a regional premiere covers.
 import ./names { Name }
-import ./territory { Country }
+import ./territory { City, Country }
 
 pub data Region { name: Name, countries: List<Country> }
+
+// Why a festival can't have a region.
+pub type Misfit = lacks_host(region: Name, host: Country) | name_taken(Name)
+
+pub fn Region.check_for(self, host: City) {
+  claim succeeds == (@countries.has(host.country) and @has_own_name(host))
+
+  if not @countries.has(host.country) { fail Misfit.lacks_host(@name, host.country) }
+  if not @has_own_name(host) { fail Misfit.name_taken(@name) }
+}
+
+// No other premiere is called the same.
+pub fn Region.has_own_name(self, host: City) -> Bool {
+  key = names.key(@name)
+  key is not "world" | "international"
+    and key != names.key(host.country)
+    and key != names.key(host.name)
+}

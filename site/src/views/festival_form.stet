@@ -2,18 +2,21 @@ import time
 import ../rules/days
 import ../rules/festival { Festival }
 import ../rules/names
+import ../rules/region { Misfit }
 import ../rules/territory { City, Country }
 import ../state
 import ./counting_switches { CountingSwitches }
 import ./entries { Mistake }
 import ./form_dialog { FormDialog }
+import ./region_fields { RegionFields }
 import ./territory_fields { CountryField }
 
 // Edits `current`, or sets up a new festival if that's none.
-pub view FestivalForm(current: Festival?, on.save: Festival, on.close) {
+pub view FestivalForm(current: Festival?, on.save, on.close) {
   var name: Text = current?.name else ""
   var country: Text = current?.host.country else ""
   var city: Text = current?.host.name else ""
+  var region_entry = region_fields.entry_for(current?.region)
   var first_date: time.Date? = current.map(it => days.date(it.opens))
   var last_date: time.Date? = current.map(it => days.date(it.closes))
   var counting = state.festival.counting
@@ -26,6 +29,11 @@ pub view FestivalForm(current: Festival?, on.save: Festival, on.close) {
       country: Country.of(@country) else fail Mistake { message: "Choose its country." },
     }
 
+    region = @region_entry.region()
+    if region is some(chosen) {
+      chosen.check_for(host) catch misfit { fail Mistake { message: explain(misfit) } }
+    }
+
     opens = entries.day(@first_date, "Enter its opening day.")
     closes = entries.day(@last_date, "Enter its closing day.")
     if closes < opens { fail Mistake { message: "It can't close before it opens." } }
@@ -33,7 +41,8 @@ pub view FestivalForm(current: Festival?, on.save: Festival, on.close) {
       fail Mistake { message: "It can't last more than a year." }
     }
 
-    on.save(Festival { name: title, host, opens, closes, counting: @counting })
+    store(current, Festival { name: title, host, opens, closes, counting: @counting, region })
+    on.save()
     on.close()
   }
 
@@ -51,6 +60,7 @@ pub view FestivalForm(current: Festival?, on.save: Festival, on.close) {
     if (names.read(@city), Country.of(@country)) is (some(typed), some(chosen)) {
       <MoveNote to={City { name: typed, country: chosen }} keeps_films={current is not none}/>
     }
+    <RegionFields entry={edit @region_entry}/>
     <div class="fields">
       <label>"Opens" <input type="date" value={edit @first_date}/></label>
       <label>"Closes" <input type="date" value={edit @last_date}/></label>
@@ -66,6 +76,23 @@ pub view FestivalForm(current: Festival?, on.save: Festival, on.close) {
       </p>
     }
   </FormDialog>
+}
+
+fn store(current: Festival?, entered: Festival) {
+  opened = current else return state.start_festival(entered)
+  state.put_festival(opened, entered) catch misfit {
+    fail Mistake {
+      message: "Another tab has changed the festival. {explain(misfit)} Cancel, and open this form again.",
+    }
+  }
+}
+
+fn explain(misfit: Misfit) -> Text {
+  match misfit {
+    :lacks_host(region, host) => "{region} has to include {host}, where the festival is."
+    :name_taken(name) =>
+      "Another premiere is called “{name}”, so the region needs a different name."
+  }
 }
 
 view MoveNote(to: City, keeps_films: Bool) {

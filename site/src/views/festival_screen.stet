@@ -12,11 +12,6 @@ pub view FestivalScreen() {
   var editing: Festival? = none
   var is_starting = false
 
-  fn start(started: Festival) {
-    state.start_festival(started)
-    router.push("?")
-  }
-
   current = state.festival
 
   <title>"Festival · First Showing"</title>
@@ -33,6 +28,12 @@ pub view FestivalScreen() {
     <div class="card">
       <dt class="eyebrow">"Where"</dt><dd>{wording.full_name_of(:city(current.host))}</dd>
     </div>
+    if current.region is some(region) {
+      <div class="card">
+        <dt class="eyebrow">"Region"</dt>
+        <dd>"{region.name}, {region.countries.size.with_noun("country", "countries")}"</dd>
+      </div>
+    }
     <div class="card">
       <dt class="eyebrow">"When"</dt>
       <dd>"{wording.day(current.opens)} to {wording.day(current.closes)}"</dd>
@@ -44,14 +45,14 @@ pub view FestivalScreen() {
   <CityNames/>
   <FileActions/>
   if @editing is some(opened) {
-    <FestivalForm
-      key="edit"
-      current={opened}
-      on.save={state.put_festival(opened, value)}
-      on.close={@editing = none}
-    />
+    <FestivalForm key="edit" current={opened} on.close={@editing = none}/>
   }
   if @is_starting {
-    <FestivalForm key="new" current={none} on.save={start(value)} on.close={@is_starting = false}/>
+    <FestivalForm
+      key="new"
+      current={none}
+      on.save={router.push("?")}
+      on.close={@is_starting = false}
+    />
   }
 }

@@ -11,6 +11,7 @@ test "moving the festival to another city works every premiere out again" {
   tab.click("Save")
   expect tab.texts(css(".facts dd")) == [
     "Vigo, Spain",
+    "Europe, 52 countries",
     "Apr 30, 2027 to May 8, 2027",
     "Every showing counts except private and unfinished ones.",
   ]

@@ -3,7 +3,7 @@ import json
 import test_tabs { BrowserTab, css, open_tab }
 import ../rules/festival { Festival }
 import ../rules/film { Details }
-import ../rules/fixtures { lisbon }
+import ../rules/fixtures { iberia, lisbon }
 import ../rules/programme { Programme }
 import ../rules/screening { Counting, Screening }
 import ../rules/territory { City }
@@ -29,7 +29,15 @@ test "renaming a screening keeps the date that another tab has given it" {
 fn changed_throughout() -> Programme {
   var whole = sample.as_of(today)
   counting = Counting { private: true, unfinished: false, online: false }
-  whole.festival = Festival { name: "Other", host: lisbon, opens, closes: opens + 1, counting }
+  whole.festival = Festival {
+    name: "Other",
+    host: lisbon,
+    opens,
+    closes: opens + 1,
+    counting,
+    region: iberia,
+  }
+
   edit film = whole.films[0]
   film.proposed = opens + 1
   film.details = Details { title: "Other", form: :animation }

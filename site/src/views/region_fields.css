@@ -1,0 +1,1 @@
+button { align-self: start; justify-self: start }

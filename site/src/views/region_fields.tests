@@ -1,0 +1,99 @@
+import test_tabs { BrowserTab, css, open_tab }
+
+with test_tabs
+
+const countries_field = "Countries in the region"
+
+fn open_form() -> BrowserTab {
+  tab = open_tab("/?screen=festival")
+  tab.click("Edit festival")
+  tab
+}
+
+fn move_to_toronto(tab: BrowserTab) {
+  tab.type("Country", "Canada")
+  tab.type("City", "Toronto")
+}
+
+fn refusal(tab: BrowserTab) -> List<Text> {
+  tab.click("Save")
+  tab.texts(css(".form-dialog [role=alert]"))
+}
+
+test "a move out of the region is refused until another is chosen" {
+  tab = open_form()
+  move_to_toronto(tab)
+  expect refusal(tab) == ["Europe has to include Canada, where the festival is."]
+  tab.type("Region", "North America")
+  expect tab.value("Region name") == "North America"
+  for country in ["Mexico", "Cuba", "Greenland"] { expect tab.is_visible("Remove: {country}") }
+  expect refusal(tab).is_empty()
+  expect tab.texts(css(".facts dd"))[..2] == ["Toronto, Canada", "North America, 41 countries"]
+}
+
+test "a region needs the host's country, and choosing a continent again puts it back" {
+  tab = open_form()
+  tab.click("Remove: Portugal")
+  expect refusal(tab) == ["Europe has to include Portugal, where the festival is."]
+  tab.type("Region", "Europe")
+  expect refusal(tab).is_empty() and tab.is_disabled("Undo")
+}
+
+test "a region needs a name of its own, and countries that are in the list" {
+  tab = open_form()
+  tab.type("Region name", " ")
+  expect refusal(tab) == ["Give the region a name."]
+  for name in ["World", "international", "Portugal", "PORTO"] {
+    tab.type("Region name", name)
+    expect refusal(tab)
+      == ["Another premiere is called “{name}”, so the region needs a different name."]
+  }
+
+  tab.type("Region name", "Europe")
+  tab.type(countries_field, "Maghreb")
+  expect refusal(tab) == ["“Maghreb” isn't in the list. Correct it, or remove it."]
+}
+
+test "a region of one's own can be entered, removed and undone" {
+  tab = open_form()
+  if each(true, false) { tab.type("Region", "Your own") } else { tab.click("Clear the countries") }
+  tab.type("Region name", " Iberia ")
+  tab.paste(countries_field, "Portugal, Spain,")
+  tab.click("Save")
+  expect tab.is_visible("Iberia, 2 countries")
+  tab.click("Edit festival")
+  tab.type("Region", "None")
+  tab.click("Save")
+  expect tab.texts(css(".facts dt")) == ["Where", "When", "For billing"]
+  tab.click("Undo")
+  expect tab.is_visible("Iberia, 2 countries")
+}
+
+test "a new festival's form starts with no region" {
+  tab = open_tab("/?screen=festival")
+  tab.click("Start a new festival")
+  expect tab.value("Region") == "" and not tab.is_visible("Region name")
+}
+
+test "two tabs can't part the host from its region, but can change one each" {
+  (first, second) = (open_form(), open_form())
+  first.type("Region name", "Old World")
+  is_moved_out = each(true, false)
+  if is_moved_out {
+    move_to_toronto(second)
+    second.type("Region", "North America")
+  } else {
+    second.type("City", "Lisbon")
+  }
+
+  second.click("Save")
+  if is_moved_out {
+    expect refusal(first) == [
+      "Another tab has changed the festival. Old World has to include Canada, where the festival is. Cancel, and open this form again.",
+    ]
+    expect second.texts(css(".facts dd"))[..2] == ["Toronto, Canada", "North America, 41 countries"]
+  } else {
+    expect refusal(first).is_empty()
+    expect second.texts(css(".facts dd"))[..2] == ["Lisbon, Portugal", "Old World, 52 countries"]
+  }
+}
