@@ -6,7 +6,6 @@ import ./rules/film { Film }
 import ./rules/premiere { Deadline }
 import ./rules/programme { Programme }
 import ./rules/section { Section }
-import ./rules/territory { Level }
 import ./wording
 
 // Excel needs this to read accented letters.
@@ -17,7 +16,7 @@ pub fn as_csv(whole: Programme) -> Text {
   var headings: List<Text> = [
     "Film", "Proposed", "Status", "Eligible sections", "Sections in doubt",
   ]
-  for level in Level.all {
+  for level in whole.festival.levels() {
     name = wording.premiere_at(level, whole.festival)
     headings += [name, "Latest day for {name}"]
   }
@@ -36,7 +35,7 @@ fn cells_for(film: Film, whole: Programme) -> List<Text> {
     names_of(found.eligible),
     names_of(found.in_doubt),
   ]
-  for level in Level.all {
+  for level in whole.festival.levels() {
     if assessment.billed(whole.festival, level, film) is some(billed) {
       cells.push(wording.standing(billed.standing(film.screenings, film.proposed)))
       cells.push(latest_day(billed.deadline(film.screenings)))

@@ -123,7 +123,7 @@ fn take_step<E>(make_change: pure fn(edit Programme) fails E) -> Bool {
 fn change<E>(make_change: pure fn(edit Programme) fails E) { _ = take_step(make_change) }
 
 // If there's no step to undo, the toast has no button, or it would undo the one before.
-fn change_and_say(message: Str, make_change: pure fn(edit Programme)) {
+fn change_and_say<E>(message: Str, make_change: pure fn(edit Programme) fails E) {
   if take_step(make_change) { offer_undo(message) } else { toasts.show(message) }
 }
 
@@ -230,13 +230,13 @@ pub fn answer(question: Question, meaning: Meaning?) {
 }
 
 pub fn put_festival(opened: Festival, entered: Festival) {
-  change(programme => programme.festival = merge.festivals(programme.festival, opened, entered))
+  change(programme => programme.set_festival(merge.festivals(programme.festival, opened, entered)))
 }
 
 // The sections stay, since one edition's are a good start for the next.
 pub fn start_festival(started: Festival) {
   change_and_say("Started “{started.name}”.", programme => {
-    programme.festival = programme.festival.followed_by(started)
+    programme.set_festival(programme.festival.followed_by(started))
     programme.films.clear()
   })
 }

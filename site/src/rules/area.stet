@@ -1,5 +1,6 @@
 // Where a premiere has to be the first showing. Unlike territories, areas don't always nest.
 import ./answers { Host }
+import ./region { Region }
 import ./screening { Place, Presence }
 import ./territory { Country, Level, Territory }
 
@@ -7,11 +8,13 @@ pub type Area =
   | within(Territory)
   // Everywhere outside a film's countries of production. The list is empty if they aren't known.
   | abroad(made_in: List<Country>)
+  | region(Region)
 
 pub fn Area.level(self) -> Level {
   match self {
     :within(:world) => :world
     :abroad(_) => :international
+    :region(_) => :region
     :within(:country(_)) => :country
     :within(:city(_)) => :city
   }
@@ -31,6 +34,7 @@ pub fn Area.presence_of(self, place: Place, host: Host) -> Presence {
       :unknown
     }
     :abroad(made_in) => presence_among(place, country => not made_in.has(country))
+    :region(region) => presence_among(place, country => region.countries.has(country))
   }
 }
 

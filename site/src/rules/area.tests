@@ -35,3 +35,17 @@ test "if a film's countries aren't known, only the host's country is sure to be 
   )
   expect abroad([], place) == expected
 }
+
+test "a showing is in a region if it reached any part of it" {
+  (place, expected) = each(
+    (Place.venue(:city(faro)), Presence.inside),
+    (:venue(:country("Spain")), :inside),
+    (:venue(:city(paris)), :outside),
+    (:venue(:world), :unknown),
+    (:online_in([:country("France"), :city(fixtures.madrid)]), :inside),
+    (:online_in([:country("France")]), :outside),
+    (:online_except(["Portugal"]), :inside),
+    (:online_except(["Spain", "Peru", "Portugal"]), :outside),
+  )
+  expect Area.region(fixtures.iberia).presence_of(place, in_porto.as_host()) == expected
+}

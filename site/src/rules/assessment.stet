@@ -84,6 +84,7 @@ proof fn narrower_premieres_hold(film: Film, festival: Festival) {
   spec in_country = standing_at(:country, film, festival)
   claim if standing_at(:world, film, festival) == :holds { in_country == :holds }
   claim if standing_at(:international, film, festival) == :holds { in_country == :holds }
+  claim if standing_at(:region, film, festival) == :holds { in_country == :holds }
   claim if in_country == :holds { standing_at(:city, film, festival) == :holds }
 }
 

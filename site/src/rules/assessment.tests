@@ -1,4 +1,6 @@
-import ./fixtures { film_with, in_porto, lisbon, paris, porto, section_with, shown_in }
+import ./fixtures {
+  film_with, in_iberia, in_porto, lisbon, madrid, paris, porto, section_with, shown_in,
+}
 import ./screening { Counting, Screening }
 
 const everything = Counting { private: true, unfinished: true, online: true }
@@ -49,4 +51,11 @@ test "only a film that's known to be foreign is billed as an international premi
   expect unknown.billing == :country
     and unknown.hoped == :international
     and unknown.status == :review
+}
+
+test "a doubt that comes after the billing isn't named, but still sends the film for review" {
+  var film = film_with([shown_in(paris, 10), shown_in(madrid, none)])
+  film.details.countries.push("Spain")
+  found = assess(film, in_iberia, [section_with([])])
+  expect found.billing == :international and found.hoped is none and found.status == :review
 }

@@ -261,6 +261,7 @@ fn at_stake(film: Film, festival: Festival, sections: [Section]) -> List<Stake> 
   open = sections.filter(section => section.verdict(film, festival) != :unmet)
   stakes_at(:world, film, festival, open)
     + stakes_at(:international, film, festival, open)
+    + stakes_at(:region, film, festival, open)
     + stakes_at(:country, film, festival, open)
     + stakes_at(:city, film, festival, open)
 }

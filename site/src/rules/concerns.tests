@@ -1,7 +1,7 @@
 import ./film { Details }
 import ./fixtures {
-  faro, film_with, in_porto, lisbon, madrid, oporto, paris, porto, premiere_at, section_with, shown,
-  shown_in,
+  faro, film_with, in_iberia, in_porto, lisbon, madrid, oporto, paris, porto, premiere_at,
+  section_with, shown, shown_in,
 }
 import ./screening { Counting, Place }
 import ./territory { City }
@@ -126,6 +126,7 @@ const places: List<Place> = [
   :venue(:city(porto)), :venue(:city(lisbon)), :venue(:city(paris)), :venue(:country("Portugal")),
   :venue(:world), :online_in([:country("Portugal")]), :online_except(["Portugal"]),
   :venue(:city(faro)), :venue(:city(oporto)), :online_in([:city(faro), :city(lisbon)]),
+  :venue(:country("Spain")), :online_except(["Portugal", "Spain"]),
 ]
 
 type PlaceNumber = Int where 0 <= it < places.size
@@ -137,6 +138,7 @@ test "a film goes for review just when there's a question to put" (
   rules: List<Rule>,
   counting: Counting,
   has_facts: Bool,
+  has_region: Bool,
 ) {
   var film = film_with(sketches.map(it => Screening {
     ..shown(places[it.place], it.day),
@@ -147,6 +149,7 @@ test "a film goes for review just when there's a question to put" (
   var sections = List<Section>()
   for pair in rules.chunks(2) { sections.push(section_with(pair, counting: counting)) }
 
-  has_question = find(film, in_porto, sections, today).any(concern => concern is not :clash(_, _))
-  expect has_question == (assessment.assess(film, in_porto, sections).status == :review)
+  festival = if has_region { in_iberia } else { in_porto }
+  has_question = find(film, festival, sections, today).any(concern => concern is not :clash(_, _))
+  expect has_question == (assessment.assess(film, festival, sections).status == :review)
 }

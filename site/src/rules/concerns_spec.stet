@@ -32,6 +32,7 @@ pub spec fn level_of(stake: Stake) -> Level {
   match stake.premiere.area {
     :within(:world) => :world
     :abroad(_) => :international
+    :region(_) => :region
     :within(:country(_)) => :country
     :within(:city(_)) => :city
   }

@@ -24,13 +24,20 @@ pub data Festival {
 
 pub fn Festival.as_host(self) -> Host { Host { city: @host, answers: @answers } }
 
+// The levels that are shown and offered.
+pub fn Festival.levels(self) -> List<Level> {
+  Level.all.filter(level => level != :region or @region is not none)
+}
+
 // A co-production with the host's country is a home film too.
 pub fn Festival.is_home_of(self, film: Film) -> Bool { film.details.countries.has(@host.country) }
 
 // Returns none if the film has no premiere at this level to win or lose.
 pub fn Festival.premiere(self, level: Level, counting: Counting, film: Film) -> Premiere? {
   spec made_in = film.details.countries
-  claim (result is none) == (level == :international and made_in.has(@host.country))
+  claim (result is none)
+    == ((level == :international and made_in.has(@host.country))
+      or (level == :region and @region is none))
   claim if result is some(found) {
     found.counting == counting
       and found.host.city == @host
@@ -38,6 +45,7 @@ pub fn Festival.premiere(self, level: Level, counting: Counting, film: Film) -> 
       and match level {
         :world => found.area == :within(:world)
         :international => found.area == :abroad(made_in)
+        :region => @region is some(region) and found.area == :region(region)
         :country => found.area == :within(:country(@host.country))
         :city => found.area == :within(:city(@host))
       }
@@ -47,6 +55,7 @@ pub fn Festival.premiere(self, level: Level, counting: Counting, film: Film) -> 
     :world => :within(:world)
     :international if @is_home_of(film) => return none
     :international => :abroad(film.details.countries)
+    :region => :region(try @region)
     :country => :within(:country(@host.country))
     :city => :within(:city(@host))
   }
@@ -65,6 +74,7 @@ pub fn Festival.name_at(self, level: Level) -> Text {
   match level {
     :world => "World"
     :international => "International"
+    :region => @region?.name else "Regional"
     :country => @host.country
     :city => @host.name
   }

@@ -35,6 +35,8 @@ pub const in_porto = Festival {
   ]),
 }
 
+pub const in_iberia = Festival { ..in_porto, region: iberia }
+
 // A French fiction feature, proposed for day 55.
 pub fn film_with(screenings: [Screening]) -> Film {
   details = Details { title: "Film", countries: ["France"], minutes: 90, year: 2026 }

@@ -4,10 +4,13 @@ import json { Json }
 import ./festival { Festival }
 import ./film { Film }
 import ./merge
+import ./names { Name }
 import ./screening { Screening }
 import ./section { Rule, Section }
 
 pub data Programme { festival: Festival, sections: List<Section>, films: List<Film> }
+  where festival.region is not none or not sections.any(section => section.asks_for_region())
+
 Programme is Json
 
 // Returns none unless the text is a whole programme, in which no two rows of a list share an id,
@@ -23,6 +26,31 @@ pub fn read(text: Str) -> Programme? {
 }
 
 fn are_distinct(ids: [Int]) -> Bool { Set.of(ids).size == ids.size }
+
+// These sections ask for a regional premiere.
+pub data RegionNeeded { sections: List<Name> }
+
+pub fn Programme.set_festival(edit self, festival: Festival) {
+  spec is_asked_for = any section in old @sections {
+    any it in section.conditions { it.rule is :premiere(:region, _) }
+  }
+
+  claim fails == (festival.region is none and is_asked_for)
+  claim if fails {
+    identical(self, old self)
+  } else {
+    identical(@festival, festival)
+      and identical(@sections, old @sections)
+      and identical(@films, old @films)
+  }
+
+  asking = @sections.filter(section => section.asks_for_region())
+  if festival.region is none and not asking.is_empty() {
+    fail RegionNeeded { sections: asking.map(section => section.name) }
+  }
+
+  @festival = festival
+}
 
 // Adds the film, or changes the one that has this id and keeps its screenings.
 pub fn Programme.put_film(edit self, opened: Film, entered: Film) {
@@ -81,6 +109,8 @@ pub fn Programme.put_screening(edit self, film_id: Int, opened: Screening, enter
 }
 
 pub fn Programme.set_rule(edit self, section_id: Int, condition_id: Int, rule: Rule) {
+  // Another tab may have just removed the region.
+  if rule is :premiere(:region, _) and @festival.region is none { return }
   @change_section(section_id, section => {
     for edit condition in section.conditions {
       if condition.id == condition_id { condition.rule = rule }

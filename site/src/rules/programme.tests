@@ -1,6 +1,7 @@
 import ./answers { Answer }
 import ./film { Details }
-import ./fixtures { film_with, in_porto, lisbon, paris, section_with, shown_in }
+import ./fixtures { film_with, in_iberia, in_porto, lisbon, paris, section_with, shown_in }
+import ./region { Region }
 import ./screening { Counting }
 import ./territory { City }
 
@@ -28,9 +29,16 @@ test "any festival, rules and screening read back as they were written" (
   screening: Screening,
   given: List<Answer>,
 ) {
+  section = section_with(rules, counting: counting)
+  around = Region {
+    name: "Around {host.name}, {host.country}",
+    countries: details.countries + [host.country],
+  }
+
+  region = if section.asks_for_region() { around } else { none }
   whole = Programme {
-    festival: Festival { ..in_porto, host, counting, answers: answers.of(given) },
-    sections: [section_with(rules, counting: counting)],
+    festival: Festival { ..in_porto, host, counting, answers: answers.of(given), region },
+    sections: [section],
     films: [Film { ..film_with([screening]), details }],
   }
 
@@ -80,11 +88,22 @@ test "changing a film keeps its screenings, and saving twice adds nothing" {
 }
 
 test "a region isn't read if it lacks the host's country, or has no name of its own" {
-  text =
-    json.encode(Programme { ..small, festival: Festival { ..in_porto, region: fixtures.iberia } })
+  text = json.encode(Programme { ..small, festival: in_iberia })
   expect read(text)?.festival.region == fixtures.iberia
   expect read(text.replace(`["Portugal","Spain"]`, `["Spain"]`)) is none
   for name in [" ", "World", "INTERNATIONAL", "Portugal", "Pôrto"] {
     expect read(text.replace("Iberia", name)) is none
   }
+}
+
+test "no section is left asking for a region that isn't there" {
+  regional = Rule.premiere(:region, :home)
+  var changed = small
+  changed.set_rule(1, 0, regional)
+  expect changed == small
+
+  changed.set_festival(in_iberia)
+  changed.set_rule(1, 0, regional)
+  expect changed.set_festival(in_porto) fails RegionNeeded { sections: ["Section"] }
+  expect changed.festival == in_iberia and changed.sections[0].conditions[0].rule == regional
 }

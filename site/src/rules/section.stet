@@ -23,6 +23,10 @@ pub data Condition { key id: Int, rule: Rule }
 
 pub data Section { key id: Int, name: Name, counting: Counting, conditions: List<Condition> = [] }
 
+pub fn Section.asks_for_region(self) -> Bool {
+  @conditions.any(it => it.rule is :premiere(:region, _))
+}
+
 pub type Verdict = met | in_doubt | unmet
 
 // A missing fact, whose every answer would fail one condition or another.

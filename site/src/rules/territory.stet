@@ -13,7 +13,7 @@ pub data City { name: Name, country: Country }
 pub type Territory = world | country(Country) | city(City)
 
 // The kinds of premiere, in the order in which a film is billed by them.
-pub type Level = world | international | country | city
+pub type Level = world | international | region | country | city
 
 // A home film has no international premiere, so a section asks it for a world one instead.
 pub fn Level.for_home_film(self) -> Level {

@@ -84,7 +84,7 @@ fn move_to(tab: BrowserTab, city: Str) {
 }
 
 test "an old backup has no answers, and those given last until the festival moves" {
-  tab = open_tab("/?screen=festival")
+  tab = open_changed("/?screen=festival", whole => whole.festival.region = none)
   of_sample = report(tab)
   choose_backup(tab, old_backup)
   tab.click("Replace")

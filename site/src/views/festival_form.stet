@@ -1,7 +1,9 @@
+import locale
 import time
 import ../rules/days
 import ../rules/festival { Festival }
 import ../rules/names
+import ../rules/programme { RegionNeeded }
 import ../rules/region { Misfit }
 import ../rules/territory { City, Country }
 import ../state
@@ -78,12 +80,22 @@ pub view FestivalForm(current: Festival?, on.save, on.close) {
   </FormDialog>
 }
 
+// The rules are checked against what's saved now, which another tab may have changed.
 fn store(current: Festival?, entered: Festival) {
-  opened = current else return state.start_festival(entered)
-  state.put_festival(opened, entered) catch misfit {
-    fail Mistake {
-      message: "Another tab has changed the festival. {explain(misfit)} Cancel, and open this form again.",
+  {
+    if current is some(opened) {
+      state.put_festival(opened, entered)
+    } else {
+      state.start_festival(entered)
     }
+  } catch refusal {
+    message = match refusal {
+      Misfit(misfit) =>
+        "Another tab has changed the festival. {explain(misfit)} Cancel, and open this form again."
+      RegionNeeded(needed) => "A regional premiere is asked for by {locale.list(needed.sections.map(it => Text(it)))}. Choose a region, or first change that under Sections."
+    }
+
+    fail Mistake { message }
   }
 }
 

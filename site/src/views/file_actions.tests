@@ -14,9 +14,9 @@ test "the report has each film's sections and latest days" {
     "Latest day for Portugal premiere,Porto premiere,Latest day for Porto premiere"
   )
   expect lines[3]
-    == "A Grammar of Bees,2027-05-02,Needs review,Panorama,Real Lives,Lost,2026-10-31 at best,In doubt,Unknown,In doubt,Unknown,Holds,No limit"
+    == "A Grammar of Bees,2027-05-02,Needs review,Panorama,Real Lives,Lost,2026-10-31 at best,In doubt,Unknown,Lost,2026-10-31 at best,In doubt,Unknown,Holds,No limit"
   expect lines[6]
-    == "Night Bus to Tromsø,2027-05-05,Eligible,Panorama,,Lost,2027-05-02,Lost,2027-05-02,Holds,2027-06-13,Holds,2027-07-28"
+    == "Night Bus to Tromsø,2027-05-05,Eligible,Panorama,,Lost,2027-05-02,Lost,2027-05-02,Lost,2027-05-02,Holds,2027-06-13,Holds,2027-07-28"
 }
 
 test "a backup carries the work to another browser, once that's agreed to" {

@@ -9,12 +9,18 @@ test "a film's screen gives each premiere's standing, latest day and reason" {
   tab = open_tab("/")
   tab.click(css("tbody a", text: "Night Bus to Tromsø"))
   expect tab.texts(css(".outcome")) == ["Eligible It can play in Panorama."]
-  expect tab.texts(css(".premiere h3"))
-    == ["World premiere", "International premiere", "Portugal premiere", "Porto premiere"]
-  expect tab.texts(css(".premiere .answer")) == ["Lost", "Lost", "Holds", "Holds"]
+  expect tab.texts(css(".premiere h3")) == [
+    "World premiere",
+    "International premiere",
+    "Europe premiere",
+    "Portugal premiere",
+    "Porto premiere",
+  ]
+  expect tab.texts(css(".premiere .answer")) == ["Lost", "Lost", "Lost", "Holds", "Holds"]
   expect tab.texts(css(".premiere strong"))
-    == ["May 2, 2027", "May 2, 2027", "Jun 13, 2027", "Jul 28, 2027"]
+    == ["May 2, 2027", "May 2, 2027", "May 2, 2027", "Jun 13, 2027", "Jul 28, 2027"]
   expect tab.texts(css(".premiere .reason")) == [
+    "Spoiled by Nordic Frames (Aarhus, Denmark; May 3, 2027).",
     "Spoiled by Nordic Frames (Aarhus, Denmark; May 3, 2027).",
     "Spoiled by Nordic Frames (Aarhus, Denmark; May 3, 2027).",
     "It has to come before Tejo Open Air (Lisbon, Portugal; Jun 14, 2027).",
@@ -26,9 +32,9 @@ test "a film's screen gives each premiere's standing, latest day and reason" {
 
 test "an undated screening is named as the reason for a review" {
   tab = open_tab("/?film=3")
-  expect tab.texts(css(".premiere .answer")) == ["Lost", "In doubt", "In doubt", "Holds"]
+  expect tab.texts(css(".premiere .answer")) == ["Lost", "In doubt", "Lost", "In doubt", "Holds"]
   expect tab.texts(css(".premiere strong"))
-    == ["Oct 31, 2026 at best", "Unknown", "Unknown", "No limit"]
+    == ["Oct 31, 2026 at best", "Unknown", "Oct 31, 2026 at best", "Unknown", "No limit"]
   expect tab.texts(css(".verdict h3"))
     == ["Panorama", "Real Lives", "Main Competition", "Home Ground", "Short Cuts"]
   expect tab.texts(css(".verdict .answer"))
@@ -49,11 +55,11 @@ test "an undated screening is named as the reason for a review" {
 
 test "the premieres can be seen as a section counts them" {
   tab = open_tab("/?film=6")
-  expect tab.texts(css(".premiere .answer")) == ["Lost", "Holds", "Holds", "Holds"]
+  expect tab.texts(css(".premiere .answer")) == ["Lost", "Holds", "Holds", "Holds", "Holds"]
   expect tab.texts(css(".verdict:first-child li:first-child"))
     == ["World premiere It holds on any day."]
   tab.type("Count showings as", "As Main Competition counts")
-  expect tab.texts(css(".premiere .answer")) == ["Holds", "Holds", "Holds", "Holds"]
+  expect tab.texts(css(".premiere .answer")) == ["Holds", "Holds", "Holds", "Holds", "Holds"]
   expect tab.is_visible("Every showing counts except private and unfinished ones.")
 }
 
@@ -73,7 +79,7 @@ test "screenings are listed in order, with what each does to the premieres" {
     "Streaming release Booked for Jul 29, 2027 · Online worldwide",
   ]
   expect tab.texts(css(".effects"))
-    == ["Not counted", "Spoils World, International", "Comes after", "Comes after"]
+    == ["Not counted", "Spoils World, International, Europe", "Comes after", "Comes after"]
 }
 
 test "each territory shows the screenings that count in it" {

@@ -75,7 +75,7 @@ test "a film whose every premiere is in doubt is neither promised nor ruled out,
 
   // The CSV writer quotes all of a row that has a semicolon.
   expect report.lines()[1]
-    == `"The Salt Cartographer","2027-04-30","Needs review","","Main Competition; Home Ground; Panorama","In doubt","2027-06-30 at best","Doesn't apply","Doesn't apply","In doubt","2027-06-30 at best","In doubt","Unknown"`
+    == `"The Salt Cartographer","2027-04-30","Needs review","","Main Competition; Home Ground; Panorama","In doubt","2027-06-30 at best","Doesn't apply","Doesn't apply","In doubt","2027-06-30 at best","In doubt","2027-06-30 at best","In doubt","Unknown"`
 }
 
 test "a search finds a section's films, and is kept while one of them is looked at" {

@@ -9,7 +9,7 @@ import ./laurel { Laurel }
 
 pub view PremiereCards(film: Film, counting: Counting) {
   <div class="premieres">
-    for level in Level.all {
+    for level in state.festival.levels() {
       if state.festival.premiere(level, counting, film) is some(premiere) {
         <PremiereCard
           level={level}

@@ -1,4 +1,5 @@
 import test_tabs { BrowserTab, css, open_tab }
+import ./staging { choose_backup }
 
 with test_tabs
 
@@ -96,4 +97,55 @@ test "two tabs can't part the host from its region, but can change one each" {
     expect refusal(first).is_empty()
     expect second.texts(css(".facts dd"))[..2] == ["Lisbon, Portugal", "Old World, 52 countries"]
   }
+}
+
+const panorama_needs_it = "A regional premiere is asked for by Panorama. Choose a region, or first change that under Sections."
+
+fn ask_panorama_for_europe() -> BrowserTab {
+  tab = open_tab("/?screen=sections&section=5")
+  tab.type("Territory", "Europe")
+  tab
+}
+
+test "a festival can't do without a region that a section asks for, and nor can its backup" {
+  tab = ask_panorama_for_europe()
+  expect tab.texts(css(".candidate.is-met a")) == ["The Salt Cartographer", "Marrow"]
+  tab.click("Festival")
+  tab.click("Edit festival")
+  tab.type("Region", "None")
+  expect refusal(tab) == [panorama_needs_it]
+  tab.click("Cancel")
+
+  tab.click("Download backup")
+  backup = tab.downloads()[0].text()
+
+  // A field with another name is skipped.
+  damaged = backup.replace(`"region":`, `"skipped":`)
+  expect damaged != backup
+  choose_backup(tab, damaged)
+  expect tab.is_visible("That isn't a backup from this page, so nothing was changed.")
+  expect tab.is_visible("Europe, 52 countries")
+}
+
+test "nor can a new festival, which keeps the sections" {
+  tab = ask_panorama_for_europe()
+  tab.click("Festival")
+  tab.click("Start a new festival")
+  move_to_toronto(tab)
+  for (field, entry) in [("Name", "Next"), ("Opens", "2028-05-01"), ("Closes", "2028-05-02")] {
+    tab.type(field, entry)
+  }
+
+  expect refusal(tab) == [panorama_needs_it]
+  tab.type("Region", "North America")
+  expect refusal(tab).is_empty()
+  tab.click("Festival")
+  expect tab.is_visible("North America, 41 countries")
+}
+
+test "a region isn't removed if another tab's section has asked for it meanwhile" {
+  tab = open_form()
+  tab.type("Region", "None")
+  other = ask_panorama_for_europe()
+  expect refusal(tab) == [panorama_needs_it] and other.value("Territory") == "region"
 }

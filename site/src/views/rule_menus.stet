@@ -94,7 +94,7 @@ pub view RuleMenus(rule: Rule, on.change: Rule) {
 
 view LevelMenu(level: Level, on.change: Level) {
   <select aria-label="Territory" value={level} on.change={on.change(value)}>
-    for choice in Level.all {
+    for choice in state.festival.levels() {
       <option value={choice.name}>
         match choice {
           :world => "the world"

@@ -69,7 +69,7 @@ test "a city needs its country, and a country alone leaves the city in doubt" {
   tab.type("Country", "Portugal")
   tab.click("Save")
   expect standings(tab) == ["Lost", "Lost", "In doubt"]
-  expect tab.texts(css(".effects"))[0] == "Spoils World, Portugal May spoil Porto"
+  expect tab.texts(css(".effects"))[0] == "Spoils World, Europe, Portugal May spoil Porto"
   expect tab.texts(css(".territory")).has("Porto 1?")
 }
 
@@ -163,7 +163,7 @@ test "a screening with no place puts the country and the city in doubt, and its 
   expect standings(tab) == ["Lost", "In doubt", "In doubt"]
   expect tab.texts(css(".outcome")) == ["Needs review"]
   expect tab.texts(css(".concern p"))
-    == ["Screening (Place unknown; Jan 10, 2027) may spoil the Portugal premiere. Find its city."]
+    == ["Screening (Place unknown; Jan 10, 2027) may spoil the Europe premiere. Find its city."]
 }
 
 test "a release elsewhere leaves the host's premieres alone" {

@@ -5,7 +5,6 @@ import ../rules/days
 import ../rules/film { Film }
 import ../rules/premiere { Premiere }
 import ../rules/screening { Counting, Screening }
-import ../rules/territory { Level }
 import ../state
 import ../wording
 import ./timeline_layout { Span }
@@ -31,7 +30,7 @@ pub view Timeline(film: Film, counting: Counting) {
     >
       <Pins span={@span} history={film.history()} counting={counting}/>
       <div class="lanes">
-        for level in Level.all {
+        for level in state.festival.levels() {
           <div class="lane">
             <span class="name">{state.festival.name_at(level)}</span>
             if state.festival.premiere(level, counting, film) is some(premiere) {
