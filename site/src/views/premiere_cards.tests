@@ -1,0 +1,219 @@
+// The international and regional premieres, as a programmer meets them in the sample.
+import test_tabs { BrowserTab, css, open_tab }
+import ./staging { choose_backup, open_changed }
+
+with test_tabs
+
+// Each card's standing and latest day, in order.
+fn cards(tab: BrowserTab) -> List<Text> {
+  (found, days) = (tab.texts(css(".premiere .answer")), tab.texts(css(".premiere strong")))
+  List.filled_by(found.size, index => "{found[index]}, {days[index]}")
+}
+
+fn billing(tab: BrowserTab) -> List<Text> { tab.texts(css(".ticket[aria-pressed=true] .billed")) }
+
+fn to_chase(tab: BrowserTab) -> List<Text> { tab.texts(css(".concern p")) }
+
+fn add_screening(tab: BrowserTab, date: Str, city: Str, country: Str) {
+  tab.click("Add screening")
+  tab.type(css("input[type=date]"), date)
+  tab.type("Country", country)
+  tab.type("City", city)
+  tab.click("Save")
+}
+
+fn add_and_save(tab: BrowserTab, field: Str, country: Str) {
+  tab.type(field, country)
+  tab.press("enter")
+  tab.click("Save")
+}
+
+test "the report has both premieres between the world's and the country's" {
+  tab = open_tab("/?screen=festival")
+  tab.click("Download report")
+
+  // The CSV writer quotes all of a row that has a semicolon.
+  report = tab.downloads()[0].text().replace(`"`, "")
+  expect report.lines().map(line => line.split(',').list()[7..11].join(", ")) == [
+    "International premiere, Latest day for International premiere, Europe premiere, Latest day for Europe premiere",
+    "Doesn't apply, Doesn't apply, Holds, 2027-06-30",
+    "Lost, 2026-12-30, Lost, 2026-12-30",
+    "In doubt, Unknown, Lost, 2026-10-31 at best",
+    "Lost, 2027-02-07, Lost, 2026-09-01",
+    "Doesn't apply, Doesn't apply, Lost, 2026-11-25",
+    "Lost, 2027-05-02, Lost, 2027-05-02",
+    "Holds, No limit, Holds, No limit",
+    "Lost, 2027-01-29, Lost, 2026-10-21",
+  ]
+}
+
+test "an international premiere follows the film's countries, and outlasts a regional one" {
+  set_time_limit(120s)
+  tab = open_tab("/?film=4")
+  tab.click("Remove Director's channel")
+  expect billing(tab) == ["International premiere"]
+
+  add_screening(tab, "2027-04-10", "Tokyo", "Japan")
+  expect cards(tab)[1] == "Lost, Apr 9, 2027" and billing(tab) == ["Europe premiere"]
+  expect to_chase(tab) == [
+    "Screening (Tokyo, Japan; Apr 10, 2027) would spoil the International premiere. Ask to move it past May 1, 2027.",
+  ]
+
+  tab.click("Edit film")
+  add_and_save(tab, "Countries of production", "Japan")
+  expect billing(tab) == ["International premiere"] and to_chase(tab).is_empty()
+
+  tab.click("Edit film")
+  add_and_save(tab, "Countries of production", "Spain")
+  add_screening(tab, "2027-01-10", "Madrid", "Spain")
+  expect cards(tab)[2] == "Lost, Jan 9, 2027" and billing(tab) == ["International premiere"]
+}
+
+test "a release counts once it reaches abroad, and a screening with no country raises a doubt" {
+  set_time_limit(120s)
+  tab = open_tab("/?film=6")
+  tab.click("Add screening")
+  tab.type(css("input[type=date]"), "2027-01-10")
+  tab.type("Where", "Online, in some territories")
+  add_and_save(tab, "Territories reached", "Mexico")
+  expect billing(tab) == ["International premiere"]
+
+  tab.click("Edit Online release")
+  add_and_save(tab, "Territories reached", "Guatemala")
+  expect cards(tab)[1] == "Lost, Jan 9, 2027" and billing(tab) == ["Europe premiere"]
+
+  tab.click("Edit Online release")
+  tab.type("Where", "At a venue")
+  tab.click("Save")
+  expect cards(tab)[1..] == List.filled(4, Text("In doubt, Jan 9, 2027"))
+  expect tab.texts(css(".outcome .answer")) == ["Needs review"]
+}
+
+test "a section that asks for an international premiere asks a home film for a world one" {
+  set_time_limit(120s)
+  tab = open_tab("/?screen=sections")
+  tab.click("Add section")
+  tab.type("Section name", "Horizons")
+  tab.type("Territory", "international audiences")
+  tab.click("Online releases")
+  expect tab.is_visible("A home film needs a world premiere instead.")
+  expect tab.texts(css(".candidate.is-met a"))
+    == ["The Salt Cartographer", "Paper Herons", "Marrow"]
+  expect tab.texts(css(".candidate.is-in_doubt a")) == ["A Grammar of Bees"]
+  expect tab.count(css(".candidate.is-unmet")) == 4
+
+  tab.click("The Salt Cartographer")
+  expect cards(tab)[1] == "Doesn't apply, Doesn't apply"
+  expect tab.texts(css(".premiere .reason"))[1]
+    == "A home film has none. It was made in Portugal and Cabo Verde."
+  add_screening(tab, "2027-01-10", "Praia", "Cabo Verde")
+  expect billing(tab) == ["Europe premiere"]
+  expect tab.texts(
+    css(".verdict:last-child h3, .verdict:last-child .answer, .verdict:last-child li")
+  )
+    == [
+      "Horizons",
+      "Not eligible",
+      "International premiere A home film needs its world premiere. Spoiled by Screening (Praia, Cabo Verde; Jan 10, 2027).",
+    ]
+}
+
+test "a film's countries are chased while its international premiere is in doubt without them" {
+  tab = open_changed("/?film=6", whole => {
+    whole.sections.retain(section => section.name != "Home Ground")
+    whole.films[5].details.countries.clear()
+    whole.films[7].details.countries.clear()
+  })
+
+  expect cards(tab)[1] == "In doubt, Aug 12, 2026" and billing(tab) == ["Europe premiere"]
+  expect tab.texts(css(".premiere .reason"))[1]
+    == "Rough Cut Lab (Oaxaca, Mexico; Aug 13, 2026) may spoil it. Its country of production isn't known."
+  expect tab.texts(css(".outcome .answer")) == ["Needs review"]
+  expect to_chase(tab) == [
+    "The International premiere depends on the film's countries of production, which aren't known.",
+  ]
+
+  tab.visit("/?film=8")
+  expect cards(tab)[1].starts_with("Lost") and to_chase(tab).is_empty()
+  expect tab.texts(css(".outcome")) == ["No section"]
+}
+
+fn expect_braga_spoils(tab: BrowserTab, premiere: Str, latest_in_region: Str) {
+  tab.visit("/?film=7")
+  expect tab.texts(css(".premiere h3"))[2] == "Iberia premiere"
+  expect cards(tab)[2] == "Lost, {latest_in_region}"
+  expect to_chase(tab) == [
+    "Irish Film Week (Braga, Portugal; Apr 18, 2027) would spoil the {premiere} premiere. Ask to move it past May 8, 2027.",
+  ]
+}
+
+test "a change of region works the premieres out again, and is saved, backed up and undone" {
+  set_time_limit(120s)
+  tab = open_tab("/?screen=festival")
+  tab.click("Edit festival")
+  tab.type("Region", "Your own")
+  tab.type("Region name", "Iberia")
+  tab.paste("Countries in the region", "Portugal, Spain,")
+  tab.click("Save")
+  tab.click("Films")
+  expect tab.texts(css(".billing"))[5] == "Iberia premiere"
+    and tab.texts(css(".latest"))[5] == "Jun 13, 2027"
+  expect_braga_spoils(tab, "Iberia", "Apr 17, 2027")
+
+  tab.click("Festival")
+  tab.click("Edit festival")
+  add_and_save(tab, "Countries in the region", "Andorra")
+  tab.click("Undo")
+  expect tab.is_visible("Iberia, 2 countries")
+  tab.click("Redo")
+  tab.click("Download backup")
+  other = open_tab("/?screen=festival", browser: "colleague")
+  choose_backup(other, tab.downloads()[0].body)
+  other.click("Replace")
+  tab.reload()
+  expect_braga_spoils(tab, "Portugal", "Jan 29, 2027")
+  expect_braga_spoils(other, "Portugal", "Jan 29, 2027")
+}
+
+// The sample, as the page backed it up before it had regions.
+const old_backup: Str = embed "backup_without_region.json"
+
+test "an old backup has no regional premiere anywhere, but has the international one" {
+  set_time_limit(120s)
+  (tab, watching) = (open_tab("/?screen=sections&section=5"), open_tab("/?film=6"))
+  outcomes = css(".section-names, tbody .answer")
+  tab.click("Films")
+  of_sample = tab.texts(outcomes)
+
+  // The other tab is showing a condition that goes with the region.
+  tab.back()
+  tab.type("Territory", "Europe")
+  expect watching.has_text(css(".verdicts"), "Europe premiere")
+  tab.click("Festival")
+  choose_backup(tab, old_backup)
+  tab.click("Replace")
+  expect watching.texts(css(".premiere h3, .lane .name")) == [
+    "World premiere", "International premiere", "Portugal premiere", "Porto premiere",
+    "World", "International", "Portugal", "Porto",
+  ]
+  expect watching.count(css(".verdict li")) == 12 and not watching.has_text(css("main"), "Europe")
+
+  expect tab.texts(css(".facts dt")) == ["Where", "When", "For billing"]
+  tab.click("Download report")
+  report = tab.downloads()[0].text()
+  expect report.lines().all(line => line.split(',').list().size == 13)
+  tab.click("Sections")
+  expect tab.texts(css("[aria-label=Territory] option"))
+    == ["the world", "international audiences", "Portugal", "Porto"]
+  tab.click("Films")
+  expect tab.texts(css(".billing"))[6] == "International premiere"
+    and tab.texts(outcomes) == of_sample
+}
+
+test "work that was saved before there were regions opens with none" {
+  tab = open_tab("/?screen=festival")
+  tab.store(:unsent, "programme", old_backup)
+  tab.reload()
+  expect tab.texts(css(".facts dt")) == ["Where", "When", "For billing"]
+    and tab.count(css(".alert")) == 0
+}
