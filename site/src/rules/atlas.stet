@@ -1,5 +1,6 @@
 // The territories that some screenings name, nested under their countries.
 import ./answers { Host, Question }
+import ./film { Film }
 import ./names
 import ./screening { Place, Screening }
 import ./territory { City, Country, Territory }
@@ -20,9 +21,11 @@ pub fn of(screenings: [Screening], host: City) -> Map<Country, List<City>> {
   atlas
 }
 
-// The same, but the host city is there under its own name alone.
-pub fn merged(screenings: [Screening], host: Host) -> Map<Country, List<City>> {
-  var atlas = of(screenings, host.city)
+// The same for a film, with the countries that made it. The host city is there under its own name
+// alone.
+pub fn for_film(film: Film, host: Host) -> Map<Country, List<City>> {
+  var atlas = of(film.history(), host.city)
+  for country in film.details.countries { _ = atlas.get_or_insert(country, []) }
   for _, edit cities in atlas { cities.retain(city => not host.is_also_called(city)) }
   atlas
 }

@@ -210,9 +210,10 @@ test "the tree has a name apart from the host city, unless it's answered as that
   tab = open_tab("/?film=1")
   enter_screening(tab, "2027-01-10", "Oporto")
   tab.click("Save")
-  expect tab.texts(css(".territory"))[1..5] == ["Portugal 1 4", "Porto 1?", "Oporto 1", "Lisbon 4"]
+  expect tab.texts(css(".territory"))[2..6]
+    == ["Portugal Made here 1 4", "Porto 1?", "Oporto 1", "Lisbon 4"]
   tab.click("Yes, it's Porto")
-  expect tab.texts(css(".territory"))[1..4] == ["Portugal 1 4", "Porto 1", "Lisbon 4"]
+  expect tab.texts(css(".territory"))[2..5] == ["Portugal Made here 1 4", "Porto 1", "Lisbon 4"]
 }
 
 test "the answers fit a small phone, however long the host's name is" {

@@ -1,6 +1,7 @@
 import test_tabs { css, open_tab }
 import ../rules/film { Details }
 import ../rules/fixtures { section_with }
+import ../rules/region { Region }
 import ./staging { open_changed }
 
 with test_tabs
@@ -88,8 +89,28 @@ test "each territory shows the screenings that count in it" {
   // The first was in Galway, the second online except in Portugal and Spain, and the third in
   // Braga.
   expect tab.texts(css(".territory")) == [
-    "World 1 2 3", "Portugal 3", "Porto none", "Braga 3", "Ireland 1 2", "Galway 1 2", "Spain none",
+    "World 1 2 3",
+    "Europe 1 2 3",
+    "Portugal 3",
+    "Porto none",
+    "Braga 3",
+    "Ireland Made here 1 2",
+    "Galway 1 2",
+    "Spain none",
   ]
+}
+
+test "the tree has a region's countries under it, even if it's named after one, and the others beside it" {
+  spain = Region { name: "Spain", countries: ["Portugal", "Spain"] }
+  tab = open_changed("/?film=7", whole => whole.festival.region = spain)
+  expect tab.texts(css("[aria-level='2'] .territory")) == ["Spain 3", "Ireland Made here 1 2"]
+  expect tab.texts(css("[aria-level='3'] .territory")) == ["Portugal 3", "Spain none", "Galway 1 2"]
+}
+
+test "with no region, the countries are right under the world" {
+  tab = open_changed("/?film=1", whole => whole.festival.region = none)
+  expect tab.texts(css("[aria-level='2'] .territory"))
+    == ["Portugal Made here 3", "Australia 2", "Cabo Verde Made here none"]
 }
 
 test "a film with no history asks for it, and a first screening appears in the tree" {
@@ -100,16 +121,23 @@ test "a film with no history asks for it, and a first screening appears in the t
   tab.type("City", "Lima")
   tab.click("Save")
   expect not tab.is_visible("Add its first screening")
-  expect tab.texts(css(".territory"))
-    == ["World 1", "Portugal none", "Porto none", "Peru 1", "Lima 1"]
+  expect tab.texts(css(".territory")) == [
+    "World 1",
+    "Europe none",
+    "Portugal none",
+    "Porto none",
+    "Peru 1",
+    "Lima 1",
+    "Mexico Made here none",
+  ]
 }
 
 test "a screening has one number everywhere, whatever order it was entered in" {
   tab = open_changed("/?film=7", whole => whole.films[6].screenings.reverse())
   expect tab.texts(css(".screening strong"))
     == ["Atlantic Reels", "Rental release", "Irish Film Week"]
-  expect tab.texts(css(".territory"))[1..5]
-    == ["Portugal 3", "Porto none", "Braga 3", "Ireland 1 2"]
+  expect tab.texts(css(".territory"))[2..6]
+    == ["Portugal 3", "Porto none", "Braga 3", "Ireland Made here 1 2"]
   expect tab.texts(css(".mark .pin[data-tip^='Irish Film Week']")) == ["3"]
 }
 

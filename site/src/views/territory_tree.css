@@ -9,4 +9,5 @@
 }
 
 .name { margin-inline-end: auto; overflow: hidden; text-overflow: ellipsis }
+.badge { font-weight: normal }
 .host .name { font-weight: 600 }

@@ -1,34 +1,55 @@
-// The territories that a film has been to, each with the screenings that count in it.
+// The territories that a film was made in or has been to, each with the screenings that count in it.
 import extra/tree_view { Item }
+import ../rules/area { Area }
 import ../rules/atlas
 import ../rules/film { Film }
 import ../rules/premiere { Premiere }
+import ../rules/region { Region }
 import ../rules/screening { Counting, Screening }
-import ../rules/territory { Territory }
+import ../rules/territory { City, Country, Territory }
 import ../state
 import ../wording
 
+// A region can be named after a country, whose row's id is that name.
+const region_id = "the region"
+
 pub view TerritoryTree(film: Film, counting: Counting) {
-  live countries = atlas.merged(film.history(), state.festival.as_host())
-  live branches = @countries.map(
-    (country, cities) => item(:country(country), cities.map(city => item(:city(city), [])))
-  )
+  live countries = atlas.for_film(film, state.festival.as_host())
   live territories = [Territory.world]
     + @countries.keys().map(it => Territory.country(it))
     + @countries.values().flat_map(cities => cities.map(it => Territory.city(it)))
 
-  <tree_view.Tree items={[item(:world, @branches)]} label="Territories">
+  fn area_of(id: Str) -> Area? {
+    if id == region_id { return Area.region(try state.festival.region) }
+    Area.within(try @territories.first_where(it => wording.full_name_of(it) == id))
+  }
+
+  <tree_view.Tree items={[item(:world, branches(@countries, state.festival.region))]} label="Territories">
     view text(row) {
-      territory = @territories.first_where(it => wording.full_name_of(it) == row.id) else return
-      <div class="territory" class.host={territory.contains(:city(state.festival.host))}>
-        <div class="name">{row.label}</div>
-        <Pins
-          history={film.history()}
-          premiere={Premiere { area: :within(territory), counting, host: state.festival.as_host() }}
-        />
+      area = area_of(row.id) else return
+      host = state.festival.as_host()
+      <div class="territory" class.host={area.presence_of(:venue(:city(host.city)), host) == :inside}>
+        <div class="name">
+          {row.label}
+          if area is :within(:country(country)) and film.details.countries.has(country) {
+            " " <span class="badge">"Made here"</span>
+          }
+        </div>
+        <Pins history={film.history()} premiere={Premiere { area, counting, host }}/>
       </div>
     }
   </tree_view.Tree>
+}
+
+fn branches(countries: Map<Country, List<City>>, chosen: Region?) -> List<Item> {
+  var inside = List<Item>(), outside = List<Item>()
+  for country, cities in countries {
+    branch = item(:country(country), cities.map(city => item(:city(city), [])))
+    if chosen?.countries.has(country) == true { inside.push(branch) } else { outside.push(branch) }
+  }
+
+  region = chosen else return outside
+  [Item { id: region_id, label: region.name, children: inside, starts_open: true }] + outside
 }
 
 fn item(territory: Territory, children: [Item]) -> Item {

@@ -39,10 +39,10 @@ test "the festival's band covers its closing day too" {
 test "the timeline, the tree and the list follow the chosen way of counting" {
   tab = open_tab("/?film=4")
   expect tab.count(css(".lane .is-lost")) == 5
-  expect tab.texts(css(".territory"))[..2] == ["World 1 2", "Portugal 2"]
+  expect tab.texts(css(".territory"))[..3] == ["World 1 2", "Europe 2", "Portugal 2"]
   tab.type("Count showings as", "As Short Cuts counts")
   expect tab.count(css(".lane .is-lost")) == 1
-  expect tab.texts(css(".territory"))[..2] == ["World 1", "Portugal none"]
+  expect tab.texts(css(".territory"))[..3] == ["World 1", "Europe none", "Portugal none"]
   expect tab.texts(css(".effects")) == ["Spoils World", "Not counted"]
 }
 
