@@ -62,11 +62,11 @@ pub view FestivalForm(current: Festival?, on.save, on.close) {
     if (names.read(@city), Country.of(@country)) is (some(typed), some(chosen)) {
       <MoveNote to={City { name: typed, country: chosen }} keeps_films={current is not none}/>
     }
-    <RegionFields entry={edit @region_entry}/>
     <div class="fields">
       <label>"Opens" <input type="date" value={edit @first_date}/></label>
       <label>"Closes" <input type="date" value={edit @last_date}/></label>
     </div>
+    <RegionFields entry={edit @region_entry}/>
     <CountingSwitches
       legend="These count when a film is billed as a premiere"
       counting={@counting}

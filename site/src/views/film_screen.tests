@@ -2,6 +2,7 @@ import test_tabs { css, open_tab }
 import ../rules/film { Details }
 import ../rules/fixtures { section_with }
 import ../rules/region { Region }
+import ../rules/screening { Screening }
 import ./staging { open_changed }
 
 with test_tabs
@@ -185,4 +186,19 @@ test "nor is one whose running time couldn't fit a section's limits" {
 
   expect tab.texts(css(".outcome")) == ["No section"]
   expect tab.texts(css(".verdict p")) == ["No running time is within this section's limits."]
+}
+
+test "on a phone, the tree's rows don't run into each other" {
+  tab = open_changed("/?film=7", whole => {
+    edit film = whole.films[6]
+    film.details.countries.push("Saint Vincent and the Grenadines")
+    for id in 10..22 { film.screenings.push(Screening { ..film.screenings[1], id }) }
+  })
+
+  tab.resize(340, 700)
+  rows = tab.bounding_boxes(css(".territory"))
+  expect rows.size == 9
+  for index in 1..rows.size {
+    expect rows[index - 1].y + rows[index - 1].height <= rows[index].y
+  }
 }

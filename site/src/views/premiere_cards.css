@@ -1,7 +1,9 @@
-.premieres { display: grid; grid-template-columns: repeat(auto-fit, minmax(14rem, 1fr)); gap: 1rem }
+.premieres { display: flex; flex-wrap: wrap; gap: .75rem }
 
 .premiere {
-  padding: 1.25rem;
+  flex: 1 1 13.5rem;
+  min-width: 0;
+  padding: 1rem .5rem;
   border: 1px solid var(--border);
   border-radius: calc(var(--radius) * 1.5);
   background: var(--card);
@@ -10,17 +12,17 @@
 }
 
 .wreath {
-  --laurel-height: 6rem;
+  --laurel-height: 4.5rem;
   display: flex;
   align-items: center;
   justify-content: center;
   color: var(--muted-foreground);
 }
 
-h3 { margin: 0 0 .4rem; color: inherit; font-size: 1.7rem; line-height: 1.15 }
+h3 { margin: 0 0 .4rem; color: inherit; font-size: 1.25rem; line-height: 1.15 }
 h3 span { display: block; font-family: var(--font-sans) }
 p { margin: .5rem 0 0 }
-.reason { color: var(--muted-foreground); font-size: .85rem; text-wrap: balance }
+.reason { color: var(--muted-foreground); font-size: .85rem; text-wrap: balance; overflow-wrap: anywhere }
 
 .premiere.is-holds {
   border-color: transparent;

@@ -217,3 +217,24 @@ test "work that was saved before there were regions opens with none" {
   expect tab.texts(css(".facts dt")) == ["Where", "When", "For billing"]
     and tab.count(css(".alert")) == 0
 }
+
+test "“International” is never broken, and a long region name fits a phone" {
+  set_time_limit(120s)
+  tab = open_tab("/?film=6")
+  for width in [340, 390, 500, 760, 1280] {
+    tab.resize(width, 800)
+    headings = tab.bounding_boxes(css(".premiere h3"))
+    expect headings[1].height == headings[0].height
+    expect not tab.overflows_horizontally(css("html"))
+  }
+
+  tab.click("Festival")
+  tab.click("Edit festival")
+  tab.type("Region name", "Mitteleuropäischmittelmeeranrainerstaatengemeinschaft")
+  tab.click("Save")
+  tab.resize(340, 700)
+  for address in ["/?screen=festival", "/", "/?film=2", "/?film=6", "/?screen=sections"] {
+    tab.visit(address)
+    expect not tab.overflows_horizontally(css("html"))
+  }
+}

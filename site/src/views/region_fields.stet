@@ -29,7 +29,8 @@ pub fn RegionEntry.region(self) -> Region? {
 // again puts it back.
 fn RegionEntry.choice(self) -> Text {
   if not @is_wanted { return "" }
-  if continents.all.any(it => entry_for(it) == self) { @name } else { own }
+  is_continent = continents.all.any(it => it.name == @name and it.countries == @countries)
+  if is_continent and @strays.is_empty() { @name } else { own }
 }
 
 fn entry_after(choice: Str) -> RegionEntry {

@@ -149,3 +149,13 @@ test "a region isn't removed if another tab's section has asked for it meanwhile
   other = ask_panorama_for_europe()
   expect refusal(tab) == [panorama_needs_it] and other.value("Territory") == "region"
 }
+
+test "on a phone, a refusal is in sight although the form is longer than the screen" {
+  tab = open_form()
+  tab.resize(390, 700)
+  tab.type("Name", "")
+  tab.press("enter")
+  problem = tab.bounding_box(css(".form-dialog [role=alert]"))
+  expect problem.y >= 0.0 and problem.y + problem.height <= 700.0
+  expect not tab.overflows_horizontally(css(".form-dialog"))
+}

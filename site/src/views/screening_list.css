@@ -11,5 +11,5 @@ ul { margin: 0; padding: 0; outline: none }
 }
 
 .description { flex: 1 1 14rem; overflow-wrap: anywhere }
-.effects { display: flex; flex-wrap: wrap; gap: .25rem; margin-inline-start: 2.15rem }
+.effects { display: flex; flex-wrap: wrap; gap: .25rem; max-width: 12.5rem; overflow-wrap: anywhere; margin-inline-start: 2.15rem }
 .buttons { display: flex; margin-inline-start: auto }

@@ -29,13 +29,11 @@ pub view TerritoryTree(film: Film, counting: Counting) {
       area = area_of(row.id) else return
       host = state.festival.as_host()
       <div class="territory" class.host={area.presence_of(:venue(:city(host.city)), host) == :inside}>
-        <div class="name">
-          {row.label}
-          if area is :within(:country(country)) and film.details.countries.has(country) {
-            " " <span class="badge">"Made here"</span>
-          }
-        </div>
-        <Pins history={film.history()} premiere={Premiere { area, counting, host }}/>
+        <div class="name">{row.label}</div>
+        if area is :within(:country(country)) and film.details.countries.has(country) {
+          <div class="badge">"Made here"</div>
+        }
+        <div class="pins"><Pins history={film.history()} premiere={Premiere { area, counting, host }}/></div>
       </div>
     }
   </tree_view.Tree>

@@ -1,9 +1,18 @@
-figure { --lane: 1.9rem; --names: 5.75rem; margin: 1.5rem 0 0 }
+figure { --lane: 1.9rem; --names: 6.25rem; margin: 1.5rem 0 0 }
 .timeline { padding-inline: var(--names) 1.25rem; overflow: clip; print-color-adjust: exact }
 .pins, .lanes, .lane, .months { position: relative }
 .lane { height: var(--lane) }
 .lane .stretch { position: absolute; inset-block: .2rem }
-.unused { color: var(--muted-foreground); font-size: .8rem; line-height: var(--lane) }
+
+.unused {
+  position: relative;
+  z-index: 2;
+  padding-inline-end: .25rem;
+  background: var(--background);
+  color: var(--muted-foreground);
+  font-size: .8rem;
+  line-height: var(--lane);
+}
 
 .name {
   position: absolute;
@@ -97,7 +106,8 @@ i { width: 1.1rem; height: .8rem; print-color-adjust: exact }
 i.today { width: 0 }
 
 @media (max-width: 40rem) {
-  figure { --names: 4.25rem }
+  figure { --names: 5.25rem }
+  .name { font-size: .75rem }
   .months span:is(:nth-child(even), :last-child:not(:first-child)) { display: none }
 }
 
