@@ -48,3 +48,34 @@ fn presence_among(place: Place, is_in_area: fn(Country) -> Bool) -> Presence {
 
   if is_inside { :inside } else { :outside }
 }
+
+// A showing counts in a region just if it counts in one of its countries.
+pub proof fn a_region_is_its_countries(region: Region, place: Place, host: Host) {
+  require region.countries.has(host.city.country)
+
+  spec found = Area.region(region).presence_of(place, host)
+  claim (found == :inside) == (any country in region.countries { reaches(place, country) })
+  claim (found == :unknown) == (place == :venue(:world))
+}
+
+// It's abroad just if it counts in a country that didn't make the film.
+pub proof fn abroad_is_every_other_country(made_in: List<Country>, place: Place, host: Host) {
+  require not made_in.is_empty() and not made_in.has(host.city.country)
+
+  spec found = Area.abroad(made_in).presence_of(place, host)
+  claim (found == :inside)
+    == any country: Country { not made_in.has(country) and reaches(place, country) }
+  claim (found == :unknown) == (place == :venue(:world))
+
+  prove if place is :online_in(reached) and reached.has(:world) {
+    reaches(place, host.city.country)
+  }
+}
+
+spec fn reaches(place: Place, country: Country) -> Bool {
+  match place {
+    :venue(known) => known.country_of() == country
+    :online_in(reached) => any part in reached { part == :world or part.country_of() == country }
+    :online_except(blocked) => not blocked.has(country)
+  }
+}

@@ -41,12 +41,9 @@ pub fn assess(film: Film, festival: Festival, sections: [Section]) -> Assessment
     if standing_at(level, film, festival) == :holds { is_by(result.billing, level) }
   }
 
-  // Whatever a film is billed as, the premieres of the territories inside that hold too.
-  claim every level: Level {
-    if level is :world | :country | :city and is_by(result.billing, level) {
-      standing_at(level, film, festival) == :holds
-    }
-  }
+  // Whatever a film is billed as, the country's and the city's premieres hold if they come later.
+  claim if is_by(result.billing, :country) { standing_at(:country, film, festival) == :holds }
+  claim if is_by(result.billing, :city) { standing_at(:city, film, festival) == :holds }
 
   claim if result.hoped is some(level) {
     standing_at(level, film, festival) == :in_doubt and not is_by(result.billing, level)
@@ -65,8 +62,14 @@ pub fn assess(film: Film, festival: Festival, sections: [Section]) -> Assessment
   claim (result.status == :eligible) == (not has_doubt and not result.eligible.is_empty())
 
   proof narrower_premieres_hold(film, festival)
-  billing = Level.all.first_where(level => standing_at(level, film, festival) == :holds)
-  doubted = Level.all.first_where(level => standing_at(level, film, festival) == :in_doubt)
+  standings = Level.all.map(level => standing_at(level, film, festival))
+  prove every level: Level { standings[Int(level)] == standing_at(level, film, festival) }
+  billing = Level.all.first_where(level => standings[Int(level)] == :holds)
+  doubted = Level.all.first_where(level => standings[Int(level)] == :in_doubt)
+  prove if is_by(billing, :country) { standing_at(:country, film, festival) == :holds } by {
+    cases billing else Level.city
+  }
+
   comes_later = (billing, doubted) is (some(sure), some(unsure)) and Int(sure) < Int(unsure)
   hoped = if comes_later { none } else { doubted }
   eligible = sections.filter(section => section.verdict(film, festival) == :met)

@@ -259,11 +259,20 @@ fn at_stake(film: Film, festival: Festival, sections: [Section]) -> List<Stake> 
   }
 
   open = sections.filter(section => section.verdict(film, festival) != :unmet)
-  stakes_at(:world, film, festival, open)
+  stakes = stakes_at(:world, film, festival, open)
     + stakes_at(:international, film, festival, open)
     + stakes_at(:region, film, festival, open)
     + stakes_at(:country, film, festival, open)
     + stakes_at(:city, film, festival, open)
+  prove every stake: Stake {
+    if is_at_stake(stake, film, festival, open) {
+      any it in stakes { identical(it, stake) }
+    }
+  } by {
+    cases level_of(stake)
+  }
+
+  stakes
 }
 
 fn stakes_at(level: Level, film: Film, festival: Festival, open: [Section]) -> List<Stake> {

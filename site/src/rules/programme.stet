@@ -124,3 +124,16 @@ spec fn replaces<T: Equal>(after: [T], before: [T], at: Int, row: T) -> Bool {
     after[i] == if i == at { row } else { before[i] }
   }
 }
+
+// The types rule these out, so no change from any tab can bring them about.
+pub proof fn the_region_is_always_sound(whole: Programme) {
+  claim if whole.festival.region is some(region) {
+    region.countries.has(whole.festival.host.country)
+  }
+
+  claim every section in whole.sections {
+    every it in section.conditions {
+      if it.rule is :premiere(:region, _) { whole.festival.region is not none }
+    }
+  }
+}

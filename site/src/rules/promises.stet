@@ -8,8 +8,8 @@ import ./festival { Festival }
 import ./film { Details, Film }
 import ./names
 import ./premiere { Premiere }
-import ./screening { Counting, Screening }
-import ./section { Condition, Origin, Section }
+import ./screening { Counting, Place, Screening }
+import ./section { Condition, Origin, Section, needed_level }
 import ./territory { City, Country, Level, Territory }
 
 // Whatever date an undated screening turns out to have, no firm answer has to be taken back.
@@ -65,6 +65,38 @@ pub proof fn a_found_fact_overturns_nothing(
 
   spec before = section.verdict(film, festival)
   claim before == :in_doubt or section.verdict(filled, festival) == before
+
+  prove every level: Level {
+    stood = festival.standing(needed_level(level, film, festival), section.counting, film)
+    stood == :in_doubt
+      or festival.standing(needed_level(level, filled, festival), section.counting, filled) == stood
+  } by {
+    found_countries_overturn_nothing(film, festival, filled, level, section.counting)
+  }
+
+  prove every level: Level {
+    if level != :international {
+      festival.standing(level, section.counting, filled)
+        == festival.standing(level, section.counting, film)
+    }
+  }
+}
+
+// Whichever countries a film turns out to be from, the premiere that a section then needs of it
+// holds if it held before, and is lost if it was lost.
+proof fn found_countries_overturn_nothing(
+  film: Film,
+  festival: Festival,
+  filled: Film,
+  level: Level,
+  counting: Counting,
+) {
+  require filled.screenings == film.screenings and filled.proposed == film.proposed
+  require film.details.countries.is_empty() or filled.details.countries == film.details.countries
+
+  spec before = festival.standing(needed_level(level, film, festival), counting, film)
+  claim before == :in_doubt
+    or festival.standing(needed_level(level, filled, festival), counting, filled) == before
 }
 
 // Nor does it because a screening's date was found, so an undated one never shuts a film out.
@@ -90,6 +122,35 @@ pub proof fn a_found_date_overturns_no_section(
     stood == :in_doubt or premiere.standing(dated.screenings, film.proposed) == stood
   } by {
     a_found_date_overturns_nothing(premiere, film.screenings, dated.screenings, film.proposed)
+  }
+}
+
+// Nor does it because a screening's country or city was found.
+pub proof fn a_found_place_overturns_no_section(
+  section: Section,
+  film: Film,
+  festival: Festival,
+  placed: Film,
+) {
+  require placed.details == film.details and placed.proposed == film.proposed
+  require placed.screenings.size == film.screenings.size
+  require every i in 0..film.screenings.size {
+    placed.screenings[i] == film.screenings[i]
+      or (Screening { ..placed.screenings[i], place: film.screenings[i].place }
+          == film.screenings[i]
+        and film.screenings[i].place is :venue(vague)
+        and placed.screenings[i].place is :venue(exact)
+        and vague.contains(exact))
+  }
+
+  spec before = section.verdict(film, festival)
+  claim before == :in_doubt or section.verdict(placed, festival) == before
+
+  prove every premiere: Premiere {
+    stood = premiere.standing(film.screenings, film.proposed)
+    stood == :in_doubt or premiere.standing(placed.screenings, film.proposed) == stood
+  } by {
+    a_found_place_overturns_nothing(premiere, film.screenings, placed.screenings, film.proposed)
   }
 }
 
@@ -128,7 +189,7 @@ pub proof fn an_answer_overturns_no_section(
 }
 
 spec fn only_adds_answers(answered: Festival, festival: Festival) -> Bool {
-  answered.host == festival.host and every name: Text {
+  answered.host == festival.host and answered.region == festival.region and every name: Text {
     given = festival.answers.meaning_of(name)
     given is none or answered.answers.meaning_of(name) == given
   }
@@ -194,6 +255,20 @@ pub proof fn no_section_waits_for_an_origin_that_cannot_help(
 
   require section.verdict(home, festival) == :unmet and section.verdict(foreign, festival) == :unmet
   claim section.verdict(film, festival) == :unmet
+
+  prove every level: Level {
+    if level != :international {
+      stood = festival.standing(level, section.counting, film)
+      festival.standing(level, section.counting, home) == stood
+        and festival.standing(level, section.counting, foreign) == stood
+    }
+  }
+
+  prove if (every country: Country {
+    country == festival.host.country or foreign.details.countries.has(country)
+  }) and festival.standing(:international, section.counting, foreign) == :lost {
+    festival.standing(:international, section.counting, film) == :lost
+  }
 }
 
 // Hearing of more screenings, in any order, never wins a premiere back.
@@ -279,6 +354,74 @@ pub proof fn no_film_is_billed_above_its_history(
   claim if city.country == festival.host.country and billing is not none {
     not names.key(city.name).is_empty()
   }
+}
+
+// A film that's billed as an international premiere is known to be foreign, and each counted
+// screening that could come first is known to have stayed in the countries that made it.
+pub proof fn no_international_premiere_after_a_showing_abroad(
+  film: Film,
+  festival: Festival,
+  sections: List<Section>,
+) {
+  spec made_in = film.details.countries
+
+  require assess(film, festival, sections).billing == :international
+
+  claim not made_in.is_empty() and not made_in.has(festival.host.country)
+  claim every seen in film.screenings {
+    if festival.counting.counts(seen) and could_come_first(seen, film) {
+      every country: Country { made_in.has(country) or not could_reach(seen.place, country) }
+    }
+  }
+}
+
+// A regional premiere never holds over a counted screening that could come first in the region.
+pub proof fn no_regional_premiere_after_a_showing_there(
+  film: Film,
+  festival: Festival,
+  counting: Counting,
+  seen: Screening,
+  country: Country,
+) {
+  require festival.region is some(region) and region.countries.has(country)
+  require film.screenings.has(seen) and counting.counts(seen)
+  require could_come_first(seen, film) and could_reach(seen.place, country)
+  claim festival.standing(:region, counting, film) != :holds
+}
+
+spec fn could_come_first(seen: Screening, film: Film) -> Bool {
+  if seen.day is some(day) { day <= film.proposed }
+}
+
+spec fn could_reach(place: Place, country: Country) -> Bool {
+  match place {
+    :venue(known) => could_be_in(known, country)
+    :online_in(reached) => any part in reached { could_be_in(part, country) }
+    :online_except(blocked) => not blocked.has(country)
+  }
+}
+
+spec fn could_be_in(territory: Territory, country: Country) -> Bool {
+  match territory {
+    :world => true
+    :country(named) => named == country
+    :city(city) => city.country == country
+  }
+}
+
+// Until a film's countries are known, its international premiere is only as sure as it would be
+// wherever the film was made.
+pub proof fn an_unknown_origin_promises_no_more(
+  film: Film,
+  festival: Festival,
+  counting: Counting,
+) {
+  require film.details.countries.is_empty()
+
+  spec found = festival.standing(:international, counting, film)
+  claim found is not none
+  claim (found == :holds) == (festival.standing(:world, counting, film) == :holds)
+  claim (found == :lost) == (festival.standing(:country, counting, film) == :lost)
 }
 
 // The host city's premiere never holds over a counted, earlier screening in its country, unless

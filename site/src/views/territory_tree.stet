@@ -1,4 +1,5 @@
-// The territories that a film was made in or has been to, each with the screenings that count in it.
+// The territories that a film was made in or has been to, each with the screenings that count in
+// it.
 import extra/tree_view { Item }
 import ../rules/area { Area }
 import ../rules/atlas
@@ -24,16 +25,24 @@ pub view TerritoryTree(film: Film, counting: Counting) {
     Area.within(try @territories.first_where(it => wording.full_name_of(it) == id))
   }
 
-  <tree_view.Tree items={[item(:world, branches(@countries, state.festival.region))]} label="Territories">
+  <tree_view.Tree
+    items={[item(:world, branches(@countries, state.festival.region))]}
+    label="Territories"
+  >
     view text(row) {
       area = area_of(row.id) else return
       host = state.festival.as_host()
-      <div class="territory" class.host={area.presence_of(:venue(:city(host.city)), host) == :inside}>
+      <div
+        class="territory"
+        class.host={area.presence_of(:venue(:city(host.city)), host) == :inside}
+      >
         <div class="name">{row.label}</div>
         if area is :within(:country(country)) and film.details.countries.has(country) {
           <div class="badge">"Made here"</div>
         }
-        <div class="pins"><Pins history={film.history()} premiere={Premiere { area, counting, host }}/></div>
+        <div class="pins">
+          <Pins history={film.history()} premiere={Premiere { area, counting, host }}/>
+        </div>
       </div>
     }
   </tree_view.Tree>
