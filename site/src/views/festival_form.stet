@@ -31,16 +31,16 @@ pub view FestivalForm(current: Festival?, on.save, on.close) {
       country: Country.of(@country) else fail Mistake { message: "Choose its country." },
     }
 
-    region = @region_entry.region()
-    if region is some(chosen) {
-      chosen.check_for(host) catch misfit { fail Mistake { message: explain(misfit) } }
-    }
-
     opens = entries.day(@first_date, "Enter its opening day.")
     closes = entries.day(@last_date, "Enter its closing day.")
     if closes < opens { fail Mistake { message: "It can't close before it opens." } }
     if closes >= opens + festival.max_days {
       fail Mistake { message: "It can't last more than a year." }
+    }
+
+    region = @region_entry.region()
+    if region is some(chosen) {
+      chosen.check_for(host) catch misfit { fail Mistake { message: explain(misfit) } }
     }
 
     store(current, Festival { name: title, host, opens, closes, counting: @counting, region })
