@@ -211,6 +211,10 @@ fn missing_facts(film: Film, festival: Festival, sections: [Section]) -> List<Co
   }
 
   var needed = sections.flat_map(section => facts_needed(section, film, festival))
+  prove every fact: Fact {
+    needed.has(fact) == any section in sections { waits_for(section, fact, film, festival) }
+  }
+
   if billing_needs_countries(film, festival) { needed.push(:countries) }
   Fact.all.filter(fact => needed.has(fact)).map(fact => Concern.missing(fact))
 }
