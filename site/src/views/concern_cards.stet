@@ -80,15 +80,18 @@ fn explain(concern: Concern, film: Film) -> Text {
   match concern {
     :clash(booking, stake) =>
       "{wording.summary(booking)} would spoil {name_of(stake)}. {way_round(booking, film)}"
-    :vague(screening, stake) => {
-      wanted = if screening.day is none { "date" } else { "city" }
-      "{wording.summary(screening)} may spoil {name_of(stake)}. Find its {wanted}."
-    }
+    :vague(screening, stake) =>
+      "{wording.summary(screening)} may spoil {name_of(stake)}. Find its {wanted_of(screening)}."
     :unanswered(question, screening, stake) =>
       "{wording.summary(screening)} may spoil {name_of(stake)}. {wording.question(question)}"
     :missing(:countries) if concerns.billing_needs_countries(film, state.festival) => "The International premiere depends on the film's countries of production, which aren't known."
     :missing(fact) => "A section depends on the film's {fact.label}, which isn't known."
   }
+}
+
+fn wanted_of(screening: Screening) -> Text {
+  if screening.day is none { return "date" }
+  if screening.place == :venue(:world) { "country" } else { "city" }
 }
 
 fn name_of(stake: Stake) -> Text {

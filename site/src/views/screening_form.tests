@@ -156,14 +156,38 @@ test "a screening of any kind and place is the same after it's opened and saved"
   }
 }
 
-test "a screening with no place puts the country and the city in doubt, and its city is asked for" {
+test "a screening with no place puts the country and the city in doubt, and its country is asked for" {
   tab = open_tab("/?film=1")
   begin(tab, "2027-01-10")
   tab.click("Save")
   expect standings(tab) == ["Lost", "In doubt", "In doubt"]
   expect tab.texts(css(".outcome")) == ["Needs review"]
   expect tab.texts(css(".concern p"))
-    == ["Screening (Place unknown; Jan 10, 2027) may spoil the Europe premiere. Find its city."]
+    == ["Screening (Place unknown; Jan 10, 2027) may spoil the Europe premiere. Find its country."]
+}
+
+// Saves one more entry in the new screening's form, and returns what's then left to chase.
+fn chased_after(tab: BrowserTab, field: Str, entry: Str) -> List<Text> {
+  tab.click("Edit Screening")
+  tab.type(field, entry)
+  tab.click("Save")
+  tab.texts(css(".concern p"))
+}
+
+test "a screening's date is asked for, then its country, and then its city if that still matters" {
+  tab = open_tab("/?film=6")
+  tab.click("Add screening")
+  tab.click("Save")
+  world = "the World premiere that Main Competition asks for"
+  expect tab.texts(css(".concern p"))
+    == ["Screening (Place unknown; undated) may spoil {world}. Find its date."]
+  expect chased_after(tab, css("input[type=date]"), "2027-01-10") == [
+    "Screening (Place unknown; Jan 10, 2027) may spoil the International premiere. Find its country.",
+  ]
+  expect chased_after(tab, "Country", "Portugal") == [
+    "Screening (Portugal, city unknown; Jan 10, 2027) may spoil the Porto premiere. Find its city.",
+  ]
+  expect chased_after(tab, "Country", "Mexico").is_empty()
 }
 
 test "a release elsewhere leaves the host's premieres alone" {
