@@ -245,7 +245,7 @@ fn films(today: Day, opens: Day, year: Year) -> List<Film> {
           id: 2,
           event: "Rental release",
           day: today - 30,
-          place: :online_except(["Portugal", "Spain"]),
+          place: :online_except([:country("Portugal"), :country("Spain")]),
         },
         Screening {
           id: 3,

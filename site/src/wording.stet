@@ -6,6 +6,7 @@ import ./rules/days
 import ./rules/festival { Festival }
 import ./rules/film { Details }
 import ./rules/premiere { Deadline, Standing }
+import ./rules/release { Reach }
 import ./rules/screening { Counting, Place, Screening }
 import ./rules/territory { Level, Territory }
 
@@ -56,14 +57,24 @@ pub fn full_name_of(territory: Territory) -> Text {
   if territory is :city(city) { "{city.name}, {city.country}" } else { name_of(territory) }
 }
 
+pub fn entry_name(entry: Reach) -> Text {
+  match entry {
+    :world => "World"
+    :country(country) => country
+    :city(city) => city.name
+    :region(region) => region.name
+  }
+}
+
 pub fn place(shown_at: Place) -> Text {
   match shown_at {
     :venue(:world) => "Place unknown"
     :venue(:country(country)) => "{country}, city unknown"
     :venue(city) => full_name_of(city)
-    :online_in(reached) => "Online in {locale.list(reached.map(name_of))}"
+    :online_in(reached) => "Online in {locale.list(reached.map(entry_name))}"
     :online_except(blocked) if blocked.is_empty() => "Online worldwide"
-    :online_except(blocked) => "Online worldwide except {locale.list(blocked.map(it => Text(it)))}"
+    :online_except(blocked) =>
+      "Online worldwide except {locale.list(blocked.map(it => entry_name(it.as_reach())))}"
   }
 }
 

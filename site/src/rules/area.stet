@@ -1,6 +1,7 @@
 // Where a premiere has to be the first showing. Unlike territories, areas don't always nest.
 import ./answers { Host }
 import ./region { Region }
+import ./release { any_reached, is_blocked }
 import ./screening { Place, Presence }
 import ./territory { Country, Level, Territory }
 
@@ -42,8 +43,10 @@ pub fn Area.presence_of(self, place: Place, host: Host) -> Presence {
 fn presence_among(place: Place, is_in_area: fn(Country) -> Bool) -> Presence {
   is_inside = match place {
     :venue(known) => is_in_area(known.country_of() else return :unknown)
-    :online_in(reached) => reached.any(part => is_in_area(part.country_of() else return true))
-    :online_except(blocked) => territory.countries.any(it => is_in_area(it) and not blocked.has(it))
+    :online_in(reached) =>
+      any_reached(reached, part => is_in_area(part.country_of() else return true))
+    :online_except(blocked) =>
+      territory.countries.any(it => is_in_area(it) and not is_blocked(it, blocked))
   }
 
   if is_inside { :inside } else { :outside }
@@ -75,7 +78,9 @@ pub proof fn abroad_is_every_other_country(made_in: List<Country>, place: Place,
 spec fn reaches(place: Place, country: Country) -> Bool {
   match place {
     :venue(known) => known.country_of() == country
-    :online_in(reached) => any part in reached { part == :world or part.country_of() == country }
-    :online_except(blocked) => not blocked.has(country)
+    :online_in(reached) => any part in release.territories(reached) {
+      part == :world or part.country_of() == country
+    }
+    :online_except(blocked) => not release.countries(blocked).has(country)
   }
 }

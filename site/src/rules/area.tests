@@ -1,4 +1,5 @@
 import ./fixtures { faro, in_porto, lisbon, paris }
+import ./release { Block }
 
 fn abroad(made_in: [Country], place: Place) -> Presence {
   Area.abroad(made_in).presence_of(place, in_porto.as_host())
@@ -14,13 +15,13 @@ test "a showing is abroad if it's outside every country of production" {
     (:online_in([:city(paris), :country("Italy")]), :outside),
     (:online_in([:country("France"), :city(lisbon)]), :inside),
     (:online_in([:world]), :inside),
-    (:online_except(["Portugal"]), :inside),
+    (:online_except([:country("Portugal")]), :inside),
   )
   expect abroad(["France", "Italy"], place) == expected
 }
 
 test "a worldwide release is abroad unless it's blocked in every other country" {
-  others = territory.countries.filter(it => it != "France")
+  others = territory.countries.filter(it => it != "France").map(it => Block.country(it))
   expect abroad(["France"], :online_except(others)) == :outside
   expect abroad(["France"], :online_except(others[1..])) == :inside
 }
@@ -31,7 +32,7 @@ test "if a film's countries aren't known, only the host's country is sure to be 
     (:venue(:city(paris)), :unknown),
     (:venue(:world), :unknown),
     (:online_except([]), :inside),
-    (:online_except(["Portugal"]), :unknown),
+    (:online_except([:country("Portugal")]), :unknown),
   )
   expect abroad([], place) == expected
 }
@@ -44,8 +45,17 @@ test "a showing is in a region if it reached any part of it" {
     (:venue(:world), :unknown),
     (:online_in([:country("France"), :city(fixtures.madrid)]), :inside),
     (:online_in([:country("France")]), :outside),
-    (:online_except(["Portugal"]), :inside),
-    (:online_except(["Spain", "Peru", "Portugal"]), :outside),
+    (:online_except([:country("Portugal")]), :inside),
+    (:online_except([:country("Spain"), :country("Peru"), :country("Portugal")]), :outside),
   )
   expect Area.region(fixtures.iberia).presence_of(place, in_porto.as_host()) == expected
+}
+
+test "a region that a release names counts by its own countries, whatever it's called" {
+  earlier = Region { ..fixtures.iberia, countries: ["Portugal"] }
+  in_region = Area.region(fixtures.iberia)
+  expect in_region.presence_of(:online_except([:region(fixtures.iberia)]), in_porto.as_host()) == :outside
+  expect in_region.presence_of(:online_except([:region(earlier)]), in_porto.as_host()) == :inside
+  expect abroad(["Spain"], :online_in([:region(fixtures.iberia)])) == :inside
+  expect abroad(["Spain", "Portugal"], :online_in([:region(fixtures.iberia)])) == :outside
 }

@@ -44,10 +44,11 @@ pub fn questions(screenings: [Screening], host: Host) -> List<Question> {
   found.values().sorted_by(question => names.key(question.name))
 }
 
+// A region names none of its countries.
 fn named_by(place: Place) -> List<Territory> {
   match place {
     :venue(territory) => [territory]
-    :online_in(reached) => reached
-    :online_except(blocked) => blocked.map(country => Territory.country(country))
+    :online_in(reached) => reached.filter_map(entry => entry.territory())
+    :online_except(blocked) => blocked.filter_map(entry => entry.as_reach().territory())
   }
 }

@@ -89,7 +89,7 @@ test "a film's unknown countries are asked for, and not a place that's known" {
   places_known: List<Place> = [
     :venue(:city(paris)),
     :venue(:country("Spain")),
-    :online_except(["Portugal"]),
+    :online_except([:country("Portugal")]),
   ]
   var film = film_with(places_known.map(place => shown(place, 10)))
   film.details.countries.clear()
@@ -123,10 +123,18 @@ test "a section's international premiere is chased by its own switches, and as a
 }
 
 const places: List<Place> = [
-  :venue(:city(porto)), :venue(:city(lisbon)), :venue(:city(paris)), :venue(:country("Portugal")),
-  :venue(:world), :online_in([:country("Portugal")]), :online_except(["Portugal"]),
-  :venue(:city(faro)), :venue(:city(oporto)), :online_in([:city(faro), :city(lisbon)]),
-  :venue(:country("Spain")), :online_except(["Portugal", "Spain"]),
+  :venue(:city(porto)),
+  :venue(:city(lisbon)),
+  :venue(:city(paris)),
+  :venue(:country("Portugal")),
+  :venue(:world),
+  :online_in([:country("Portugal")]),
+  :online_except([:country("Portugal")]),
+  :venue(:city(faro)),
+  :venue(:city(oporto)),
+  :online_in([:city(faro), :city(lisbon)]),
+  :venue(:country("Spain")),
+  :online_except([:country("Portugal"), :country("Spain")]),
 ]
 
 type PlaceNumber = Int where 0 <= it < places.size

@@ -2,7 +2,7 @@ import ./answers { Answer }
 import ./film { Details }
 import ./fixtures { film_with, in_iberia, in_porto, lisbon, paris, section_with, shown_in }
 import ./region { Region }
-import ./screening { Counting }
+import ./screening { Counting, Place }
 import ./territory { City }
 
 const small = Programme {
@@ -106,4 +106,15 @@ test "no section is left asking for a region that isn't there" {
   changed.set_rule(1, 0, regional)
   expect changed.set_festival(in_porto) fails RegionNeeded { sections: ["Section"] }
   expect changed.festival == in_iberia and changed.sections[0].conditions[0].rule == regional
+}
+
+test "a release's region reads back as one entry, unless it has no countries" {
+  place = each(
+    Place.online_in([:city(paris), :region(fixtures.iberia)]),
+    Place.online_except([:country("Peru"), :region(fixtures.iberia)]),
+  )
+  whole = Programme { ..small, films: [film_with([fixtures.shown(place, 10)])] }
+  text = json.encode(whole)
+  expect read(text) == whole
+  expect read(text.replace(`["Portugal","Spain"]`, "[]")) is none
 }

@@ -8,6 +8,7 @@ import ./festival { Festival }
 import ./film { Details, Film }
 import ./names
 import ./premiere { Premiere }
+import ./release
 import ./screening { Counting, Place, Screening }
 import ./section { Condition, Origin, Section, needed_level }
 import ./territory { City, Country, Level, Territory }
@@ -209,7 +210,7 @@ pub proof fn a_full_record_needs_no_review(
       and it.place is not :venue(:world | :country(_))
       and (if it.place is :venue(territory) { is_known(territory, festival) })
       and if it.place is :online_in(reached) {
-        every part in reached { is_known(part, festival) }
+        every part in release.territories(reached) { is_known(part, festival) }
       }
   }
 
@@ -396,8 +397,8 @@ spec fn could_come_first(seen: Screening, film: Film) -> Bool {
 spec fn could_reach(place: Place, country: Country) -> Bool {
   match place {
     :venue(known) => could_be_in(known, country)
-    :online_in(reached) => any part in reached { could_be_in(part, country) }
-    :online_except(blocked) => not blocked.has(country)
+    :online_in(reached) => any part in release.territories(reached) { could_be_in(part, country) }
+    :online_except(blocked) => not release.countries(blocked).has(country)
   }
 }
 
@@ -438,8 +439,8 @@ pub proof fn only_an_answer_clears_the_city(
 
   claim match seen.place {
     :venue(territory) => is_cleared(territory, festival)
-    :online_in(reached) => every part in reached { is_cleared(part, festival) }
-    :online_except(blocked) => blocked.has(festival.host.country)
+    :online_in(reached) => every part in release.territories(reached) { is_cleared(part, festival) }
+    :online_except(blocked) => release.countries(blocked).has(festival.host.country)
   }
 }
 

@@ -1,6 +1,8 @@
 // A screening, whether it counts, and which territories it counts in.
 import ./answers { Host, Question }
 import ./days { Day }
+import ./release { Block, Reached, any_reached }
+import ./saved_place { SavedPlace }
 import ./territory { City, Country, Territory }
 
 pub type Place =
@@ -8,9 +10,13 @@ pub type Place =
   | venue(Territory)
   | online_in(Reached)
   // A worldwide release, which may have been blocked in some countries.
-  | online_except(List<Country>)
+  | online_except(List<Block>)
 
-pub type Reached = List<Territory> where not it.is_empty(), "must name a territory"
+pub Place is StandIn {
+  fn stand_in(self) -> SavedPlace { saved_place.of(self) }
+
+  fn from_stand_in(take saved: SavedPlace) -> Place? { saved.place() }
+}
 
 // The cities that it names.
 pub fn Place.cities(self) -> List<City> {
@@ -80,11 +86,13 @@ pub fn Place.presence_in(self, territory: Territory, host: Host) -> Presence {
     :venue(known) if territory.contains(known) => :inside
     :venue(:city(city)) => under_another_name(:city(city), territory, host)
     :venue(known) => if known.contains(territory) { :unknown } else { :outside }
-    :online_in(reached) if reached.any(part => part.overlaps(territory)) => :inside
+    :online_in(reached) if any_reached(reached, part => part.overlaps(territory)) => :inside
     :online_in(reached)
-      if reached.any(part => under_another_name(part, territory, host) == :inside) => :inside
+      if any_reached(reached, part => under_another_name(part, territory, host) == :inside) =>
+        :inside
     :online_in(reached)
-      if reached.any(part => under_another_name(part, territory, host) == :unknown) => :unknown
+      if any_reached(reached, part => under_another_name(part, territory, host) == :unknown) =>
+        :unknown
     :online_except(blocked) if not is_blocked(territory, blocked) => :inside
     else => :outside
   }
@@ -120,8 +128,8 @@ pub fn Place.questions(self, host: Host) -> List<Question> {
   @cities().filter(city => host.is_unanswered(city)).map(city => host.question(city))
 }
 
-fn is_blocked(territory: Territory, blocked: [Country]) -> Bool {
-  blocked.any(country => Territory.country(country).contains(territory))
+fn is_blocked(territory: Territory, blocked: [Block]) -> Bool {
+  territory.country_of() is some(country) and release.is_blocked(country, blocked)
 }
 
 pub proof fn a_city_screening_counts_upward(city: City, other: City, host: Host) {
@@ -188,14 +196,16 @@ pub proof fn any_screening_counts_upward(
 // Reaching a city counts just as a screening there would.
 pub proof fn a_release_counts_where_it_reached(reached: Reached, city: City, host: Host) {
   // The prover can't tell that comparing two cities' names won't run out of memory.
-  require every part in reached { Place.venue(part).presence_in(:city(city), host) returns _ }
+  require every part in release.territories(reached) {
+    Place.venue(part).presence_in(:city(city), host) returns _
+  }
 
   spec place = Place.online_in(reached)
-  spec was_reached = any part in reached {
+  spec was_reached = any part in release.territories(reached) {
     part.contains(:city(city)) or Place.venue(part).presence_in(:city(city), host) == :inside
   }
 
-  spec may_have_been = any part in reached {
+  spec may_have_been = any part in release.territories(reached) {
     Place.venue(part).presence_in(:city(city), host) != :outside
   }
 
@@ -210,7 +220,7 @@ pub proof fn a_release_counts_in_just_the_countries_it_reached(
   country: Country,
   host: Host,
 ) {
-  spec was_reached = any part in reached {
+  spec was_reached = any part in release.territories(reached) {
     part == :world or part == :country(country) or (part is :city(city) and city.country == country)
   }
 
@@ -219,12 +229,17 @@ pub proof fn a_release_counts_in_just_the_countries_it_reached(
 }
 
 pub proof fn a_worldwide_release_counts_unless_blocked(
-  blocked: List<Country>,
+  blocked: List<Block>,
   city: City,
   host: Host,
 ) {
   spec place = Place.online_except(blocked)
-  spec expected = if blocked.has(city.country) { Presence.outside } else { :inside }
+  spec expected = if release.countries(blocked).has(city.country) {
+    Presence.outside
+  } else {
+    :inside
+  }
+
   claim place.presence_in(:city(city), host) == expected
   claim place.presence_in(:country(city.country), host) == expected
   claim place.presence_in(:world, host) == :inside

@@ -1,4 +1,5 @@
 import ./fixtures { faro, in_porto, lisbon, oporto, paris, porto, shown, shown_in }
+import ./region { Region }
 
 // Returns the place's presence in the world, in Portugal and in Porto.
 fn around_porto(place: Place) -> List<Presence> {
@@ -39,8 +40,9 @@ test "an online release counts in every territory that it reached" {
   expect around_porto(:online_in([:city(lisbon)])) == [:inside, :inside, :outside]
   expect around_porto(:online_in([:country("France")])) == [:inside, :outside, :outside]
   expect around_porto(:online_except([])) == [:inside, :inside, :inside]
-  expect around_porto(:online_except(["France"])) == [:inside, :inside, :inside]
-  expect around_porto(:online_except(["France", "Portugal"])) == [:inside, :outside, :outside]
+  expect around_porto(:online_except([:country("France")])) == [:inside, :inside, :inside]
+  expect around_porto(:online_except([:country("France"), :country("Portugal")]))
+    == [:inside, :outside, :outside]
 }
 
 test "a screening counts unless it's of a kind that's left out" (counting: Counting) {
@@ -52,4 +54,13 @@ test "a screening counts unless it's of a kind that's left out" (counting: Count
   expect counting.counts(link) == counting.online
   expect counting.counts(Screening { ..link, is_private: true })
     == (counting.private and counting.online)
+}
+
+test "a region that's reached or blocked stands for each of its countries, and no other" {
+  (iberia, far) = (fixtures.iberia, Region { name: "Andes", countries: ["Peru", "Chile"] })
+  expect around_porto(:online_in([:region(iberia)])) == [:inside, :inside, :inside]
+  expect around_porto(:online_in([:region(far)])) == [:inside, :outside, :outside]
+  expect around_porto(:online_in([:region(far), :city(faro)])) == [:inside, :inside, :unknown]
+  expect around_porto(:online_except([:region(iberia)])) == [:inside, :outside, :outside]
+  expect around_porto(:online_except([:region(far)])) == [:inside, :inside, :inside]
 }

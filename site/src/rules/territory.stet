@@ -20,10 +20,6 @@ pub fn Level.for_home_film(self) -> Level {
   if self == :international { :world } else { self }
 }
 
-pub fn of_countries(chosen: [Country]) -> List<Territory> {
-  chosen.map(country => Territory.country(country))
-}
-
 pub fn Territory.country_of(self) -> Country? {
   match self {
     :world => none

@@ -3,7 +3,7 @@ import ../rules/screening { Place }
 
 const places: List<Place> = [
   :venue(:city(porto)), :venue(:city(lisbon)), :venue(:city(paris)), :venue(:country("Portugal")),
-  :venue(:world), :online_in([:city(lisbon)]), :online_except(["Portugal"]),
+  :venue(:world), :online_in([:city(lisbon)]), :online_except([:country("Portugal")]),
 ]
 
 type PlaceNumber = Int where 0 <= it < places.size

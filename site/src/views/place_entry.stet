@@ -1,7 +1,8 @@
 // What the fields for a screening's place hold. Each kind keeps its entries while another is
 // chosen.
 import ../rules/names
-import ../rules/screening { Place, Reached }
+import ../rules/release { Block, Reach, Reached }
+import ../rules/screening { Place }
 import ../rules/territory { City, Country, Territory }
 import ./entries { Mistake }
 
@@ -16,8 +17,8 @@ pub data PlaceEntry {
   kind: Kind = :venue,
   country: Text = "",
   city: Text = "",
-  reached: List<Territory> = [],
-  blocked: List<Country> = [],
+  reached: List<Reach> = [],
+  blocked: List<Block> = [],
   strays: List<Text> = [],
 }
 

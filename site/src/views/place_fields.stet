@@ -1,10 +1,11 @@
 import text_search
 import widgets/combobox
 import ../rules/atlas
-import ../rules/territory { City, Territory }
+import ../rules/release { Reach }
+import ../rules/territory { City }
 import ../state
 import ./place_entry { Kind, PlaceEntry }
-import ./territory_fields { CountriesField, CountryField, TerritoriesField }
+import ./territory_fields { CountryField, TerritoriesField, every_country }
 
 pub view PlaceFields(edit entry: PlaceEntry) {
   // The cities that have been entered before are offered, so that each keeps one spelling.
@@ -25,16 +26,16 @@ pub view PlaceFields(edit entry: PlaceEntry) {
       label="Territories reached"
       chosen={@entry.reached}
       strays={edit @entry.strays}
-      offered={
-        territory.of_countries(territory.countries) + @cities.map(city => Territory.city(city))
-      }
+      offered={every_country + @cities.map(city => Reach.city(city))}
       on.change={@entry.reached = value}
     />
-    :online_except => <CountriesField
+    :online_except => <TerritoriesField
       id="blocked"
       label="Blocked in, if anywhere"
-      chosen={edit @entry.blocked}
+      chosen={@entry.blocked.map(it => it.as_reach())}
       strays={edit @entry.strays}
+      offered={every_country}
+      on.change={@entry.blocked = value.filter_map(it => it.as_block())}
     />
   }
 }

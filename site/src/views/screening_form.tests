@@ -136,7 +136,7 @@ test "a screening of any kind and place is the same after it's opened and saved"
     :venue(:city(lisbon)),
     :online_in([:city(lisbon), :country("Spain")]),
     :online_except([]),
-    :online_except(["Peru"]),
+    :online_except([:country("Peru")]),
   ]
   tab = open_changed("/?film=1", whole => {
     whole.films[0].screenings = List.filled_by(places.size, id => Screening {

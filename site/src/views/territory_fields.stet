@@ -1,25 +1,28 @@
 import text_search
 import widgets/combobox { Option }
 import ../rules/names
-import ../rules/territory { Country, Territory }
+import ../rules/release { Reach }
+import ../rules/territory { Country }
 import ../wording
+
+pub const every_country: List<Reach> = territory.countries.map(country => Reach.country(country))
 
 // A field that takes several territories, which are picked, typed or pasted. `strays` has the
 // entries that name no territory, for the form to refuse.
 pub view TerritoriesField(
   id: HtmlName,
   label: Str,
-  chosen: [Territory],
-  offered: [Territory],
+  chosen: [Reach],
+  offered: [Reach],
   edit strays: List<Text>,
-  on.change: List<Territory>,
+  on.change: List<Reach>,
 ) {
   var search = ""
   live listed = rows(@search, offered, chosen)
 
   fn choose(options: [Option]) {
     known = offered + chosen
-    var found = List<Territory>()
+    var found = List<Reach>()
     @strays.clear()
     for option in options.filter(it => it != as_typed("")) {
       match named(option.label, known) {
@@ -57,7 +60,7 @@ pub view TerritoriesField(
 // The list always starts on its first row, and Enter takes that. So unless the search means one
 // territory that's in the list, the first row only keeps the text. `chosen` are left out of the
 // list.
-fn rows(search: Str, offered: [Territory], chosen: [Territory]) -> List<Option> {
+fn rows(search: Str, offered: [Reach], chosen: [Reach]) -> List<Option> {
   found = matching(search, offered)
   if meant_by(search, offered) is some(territory) {
     option = option_for(territory)
@@ -76,7 +79,7 @@ fn as_typed(text: Str) -> Option { Option { value: "", label: text } }
 const usual_initials: List<Text> = ["uk", "us", "uae"]
 
 // Takes a whole name, the usual initials, or a name that just one city has.
-fn meant_by(search: Str, offered: [Territory]) -> Territory? {
+fn meant_by(search: Str, offered: [Reach]) -> Reach? {
   key = names.key(search)
   if key.is_empty() { return none }
   named(search, offered)
@@ -84,12 +87,12 @@ fn meant_by(search: Str, offered: [Territory]) -> Territory? {
     else only(offered.filter(it => it is :city(city) and names.key(city.name) == key))
 }
 
-fn only(found: [Territory]) -> Territory? {
+fn only(found: [Reach]) -> Reach? {
   if found.size == 1 { found[0] } else { none }
 }
 
 // Initials come first, and then the shortest name.
-fn matching(search: Str, offered: [Territory]) -> List<Option> {
+fn matching(search: Str, offered: [Reach]) -> List<Option> {
   if search.is_blank() { return offered.map(option_for) }
   key = names.key(search)
   offered
@@ -100,25 +103,25 @@ fn matching(search: Str, offered: [Territory]) -> List<Option> {
     .map(option_for)
 }
 
-fn has_initials(territory: Territory, key: Str) -> Bool {
+fn has_initials(territory: Reach, key: Str) -> Bool {
   territory is :country(name)
     and name.bytes.filter(it => it is 'A'..='Z').equals_no_case_ascii(key)
     and key.size > 1
 }
 
 // A label that's the same to the letter comes first, since "? (Portugal)" has Portugal's key.
-fn named(name: Str, among: [Territory]) -> Territory? {
+fn named(name: Str, among: [Reach]) -> Reach? {
   key = names.key(name)
   among.first_where(territory => option_for(territory).label == name)
     else among.first_where(territory => names.key(option_for(territory).label) == key)
 }
 
 // A label has no comma, since the field would end an entry there.
-fn option_for(territory: Territory) -> Option {
+fn option_for(territory: Reach) -> Option {
   name = if territory is :city(city) {
     "{city.name} ({city.country})".replace(",", "")
   } else {
-    wording.name_of(territory)
+    wording.entry_name(territory)
   }
 
   Option { value: name, label: name }
@@ -133,10 +136,10 @@ pub view CountriesField(
   <TerritoriesField
     id={id}
     label={label}
-    chosen={territory.of_countries(@chosen)}
-    offered={territory.of_countries(territory.countries)}
+    chosen={@chosen.map(country => Reach.country(country))}
+    offered={every_country}
     strays={edit @strays}
-    on.change={@chosen = value.filter_map(it => it.country_of())}
+    on.change={@chosen = value.filter_map(it => it.territory()?.country_of())}
   />
 }
 

@@ -1,7 +1,5 @@
 import test_tabs { css, open_tab }
 
-const every_country = territory.of_countries(territory.countries)
-
 const capitals: List<Text> =
   territory.countries.map(country => country.bytes.filter(it => it is 'A'..='Z').utf8_lossy())
 
@@ -58,7 +56,7 @@ test "in every such field, Enter adds nothing that wasn't asked for" with test_t
 }
 
 test "a city's label is one entry, which names it" (name: names.Name) {
-  offered = Territory.city(territory.City { name, country: "Portugal" })
+  offered = Reach.city(territory.City { name, country: "Portugal" })
   label = option_for(offered).label
   expect not label.has(',')
   expect named(label, [:country("Portugal"), offered]) == offered
@@ -69,8 +67,8 @@ test "a city is picked by its own name, unless that's a country's or another cit
     ("Faro", "Portugal"), ("London", "Canada"), ("London", "United Kingdom"),
     ("Singapore", "Singapore"), ("?", "Peru"),
   ]
-  offered = every_country
-    + cities.map(((name, country)) => Territory.city(territory.City { name, country }))
+  offered =
+    every_country + cities.map(((name, country)) => Reach.city(territory.City { name, country }))
   expect ["faro", "London", "london (canada)", "Singapore", "?"].map(
     it => rows(it, offered, [])[0].label
   ) == ["Faro (Portugal)", "London", "London (Canada)", "Singapore", "?"]
