@@ -12,6 +12,7 @@ pub view PlaceFields(edit entry: PlaceEntry) {
   live cities = atlas.of(state.films.flat_map(film => film.screenings), state.festival.host)
     .values()
     .flat_map(it => it)
+  live region_and_countries = region_entries() + every_country
 
   <label>
     "Where"
@@ -26,7 +27,7 @@ pub view PlaceFields(edit entry: PlaceEntry) {
       label="Territories reached"
       chosen={@entry.reached}
       strays={edit @entry.strays}
-      offered={every_country + @cities.map(city => Reach.city(city))}
+      offered={@region_and_countries + @cities.map(city => Reach.city(city))}
       on.change={@entry.reached = value}
     />
     :online_except => <TerritoriesField
@@ -34,10 +35,14 @@ pub view PlaceFields(edit entry: PlaceEntry) {
       label="Blocked in, if anywhere"
       chosen={@entry.blocked.map(it => it.as_reach())}
       strays={edit @entry.strays}
-      offered={every_country}
+      offered={@region_and_countries}
       on.change={@entry.blocked = value.filter_map(it => it.as_block())}
     />
   }
+}
+
+fn region_entries() -> List<Reach> {
+  if state.festival.region is some(region) { [:region(region)] } else { [] }
 }
 
 view VenueFields(cities: [City], edit country: Text, edit city: Text) {

@@ -1,18 +1,8 @@
 // The international and regional premieres, as a programmer meets them in the sample.
 import test_tabs { BrowserTab, css, open_tab }
-import ./staging { choose_backup, open_changed }
+import ./staging { billing, cards, choose_backup, open_changed, to_chase }
 
 with test_tabs
-
-// Each card's standing and latest day, in order.
-fn cards(tab: BrowserTab) -> List<Text> {
-  (found, days) = (tab.texts(css(".premiere .answer")), tab.texts(css(".premiere strong")))
-  List.filled_by(found.size, index => "{found[index]}, {days[index]}")
-}
-
-fn billing(tab: BrowserTab) -> List<Text> { tab.texts(css(".ticket[aria-pressed=true] .billed")) }
-
-fn to_chase(tab: BrowserTab) -> List<Text> { tab.texts(css(".concern p")) }
 
 fn add_screening(tab: BrowserTab, date: Str, city: Str, country: Str) {
   tab.click("Add screening")

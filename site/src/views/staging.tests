@@ -37,3 +37,13 @@ const nested_cards = ".premiere:is(:first-child, :nth-last-child(-n + 2))"
 pub fn standings(tab: BrowserTab) -> List<Text> { tab.texts(css("{nested_cards} .answer")) }
 
 pub fn latest_days(tab: BrowserTab) -> List<Text> { tab.texts(css("{nested_cards} strong")) }
+
+// Each card's standing and latest day, in order.
+pub fn cards(tab: BrowserTab) -> List<Text> {
+  (found, days) = (tab.texts(css(".premiere .answer")), tab.texts(css(".premiere strong")))
+  List.filled_by(found.size, index => "{found[index]}, {days[index]}")
+}
+
+pub fn billing(tab: BrowserTab) -> List<Text> { tab.texts(css(".ticket[aria-pressed=true] .billed")) }
+
+pub fn to_chase(tab: BrowserTab) -> List<Text> { tab.texts(css(".concern p")) }

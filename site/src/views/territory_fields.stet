@@ -7,6 +7,9 @@ import ../wording
 
 pub const every_country: List<Reach> = territory.countries.map(country => Reach.country(country))
 
+// An entry, with a label that no other in its field has.
+data Choice { entry: Reach, label: Text }
+
 // A field that takes several territories, which are picked, typed or pasted. `strays` has the
 // entries that name no territory, for the form to refuse.
 pub view TerritoriesField(
@@ -18,15 +21,16 @@ pub view TerritoriesField(
   on.change: List<Reach>,
 ) {
   var search = ""
-  live listed = rows(@search, offered, chosen)
+  live known = labeled(offered + chosen.filter(entry => not offered.has(entry)))
+  live chips = chosen.filter_map(entry => @known.first_where(it => it.entry == entry)?.option())
+  live listed = rows(@search, @known[..offered.size], @chips)
 
   fn choose(options: [Option]) {
-    known = offered + chosen
     var found = List<Reach>()
     @strays.clear()
     for option in options.filter(it => it != as_typed("")) {
-      match named(option.label, known) {
-        some(territory) => if not found.has(territory) { found.push(territory) }
+      match named(option.label, @known) {
+        some(choice) => if not found.has(choice.entry) { found.push(choice.entry) }
         none => if not @strays.has(option.label) { @strays.push(option.label) }
       }
     }
@@ -39,7 +43,7 @@ pub view TerritoriesField(
     <combobox.MultiSelect
       id={id}
       allows_custom={true}
-      chosen={chosen.map(option_for) + @strays.map(stray => Option { value: stray, label: stray })}
+      chosen={@chips + @strays.map(stray => Option { value: stray, label: stray })}
       options={@listed}
       on.search={@search = value}
       on.change={choose(value)}
@@ -60,12 +64,11 @@ pub view TerritoriesField(
 // The list always starts on its first row, and Enter takes that. So unless the search means one
 // territory that's in the list, the first row only keeps the text. `chosen` are left out of the
 // list.
-fn rows(search: Str, offered: [Reach], chosen: [Reach]) -> List<Option> {
-  found = matching(search, offered)
-  if meant_by(search, offered) is some(territory) {
-    option = option_for(territory)
-    is_listed = not chosen.any(it => option_for(it) == option)
-    return [if is_listed { option } else { as_typed(option.label) }]
+fn rows(search: Str, offered: [Choice], chosen: [Option]) -> List<Option> {
+  found = matching(search, offered).map(it => it.option())
+  if meant_by(search, offered) is some(choice) {
+    option = choice.option()
+    return [if chosen.has(option) { as_typed(option.label) } else { option }]
       + found.filter(it => it != option)
   }
 
@@ -75,56 +78,61 @@ fn rows(search: Str, offered: [Reach], chosen: [Reach]) -> List<Option> {
 // Its value is no chip's, so it's always in the list.
 fn as_typed(text: Str) -> Option { Option { value: "", label: text } }
 
+fn Choice.option(self) -> Option { Option { value: @label, label: @label } }
+
 // Other initials can be mistaken for a country's code, as Guinea-Bissau's are for Great Britain's.
 const usual_initials: List<Text> = ["uk", "us", "uae"]
 
 // Takes a whole name, the usual initials, or a name that just one city has.
-fn meant_by(search: Str, offered: [Reach]) -> Reach? {
+fn meant_by(search: Str, offered: [Choice]) -> Choice? {
   key = names.key(search)
   if key.is_empty() { return none }
   named(search, offered)
-    else only(offered.filter(it => usual_initials.has(key) and has_initials(it, key)))
-    else only(offered.filter(it => it is :city(city) and names.key(city.name) == key))
+    else only(offered.filter(it => usual_initials.has(key) and has_initials(it.entry, key)))
+    else only(offered.filter(it => it.entry is :city(city) and names.key(city.name) == key))
 }
 
-fn only(found: [Reach]) -> Reach? {
+fn only(found: [Choice]) -> Choice? {
   if found.size == 1 { found[0] } else { none }
 }
 
-// Initials come first, and then the shortest name.
-fn matching(search: Str, offered: [Reach]) -> List<Option> {
-  if search.is_blank() { return offered.map(option_for) }
+// The region comes first, then initials, and then the shortest name.
+fn matching(search: Str, offered: [Choice]) -> List<Choice> {
+  if search.is_blank() { return offered }
   key = names.key(search)
   offered
-    .filter(
-      it => has_initials(it, key) or text_search.contains(option_for(it).label, search.trim())
-    )
-    .sorted_by(it => (not has_initials(it, key), option_for(it).label.size))
-    .map(option_for)
+    .filter(it => has_initials(it.entry, key) or text_search.contains(it.label, search.trim()))
+    .sorted_by(it => (it.entry is not :region(_), not has_initials(it.entry, key), it.label.size))
 }
 
-fn has_initials(territory: Reach, key: Str) -> Bool {
-  territory is :country(name)
+fn has_initials(entry: Reach, key: Str) -> Bool {
+  entry is :country(name)
     and name.bytes.filter(it => it is 'A'..='Z').equals_no_case_ascii(key)
     and key.size > 1
 }
 
-// A label that's the same to the letter comes first, since "? (Portugal)" has Portugal's key.
-fn named(name: Str, among: [Reach]) -> Reach? {
+// A label that's the same to the letter comes first, since "? (Portugal)" has Portugal's key. A
+// region's name may be all symbols, which leaves no key to go by.
+fn named(name: Str, among: [Choice]) -> Choice? {
   key = names.key(name)
-  among.first_where(territory => option_for(territory).label == name)
-    else among.first_where(territory => names.key(option_for(territory).label) == key)
+  among.first_where(it => it.label == name)
+    else among.first_where(it => not key.is_empty() and names.key(it.label) == key)
+}
+
+// A region gives way to a country or a city that has its name.
+fn labeled(entries: [Reach]) -> List<Choice> {
+  entries.map(entry => {
+    label = plain_label(entry)
+    is_taken = entry is :region(_)
+      and (label.is_blank() or entries.any(it => it is not :region(_) and names.key(plain_label(it)) == names.key(label)))
+    Choice { entry, label: if is_taken { "{label} (region)" } else { label } }
+  })
 }
 
 // A label has no comma, since the field would end an entry there.
-fn option_for(territory: Reach) -> Option {
-  name = if territory is :city(city) {
-    "{city.name} ({city.country})".replace(",", "")
-  } else {
-    wording.entry_name(territory)
-  }
-
-  Option { value: name, label: name }
+fn plain_label(entry: Reach) -> Text {
+  name = if entry is :city(city) { "{city.name} ({city.country})" } else { wording.entry_name(entry) }
+  name.replace(",", "")
 }
 
 pub view CountriesField(

@@ -1,10 +1,11 @@
 import test_tabs { css, open_tab }
+import ../rules/region { Region }
 
 const capitals: List<Text> =
   territory.countries.map(country => country.bytes.filter(it => it is 'A'..='Z').utf8_lossy())
 
 // Enter takes the first row of the list, or the text if there's none.
-fn picked(typed: Str) -> Text { rows(typed, every_country, []).first()?.label else typed }
+fn picked(typed: Str) -> Text { rows(typed, labeled(every_country), []).first()?.label else typed }
 
 test "every country is picked by its name" {
   for country in territory.countries { expect picked(country) == Text(country) }
@@ -57,9 +58,10 @@ test "in every such field, Enter adds nothing that wasn't asked for" with test_t
 
 test "a city's label is one entry, which names it" (name: names.Name) {
   offered = Reach.city(territory.City { name, country: "Portugal" })
-  label = option_for(offered).label
+  choices = labeled([:country("Portugal"), offered])
+  label = choices[1].label
   expect not label.has(',')
-  expect named(label, [:country("Portugal"), offered]) == offered
+  expect named(label, choices)?.entry == offered
 }
 
 test "a city is picked by its own name, unless that's a country's or another city's too" {
@@ -70,6 +72,32 @@ test "a city is picked by its own name, unless that's a country's or another cit
   offered =
     every_country + cities.map(((name, country)) => Reach.city(territory.City { name, country }))
   expect ["faro", "London", "london (canada)", "Singapore", "?"].map(
-    it => rows(it, offered, [])[0].label
+    it => rows(it, labeled(offered), [])[0].label
   ) == ["Faro (Portugal)", "London", "London (Canada)", "Singapore", "?"]
+}
+
+fn region_called(name: names.Name) -> Reach { :region(Region { name, countries: ["Portugal"] }) }
+
+fn labels(typed: Str, region_name: names.Name) -> List<Text> {
+  rows(typed, labeled([region_called(region_name)] + every_country), []).map(it => it.label)
+}
+
+test "the region is listed ahead of the countries, and only its whole name is picked" {
+  expect labels("", "Europe")[..3] == ["", "Europe", "Afghanistan"]
+  expect labels("europe", "Europe") == ["Europe"] and labels("Eur", "Europe") == ["Eur", "Europe"]
+  expect labels("Guin", "Gulf of Guinea")[..3] == ["Guin", "Gulf of Guinea", "Guinea"]
+  expect labels("Asia", "Europe").is_empty()
+}
+
+test "a country is picked before a region of the same name, which is marked" {
+  name: names.Name = each("Ireland", "IRELAND")
+  expect labels(each("Ireland", "IRELAND", "ireland"), name) == ["Ireland", "{name} (region)"]
+  expect labels("ireland (region)", name) == ["{name} (region)"]
+}
+
+test "a region's label is one entry, which names it and nothing else" (name: names.Name) {
+  choices = labeled([region_called(name), :country("Portugal"), :country("Peru")])
+  expect not choices[0].label.has(',') and not choices[0].label.is_blank()
+  for choice in choices { expect named(choice.label, choices) == choice }
+  expect named("?", choices) is none or choices[0].label == "?"
 }

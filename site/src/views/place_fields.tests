@@ -1,0 +1,192 @@
+// Naming the festival's region in a release, as a programmer meets it in the sample.
+import test_tabs { BrowserTab, css, open_tab }
+import ./staging { billing, cards, choose_backup, open_changed, to_chase }
+
+with test_tabs
+
+const reached = "Territories reached"
+const blocked = "Blocked in, if anywhere"
+
+fn begin_release(tab: BrowserTab, date: Str, field: Str) {
+  tab.click("Add screening")
+  tab.type(css("input[type=date]"), date)
+  tab.type(
+    "Where",
+    if field == blocked { "Online, worldwide" } else { "Online, in some territories" },
+  )
+}
+
+fn enter(tab: BrowserTab, field: Str, typed: Str) {
+  tab.type(field, typed)
+  tab.press("enter")
+}
+
+// Checks that the open form's field has just these entries.
+fn expect_entries(tab: BrowserTab, labels: [Text]) {
+  expect tab.count(css(".field [aria-label^='Remove: ']")) == labels.size
+  for label in labels { expect tab.is_visible("Remove: {label}") }
+}
+
+fn set_region(tab: BrowserTab, name: Str, countries: Str) {
+  tab.type("Region", "Your own")
+  tab.type("Region name", name)
+  tab.paste("Countries in the region", countries)
+  tab.click("Save")
+}
+
+fn open_festival_form() -> BrowserTab {
+  tab = open_tab("/?screen=festival")
+  tab.click("Edit festival")
+  tab
+}
+
+test "a release in Europe reads so, spoils what its countries would, and adds no rows" {
+  set_time_limit(120s)
+  tab = open_tab("/?film=6")
+  begin_release(tab, "2027-04-10", reached)
+  enter(tab, reached, "europe")
+  tab.click("Save")
+  expect tab.is_visible("Booked for Apr 10, 2027 · Online in Europe")
+  expect cards(tab)[1..] == List.filled(4, Text("Lost, Apr 9, 2027"))
+  expect tab.texts(css(".outcome")) == ["No section"]
+  expect to_chase(tab) == [
+    "Online release (Online in Europe; Apr 10, 2027) would spoil the World premiere that Main Competition asks for. Ask to move it past May 6, 2027.",
+  ]
+  expect tab.texts(css(".territory"))
+    == ["World 1 2", "Europe 2", "Portugal 2", "Porto 2", "Mexico Made here 1", "Oaxaca 1"]
+
+  tab.click("Edit Online release")
+  tab.type(css("input[type=date]"), "2027-05-07")
+  tab.click("Save")
+  expect billing(tab) == ["International premiere"] and cards(tab)[1] == "Holds, May 6, 2027"
+}
+
+test "a release that's blocked in Europe leaves its premiere, whatever else is blocked" {
+  set_time_limit(120s)
+  tab = open_tab("/?film=4")
+  steps: List<(Text, Text)> = [
+    ("Europe", "Europe"),
+    ("Japan", "Europe and Japan"),
+    ("Spain", "Europe, Japan, and Spain"),
+  ]
+  for (typed, described) in steps {
+    tab.click("Edit Director's channel")
+    enter(tab, blocked, typed)
+    tab.click("Save")
+    expect tab.is_visible("Shown Dec 31, 2026 · Online worldwide except {described}")
+    expect billing(tab) == ["Europe premiere"]
+    expect cards(tab)[1..] == ["Lost, Dec 30, 2026"] + List.filled(3, Text("Holds, No limit"))
+  }
+
+  // Spain was entered by itself, so it outlasts the region.
+  tab.click("Edit Director's channel")
+  tab.click("Remove: Europe")
+  expect_entries(tab, ["Japan", "Spain"])
+}
+
+test "the region stays one entry after a reload or a backup, and one click removes it" {
+  set_time_limit(120s)
+  tab = open_tab("/?film=1")
+  begin_release(tab, "", reached)
+  for typed in ["Europe", "Canada"] { enter(tab, reached, typed) }
+  tab.click("Save")
+  expect tab.texts(css(".premiere .answer"))
+    == ["In doubt", "Doesn't apply", "In doubt", "In doubt", "In doubt"]
+  expect to_chase(tab) == [
+    "Online release (Online in Europe and Canada; undated) may spoil the World premiere. Find its date.",
+  ]
+
+  tab.click("Edit Online release")
+  expect_entries(tab, ["Europe", "Canada"])
+  tab.click("Cancel")
+  tab.reload()
+  tab.click("Edit Online release")
+  expect_entries(tab, ["Europe", "Canada"])
+  tab.click("Cancel")
+  tab.click("Festival")
+  tab.click("Download backup")
+
+  other = open_tab("/?screen=festival", browser: "colleague")
+  choose_backup(other, tab.downloads()[0].body)
+  other.click("Replace")
+  other.visit("/?film=1")
+  other.click("Edit Online release")
+  expect_entries(other, ["Europe", "Canada"])
+  other.click("Remove: Europe")
+  other.click("Save")
+  expect other.texts(css(".premiere .answer"))
+    == ["In doubt", "Doesn't apply", "Holds", "Holds", "Holds"]
+  expect billing(other) == ["Europe premiere"] and cards(other)[2] == "Holds, Jun 30, 2027"
+}
+
+fn expect_refused(tab: BrowserTab, field: Str, typed: Str) {
+  enter(tab, field, typed)
+  tab.click("Save")
+  expect tab.is_visible("“{typed}” isn't in the list. Correct it, or remove it.")
+}
+
+test "part of the region's name, or another continent, stops a release's form" {
+  set_time_limit(120s)
+  field = each(reached, blocked)
+  tab = open_tab("/?film=6")
+  begin_release(tab, "2027-01-10", field)
+  tab.click(field)
+  expect tab.texts(css("[role=option]"))[1..3] == ["Europe", "Afghanistan"]
+  for typed in ["Eur", "Asia"] {
+    expect_refused(tab, field, typed)
+    tab.click("Remove: {typed}")
+  }
+}
+
+test "the region isn't a country of production, or one of its own countries" {
+  tab = open_tab("/?film=6")
+  tab.click("Edit film")
+  expect_refused(tab, "Countries of production", "Europe")
+  expect_refused(open_festival_form(), "Countries in the region", "Europe")
+}
+
+test "a festival with no region offers none" {
+  field = each(reached, blocked)
+  tab = open_changed("/?film=6", whole => whole.festival.region = none)
+  begin_release(tab, "2027-01-10", field)
+  expect_refused(tab, field, "Europe")
+}
+
+test "a release can be blocked in a region of one's own" {
+  set_time_limit(120s)
+  tab = open_festival_form()
+  set_region(tab, "Iberia", "Portugal, Spain,")
+  tab.visit("/?film=6")
+  begin_release(tab, "2027-01-10", blocked)
+  enter(tab, blocked, "Iberia")
+  tab.click("Save")
+  expect tab.is_visible("Shown Jan 10, 2027 · Online worldwide except Iberia")
+  expect cards(tab)[1..3] == ["Lost, Jan 9, 2027", "Holds, No limit"]
+  expect billing(tab) == ["Iberia premiere"]
+}
+
+test "Enter takes the country that a region is named after, and the list has the region" {
+  set_time_limit(120s)
+  tab = open_festival_form()
+  tab.type("Country", "United Kingdom")
+  tab.type("City", "Belfast")
+  set_region(tab, "Ireland", "Ireland, United Kingdom,")
+  tab.visit("/?film=6")
+  begin_release(tab, "2027-01-10", reached)
+  enter(tab, reached, "Ireland")
+  tab.click("Save")
+  expect billing(tab) == ["United Kingdom premiere"]
+
+  tab.click("Edit Online release")
+  tab.click("Remove: Ireland")
+  tab.type(reached, "Ireland")
+  expect tab.texts(css("[role=option]")) == ["Ireland", "Ireland (region)", "Galway (Ireland)"]
+  tab.click(css("[role=option]", text: "Ireland (region)"))
+  tab.click("Save")
+  expect cards(tab)[1..] == List.filled(4, Text("Lost, Jan 9, 2027"))
+
+  // Changing another entry doesn't turn the region into the country.
+  tab.click("Edit Online release")
+  enter(tab, reached, "Peru")
+  expect_entries(tab, ["Ireland (region)", "Peru"])
+}
