@@ -6,9 +6,10 @@ import ./rules/days
 import ./rules/festival { Festival }
 import ./rules/film { Details }
 import ./rules/premiere { Deadline, Standing }
+import ./rules/region { Region }
 import ./rules/release { Reach }
 import ./rules/screening { Counting, Place, Screening }
-import ./rules/territory { Level, Territory }
+import ./rules/territory { Country, Level, Territory }
 
 pub fn day(number: DayNumber) -> Text { locale.date(days.date(number)) }
 
@@ -77,6 +78,23 @@ pub fn place(shown_at: Place) -> Text {
       "Online worldwide except {locale.list(blocked.map(it => entry_name(it.as_reach())))}"
   }
 }
+
+// Says what a region in a release stands for, unless that's just what the festival's does now.
+pub fn earlier_region(entered: Region, current: Region?) -> Text? {
+  start = "“{entered.name}” is as it was when it was entered"
+  now = current else return "{start}: {country_list(entered.countries)}."
+  dropped = entered.countries.filter(it => not now.countries.has(it))
+  added = now.countries.filter(it => not entered.countries.has(it))
+  if dropped.is_empty() and added.is_empty() { return none }
+  if now.name != entered.name { return "{start}: {country_list(entered.countries)}." }
+
+  var differences = List<Text>()
+  if not dropped.is_empty() { differences.push("with {country_list(dropped)}") }
+  if not added.is_empty() { differences.push("without {country_list(added)}") }
+  "{start}, {differences.join(", and ")}."
+}
+
+fn country_list(countries: [Country]) -> Text { locale.list(countries.map(it => Text(it))) }
 
 pub fn question(asked: Question) -> Text { "Is “{asked.name}” {asked.host.name}?" }
 

@@ -1,6 +1,7 @@
 // A screening, whether it counts, and which territories it counts in.
 import ./answers { Host, Question }
 import ./days { Day }
+import ./region { Region }
 import ./release { Block, Reached, any_reached }
 import ./saved_place { SavedPlace }
 import ./territory { City, Country, Territory }
@@ -29,6 +30,15 @@ pub fn Place.cities(self) -> List<City> {
     :venue(:city(city)) => [city]
     :online_in(reached) => reached.filter_map(part => if part is :city(city) { city } else { none })
     else => []
+  }
+}
+
+// The regions that it names.
+pub fn Place.regions(self) -> List<Region> {
+  match self {
+    :venue(_) => []
+    :online_in(reached) => reached.filter_map(it => if it is :region(region) { region } else { none })
+    :online_except(blocked) => blocked.filter_map(it => if it is :region(region) { region } else { none })
   }
 }
 

@@ -1,9 +1,11 @@
 import text_search
 import widgets/combobox
 import ../rules/atlas
+import ../rules/region { Region }
 import ../rules/release { Reach }
 import ../rules/territory { City }
 import ../state
+import ../wording
 import ./place_entry { Kind, PlaceEntry }
 import ./territory_fields { CountryField, TerritoriesField, every_country }
 
@@ -67,4 +69,12 @@ view VenueFields(cities: [City], edit country: Text, edit city: Text) {
       </combobox.Combobox>
     </label>
   </div>
+}
+
+// A note for each of a release's regions that the festival no longer has in that form.
+pub view EarlierRegions(regions: [Region]) {
+  for index, region in regions key index {
+    note = wording.earlier_region(region, state.festival.region) else continue
+    <div class="earlier-region"><small class="muted">{note}</small></div>
+  }
 }

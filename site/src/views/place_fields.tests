@@ -1,5 +1,7 @@
 // Naming the festival's region in a release, as a programmer meets it in the sample.
 import test_tabs { BrowserTab, css, open_tab }
+import ../rules/continents
+import ../rules/fixtures
 import ./staging { billing, cards, choose_backup, open_changed, to_chase }
 
 with test_tabs
@@ -189,4 +191,57 @@ test "Enter takes the country that a region is named after, and the list has the
   tab.click("Edit Online release")
   enter(tab, reached, "Peru")
   expect_entries(tab, ["Ireland (region)", "Peru"])
+}
+
+fn notes(tab: BrowserTab) -> List<Text> { tab.texts(css(".earlier-region")) }
+
+const as_entered = "is as it was when it was entered"
+
+test "a release keeps its region's countries when the festival's change, until it's entered again" {
+  set_time_limit(120s)
+  tab = open_changed("/?screen=festival", whole => {
+    whole.films[3].screenings[1].place = :online_except([:region(continents.europe)])
+  })
+
+  tab.click("Edit festival")
+  tab.click("Remove: Russia")
+  enter(tab, "Countries in the region", "Cyprus")
+  tab.click("Save")
+  tab.visit("/?film=4")
+  expect tab.is_visible("Shown Dec 31, 2026 · Online worldwide except Europe")
+  expect billing(tab) == ["Portugal premiere"]
+  expect notes(tab) == ["“Europe” {as_entered}, with Russia, and without Cyprus."]
+
+  tab.click("Edit Director's channel")
+  enter(tab, blocked, "Japan")
+  expect_entries(tab, ["Europe (earlier)", "Japan"])
+  tab.click("Save")
+  expect billing(tab) == ["Portugal premiere"]
+
+  tab.click("Edit Director's channel")
+  enter(tab, blocked, "Europe")
+  expect_entries(tab, ["Europe (earlier)", "Japan", "Europe"])
+  tab.click("Remove: Europe (earlier)")
+  tab.click("Save")
+  expect billing(tab) == ["Europe premiere"] and notes(tab).is_empty()
+}
+
+test "a region that another tab replaces or removes is still what an open form has entered" {
+  set_time_limit(120s)
+  festival_tab = open_changed("/?screen=festival", whole => whole.festival.region = fixtures.iberia)
+  tab = open_tab("/?film=6")
+  begin_release(tab, "2027-01-10", reached)
+  enter(tab, reached, "Iberia")
+  expect notes(tab).is_empty()
+  festival_tab.click("Edit festival")
+  festival_tab.type("Region", each("Europe", "None"))
+  festival_tab.click("Save")
+
+  enter(tab, reached, "Peru")
+  expect_entries(tab, ["Iberia", "Peru"])
+  expect notes(tab) == ["“Iberia” {as_entered}: Portugal and Spain."]
+  tab.click("Save")
+  tab.reload()
+  expect tab.is_visible("Shown Jan 10, 2027 · Online in Iberia and Peru") and notes(tab).is_empty()
+  expect staging.standings(tab) == ["Lost", "Lost", "Lost"]
 }

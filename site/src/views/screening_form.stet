@@ -8,7 +8,7 @@ import ./city_questions { PlaceQuestions }
 import ./entries
 import ./form_dialog { FormDialog }
 import ./place_entry
-import ./place_fields { PlaceFields }
+import ./place_fields { EarlierRegions, PlaceFields }
 
 // `screening` is as it was when the form was opened.
 pub view ScreeningForm(film_id: Int, screening: Screening, on.close) {
@@ -50,7 +50,10 @@ pub view ScreeningForm(film_id: Int, screening: Screening, on.close) {
       </label>
     </div>
     <PlaceFields entry={edit @entry}/>
-    if @place is some(place) { <PlaceQuestions place={place} given={edit @given}/> }
+    if @place is some(place) {
+      <EarlierRegions regions={place.regions()}/>
+      <PlaceQuestions place={place} given={edit @given}/>
+    }
     <label><input type="checkbox" checked={edit @is_private}/>"Private, by invitation only"</label>
     <label>
       <input type="checkbox" checked={edit @is_unfinished}/>"Unfinished, a work in progress"

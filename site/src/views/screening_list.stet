@@ -5,6 +5,7 @@ import ../rules/screening { Counting, Screening }
 import ../rules/territory { Level }
 import ../state
 import ../wording
+import ./place_fields { EarlierRegions }
 
 pub view ScreeningList(film: Film, counting: Counting, on.add, on.edit: Screening) {
   <header>
@@ -65,6 +66,9 @@ view Description(screening: Screening) {
       }
       " · {wording.place(screening.place)}"
     </small>
+
+    // Without this, "except Europe" could spoil the Europe premiere for no reason that shows.
+    <EarlierRegions regions={screening.place.regions().filter(it => it.name == state.festival.region?.name)}/>
   </div>
 }
 

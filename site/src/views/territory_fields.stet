@@ -119,14 +119,20 @@ fn named(name: Str, among: [Choice]) -> Choice? {
     else among.first_where(it => not key.is_empty() and names.key(it.label) == key)
 }
 
-// A region gives way to a country or a city that has its name.
+// A region gives way to a country or a city that has its name, and to a region before it. That's
+// how one that a release has kept is told from the one that the festival has now.
 fn labeled(entries: [Reach]) -> List<Choice> {
-  entries.map(entry => {
-    label = plain_label(entry)
-    is_taken = entry is :region(_)
-      and (label.is_blank() or entries.any(it => it is not :region(_) and names.key(plain_label(it)) == names.key(label)))
-    Choice { entry, label: if is_taken { "{label} (region)" } else { label } }
-  })
+  var choices = entries.map(entry => Choice { entry, label: plain_label(entry) })
+  for at, entry in entries {
+    if entry is not :region(_) { continue }
+    var label = plain_label(entry)
+    territories = choices.filter(it => it.entry is not :region(_))
+    if label.is_blank() or named(label, territories) is not none { label.add(" (region)") }
+    while named(label, territories + choices[..at]) is not none { label.add(" (earlier)") }
+    choices[at].label = label
+  }
+
+  choices
 }
 
 // A label has no comma, since the field would end an entry there.

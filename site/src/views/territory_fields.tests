@@ -96,7 +96,8 @@ test "a country is picked before a region of the same name, which is marked" {
 }
 
 test "a region's label is one entry, which names it and nothing else" (name: names.Name) {
-  choices = labeled([region_called(name), :country("Portugal"), :country("Peru")])
+  earlier = territory.countries[..2].map(it => Reach.region(Region { name, countries: [it] }))
+  choices = labeled([region_called(name), :country("Portugal"), :country("Peru")] + earlier)
   expect not choices[0].label.has(',') and not choices[0].label.is_blank()
   for choice in choices { expect named(choice.label, choices) == choice }
   expect named("?", choices) is none or choices[0].label == "?"
