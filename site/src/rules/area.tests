@@ -54,7 +54,8 @@ test "a showing is in a region if it reached any part of it" {
 test "a region that a release names counts by its own countries, whatever it's called" {
   earlier = Region { ..fixtures.iberia, countries: ["Portugal"] }
   in_region = Area.region(fixtures.iberia)
-  expect in_region.presence_of(:online_except([:region(fixtures.iberia)]), in_porto.as_host()) == :outside
+  expect in_region.presence_of(:online_except([:region(fixtures.iberia)]), in_porto.as_host())
+    == :outside
   expect in_region.presence_of(:online_except([:region(earlier)]), in_porto.as_host()) == :inside
   expect abroad(["Spain"], :online_in([:region(fixtures.iberia)])) == :inside
   expect abroad(["Spain", "Portugal"], :online_in([:region(fixtures.iberia)])) == :outside

@@ -25,6 +25,8 @@ pub fn Reach.territory(self) -> Territory? {
 
 // Whether any of the territories that these entries stand for passes the test.
 pub fn any_reached(reached: [Reach], passes: fn(Territory) -> Bool) -> Bool {
+  claim result == any part in territories(reached) { passes(part) }
+
   reached.any(entry => match entry {
     :world => passes(:world)
     :country(country) => passes(:country(country))
@@ -34,6 +36,8 @@ pub fn any_reached(reached: [Reach], passes: fn(Territory) -> Bool) -> Bool {
 }
 
 pub fn is_blocked(country: Country, blocked: [Block]) -> Bool {
+  claim result == countries(blocked).has(country)
+
   blocked.any(entry => match entry {
     :country(named) => named == country
     :region(region) => region.countries.has(country)
@@ -58,6 +62,14 @@ pub fn Reach.as_block(self) -> Block? {
 
 // For the claims: the territories that were reached, with each region's countries in its place.
 pub spec fn territories(reached: [Reach]) -> [Territory] {
+  claim result.has(:world) == reached.has(:world)
+  claim every city: City { result.has(:city(city)) == reached.has(:city(city)) }
+  claim every country: Country {
+    result.has(:country(country))
+      == (reached.has(:country(country))
+        or any it in reached { it is :region(region) and region.countries.has(country) })
+  }
+
   reached.flat_map(entry => match entry {
     :world => [Territory.world]
     :country(country) => [Territory.country(country)]

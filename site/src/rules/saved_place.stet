@@ -27,3 +27,13 @@ pub fn SavedPlace.place(self) -> Place {
     :online_except_region(blocked) => :online_except(blocked)
   }
 }
+
+pub proof fn a_place_reads_back(place: Place) { claim of(place).place() == place }
+
+// A list of countries that was saved earlier blocks just those, and is saved as it was.
+pub proof fn an_old_list_keeps_its_meaning(countries: List<Country>, country: Country) {
+  spec read = SavedPlace.online_except(countries).place()
+  claim read is :online_except(blocked)
+    and release.is_blocked(country, blocked) == countries.has(country)
+  claim of(read) == :online_except(countries)
+}

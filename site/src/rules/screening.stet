@@ -37,8 +37,10 @@ pub fn Place.cities(self) -> List<City> {
 pub fn Place.regions(self) -> List<Region> {
   match self {
     :venue(_) => []
-    :online_in(reached) => reached.filter_map(it => if it is :region(region) { region } else { none })
-    :online_except(blocked) => blocked.filter_map(it => if it is :region(region) { region } else { none })
+    :online_in(reached) =>
+      reached.filter_map(it => if it is :region(region) { region } else { none })
+    :online_except(blocked) =>
+      blocked.filter_map(it => if it is :region(region) { region } else { none })
   }
 }
 

@@ -68,7 +68,9 @@ view Description(screening: Screening) {
     </small>
 
     // Without this, "except Europe" could spoil the Europe premiere for no reason that shows.
-    <EarlierRegions regions={screening.place.regions().filter(it => it.name == state.festival.region?.name)}/>
+    <EarlierRegions
+      regions={screening.place.regions().filter(it => it.name == state.festival.region?.name)}
+    />
   </div>
 }
 

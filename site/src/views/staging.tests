@@ -44,6 +44,8 @@ pub fn cards(tab: BrowserTab) -> List<Text> {
   List.filled_by(found.size, index => "{found[index]}, {days[index]}")
 }
 
-pub fn billing(tab: BrowserTab) -> List<Text> { tab.texts(css(".ticket[aria-pressed=true] .billed")) }
+pub fn billing(tab: BrowserTab) -> List<Text> {
+  tab.texts(css(".ticket[aria-pressed=true] .billed"))
+}
 
 pub fn to_chase(tab: BrowserTab) -> List<Text> { tab.texts(css(".concern p")) }

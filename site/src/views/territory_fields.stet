@@ -128,7 +128,8 @@ fn labeled(entries: [Reach]) -> List<Choice> {
     var label = plain_label(entry)
     territories = choices.filter(it => it.entry is not :region(_))
     if label.is_blank() or named(label, territories) is not none { label.add(" (region)") }
-    while named(label, territories + choices[..at]) is not none { label.add(" (earlier)") }
+    taken = territories + choices[..at]
+    while named(label, taken) is not none { label.add(" (earlier)") }
     choices[at].label = label
   }
 
@@ -137,7 +138,12 @@ fn labeled(entries: [Reach]) -> List<Choice> {
 
 // A label has no comma, since the field would end an entry there.
 fn plain_label(entry: Reach) -> Text {
-  name = if entry is :city(city) { "{city.name} ({city.country})" } else { wording.entry_name(entry) }
+  name = if entry is :city(city) {
+    "{city.name} ({city.country})"
+  } else {
+    wording.entry_name(entry)
+  }
+
   name.replace(",", "")
 }
 

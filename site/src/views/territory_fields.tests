@@ -5,7 +5,9 @@ const capitals: List<Text> =
   territory.countries.map(country => country.bytes.filter(it => it is 'A'..='Z').utf8_lossy())
 
 // Enter takes the first row of the list, or the text if there's none.
-fn picked(typed: Str) -> Text { rows(typed, labeled(every_country), []).first()?.label else typed }
+fn picked(typed: Str) -> Text {
+  rows(typed, labeled(every_country), []).first()?.label else typed
+}
 
 test "every country is picked by its name" {
   for country in territory.countries { expect picked(country) == Text(country) }
