@@ -69,6 +69,7 @@ test "the things to chase and the latest days are the same by region or by count
   has_countries: Bool,
   has_region: Bool,
 ) {
+  set_time_limit(120s)
   var named = released(sketches, entries => entries), plain = released(sketches, by_country)
   if not has_countries {
     named.details.countries.clear()

@@ -2,6 +2,7 @@
 import test_tabs { BrowserTab, css, open_tab }
 import ../rules/continents
 import ../rules/fixtures
+import ../rules/names { Name }
 import ./staging { billing, cards, choose_backup, open_changed, to_chase }
 
 with test_tabs
@@ -244,4 +245,19 @@ test "a region that another tab replaces or removes is still what an open form h
   tab.reload()
   expect tab.is_visible("Shown Jan 10, 2027 · Online in Iberia and Peru") and notes(tab).is_empty()
   expect staging.standings(tab) == ["Lost", "Lost", "Lost"]
+}
+
+test "a long region name fits a phone, in a release's row and in its form" {
+  set_time_limit(120s)
+  name: Name = "Mitteleuropäischmittelmeeranrainerstaatengemeinschaft"
+  tab = open_changed("/?film=4", whole => {
+    whole.festival.region = Region { name, countries: ["Portugal"] }
+    whole.films[3].screenings[1].place =
+      :online_except([:region(Region { ..fixtures.iberia, name })])
+  })
+
+  tab.resize(340, 700)
+  expect notes(tab).size == 1 and not tab.overflows_horizontally(css("html"))
+  tab.click("Edit Director's channel")
+  expect not tab.overflows_horizontally(css(".form-dialog"))
 }

@@ -1,0 +1,1 @@
+.earlier-region { overflow-wrap: anywhere }
