@@ -1,6 +1,10 @@
 // What the page does once a save has failed, alone and beside another tab.
-import test_tabs { BrowserTab, css, open_tab }
-import ./staging { cards }
+import json
+import random
+import test_tabs { BrowserTab, css, open_tab, wait }
+import ../rules/programme { Programme }
+import ../rules/screening { Screening }
+import ./staging { cards, open_changed }
 
 with test_tabs
 
@@ -31,4 +35,115 @@ test "another tab's save ends undoing in a tab whose own save failed" {
   expect second.is_visible("Shown Dec 1, 2026 · Lisbon, Portugal")
   lost = "Lost, Nov 30, 2026"
   expect cards(second)[..4] == [lost, "Doesn't apply, Doesn't apply", lost, lost]
+}
+
+// In these sessions each tab removes screenings of its own from one film, so a screening that's
+// back in storage shows whose work was erased. A third tab, which the others don't hear, has some
+// too.
+type Step = remove | undo | redo | undo_that | fill | make_room | reload | dismiss | unheard_save
+type Writer = first | second | third
+data Turn { by: Writer, step: Step }
+
+const screenings_each = 8
+
+fn open_session() -> List<BrowserTab> {
+  first = open_changed("/?film=1", whole => {
+    whole.films[0].screenings = List.filled_by(3 * screenings_each, id => Screening {
+      id,
+      event: "{Writer.all[id % 3].name} {id}",
+      day: none,
+      place: :venue(:world),
+    })
+  })
+
+  // This gives both tabs a warning about unread work to dismiss.
+  first.store(:unsent, "programme.unread", "damaged")
+  [first, open_tab("/?film=1")]
+}
+
+fn saved(tab: BrowserTab) -> Programme {
+  programme.read(tab.stored(:unsent, "programme") else "") else panic("nothing was saved")
+}
+
+fn saved_screenings(tab: BrowserTab) -> List<Text> {
+  saved(tab).films[0].screenings.map(it => it.event)
+}
+
+fn take_turn(tabs: [BrowserTab], turn: Turn) {
+  tab = tabs[Int(turn.by)]
+  match turn.step {
+    :remove => if screenings(tab).first_where(it => it.starts_with(turn.by.name)) is some(event) {
+      tab.click("Remove {event}")
+    }
+    :undo => tab.press_in("Add screening", "ctrl+z")
+    :redo => tab.press_in("Add screening", "ctrl+shift+z")
+    :undo_that => if tab.is_visible("Undo that") { tab.click("Undo that") }
+    :fill => tab.set_storage_full(true)
+    :make_room => tab.set_storage_full(false)
+    :reload => tab.reload()
+    :dismiss => if tab.is_visible("Dismiss and delete") { tab.click("Dismiss and delete") }
+    :unheard_save => {
+      var whole = saved(tab)
+      at = whole.films[0].screenings.find_where(it => it.event.starts_with("third")) else return
+      _ = whole.films[0].screenings.remove(at)
+      tab.store(:unsent, "programme", json.encode(whole), is_heard: false)
+    }
+  }
+
+  // A second press in one place would be taken for a double click.
+  wait(600ms)
+}
+
+// Starts with a failed save, which a short random session might never come to.
+fn random_turns(seed: Int, steps: [Step]) -> List<Turn> {
+  var generator = random.new(seed)
+  var turns = [Step.fill, :remove, :make_room].map(step => Turn { by: :first, step })
+  for _ in 0..30 {
+    turns.push(Turn {
+      by: Writer.all[generator.below(2)],
+      step: steps[generator.below(steps.size)],
+    })
+  }
+
+  turns
+}
+
+fn expect_nothing_erased(turns: [Turn]) {
+  tabs = open_session()
+  for turn in turns {
+    before = saved_screenings(tabs[0])
+    take_turn(tabs, turn)
+    after = saved_screenings(tabs[0])
+    if turn.step == :unheard_save { continue }
+
+    own = turn.by.name
+    expect after.filter(it => not it.starts_with(own))
+      == before.filter(it => not it.starts_with(own))
+    other = tabs[1 - Int(turn.by)]
+    if after != before {
+      expect other.is_disabled("Undo") and other.is_disabled("Redo")
+    }
+  }
+}
+
+test "whatever a tab does, it erases nothing that another has saved" {
+  set_time_limit(180s)
+  expect_nothing_erased(random_turns(each(0..6), Step.all + [:remove, :remove, :undo, :make_room]))
+}
+
+test "nothing that follows a failed save erases a later one, whether or not that was heard" {
+  set_time_limit(180s)
+  save = each(Turn { by: :second, step: :remove }, Turn { by: :first, step: :unheard_save })
+  next: List<Step> =
+    each([Step.undo], [Step.remove, :undo, :redo], [Step.remove, :undo_that], [Step.dismiss])
+  expect_nothing_erased(
+    [Step.fill, :remove, :make_room].map(step => Turn { by: :first, step })
+      + [save]
+      + next.map(step => Turn { by: :first, step })
+  )
+}
+
+test "Undo erases no save that the tab hasn't heard of, even if none of its own has failed" {
+  set_time_limit(120s)
+  expect_nothing_erased([Step.remove, :unheard_save, :undo].map(step => Turn { by: :first, step }))
 }

@@ -109,3 +109,17 @@ test "dismissing the warning keeps a change that the old work left no room to sa
   tab.reload()
   expect not is_warned(tab) and tab.count(css("tbody .title")) == 7
 }
+
+test "a tab that failed to save doesn't take another's later save for unread work" {
+  first = open_tab("/?film=1")
+  first.store(:unsent, "programme", "damaged")
+  first.set_storage_full(true)
+  first.click("Remove film")
+  first.set_storage_full(false)
+  second = open_tab("/?film=2")
+  second.click("Remove film")
+  saved = second.stored(:unsent, "programme")
+  expect offered(first) == ["damaged"]
+  first.click("Dismiss and delete")
+  expect second.stored(:unsent, "programme") == saved
+}
