@@ -27,6 +27,8 @@ var starting_sample = sample.as_of(current_day())
 
 var history = undo.History<Programme>.new(max_steps: 100)
 
+// Once a save has failed, the slot keeps its own value and hears no other tab. Its `change` then
+// saves only over the text that it started from, whereas `set` writes over anything.
 live store = storage.slot(
   store_key,
   @starting_sample,
@@ -34,6 +36,9 @@ live store = storage.slot(
   area: :unsent,
   on.outside_change: forget_history(),
 )
+
+// What was saved when this tab last looked.
+var last_seen = saved_text()
 
 // Each saved text that couldn't be read, and hasn't been dismissed.
 pub var unread = unread_texts()
@@ -59,9 +64,13 @@ task follow_the_date {
   }
 }
 
+fn saved_text() -> Text? { Storage.get(:unsent, store_key) }
+
 fn unread_keys() -> List<Text> {
+  // After a failed save, the slot may mean a text that another tab has since replaced.
+  is_unreadable = @store.is_unreadable and read(saved_text() else "") is none
   Storage.keys(:unsent)
-    .filter(key => key.starts_with(set_aside) or (key == store_key and @store.is_unreadable))
+    .filter(key => key.starts_with(set_aside) or (key == store_key and is_unreadable))
 }
 
 fn unread_texts() -> List<Text> {
@@ -73,15 +82,13 @@ fn unread_texts() -> List<Text> {
   texts
 }
 
-// The slot may not have heard of another tab's save yet.
 fn look_for_unread() {
-  @store.read_again()
+  catch_up()
   @unread = unread_texts()
 }
 
 // Deletes just the texts that the warning offered, whatever another tab has saved meanwhile.
 pub fn dismiss_unread() {
-  (current, is_unsaved) = (copy @store.value, @store.has_failed)
   for key in unread_keys() {
     if Storage.get(:unsent, key) is some(text) and @unread.has(text) {
       _ = Storage.set(:unsent, key, none)
@@ -89,8 +96,42 @@ pub fn dismiss_unread() {
   }
 
   // The old work may have left no room to save the new.
-  if is_unsaved { @store.set(current) }
+  if @store.has_failed {
+    _ = save(_ => {})
+  }
+
   look_for_unread()
+}
+
+// Takes notice of another tab's save, which the slot may not have heard of.
+fn catch_up() {
+  @store.read_again()
+  found = saved_text()
+  if found is not none and found != @last_seen { forget_history() }
+  @last_seen = found
+}
+
+// This writes over whatever is saved, so it's only for when that loses nothing.
+fn start_from(programme: Programme) {
+  @store.set(programme)
+  @last_seen = saved_text()
+}
+
+// Every change goes through here, so that none erases another tab's work. Returns the programme as
+// it was before.
+fn save<E>(make_change: pure fn(edit Programme) fails E) -> Programme {
+  catch_up()
+
+  // The text that the slot started from may have been deleted, which leaves nothing to erase.
+  if @store.has_failed and @last_seen is none { start_from(copy @store.value) }
+  before = @store.change(programme => {
+    earlier = copy programme
+    make_change(edit programme)
+    earlier
+  })
+
+  @last_seen = saved_text()
+  before
 }
 
 // Undo would erase another tab's work, so a change from outside ends the history.
@@ -109,12 +150,7 @@ action offer_undo(message: Text) {
 // Makes one step that can be undone. Returns false if nothing changed, since that isn't a step.
 fn take_step<E>(make_change: pure fn(edit Programme) fails E) -> Bool {
   offer_undo.stop()
-  before = @store.change(programme => {
-    earlier = copy programme
-    make_change(edit programme)
-    earlier
-  })
-
+  before = save(make_change)
   if before == @store.value { return false }
   @history.record(before)
   true
@@ -129,13 +165,15 @@ fn change_and_say<E>(message: Str, make_change: pure fn(edit Programme) fails E)
 
 pub fn step_back() {
   offer_undo.stop()
+  catch_up()
   var programme = copy @store.value
-  if @history.undo(edit programme) { @store.set(programme) }
+  if @history.undo(edit programme) { _ = save(it => it = copy programme) }
 }
 
 pub fn step_forward() {
+  catch_up()
   var programme = copy @store.value
-  if @history.redo(edit programme) { @store.set(programme) }
+  if @history.redo(edit programme) { _ = save(it => it = copy programme) }
 }
 
 pub fn propose(film_id: Int, day: Day) {
