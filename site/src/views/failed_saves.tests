@@ -2,6 +2,7 @@
 import json
 import random
 import test_tabs { BrowserTab, css, open_tab, wait }
+import ../rules/days
 import ../rules/programme { Programme }
 import ../rules/screening { Screening }
 import ./staging { cards, open_changed }
@@ -35,6 +36,46 @@ test "another tab's save ends undoing in a tab whose own save failed" {
   expect second.is_visible("Shown Dec 1, 2026 · Lisbon, Portugal")
   lost = "Lost, Nov 30, 2026"
   expect cards(second)[..4] == [lost, "Doesn't apply, Doesn't apply", lost, lost]
+}
+
+test "unsaved work is warned of on every screen, and asked about at a reload, until it's saved" {
+  set_time_limit(120s)
+  tab = open_tab("/?film=2")
+  tab.set_allowed(:dialogs, false)
+  tab.set_storage_full(true)
+  tab.click("Remove Tejo Open Air")
+  expect is_warned(tab)
+  expect tab.texts(css("[role=alert] button")) == ["Download a backup"]
+  move_screening(tab, "Nordic Frames", "2026-12-01")
+  expect is_warned(tab)
+  for screen in ["Sections", "Festival", "Films"] {
+    tab.click(screen)
+    expect tab.address().ends_with(screen.lower_ascii()) and is_warned(tab)
+  }
+
+  tab.click("Download a backup")
+  backup = programme.read(tab.downloads()[0].text()) else panic("the backup can't be read")
+  expect backup.films[1].screenings.map(it => "{it.event} {days.date(it.day else 0)}")
+    == ["Buyers' preview 2027-02-15", "Nordic Frames 2026-12-01", "Streaming release 2027-07-29"]
+
+  for _ in 0..3 { tab.back() }
+  tab.set_storage_full(false)
+  tab.click(css(".ticket", showing: "Apr 30"))
+  expect not is_warned(tab)
+  tab.reload()
+  expect tab.browser_messages().is_empty()
+  expect screenings(tab) == ["Nordic Frames", "Buyers' preview", "Streaming release"]
+  expect tab.is_visible("Premieres on Apr 30, 2027")
+}
+
+test "the browser asks before unsaved work is reloaded or closed" {
+  tab = open_tab("/?film=2")
+  tab.set_storage_full(true)
+  tab.click("Remove Tejo Open Air")
+  move_screening(tab, "Nordic Frames", "2026-12-01")
+  other = open_tab("/")
+  if each(true, false) { tab.reload() } else { tab.close() }
+  expect other.browser_messages() == ["Leave site?"]
 }
 
 // In these sessions each tab removes screenings of its own from one film, so a screening that's
