@@ -5,7 +5,7 @@ import test_tabs { BrowserTab, css, open_tab, wait }
 import ../rules/days
 import ../rules/programme { Programme }
 import ../rules/screening { Screening }
-import ./staging { cards, open_changed }
+import ./staging { cards, choose_backup, open_changed }
 
 with test_tabs
 
@@ -187,4 +187,67 @@ test "nothing that follows a failed save erases a later one, whether or not that
 test "Undo erases no save that the tab hasn't heard of, even if none of its own has failed" {
   set_time_limit(120s)
   expect_nothing_erased([Step.remove, :unheard_save, :undo].map(step => Turn { by: :first, step }))
+}
+
+fn expect_warned_just_of_unsaved_work(turns: [Turn]) {
+  tabs = open_session()
+  for turn in turns {
+    (tab, other) = (tabs[Int(turn.by)], tabs[1 - Int(turn.by)])
+    (could_lose_work, was_following) = (is_warned(tab), not is_warned(other))
+    questions = tab.browser_messages().size
+    take_turn(tabs, turn)
+    expect tab.browser_messages()[questions..]
+      == if turn.step == :reload and could_lose_work { ["Leave site?"] } else { [] }
+    for it in tabs {
+      expect is_warned(it) == (screenings(it) != saved_screenings(it))
+    }
+
+    if was_following { expect not is_warned(other) }
+  }
+}
+
+test "whatever two tabs do, each warns and asks just while it shows what isn't saved" {
+  set_time_limit(180s)
+  steps: List<Step> = [:remove, :remove, :undo, :redo, :fill, :make_room, :reload, :dismiss]
+  expect_warned_just_of_unsaved_work(random_turns(each(0..4), steps))
+}
+
+test "a tab that has undone its unsaved work doesn't warn, and follows other tabs again" {
+  set_time_limit(120s)
+  (first, second) = (open_tab("/?film=6"), open_tab("/?film=6"))
+  first.set_storage_full(true)
+  first.click("Remove Rough Cut Lab")
+  expect is_warned(first)
+  first.click("Undo")
+  expect not is_warned(first)
+  first.set_storage_full(false)
+  move_screening(second, "Rough Cut Lab", "2026-12-01")
+  expect first.is_visible("Shown Dec 1, 2026 · Oaxaca, Mexico") and not is_warned(first)
+  expect first.is_disabled("Redo")
+}
+
+test "restoring the warning's backup in another tab saves the work, and ends the warning" {
+  set_time_limit(120s)
+  (first, second) = (open_tab("/?film=2"), open_tab("/?screen=festival"))
+  first.set_storage_full(true)
+  first.click("Remove Tejo Open Air")
+  first.click("Download a backup")
+  first.set_storage_full(false)
+  choose_backup(second, first.downloads()[0].body)
+  second.click("Replace")
+  expect not is_warned(first)
+  first.click("Remove Nordic Frames")
+  expect saved(first).films[1].screenings.size == 2 and not is_warned(first)
+}
+
+test "unsaved work is saved by the next change if room was made by clearing the storage" {
+  tab = open_tab("/?film=2")
+  move_screening(tab, "Nordic Frames", "2026-12-01")
+  tab.set_storage_full(true)
+  tab.click("Remove Tejo Open Air")
+  tab.set_storage_full(false)
+  tab.store(:unsent, "programme", none)
+  expect is_warned(tab)
+  tab.click(css(".ticket", showing: "Apr 30"))
+  expect saved(tab).films[1].screenings.size == 3 and not is_warned(tab)
 }
