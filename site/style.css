@@ -14,6 +14,9 @@
 
 :root:has(:modal) { overflow: hidden }
 
+/* The warning would otherwise cover a control that the keyboard has moved to. */
+:root:has(.unsaved) { scroll-padding-top: 12rem }
+
 h1 { font-size: 2.4rem; line-height: 1.1 }
 h2 { font-size: 1.45rem }
 h1, h2, h3 { font-family: var(--font-heading); overflow-wrap: anywhere }

@@ -12,6 +12,7 @@ import ./views/film_screen { FilmScreen }
 import ./views/overview { Overview }
 import ./views/sections_screen { SectionsScreen }
 import ./views/unread_warning { UnreadWarning }
+import ./views/unsaved_warning { UnsavedWarning }
 
 // The screen is named in the query string, so the page works from any folder of any static host.
 const config = site.Config { base: "./" }
@@ -49,6 +50,7 @@ view Page() {
       <UndoButtons/>
     </header>
     <main class="flow">
+      if state.is_unsaved { <UnsavedWarning/> }
       <UnreadWarning/>
       <CurrentScreen/>
     </main>

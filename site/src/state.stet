@@ -34,11 +34,16 @@ live store = storage.slot(
   @starting_sample,
   from_text: read,
   area: :unsent,
+  shows_notice: false,
   on.outside_change: forget_history(),
 )
 
 // What was saved when this tab last looked.
 var last_seen = saved_text()
+live last_saved = read(@last_seen else "")
+
+// A save can fail with nothing to lose, as when every change has been undone.
+pub live is_unsaved = @store.has_failed and @store.value != (@last_saved else @starting_sample)
 
 // Each saved text that couldn't be read, and hasn't been dismissed.
 pub var unread = unread_texts()
@@ -96,7 +101,7 @@ pub fn dismiss_unread() {
   }
 
   // The old work may have left no room to save the new.
-  if @store.has_failed {
+  if @is_unsaved {
     _ = save(_ => {})
   }
 
@@ -107,8 +112,15 @@ pub fn dismiss_unread() {
 fn catch_up() {
   @store.read_again()
   found = saved_text()
-  if found is not none and found != @last_seen { forget_history() }
+  if found == @last_seen { return }
+  was_unsaved = @is_unsaved
   @last_seen = found
+  if found is not none { forget_history() }
+
+  // A tab with no work of its own to keep follows the others again.
+  if @store.has_failed and not (was_unsaved and @is_unsaved) and @last_saved is some(programme) {
+    start_from(programme)
+  }
 }
 
 // This writes over whatever is saved, so it's only for when that loses nothing.

@@ -78,6 +78,17 @@ test "the browser asks before unsaved work is reloaded or closed" {
   expect other.browser_messages() == ["Leave site?"]
 }
 
+test "the warning is in sight after a change far down the screen" {
+  set_time_limit(120s)
+  tab = open_tab("/?film=2")
+  tab.resize(each(340, 1280), 700)
+  tab.set_storage_full(true)
+  tab.click("Remove Tejo Open Air")
+  (bar, warning) = (tab.bounding_box(css(".shell > header")), tab.bounding_box(css(".unsaved")))
+  expect bar.y + bar.height <= warning.y and warning.y + warning.height < 250.0
+  expect not tab.overflows_horizontally(css("html"))
+}
+
 // In these sessions each tab removes screenings of its own from one film, so a screening that's
 // back in storage shows whose work was erased. A third tab, which the others don't hear, has some
 // too.

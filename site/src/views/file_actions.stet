@@ -48,7 +48,7 @@ pub view FileActions() {
             "Your work is saved only in this browser. Keep a copy, or send one to a colleague."
           </small>
         </div>
-        <button on.click={download(json.encode(state.whole), "json")}>"Download backup"</button>
+        <button on.click={download_backup()}>"Download backup"</button>
       </li>
       <li>
         <div>"Restore" <small>"A backup takes the place of everything here."</small></div>
@@ -67,6 +67,8 @@ pub view FileActions() {
     </ul>
   </section>
 }
+
+pub fn download_backup() { download(json.encode(state.whole), "json") }
 
 fn download(text: Str, extension: Str) {
   Files.download(File([text], "premieres-{days.date(state.today)}.{extension}"))

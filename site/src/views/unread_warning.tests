@@ -6,7 +6,8 @@ with test_tabs
 // Downloads all that the warning offers.
 fn offered(tab: BrowserTab) -> List<Text> {
   var texts = List<Text>()
-  for label in tab.texts(css(".alert.danger button")).filter(it => it.starts_with("Download")) {
+  for label in tab.texts(css(".alert:not(.unsaved) button"))
+      .filter(it => it.starts_with("Download")) {
     earlier = tab.downloads().size
     tab.click(label)
 
