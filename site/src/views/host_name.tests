@@ -1,0 +1,68 @@
+// A festival in a city that has its country's name.
+import test_tabs { BrowserTab, css, open_tab }
+import ./staging { billing, cards }
+
+with test_tabs
+
+fn move_festival(tab: BrowserTab, city: Str, country: Str, region: Str) {
+  tab.visit("/?screen=festival")
+  tab.click("Edit festival")
+  tab.type("Country", country)
+  tab.type("City", city)
+  tab.type("Region", region)
+  tab.click("Save")
+}
+
+fn premieres(tab: BrowserTab) -> List<Text> { tab.texts(css(".premiere h3")) }
+
+test "a film that has played in Esch is billed as the city's premiere, and not as the country's" {
+  set_time_limit(120s)
+  tab = open_tab("/")
+  move_festival(tab, "Luxembourg", "Luxembourg", "Europe")
+  tab.visit("/?film=6")
+  tab.click("Add screening")
+  tab.type(css("input[type=date]"), "2026-12-10")
+  tab.type("Country", "Luxembourg")
+  tab.type("City", "Esch")
+  expect tab.is_visible("Is “Esch” Luxembourg (city)?")
+  expect tab.is_visible("Unanswered, so it could be Luxembourg (city).")
+  tab.click("Yes, it's Luxembourg (city)")
+  expect tab.is_visible("“Esch” counts as Luxembourg (city).")
+  tab.click("No, another city")
+  expect tab.is_visible("“Esch” counts as a different city from Luxembourg (city).")
+  tab.click("Save")
+
+  expect billing(tab) == ["Luxembourg (city) premiere"]
+  expect premieres(tab)[3..] == ["Luxembourg premiere", "Luxembourg (city) premiere"]
+  expect cards(tab)[3..] == ["Lost, Dec 9, 2026", "Holds, No limit"]
+  expect tab.texts(css(".lane .name"))[3..] == ["Luxembourg", "Luxembourg (city)"]
+  tab.click("Films")
+  expect tab.has_text(css("tr", showing: "Marrow"), "Luxembourg (city) premiere")
+  expect tab.has_text(css("tr", showing: "Seven Winters"), "Luxembourg premiere")
+
+  tab.click("Sections")
+  expect tab.texts(css("[aria-label=Territory] option"))[3..] == ["Luxembourg", "Luxembourg (city)"]
+  tab.click("Festival")
+  tab.click("Download report")
+  report = tab.downloads()[0].text()
+  headings = report.lines()[0].split(',').list()
+  expect headings.size == 15 and Set.of(headings).size == 15
+}
+
+test "the city is marked just where its name compares as its country's" {
+  set_time_limit(120s)
+  tab = open_tab("/")
+  move_festival(tab, "SINGAPORE", "Singapore", "Asia")
+  tab.visit("/?film=6")
+  expect premieres(tab)[3..] == ["Singapore premiere", "SINGAPORE (city) premiere"]
+  move_festival(tab, "Mexico City", "Mexico", "North America")
+  tab.visit("/?film=6")
+  expect premieres(tab)[3..] == ["Mexico premiere", "Mexico City premiere"]
+}
+
+test "the festival's form foretells the question as it will be asked" {
+  tab = open_tab("/?screen=festival")
+  tab.click("Edit festival")
+  tab.type("City", "Portugal")
+  expect tab.is_visible("The page will ask whether “Porto” is Portugal (city).")
+}
