@@ -487,3 +487,11 @@ pub proof fn no_booking_takes_the_city_unnoticed(
   spec stake = concerns.Stake { premiere: in_city, section: none }
   prove concerns_spec.is_clash(booking, stake, film, festival, sections, today)
 }
+
+// What's printed for the city's premiere can't be taken for the country's.
+pub proof fn the_city_never_reads_as_its_country(festival: Festival) {
+  spec host = festival.host
+  claim festival.name_at(:city) != festival.name_at(:country)
+  claim festival.name_at(:country) == host.country
+  claim if names.key(host.name) != names.key(host.country) { festival.name_at(:city) == host.name }
+}
