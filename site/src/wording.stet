@@ -96,13 +96,13 @@ pub fn earlier_region(entered: Region, current: Region?) -> Text? {
 
 fn country_list(countries: [Country]) -> Text { locale.list(countries.map(it => Text(it))) }
 
-pub fn question(asked: Question) -> Text { "Is “{asked.name}” {asked.host.name}?" }
+pub fn question(asked: Question) -> Text { "Is “{asked.name}” {asked.host.label()}?" }
 
 pub fn answer(asked: Question, meaning: Meaning?) -> Text {
   match meaning {
-    some(:host_city) => "“{asked.name}” counts as {asked.host.name}."
-    some(:another_city) => "“{asked.name}” counts as a different city from {asked.host.name}."
-    none => "Unanswered, so it could be {asked.host.name}."
+    some(:host_city) => "“{asked.name}” counts as {asked.host.label()}."
+    some(:another_city) => "“{asked.name}” counts as a different city from {asked.host.label()}."
+    none => "Unanswered, so it could be {asked.host.label()}."
   }
 }
 

@@ -76,7 +76,7 @@ pub fn Festival.name_at(self, level: Level) -> Text {
     :international => "International"
     :region => @region?.name else "Regional"
     :country => @host.country
-    :city => @host.name
+    :city => @host.label()
   }
 }
 

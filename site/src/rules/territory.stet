@@ -31,6 +31,16 @@ pub fn Territory.country_of(self) -> Country? {
 // A "?" or a "-" in place of a name says that the city isn't known.
 pub fn City.is_named(self) -> Bool { not names.key(@name).is_empty() }
 
+// What the host city is called, which tells Luxembourg the city from Luxembourg the country.
+pub fn City.label(self) -> Text {
+  claim result != @country
+
+  prove country_names.all(it => not it.ends_with(" (city)"))
+  prove not @country.ends_with(" (city)")
+  prove "{@name} (city)".ends_with(" (city)")
+  if names.key(@name) == names.key(@country) { "{@name} (city)" } else { @name }
+}
+
 pub fn City.is_same(self, other: City) -> Bool {
   // A key is slow to work out, and the host is often compared with itself.
   @country == other.country and (@name == other.name or names.key(@name) == names.key(other.name))

@@ -89,7 +89,7 @@ pub view AnswerButtons(question: Question, meaning: Meaning? = none, on.answer: 
       on.click={on.answer(choice)}
     >
       match choice {
-        :host_city => "Yes, it's {question.host.name}"
+        :host_city => "Yes, it's {question.host.label()}"
         :another_city => "No, another city"
       }
     </button>

@@ -113,7 +113,7 @@ view MoveNote(to: City, keeps_films: Bool) {
 
   if to.is_same(from) { return }
   if keeps_films and to.country == from.country {
-    <small class="muted">"The page will ask whether “{from.name}” is {to.name}."</small>
+    <small class="muted">"The page will ask whether “{from.name}” is {to.label()}."</small>
   }
   if dropped > 0 {
     <small class="muted">
