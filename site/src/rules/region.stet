@@ -8,10 +8,11 @@ pub data Region { name: Name, countries: List<Country> }
 pub type Misfit = lacks_host(region: Name, host: Country) | name_taken(Name)
 
 pub fn Region.check_for(self, host: City) {
-  claim succeeds == (@countries.has(host.country) and @has_own_name(host))
+  claim succeeds
+    == (@countries.has(host.country) and @has_own_name(host) and not @has_label_of(host))
 
   if not @countries.has(host.country) { fail Misfit.lacks_host(@name, host.country) }
-  if not @has_own_name(host) { fail Misfit.name_taken(@name) }
+  if not @has_own_name(host) or @has_label_of(host) { fail Misfit.name_taken(@name) }
 }
 
 // No other premiere is called the same.
@@ -21,3 +22,6 @@ pub fn Region.has_own_name(self, host: City) -> Bool {
     and key != names.key(host.country)
     and key != names.key(host.name)
 }
+
+// Saved work isn't held to this, since a region could once be called "Luxembourg (city)".
+pub fn Region.has_label_of(self, host: City) -> Bool { names.key(@name) == names.key(host.label()) }

@@ -1,6 +1,9 @@
 // A festival in a city that has its country's name.
 import test_tabs { BrowserTab, css, open_tab }
-import ./staging { billing, cards }
+import ../rules/festival { Festival }
+import ../rules/region { Region }
+import ../rules/territory { City }
+import ./staging { billing, cards, open_changed }
 
 with test_tabs
 
@@ -65,4 +68,24 @@ test "the festival's form foretells the question as it will be asked" {
   tab.click("Edit festival")
   tab.type("City", "Portugal")
   expect tab.is_visible("The page will ask whether “Porto” is Portugal (city).")
+}
+
+test "a region can't be given the city's new name, though older work that has it still opens" {
+  tab = open_changed("/?screen=festival", whole => {
+    whole.festival = Festival {
+      ..whole.festival,
+      host: City { name: "Luxembourg", country: "Luxembourg" },
+      region: Region { name: "Luxembourg (city)", countries: ["Luxembourg"] },
+    }
+  })
+
+  expect tab.is_visible("Luxembourg (city), 1 country")
+  tab.click("Edit festival")
+  tab.click("Save")
+  expect tab.is_visible(
+    "Another premiere is called “Luxembourg (city)”, so the region needs a different name."
+  )
+  tab.type("Region name", "Grand Duchy")
+  tab.click("Save")
+  expect tab.is_visible("Grand Duchy, 1 country")
 }
