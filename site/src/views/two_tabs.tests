@@ -8,7 +8,7 @@ import ../rules/programme { Programme }
 import ../rules/screening { Counting, Screening }
 import ../rules/territory { City }
 import ../sample
-import ./staging { opens, standings, today }
+import ./staging { billing, cards, opens, standings, today }
 
 with test_tabs
 
@@ -23,6 +23,40 @@ test "renaming a screening keeps the date that another tab has given it" {
   expect second.texts(css(".screening .description"))[1]
     == "Harbour Nights Booked for Apr 1, 2027 · Sydney, Australia"
   expect standings(second) == ["Lost", "Holds", "Holds"]
+}
+
+// Returns the tab whose form is open, and the one that has removed its screening.
+fn remove_under_form() -> (BrowserTab, BrowserTab) {
+  (first, second) = (open_tab("/?film=2"), open_tab("/?film=2"))
+  first.click("Edit Nordic Frames")
+  second.click("Remove Nordic Frames")
+  (first, second)
+}
+
+test "an untouched form leaves out a screening that another tab has removed" {
+  (first, second) = remove_under_form()
+  first.click("Save")
+  expect not first.is_visible("Save")
+  for tab in [first, second] {
+    expect tab.count(css(".screening")) == 3
+    expect billing(tab) == ["World premiere"] and cards(tab)[0] == "Holds, Jun 13, 2027"
+  }
+}
+
+test "a form that was changed brings that screening back, with the change" {
+  (first, second) = remove_under_form()
+  first.type("Event or platform", "Nordic Nights")
+  first.click("Save")
+  expect second.texts(css(".screening .description"))[1]
+    == "Nordic Nights Booked for May 3, 2027 · Aarhus, Denmark"
+  expect billing(second) == ["Portugal premiere"]
+}
+
+test "an untouched form for a new screening adds one" {
+  tab = open_tab("/?film=2")
+  tab.click("Add screening")
+  tab.click("Save")
+  expect tab.texts(css(".screening .description"))[4..] == ["Screening Undated · Place unknown"]
 }
 
 // The sample, with every field changed in the festival, its first film and one of its screenings.
