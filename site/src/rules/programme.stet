@@ -61,6 +61,11 @@ pub fn Programme.put_film(edit self, opened: Film, entered: Film) {
     none => @films == before + [entered]
   }
 
+  // An untouched form takes back nothing that another tab has done.
+  claim if opened.details == entered.details and opened.proposed == entered.proposed {
+    @films == before
+  }
+
   if edit @films.first_where(film => film.id == entered.id) is some(film) {
     film = merge.films(film, opened, entered)
   } else {
@@ -98,6 +103,9 @@ pub fn Programme.put_screening(edit self, film_id: Int, opened: Screening, enter
       none => @films[at].screenings == before[at].screenings + [entered]
     }
   }
+
+  // An untouched form takes back nothing that another tab has done.
+  claim if opened == entered { @films == before }
 
   @change_film(film_id, film => {
     if film.screenings.find_where(other => other.id == entered.id) is some(position) {
