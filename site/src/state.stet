@@ -195,7 +195,7 @@ pub fn propose(film_id: Int, day: Day) {
 // Ids are random, so two tabs don't choose the same one, and an old link never finds a new film.
 pub fn new_id() -> Int { Random.below(1 << 40) }
 
-pub fn put_film(opened: Film, entered: Film) {
+pub fn put_film(opened: Film?, entered: Film) {
   change(programme => programme.put_film(opened, entered))
 }
 
@@ -207,13 +207,13 @@ pub fn remove_film(id: Int, title: Str) {
 // as when the city was retyped, or another tab answered first.
 pub fn put_screening(
   film_id: Int,
-  opened: Screening,
+  opened: Screening?,
   entered: Screening,
   given: Map<Question, Meaning>,
 ) {
   change(programme => {
-    programme.put_screening(film_id, opened, entered)
     asked = entered.place.questions(programme.festival.as_host())
+    programme.put_screening(film_id, opened, entered, has_answers: asked.any(it => given.has(it)))
     for question, meaning in given {
       if asked.has(question) { programme.festival.answer(question, meaning) }
     }

@@ -1,5 +1,6 @@
 // Everything that the page saves, and the changes that can be made to it. If another tab has
-// removed a row, saving its form puts it back, and any other change to it does nothing.
+// removed a row, saving a change in its form puts it back, and anything else done to it does
+// nothing.
 import json { Json }
 import ./festival { Festival }
 import ./film { Film }
@@ -52,23 +53,23 @@ pub fn Programme.set_festival(edit self, festival: Festival) {
   @festival = festival
 }
 
-// Adds the film, or changes the one that has this id and keeps its screenings.
-pub fn Programme.put_film(edit self, opened: Film, entered: Film) {
+// Adds the film, or changes the one that has this id and keeps its screenings. `opened` is none for
+// a new one.
+pub fn Programme.put_film(edit self, opened: Film?, entered: Film) {
   spec before = old @films
+  spec is_untouched = opened?.details == entered.details and opened?.proposed == entered.proposed
   claim identical(self, Programme { ..old self, films: @films })
   claim match before.find_where(film => film.id == entered.id) {
-    some(at) => replaces(@films, before, at, merge.films(before[at], opened, entered))
-    none => @films == before + [entered]
+    some(at) => replaces(@films, before, at, merge.films(before[at], opened else entered, entered))
+    none => is_untouched or @films == before + [entered]
   }
 
   // An untouched form takes back nothing that another tab has done.
-  claim if opened.details == entered.details and opened.proposed == entered.proposed {
-    @films == before
-  }
+  claim if is_untouched { @films == before }
 
   if edit @films.first_where(film => film.id == entered.id) is some(film) {
-    film = merge.films(film, opened, entered)
-  } else {
+    film = merge.films(film, opened else entered, entered)
+  } else if opened?.details != entered.details or opened?.proposed != entered.proposed {
     @films.push(entered)
   }
 }
@@ -83,8 +84,16 @@ pub fn Programme.change_section(edit self, id: Int, change: fn(edit Section)) {
   }
 }
 
-pub fn Programme.put_screening(edit self, film_id: Int, opened: Screening, entered: Screening) {
+// `opened` is none for a new screening. An answer about a city's name is a change to its form too.
+pub fn Programme.put_screening(
+  edit self,
+  film_id: Int,
+  opened: Screening?,
+  entered: Screening,
+  has_answers: Bool = false,
+) {
   spec before = old @films
+  spec is_untouched = opened == entered and not has_answers
   claim identical(self, Programme { ..old self, films: @films })
   claim match before.find_where(film => film.id == film_id) {
     some(at) =>
@@ -98,19 +107,20 @@ pub fn Programme.put_screening(edit self, film_id: Int, opened: Screening, enter
         @films[at].screenings,
         before[at].screenings,
         position,
-        merge.screenings(before[at].screenings[position], opened, entered),
+        merge.screenings(before[at].screenings[position], opened else entered, entered),
       )
-      none => @films[at].screenings == before[at].screenings + [entered]
+      none => is_untouched or @films[at].screenings == before[at].screenings + [entered]
     }
   }
 
   // An untouched form takes back nothing that another tab has done.
-  claim if opened == entered { @films == before }
+  claim if is_untouched { @films == before }
 
   @change_film(film_id, film => {
     if film.screenings.find_where(other => other.id == entered.id) is some(position) {
-      film.screenings[position] = merge.screenings(film.screenings[position], opened, entered)
-    } else {
+      film.screenings[position] =
+        merge.screenings(film.screenings[position], opened else entered, entered)
+    } else if opened != entered or has_answers {
       film.screenings.push(entered)
     }
   })

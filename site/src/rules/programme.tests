@@ -78,9 +78,9 @@ test "changing a film keeps its screenings, and saving twice adds nothing" {
       proposed: 52,
     })
 
-    changed.put_film(added, added)
-    changed.put_screening(1, booking, booking)
-    changed.put_screening(99, booking, booking)
+    changed.put_film(none, added)
+    changed.put_screening(1, none, booking)
+    changed.put_screening(99, none, booking)
   }
 
   expect changed.films.map(it => "{it.details.title} {it.proposed} {it.screenings.size}")

@@ -35,7 +35,7 @@ pub view FilmForm(film: Film?, on.save: Int, on.close) {
 
     day = entries.day(@proposed, "Choose the day that you'd show it.")
     entered = Film { id: @id, details, proposed: day }
-    state.put_film(@opened else entered, entered)
+    state.put_film(@opened, entered)
     on.save(@id)
     on.close()
   }

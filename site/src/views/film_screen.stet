@@ -30,6 +30,7 @@ pub view FilmScreen(id: Int?) {
 
 view FilmDetail(film: Film) {
   var editing: Screening? = none
+  var is_adding = false
 
   // The section whose way of counting is shown, or none for the festival's own.
   var section_id: Int? = none
@@ -38,13 +39,19 @@ view FilmDetail(film: Film) {
 
   fn add_screening() {
     @editing = Screening { id: state.new_id(), day: none, place: :venue(:world) }
+    @is_adding = true
+  }
+
+  fn edit_screening(screening: Screening) {
+    @editing = screening
+    @is_adding = false
   }
 
   <title>"{film.details.title} · First Showing"</title>
   <FilmHeader film={film}/>
   if film.screenings.is_empty() { <NoHistory on.add={add_screening()}/> }
   <DayPicker film={film}/>
-  <FilmConcerns film={film} on.edit={@editing = value}/>
+  <FilmConcerns film={film} on.edit={edit_screening(value)}/>
   <Premieres
     film={film}
     counting={@counting}
@@ -57,7 +64,7 @@ view FilmDetail(film: Film) {
         film={film}
         counting={@counting}
         on.add={add_screening()}
-        on.edit={@editing = value}
+        on.edit={edit_screening(value)}
       />
     </section>
     <section>
@@ -73,6 +80,7 @@ view FilmDetail(film: Film) {
       key={screening.id}
       film_id={film.id}
       screening={screening}
+      is_new={@is_adding}
       on.close={@editing = none}
     />
   }

@@ -11,7 +11,7 @@ import ./place_entry
 import ./place_fields { EarlierRegions, PlaceFields }
 
 // `screening` is as it was when the form was opened.
-pub view ScreeningForm(film_id: Int, screening: Screening, on.close) {
+pub view ScreeningForm(film_id: Int, screening: Screening, is_new: Bool, on.close) {
   var name = screening.event
   var date: time.Date? = screening.day.map(day => days.date(day))
   var entry = place_entry.of(screening.place)
@@ -31,7 +31,7 @@ pub view ScreeningForm(film_id: Int, screening: Screening, on.close) {
       is_unfinished: @is_unfinished,
     }
 
-    state.put_screening(film_id, screening, entered, @given)
+    state.put_screening(film_id, if is_new { none } else { as_entered(screening) }, entered, @given)
     on.close()
   }
 
@@ -59,4 +59,13 @@ pub view ScreeningForm(film_id: Int, screening: Screening, on.close) {
       <input type="checkbox" checked={edit @is_unfinished}/>"Unfinished, a work in progress"
     </label>
   </FormDialog>
+}
+
+// What the form gives back if it's untouched. A backup may have space round a name, which it trims.
+fn as_entered(screening: Screening) -> Screening {
+  Screening {
+    ..screening,
+    event: unicode.trim(screening.event),
+    place: place_entry.of(screening.place).place(),
+  }
 }

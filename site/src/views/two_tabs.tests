@@ -8,7 +8,7 @@ import ../rules/programme { Programme }
 import ../rules/screening { Counting, Screening }
 import ../rules/territory { City }
 import ../sample
-import ./staging { billing, cards, opens, standings, today }
+import ./staging { billing, cards, open_changed, opens, standings, today }
 
 with test_tabs
 
@@ -50,6 +50,35 @@ test "a form that was changed brings that screening back, with the change" {
   expect second.texts(css(".screening .description"))[1]
     == "Nordic Nights Booked for May 3, 2027 · Aarhus, Denmark"
   expect billing(second) == ["Portugal premiere"]
+}
+
+test "an answer about the city's name is a change too, but trimming what a backup had isn't" {
+  is_answered = each(true, false)
+  first = open_changed("/?film=6", whole => {
+    whole.films[5].screenings[0].event = "Lab "
+    whole.films[5].screenings[0].place = :venue(:city(City { name: "Faro ", country: "Portugal" }))
+  })
+
+  second = open_tab("/?film=6")
+  first.click(css("[aria-label^='Edit Lab']"))
+  second.click(css("[aria-label^='Remove Lab']"))
+  if is_answered {
+    first.click(css(".form-dialog button", text: "No, another city"))
+  }
+
+  first.click("Save")
+  expect not first.is_visible("Save")
+  expect second.count(css(".screening")) == if is_answered { 1 } else { 0 }
+}
+
+test "an untouched form leaves out a film whose removal its tab hasn't heard of" {
+  tab = open_tab("/?film=2")
+  tab.click("Edit film")
+  var whole = sample.as_of(today)
+  whole.films.retain(film => film.id != 2)
+  tab.store(:unsent, "programme", json.encode(whole), is_heard: false)
+  tab.click("Save")
+  expect tab.is_visible("This film isn't in the programme.")
 }
 
 test "an untouched form for a new screening adds one" {
