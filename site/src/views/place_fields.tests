@@ -227,6 +227,37 @@ test "a release keeps its region's countries when the festival's change, until i
   expect billing(tab) == ["Europe premiere"] and notes(tab).is_empty()
 }
 
+test "a region is the same one when a country has been removed and added again" {
+  set_time_limit(120s)
+  tab = open_tab("/?film=4")
+  tab.click("Edit Director's channel")
+  enter(tab, blocked, "Europe")
+  tab.click("Save")
+  tab.click("Festival")
+  tab.click("Edit festival")
+  tab.click("Remove: Russia")
+  enter(tab, "Countries in the region", "Russia")
+  tab.click("Save")
+
+  tab.visit("/?film=4")
+  tab.click("Edit Director's channel")
+  expect_entries(tab, ["Europe"])
+  expect notes(tab).is_empty()
+  enter(tab, blocked, "Europe")
+  expect_entries(tab, ["Europe"])
+  tab.click("Save")
+  expect tab.is_visible("Shown Dec 31, 2026 · Online worldwide except Europe")
+
+  tab.click("Festival")
+  tab.click("Edit festival")
+  tab.click("Remove: Russia")
+  tab.click("Save")
+  tab.visit("/?film=4")
+  tab.click("Edit Director's channel")
+  expect_entries(tab, ["Europe (earlier)"])
+  expect tab.texts(css(".form-dialog .earlier-region")) == ["“Europe” {as_entered}, with Russia."]
+}
+
 test "a region that another tab replaces or removes is still what an open form has entered" {
   set_time_limit(120s)
   festival_tab = open_changed("/?screen=festival", whole => whole.festival.region = fixtures.iberia)
