@@ -25,3 +25,9 @@ pub fn Region.has_own_name(self, host: City) -> Bool {
 
 // Saved work isn't held to this, since a region could once be called "Luxembourg (city)".
 pub fn Region.has_label_of(self, host: City) -> Bool { names.key(@name) == names.key(host.label()) }
+
+pub proof fn order_makes_no_difference(first: Region, second: Region) {
+  claim (first == second)
+    == (first.name == second.name
+      and every country: Country { first.countries.has(country) == second.countries.has(country) })
+}
