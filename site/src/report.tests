@@ -17,3 +17,14 @@ test "naming the region in place of its countries changes nothing in the report"
   whole.films[3].screenings[1].place = :online_except([:region(continents.europe)])
   expect as_csv(whole).bytes == old_report
 }
+
+// These two were written while the order of a region's countries mattered. Russia is last in the
+// festival's Europe, Paper Herons is blocked in both orders, and two other releases name a region.
+const backup_with_regions: Str = embed "backup_with_regions.json"
+const report_with_regions: [u8] = embed "report_with_regions.csv"
+
+test "work that was saved with its regions in any order has the same report, and is saved as it was" {
+  whole = programme.read(backup_with_regions) else panic("the backup wasn't read")
+  expect as_csv(whole).bytes == report_with_regions
+  expect json.encode(whole) == backup_with_regions
+}

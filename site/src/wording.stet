@@ -7,7 +7,7 @@ import ./rules/festival { Festival }
 import ./rules/film { Details }
 import ./rules/premiere { Deadline, Standing }
 import ./rules/region { Region }
-import ./rules/release { Reach }
+import ./rules/release { Reach, once_each }
 import ./rules/screening { Counting, Place, Screening }
 import ./rules/territory { Country, Level, Territory }
 
@@ -72,10 +72,9 @@ pub fn place(shown_at: Place) -> Text {
     :venue(:world) => "Place unknown"
     :venue(:country(country)) => "{country}, city unknown"
     :venue(city) => full_name_of(city)
-    :online_in(reached) => "Online in {locale.list(reached.map(entry_name))}"
+    :online_in(reached) => "Online in {locale.list(once_each(reached).map(entry_name))}"
     :online_except(blocked) if blocked.is_empty() => "Online worldwide"
-    :online_except(blocked) =>
-      "Online worldwide except {locale.list(blocked.map(it => entry_name(it.as_reach())))}"
+    :online_except(blocked) => "Online worldwide except {locale.list(once_each(blocked).map(it => entry_name(it.as_reach())))}"
   }
 }
 
@@ -94,7 +93,7 @@ pub fn earlier_region(entered: Region, current: Region?) -> Text? {
   "{start}, {differences.join(", and ")}."
 }
 
-fn country_list(countries: [Country]) -> Text { locale.list(countries.map(it => Text(it))) }
+fn country_list(countries: Set<Country>) -> Text { locale.list(countries.map(it => Text(it))) }
 
 pub fn question(asked: Question) -> Text { "Is “{asked.name}” {asked.host.label()}?" }
 

@@ -52,6 +52,28 @@ fn presence_among(place: Place, is_in_area: fn(Country) -> Bool) -> Presence {
   if is_inside { :inside } else { :outside }
 }
 
+// Places are equal whatever order their regions' countries are in, and that order decides nothing.
+pub proof fn equal_places_count_alike(first: Place, second: Place, area: Area, host: Host) {
+  require first == second
+  claim area.presence_of(first, host) == area.presence_of(second, host)
+
+  match (first, second) {
+    (:online_in(these), :online_in(those)) => {
+      prove every part: Territory {
+        release.territories(these).has(part) == release.territories(those).has(part)
+      } by {
+        cases part
+      }
+    }
+    (:online_except(these), :online_except(those)) => {
+      prove every country: Country {
+        release.countries(these).has(country) == release.countries(those).has(country)
+      }
+    }
+    else => {}
+  }
+}
+
 // A showing counts in a region just if it counts in one of its countries.
 pub proof fn a_region_is_its_countries(region: Region, place: Place, host: Host) {
   require region.countries.has(host.city.country)

@@ -52,7 +52,7 @@ test "a showing is in a region if it reached any part of it" {
 }
 
 test "a region that a release names counts by its own countries, whatever it's called" {
-  earlier = Region { ..fixtures.iberia, countries: ["Portugal"] }
+  earlier = Region { ..fixtures.iberia, countries: Set.of(["Portugal"]) }
   in_region = Area.region(fixtures.iberia)
   expect in_region.presence_of(:online_except([:region(fixtures.iberia)]), in_porto.as_host())
     == :outside

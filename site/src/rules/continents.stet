@@ -6,7 +6,7 @@ pub const all: List<Region> = [africa, asia, europe, north_america, south_americ
 
 const africa = Region {
   name: "Africa",
-  countries: [
+  countries: Set.of([
     "Algeria",
     "Angola",
     "Benin",
@@ -65,12 +65,12 @@ const africa = Region {
     "Western Sahara",
     "Zambia",
     "Zimbabwe",
-  ],
+  ]),
 }
 
 const asia = Region {
   name: "Asia",
-  countries: [
+  countries: Set.of([
     "Afghanistan",
     "Armenia",
     "Azerbaijan",
@@ -122,12 +122,12 @@ const asia = Region {
     "Uzbekistan",
     "Vietnam",
     "Yemen",
-  ],
+  ]),
 }
 
 pub const europe = Region {
   name: "Europe",
-  countries: [
+  countries: Set.of([
     "Åland Islands",
     "Albania",
     "Andorra",
@@ -180,12 +180,12 @@ pub const europe = Region {
     "Ukraine",
     "United Kingdom",
     "Vatican City",
-  ],
+  ]),
 }
 
 const north_america = Region {
   name: "North America",
-  countries: [
+  countries: Set.of([
     "Anguilla",
     "Antigua and Barbuda",
     "Aruba",
@@ -227,20 +227,20 @@ const north_america = Region {
     "Turks and Caicos Islands",
     "United States",
     "US Virgin Islands",
-  ],
+  ]),
 }
 
 const south_america = Region {
   name: "South America",
-  countries: [
+  countries: Set.of([
     "Argentina", "Bolivia", "Brazil", "Chile", "Colombia", "Ecuador", "Falkland Islands",
     "French Guiana", "Guyana", "Paraguay", "Peru", "Suriname", "Uruguay", "Venezuela",
-  ],
+  ]),
 }
 
 const oceania = Region {
   name: "Oceania",
-  countries: [
+  countries: Set.of([
     "American Samoa",
     "Australia",
     "Christmas Island",
@@ -268,5 +268,5 @@ const oceania = Region {
     "Tuvalu",
     "Vanuatu",
     "Wallis and Futuna",
-  ],
+  ]),
 }

@@ -16,7 +16,7 @@ pub const faro = City { name: "Faro", country: "Portugal" }
 pub const madrid = City { name: "Madrid", country: "Spain" }
 pub const paris = City { name: "Paris", country: "France" }
 
-pub const iberia = Region { name: "Iberia", countries: ["Portugal", "Spain"] }
+pub const iberia = Region { name: "Iberia", countries: Set.of(["Portugal", "Spain"]) }
 
 pub fn shown(place: Place, day: Day?) -> Screening { Screening { id: 0, day, place } }
 

@@ -93,6 +93,10 @@ pub fn Premiere.clashes(self, history: [Screening], day: Day, today: Day) -> Lis
     history.has(booking) and not booking.is_past(today) and @effect_of(booking, day) == :spoils
   }
 
+  claim every booking in history {
+    if result.has(booking) { @effect_of(booking, day) == :spoils }
+  }
+
   claim if is_gone {
     result.is_empty()
   } else {
@@ -102,5 +106,15 @@ pub fn Premiere.clashes(self, history: [Screening], day: Day, today: Day) -> Lis
   }
 
   spoilers = history.filter(other => @effect_of(other, day) == :spoils)
+  prove every other in spoilers {
+    every booking in history {
+      if booking == other { @effect_of(booking, day) == :spoils }
+    }
+  } by {
+    if booking == other {
+      area.equal_places_count_alike(booking.place, other.place, @area, @host)
+    }
+  }
+
   if spoilers.any(other => other.is_past(today)) { [] } else { spoilers }
 }

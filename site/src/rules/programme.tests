@@ -32,7 +32,7 @@ test "any festival, rules and screening read back as they were written" (
   section = section_with(rules, counting: counting)
   around = Region {
     name: "Around {host.name}, {host.country}",
-    countries: details.countries + [host.country],
+    countries: Set.of(details.countries + [host.country]),
   }
 
   region = if section.asks_for_region() { around } else { none }

@@ -22,7 +22,7 @@ pub proof fn a_found_date_overturns_nothing(
 ) {
   require dated.size == history.size
   require every i in 0..history.size {
-    dated[i] == history[i] or Screening { ..dated[i], day: none } == history[i]
+    identical(dated[i], history[i]) or identical(Screening { ..dated[i], day: none }, history[i])
   }
 
   spec before = premiere.standing(history, day)
@@ -38,7 +38,7 @@ pub proof fn a_found_place_overturns_nothing(
 ) {
   require placed.size == history.size
   require every i in 0..history.size {
-    placed[i] == history[i]
+    identical(placed[i], history[i])
       or (Screening { ..placed[i], place: history[i].place } == history[i]
         and history[i].place is :venue(vague)
         and placed[i].place is :venue(exact)
@@ -58,7 +58,7 @@ pub proof fn a_found_fact_overturns_nothing(
 ) {
   spec known = film.details
 
-  require filled.screenings == film.screenings and filled.proposed == film.proposed
+  require identical(filled.screenings, film.screenings) and filled.proposed == film.proposed
   require filled.details.form == known.form
   require known.minutes is none or filled.details.minutes == known.minutes
   require known.year is none or filled.details.year == known.year
@@ -92,7 +92,7 @@ proof fn found_countries_overturn_nothing(
   level: Level,
   counting: Counting,
 ) {
-  require filled.screenings == film.screenings and filled.proposed == film.proposed
+  require identical(filled.screenings, film.screenings) and filled.proposed == film.proposed
   require film.details.countries.is_empty() or filled.details.countries == film.details.countries
 
   spec before = festival.standing(needed_level(level, film, festival), counting, film)
@@ -110,8 +110,8 @@ pub proof fn a_found_date_overturns_no_section(
   require dated.details == film.details and dated.proposed == film.proposed
   require dated.screenings.size == film.screenings.size
   require every i in 0..film.screenings.size {
-    dated.screenings[i] == film.screenings[i]
-      or Screening { ..dated.screenings[i], day: none } == film.screenings[i]
+    identical(dated.screenings[i], film.screenings[i])
+      or identical(Screening { ..dated.screenings[i], day: none }, film.screenings[i])
   }
 
   spec before = section.verdict(film, festival)
@@ -136,7 +136,7 @@ pub proof fn a_found_place_overturns_no_section(
   require placed.details == film.details and placed.proposed == film.proposed
   require placed.screenings.size == film.screenings.size
   require every i in 0..film.screenings.size {
-    placed.screenings[i] == film.screenings[i]
+    identical(placed.screenings[i], film.screenings[i])
       or (Screening { ..placed.screenings[i], place: film.screenings[i].place }
           == film.screenings[i]
         and film.screenings[i].place is :venue(vague)
@@ -241,10 +241,16 @@ pub proof fn no_section_waits_for_an_origin_that_cannot_help(
   foreign: Film,
 ) {
   require film.details.countries.is_empty()
-  require home
-    == Film { ..film, details: Details { ..film.details, countries: home.details.countries } }
-  require foreign
-    == Film { ..film, details: Details { ..film.details, countries: foreign.details.countries } }
+  require identical(home, Film {
+    ..film,
+    details: Details { ..film.details, countries: home.details.countries },
+  })
+
+  require identical(foreign, Film {
+    ..film,
+    details: Details { ..film.details, countries: foreign.details.countries },
+  })
+
   require Origin.home.fits(home, festival) == :met and Origin.abroad.fits(foreign, festival) == :met
 
   // An international premiere depends on which countries made a foreign film, and stands best if
@@ -279,7 +285,7 @@ pub proof fn more_screenings_never_help(
   more: List<Screening>,
   day: Day,
 ) {
-  require every other in fewer { more.has(other) }
+  require every other in fewer { is_among(other, more) }
   claim if premiere.standing(more, day) == :holds { premiere.standing(fewer, day) == :holds }
   claim if premiere.standing(fewer, day) == :lost { premiere.standing(more, day) == :lost }
 }
@@ -385,9 +391,13 @@ pub proof fn no_regional_premiere_after_a_showing_there(
   country: Country,
 ) {
   require festival.region is some(region) and region.countries.has(country)
-  require film.screenings.has(seen) and counting.counts(seen)
+  require is_among(seen, film.screenings) and counting.counts(seen)
   require could_come_first(seen, film) and could_reach(seen.place, country)
   claim festival.standing(:region, counting, film) != :holds
+}
+
+spec fn is_among(screening: Screening, history: [Screening]) -> Bool {
+  any it in history { identical(it, screening) }
 }
 
 spec fn could_come_first(seen: Screening, film: Film) -> Bool {
@@ -433,7 +443,7 @@ pub proof fn only_an_answer_clears_the_city(
   film: Film,
   seen: Screening,
 ) {
-  require film.screenings.has(seen) and counting.counts(seen)
+  require is_among(seen, film.screenings) and counting.counts(seen)
   require if seen.day is some(day) { day <= film.proposed }
   require festival.standing(:city, counting, film) == :holds
 

@@ -2,7 +2,18 @@
 import ./names { Name }
 import ./territory { City, Country }
 
-pub data Region { name: Name, countries: List<Country> }
+pub data Region { name: Name, countries: Set<Country> }
+
+// The countries are saved as a list, in the order in which they were entered.
+pub data SavedRegion { name: Name, countries: List<Country> }
+
+pub Region is StandIn {
+  fn stand_in(self) -> SavedRegion { SavedRegion { name: @name, countries: @countries.keys() } }
+
+  fn from_stand_in(take saved: SavedRegion) -> Region? {
+    Region { name: saved.name, countries: Set.of(saved.countries) }
+  }
+}
 
 // Why a festival can't have a region.
 pub type Misfit = lacks_host(region: Name, host: Country) | name_taken(Name)
@@ -28,6 +39,7 @@ pub fn Region.has_label_of(self, host: City) -> Bool { names.key(@name) == names
 
 pub proof fn order_makes_no_difference(first: Region, second: Region) {
   claim (first == second)
-    == (first.name == second.name
-      and every country: Country { first.countries.has(country) == second.countries.has(country) })
+    == (first.name == second.name and every country: Country {
+      first.countries.has(country) == second.countries.has(country)
+    })
 }

@@ -9,8 +9,8 @@ import ./section { Rule }
 // that are inside them or not.
 const pool: List<Reach> = [
   :region(iberia),
-  :region(Region { ..iberia, countries: ["Portugal"] }),
-  :region(Region { name: "Pyrenees", countries: ["France", "Spain"] }),
+  :region(Region { ..iberia, countries: Set.of(["Portugal"]) }),
+  :region(Region { name: "Pyrenees", countries: Set.of(["France", "Spain"]) }),
   :country("Portugal"),
   :country("Spain"),
   :country("Peru"),

@@ -57,7 +57,7 @@ test "a screening counts unless it's of a kind that's left out" (counting: Count
 }
 
 test "a region that's reached or blocked stands for each of its countries, and no other" {
-  (iberia, far) = (fixtures.iberia, Region { name: "Andes", countries: ["Peru", "Chile"] })
+  (iberia, far) = (fixtures.iberia, Region { name: "Andes", countries: Set.of(["Peru", "Chile"]) })
   expect around_porto(:online_in([:region(iberia)])) == [:inside, :inside, :inside]
   expect around_porto(:online_in([:region(far)])) == [:inside, :outside, :outside]
   expect around_porto(:online_in([:region(far), :city(faro)])) == [:inside, :inside, :unknown]

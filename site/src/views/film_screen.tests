@@ -102,7 +102,7 @@ test "each territory shows the screenings that count in it" {
 }
 
 test "the tree has a region's countries under it, even if it's named after one, and the others beside it" {
-  spain = Region { name: "Spain", countries: ["Portugal", "Spain"] }
+  spain = Region { name: "Spain", countries: Set.of(["Portugal", "Spain"]) }
   tab = open_changed("/?film=7", whole => whole.festival.region = spain)
   expect tab.texts(css("[aria-level='2'] .territory")) == ["Spain 3", "Ireland Made here 1 2"]
   expect tab.texts(css("[aria-level='3'] .territory")) == ["Portugal 3", "Spain none", "Galway 1 2"]

@@ -75,7 +75,7 @@ test "a region can't be given the city's new name, though older work that has it
     whole.festival = Festival {
       ..whole.festival,
       host: City { name: "Luxembourg", country: "Luxembourg" },
-      region: Region { name: "Luxembourg (city)", countries: ["Luxembourg"] },
+      region: Region { name: "Luxembourg (city)", countries: Set.of(["Luxembourg"]) },
     }
   })
 

@@ -3,6 +3,7 @@ import test_tabs { BrowserTab, css, open_tab }
 import ../rules/continents
 import ../rules/fixtures
 import ../rules/names { Name }
+import ../rules/screening { Place }
 import ./staging { billing, cards, choose_backup, open_changed, to_chase }
 
 with test_tabs
@@ -237,6 +238,7 @@ test "a region is the same one when a country has been removed and added again" 
   tab.click("Edit festival")
   tab.click("Remove: Russia")
   enter(tab, "Countries in the region", "Russia")
+  expect tab.value("Region") == "Europe"
   tab.click("Save")
 
   tab.visit("/?film=4")
@@ -256,6 +258,22 @@ test "a region is the same one when a country has been removed and added again" 
   tab.click("Edit Director's channel")
   expect_entries(tab, ["Europe (earlier)"])
   expect tab.texts(css(".form-dialog .earlier-region")) == ["“Europe” {as_entered}, with Russia."]
+}
+
+test "a region that older work names twice, in two orders, is one entry" {
+  set_time_limit(120s)
+  europe = continents.europe
+  reversed = Region { ..europe, countries: Set.of(europe.countries.keys().reversed()) }
+  (place, described) = each(
+    (Place.online_except([:region(europe), :region(reversed)]), "worldwide except"),
+    (Place.online_in([:region(reversed), :region(europe)]), "in"),
+  )
+  tab = open_changed("/?film=4", whole => whole.films[3].screenings[1].place = copy place)
+  expect tab.is_visible("Shown Dec 31, 2026 · Online {described} Europe")
+  tab.click("Edit Director's channel")
+  expect_entries(tab, ["Europe"])
+  tab.click("Save")
+  expect tab.is_disabled("Undo")
 }
 
 test "a region that another tab replaces or removes is still what an open form has entered" {
@@ -282,7 +300,7 @@ test "a long region name fits a phone, in a release's row and in its form" {
   set_time_limit(120s)
   name: Name = "Mitteleuropäischmittelmeeranrainerstaatengemeinschaft"
   tab = open_changed("/?film=4", whole => {
-    whole.festival.region = Region { name, countries: ["Portugal"] }
+    whole.festival.region = Region { name, countries: Set.of(["Portugal"]) }
     whole.films[3].screenings[1].place =
       :online_except([:region(Region { ..fixtures.iberia, name })])
   })

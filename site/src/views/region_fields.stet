@@ -16,20 +16,20 @@ pub data RegionEntry {
 
 pub fn entry_for(chosen: Region?) -> RegionEntry {
   region = chosen else return RegionEntry {}
-  RegionEntry { is_wanted: true, name: region.name, countries: region.countries }
+  RegionEntry { is_wanted: true, name: region.name, countries: region.countries.keys() }
 }
 
 pub fn RegionEntry.region(self) -> Region? {
   if not @is_wanted { return none }
   entries.refuse_strays(@strays)
-  Region { name: entries.name(@name, "Give the region a name."), countries: @countries }
+  Region { name: entries.name(@name, "Give the region a name."), countries: Set.of(@countries) }
 }
 
 // What the menu shows. A continent that has been edited is the festival's own, so that choosing it
 // again puts it back.
 fn RegionEntry.choice(self) -> Text {
   if not @is_wanted { return "" }
-  is_continent = continents.all.any(it => it.name == @name and it.countries == @countries)
+  is_continent = continents.all.any(it => it.name == @name and it.countries == Set.of(@countries))
   if is_continent and @strays.is_empty() { @name } else { own }
 }
 

@@ -107,6 +107,16 @@ fn ask_panorama_for_europe() -> BrowserTab {
   tab
 }
 
+test "putting a country back doesn't count as changing the region, so another tab's change stays" {
+  (first, second) = (open_form(), open_form())
+  first.click("Remove: Russia")
+  first.paste(countries_field, "Russia,")
+  second.type("Region name", "European")
+  second.click("Save")
+  expect refusal(first).is_empty()
+  expect first.texts(css(".facts dd"))[1].starts_with("European, ")
+}
+
 test "a festival can't do without a region that a section asks for, and nor can its backup" {
   tab = ask_panorama_for_europe()
   expect tab.texts(css(".candidate.is-met a")) == ["The Salt Cartographer", "Marrow"]

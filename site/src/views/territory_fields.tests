@@ -78,7 +78,9 @@ test "a city is picked by its own name, unless that's a country's or another cit
   ) == ["Faro (Portugal)", "London", "London (Canada)", "Singapore", "?"]
 }
 
-fn region_called(name: names.Name) -> Reach { :region(Region { name, countries: ["Portugal"] }) }
+fn region_called(name: names.Name) -> Reach {
+  :region(Region { name, countries: Set.of(["Portugal"]) })
+}
 
 fn labels(typed: Str, region_name: names.Name) -> List<Text> {
   rows(typed, labeled([region_called(region_name)] + every_country), []).map(it => it.label)
@@ -98,7 +100,8 @@ test "a country is picked before a region of the same name, which is marked" {
 }
 
 test "a region's label is one entry, which names it and nothing else" (name: names.Name) {
-  earlier = territory.countries[..2].map(it => Reach.region(Region { name, countries: [it] }))
+  earlier =
+    territory.countries[..2].map(it => Reach.region(Region { name, countries: Set.of([it]) }))
   choices = labeled([region_called(name), :country("Portugal"), :country("Peru")] + earlier)
   expect not choices[0].label.has(',') and not choices[0].label.is_blank()
   for choice in choices { expect named(choice.label, choices) == choice }
