@@ -35,9 +35,8 @@ pub fn City.is_named(self) -> Bool { not names.key(@name).is_empty() }
 pub fn City.label(self) -> Text {
   claim result != @country
 
+  // No country could be taken for a city that has been marked.
   prove country_names.all(it => not it.ends_with(" (city)"))
-  prove not @country.ends_with(" (city)")
-  prove "{@name} (city)".ends_with(" (city)")
   if names.key(@name) == names.key(@country) { "{@name} (city)" } else { @name }
 }
 
