@@ -4,7 +4,7 @@ import ./territory { City, Country }
 
 pub data Region { name: Name, countries: Set<Country> }
 
-// The countries are saved as a list, in the order in which they were entered.
+// The countries are saved as a list, which is what older saved work has.
 pub data SavedRegion { name: Name, countries: List<Country> }
 
 pub Region is StandIn {
@@ -42,4 +42,8 @@ pub proof fn order_makes_no_difference(first: Region, second: Region) {
     == (first.name == second.name and every country: Country {
       first.countries.has(country) == second.countries.has(country)
     })
+}
+
+pub proof fn a_region_reads_back(region: Region) {
+  claim Region.from_stand_in(region.stand_in()) == region
 }
