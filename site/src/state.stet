@@ -134,8 +134,11 @@ fn start_from(programme: Programme) {
 fn save<E>(make_change: pure fn(edit Programme) fails E) -> Programme {
   catch_up()
 
-  // The text that the slot started from may have been deleted, which leaves nothing to erase.
-  if @store.has_failed and @last_seen is none { start_from(copy @store.value) }
+  // The text that the slot started from may have gone, and left nothing that this tab would erase.
+  if @store.has_failed and (@last_seen is none or @last_saved == @store.value) {
+    start_from(copy @store.value)
+  }
+
   before = @store.change(programme => {
     earlier = copy programme
     make_change(edit programme)

@@ -251,6 +251,22 @@ test "restoring the warning's backup in another tab saves the work, and ends the
   expect saved(first).films[1].screenings.size == 2 and not is_warned(first)
 }
 
+test "a tab that's been brought back to what another has saved can save again" {
+  set_time_limit(120s)
+  (first, second) = (open_tab("/?film=2"), open_tab("/?film=2"))
+  first.set_storage_full(true)
+  first.click("Remove Tejo Open Air")
+  first.set_storage_full(false)
+  second.click(css(".ticket", showing: "May 1"))
+  second.click("Remove Tejo Open Air")
+  first.click(css(".ticket", showing: "May 2"))
+  expect is_warned(first)
+  first.click(css(".ticket", showing: "May 1"))
+  expect not is_warned(first)
+  first.click(css(".ticket", showing: "Apr 30"))
+  expect second.is_visible("Premieres on Apr 30, 2027") and not is_warned(first)
+}
+
 test "unsaved work is saved by the next change if room was made by clearing the storage" {
   tab = open_tab("/?film=2")
   move_screening(tab, "Nordic Frames", "2026-12-01")
