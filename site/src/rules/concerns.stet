@@ -143,7 +143,7 @@ fn questions_raised(
   claim every it in result {
     it is :unanswered(question, named, stake)
       and asked.has(question)
-      and named == screening
+      and identical(named, screening)
       and (any other in doubtful { identical(other, stake) })
       and level_of(stake) == :city
       and stake.premiere.effect_of(screening, film.proposed) == :may_spoil
