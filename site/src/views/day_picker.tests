@@ -53,3 +53,18 @@ test "a ticket promises no premiere or section that's in doubt" {
 test "a ticket says when there's no premiere left" {
   expect open_tab("/?film=8").texts(css(".ticket"))[0] == "Fri Apr 30 No premiere 0 sections"
 }
+
+test "Undo goes back 100 changes, and no further" {
+  set_time_limit(180s)
+  tab = open_tab("/?film=2")
+  choose(tab, "Apr 30")
+  for _ in 0..50 {
+    choose(tab, "May 1")
+    choose(tab, "May 2")
+  }
+
+  for _ in 0..99 { tab.click("Undo") }
+  expect chosen(tab) == ["Sat May 1"] and tab.is_enabled("Undo")
+  tab.click("Undo")
+  expect chosen(tab) == ["Fri Apr 30"] and tab.is_disabled("Undo")
+}

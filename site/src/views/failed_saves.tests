@@ -5,7 +5,7 @@ import test_tabs { BrowserTab, css, open_tab, wait }
 import ../rules/days
 import ../rules/programme { Programme }
 import ../rules/screening { Screening }
-import ./staging { cards, choose_backup, open_changed }
+import ./staging { billing, cards, choose_backup, open_changed }
 
 with test_tabs
 
@@ -277,4 +277,23 @@ test "unsaved work is saved by the next change if room was made by clearing the 
   expect is_warned(tab)
   tab.click(css(".ticket", showing: "Apr 30"))
   expect saved(tab).films[1].screenings.size == 3 and not is_warned(tab)
+}
+
+test "the warning follows Undo and Redo, and Redo saves once there's room" {
+  set_time_limit(120s)
+  tab = open_tab("/?film=6")
+  tab.set_storage_full(true)
+  tab.click("Remove Rough Cut Lab")
+  expect is_warned(tab)
+  for (button, is_unsaved) in [("Undo", false), ("Redo", true), ("Undo", false)] {
+    tab.click(button)
+    expect is_warned(tab) == is_unsaved
+  }
+
+  tab.set_storage_full(false)
+  tab.click("Redo")
+  expect not is_warned(tab)
+  tab.reload()
+  expect tab.browser_messages().is_empty()
+  expect screenings(tab).is_empty() and billing(tab) == ["World premiere"]
 }

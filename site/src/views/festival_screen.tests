@@ -93,3 +93,17 @@ test "respelling the festival's city warns that the old name will be asked about
   expect not tab.is_visible(warning)
   expect tab.is_visible("This drops 3 answers about city names.")
 }
+
+test "a festival can last 366 days, each with its ticket, and no longer" {
+  set_time_limit(120s)
+  tab = open_tab("/?screen=festival")
+  tab.click("Edit festival")
+  tab.type("Closes", "2028-04-30")
+  tab.click("Save")
+  expect tab.is_visible("It can't last more than a year.")
+  tab.type("Closes", "2028-04-29")
+  tab.click("Save")
+  tab.visit("/?film=2")
+  tickets = tab.texts(css(".ticket"))
+  expect tickets.size == 366 and tickets[365] == "Sat Apr 29 No premiere 0 sections"
+}

@@ -68,3 +68,16 @@ test "the page says so if what was saved can't be read" {
   tab.reload()
   expect tab.has_text(css(".alert.danger"), "couldn't be read")
 }
+
+test "the report judges a date outside the festival like any other, and doesn't point it out" {
+  tab = open_tab("/?film=1")
+  tab.click("Edit film")
+  tab.type("Proposed date", "2027-05-20")
+  tab.click("Save")
+  tab.click("Festival")
+  tab.click("Download report")
+  report = tab.downloads()[0].text()
+  expect report.lines()[8..] == [
+    `"The Salt Cartographer","2027-05-20","Eligible","Home Ground; Panorama","","Lost","2027-05-19","Doesn't apply","Doesn't apply","Holds","2027-06-30","Holds","2027-06-30","Holds","No limit"`,
+  ]
+}

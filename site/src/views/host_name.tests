@@ -89,3 +89,20 @@ test "a region can't be given the city's new name, though older work that has it
   tab.click("Save")
   expect tab.is_visible("Grand Duchy, 1 country")
 }
+
+test "a screening in the host city asks nothing, and counts in both rows that have its name" {
+  set_time_limit(120s)
+  tab = open_tab("/")
+  move_festival(tab, "Luxembourg", "Luxembourg", "Europe")
+  tab.visit("/?film=6")
+  tab.click("Add screening")
+  tab.type(css("input[type=date]"), "2027-04-10")
+  tab.type("Country", "Luxembourg")
+  tab.type("City", "Luxembourg")
+  expect tab.count(css(".city-question")) == 0
+  tab.click("Save")
+  expect tab.texts(css(".effects"))[1]
+    == "Spoils World, International, Europe, Luxembourg, Luxembourg (city)"
+  expect tab.texts(css(".territory"))[2..4] == ["Luxembourg 2", "Luxembourg 2"]
+  expect tab.texts(css("[aria-level='4'] .territory")) == ["Luxembourg 2"]
+}

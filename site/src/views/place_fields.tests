@@ -310,3 +310,30 @@ test "a long region name fits a phone, in a release's row and in its form" {
   tab.click("Edit Director's channel")
   expect not tab.overflows_horizontally(css(".form-dialog"))
 }
+
+test "a region whose name has a semicolon is picked from the list" {
+  set_time_limit(120s)
+  tab = open_festival_form()
+  set_region(tab, "North; South", "Portugal, Spain,")
+  tab.visit("/?film=6")
+  begin_release(tab, "2027-01-10", blocked)
+  tab.type(blocked, "North")
+  tab.click(css("[role=option]", text: "North; South"))
+  tab.click("Save")
+  expect tab.is_visible("Shown Jan 10, 2027 · Online worldwide except North; South")
+  expect cards(tab)[1..3] == ["Lost, Jan 9, 2027", "Holds, No limit"]
+  expect billing(tab) == ["North; South premiere"]
+}
+
+test "Enter takes a region whose name has a comma, if it's typed without that" {
+  set_time_limit(120s)
+  tab = open_festival_form()
+  set_region(tab, "Spain, Portugal", "Portugal, Spain,")
+  tab.visit("/?film=6")
+  begin_release(tab, "2027-01-10", reached)
+  enter(tab, reached, "Spain Portugal")
+  expect_entries(tab, ["Spain Portugal"])
+  tab.click("Save")
+  expect tab.is_visible("Shown Jan 10, 2027 · Online in Spain, Portugal")
+  expect cards(tab) == ["Lost, Aug 12, 2026"] + List.filled(4, Text("Lost, Jan 9, 2027"))
+}

@@ -164,3 +164,16 @@ test "an entry in the festival's form does the same however long the form has be
     ("Name", "New"), ("Closes", "2027-05-04"),
   ])
 }
+
+test "a form closes when another tab removes its film, and stays closed when that's undone" {
+  (first, second) = (open_tab("/?film=2"), open_tab("/?film=2"))
+  first.click("Edit Nordic Frames")
+  first.type("Event or platform", "Nordic Nights")
+  second.click("Remove film")
+  expect first.is_visible("This film isn't in the programme.") and not first.is_visible("Save")
+  second.click("Undo that")
+  expect first.texts(css("h1")) == ["Night Bus to Tromsø"] and not first.is_visible("Save")
+  expect first.texts(css(".screening strong"))
+    == ["Buyers' preview", "Nordic Frames", "Tejo Open Air", "Streaming release"]
+  expect first.is_disabled("Undo")
+}
