@@ -6,7 +6,8 @@ import widgets/dialog
 import widgets/shortcuts { Command }
 import widgets/toasts
 import widgets/tooltips
-import ./state
+import ./state/history
+import ./state/saving
 import ./views/festival_screen { FestivalScreen }
 import ./views/film_screen { FilmScreen }
 import ./views/overview { Overview }
@@ -37,8 +38,8 @@ view Page() {
 
   fn press(key: KeyEvent) {
     match @listener.press(key, commands) {
-      some(:undo) => state.step_back()
-      some(:redo) => state.step_forward()
+      some(:undo) => history.step_back()
+      some(:redo) => history.step_forward()
       none => {}
     }
   }
@@ -50,7 +51,7 @@ view Page() {
       <UndoButtons/>
     </header>
     <main class="flow">
-      if state.is_unsaved { <UnsavedWarning/> }
+      if saving.is_unsaved { <UnsavedWarning/> }
       <UnreadWarning/>
       <CurrentScreen/>
     </main>
@@ -90,8 +91,8 @@ view UndoButtons() {
       class="ghost icon"
       aria-label="Undo"
       data-tip="Undo"
-      disabled={not state.can_undo}
-      on.click={state.step_back()}
+      disabled={not history.can_undo}
+      on.click={history.step_back()}
     >
       <Icon name={icons.undo_2}/>
     </button>
@@ -99,8 +100,8 @@ view UndoButtons() {
       class="ghost icon"
       aria-label="Redo"
       data-tip="Redo"
-      disabled={not state.can_redo}
-      on.click={state.step_forward()}
+      disabled={not history.can_redo}
+      on.click={history.step_forward()}
     >
       <Icon name={icons.redo_2}/>
     </button>

@@ -4,6 +4,7 @@ import ../rules/atlas
 import ../rules/names
 import ../rules/screening { Place }
 import ../state
+import ../state/edits
 import ../wording
 
 pub view CityNames() {
@@ -26,7 +27,7 @@ pub view CityNames() {
           <CityQuestion
             question={question}
             meaning={host.answers.meaning_of(question.name)}
-            on.change={state.answer(question, value)}
+            on.change={edits.answer(question, value)}
           />
         </li>
       }

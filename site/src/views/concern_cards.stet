@@ -4,6 +4,7 @@ import ../rules/concerns { Concern, Stake }
 import ../rules/film { Film }
 import ../rules/screening { Screening }
 import ../state
+import ../state/edits
 import ../wording
 import ./city_questions { AnswerButtons }
 
@@ -71,7 +72,7 @@ view Explanation(concern: Concern, film: Film) {
   if concern is :unanswered(question, _, _) {
     // The key keeps a double click from answering the next card, which takes this one's place.
     <div key={question.name} class="row" role="group" aria-label={wording.question(question)}>
-      <AnswerButtons question={question} on.answer={state.answer(question, value)}/>
+      <AnswerButtons question={question} on.answer={edits.answer(question, value)}/>
     </div>
   }
 }

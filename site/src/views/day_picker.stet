@@ -4,6 +4,7 @@ import ../rules/assessment
 import ../rules/days { Day }
 import ../rules/film { Film }
 import ../state
+import ../state/edits
 import ../wording
 
 pub view DayPicker(film: Film) {
@@ -27,7 +28,7 @@ view Ticket(film: Film, day: Day) {
   <button
     class="plain ticket"
     aria-pressed={day == film.proposed}
-    on.click={state.propose(film.id, day)}
+    on.click={edits.propose(film.id, day)}
   >
     <strong>
       "{locale.date(date, style: :short_weekday)} {locale.date(date, style: :month_and_day)}"

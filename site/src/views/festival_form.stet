@@ -7,6 +7,7 @@ import ../rules/programme { RegionNeeded }
 import ../rules/region { Misfit }
 import ../rules/territory { City, Country }
 import ../state
+import ../state/edits
 import ./counting_switches { CountingSwitches }
 import ./entries { Mistake }
 import ./form_dialog { FormDialog }
@@ -84,9 +85,9 @@ pub view FestivalForm(current: Festival?, on.save, on.close) {
 fn store(current: Festival?, entered: Festival) {
   {
     if current is some(opened) {
-      state.put_festival(opened, entered)
+      edits.put_festival(opened, entered)
     } else {
-      state.start_festival(entered)
+      edits.start_festival(entered)
     }
   } catch refusal {
     message = match refusal {

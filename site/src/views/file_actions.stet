@@ -8,6 +8,7 @@ import ../rules/days
 import ../rules/programme { Programme }
 import ../sample
 import ../state
+import ../state/edits
 
 pub view FileActions() {
   var offered: Programme? = none
@@ -18,7 +19,7 @@ pub view FileActions() {
     run while @offered is not none
 
     loaded = copy (@offered else return)
-    if await confirm_loading(loaded) { state.replace_all(loaded) }
+    if await confirm_loading(loaded) { edits.replace_all(loaded) }
     @offered = none
   }
 

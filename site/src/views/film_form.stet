@@ -4,6 +4,7 @@ import ../rules/days
 import ../rules/film { Details, Film, Form, Minutes, Year }
 import ../rules/territory { Country }
 import ../state
+import ../state/edits
 import ./entries
 import ./form_dialog { FormDialog }
 import ./territory_fields { CountriesField }
@@ -11,7 +12,7 @@ import ./territory_fields { CountriesField }
 // Edits the film, or adds one if that's none. `on.save` is given its id.
 pub view FilmForm(film: Film?, on.save: Int, on.close) {
   var opened = film
-  var id = film?.id else state.new_id()
+  var id = film?.id else edits.new_id()
   var title: Text = film?.details.title else ""
   var director = film?.details.director else ""
   var kind = film?.details.form else Form.fiction
@@ -35,7 +36,7 @@ pub view FilmForm(film: Film?, on.save: Int, on.close) {
 
     day = entries.day(@proposed, "Choose the day that you'd show it.")
     entered = Film { id: @id, details, proposed: day }
-    state.put_film(@opened, entered)
+    edits.put_film(@opened, entered)
     on.save(@id)
     on.close()
   }

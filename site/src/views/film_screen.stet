@@ -5,6 +5,7 @@ import ../rules/assessment
 import ../rules/film { Film }
 import ../rules/screening { Counting, Screening }
 import ../state
+import ../state/edits
 import ../wording
 import ./concern_cards { FilmConcerns }
 import ./day_picker { DayPicker }
@@ -38,7 +39,7 @@ view FilmDetail(film: Film) {
   live counting = @section?.counting else state.festival.counting
 
   fn add_screening() {
-    @editing = Screening { id: state.new_id(), day: none, place: :venue(:world) }
+    @editing = Screening { id: edits.new_id(), day: none, place: :venue(:world) }
     @is_adding = true
   }
 
@@ -137,7 +138,7 @@ view FilmButtons(film: Film) {
   var is_editing = false
 
   fn remove() {
-    state.remove_film(film.id, film.details.title)
+    edits.remove_film(film.id, film.details.title)
     router.replace("?")
   }
 

@@ -3,7 +3,7 @@ import unicode
 import ../rules/answers { Meaning, Question }
 import ../rules/days
 import ../rules/screening { Place, Screening }
-import ../state
+import ../state/edits
 import ./city_questions { PlaceQuestions }
 import ./entries
 import ./form_dialog { FormDialog }
@@ -31,7 +31,7 @@ pub view ScreeningForm(film_id: Int, screening: Screening, is_new: Bool, on.clos
       is_unfinished: @is_unfinished,
     }
 
-    state.put_screening(film_id, if is_new { none } else { as_entered(screening) }, entered, @given)
+    edits.put_screening(film_id, if is_new { none } else { as_entered(screening) }, entered, @given)
     on.close()
   }
 

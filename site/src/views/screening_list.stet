@@ -4,6 +4,7 @@ import ../rules/premiere { Effect }
 import ../rules/screening { Counting, Screening }
 import ../rules/territory { Level }
 import ../state
+import ../state/edits
 import ../wording
 import ./place_fields { EarlierRegions }
 
@@ -44,7 +45,7 @@ view RowButtons(film_id: Int, screening: Screening, on.edit) {
       class="ghost icon"
       aria-label="Remove {name}"
       data-tip="Remove"
-      on.click={state.remove_screening(film_id, screening.id, name)}
+      on.click={edits.remove_screening(film_id, screening.id, name)}
     >
       <Icon name={icons.trash}/>
     </button>

@@ -2,7 +2,7 @@ import icons { Icon }
 import widgets/menus
 import ../rules/names
 import ../rules/section { Section }
-import ../state
+import ../state/edits
 import ./counting_switches { CountingSwitches }
 import ./leaving { AskBeforeLeaving }
 import ./rule_menus { Kind, RuleMenus }
@@ -13,7 +13,7 @@ pub view SectionEditor(section: Section) {
 
   // A blank name is turned down, and the field goes back to the old one.
   fn rename(typed: Str) {
-    if names.read(typed) is some(name) { state.rename_section(section.id, name) }
+    if names.read(typed) is some(name) { edits.rename_section(section.id, name) }
   }
 
   if @is_typing { <AskBeforeLeaving/> }
@@ -34,7 +34,7 @@ pub view SectionEditor(section: Section) {
         class="ghost icon"
         aria-label="Remove section"
         data-tip="Remove section"
-        on.click={state.remove_section(section.id, section.name)}
+        on.click={edits.remove_section(section.id, section.name)}
       >
         <Icon name={icons.trash}/>
       </button>
@@ -44,7 +44,7 @@ pub view SectionEditor(section: Section) {
       <menus.Menu>
         view label() { <Icon name={icons.plus}/> "Add condition" }
         for kind in Kind.all {
-          <menus.MenuItem on.click={state.add_condition(section.id, kind.usual_rule())}>
+          <menus.MenuItem on.click={edits.add_condition(section.id, kind.usual_rule())}>
             {kind.label}
           </menus.MenuItem>
         }
@@ -53,7 +53,7 @@ pub view SectionEditor(section: Section) {
     <CountingSwitches
       legend="These count against a premiere here"
       counting={section.counting}
-      on.change={state.set_counting(section.id, value)}
+      on.change={edits.set_counting(section.id, value)}
     />
   </div>
 }
@@ -71,13 +71,13 @@ view Conditions(section: Section) {
           </span>
           <RuleMenus
             rule={condition.rule}
-            on.change={state.set_rule(section.id, condition.id, value)}
+            on.change={edits.set_rule(section.id, condition.id, value)}
           />
         </div>
         <button
           class="ghost icon"
           aria-label="Remove condition {index + 1}"
-          on.click={state.remove_condition(section.id, condition.id)}
+          on.click={edits.remove_condition(section.id, condition.id)}
         >
           <Icon name={icons.x}/>
         </button>

@@ -5,6 +5,7 @@ import ../reasons
 import ../rules/film { Film }
 import ../rules/section { Section }
 import ../state
+import ../state/edits
 import ./section_editor { SectionEditor }
 import ./section_verdicts { VerdictBadge }
 
@@ -12,7 +13,7 @@ pub view SectionsScreen(id: Int?) {
   live open = state.sections.first_where(section => id == section.id) else state.sections.first()
 
   fn add() {
-    show(state.add_section())
+    show(edits.add_section())
     Window.focus("section-name")
   }
 
@@ -44,7 +45,7 @@ view SectionList(open_id: Int) {
     id={section => section.id}
     name={section => Text(section.name)}
     label="Sections in order"
-    on.move={state.move_section(value)}
+    on.move={edits.move_section(value)}
   >
     view row(section) {
       <button class="plain choice" aria-pressed={section.id == open_id} on.click={show(section.id)}>
