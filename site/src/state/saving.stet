@@ -1,17 +1,17 @@
-// Saves the programme in the browser, and follows what other tabs save.
+// Saves the programme in the browser, and follows what other tabs save. tab_states.stet says when a
+// tab may do each.
 import storage
 import ../rules/programme { Programme, read }
 import ../sample
 import ./calendar
 import ./history
+import ./tab_states { Stored, TabState }
 
 pub const store_key = "programme"
 
 // This stays as it was when the page opened, so that the sample's dates don't move at midnight.
 var starting_sample = sample.as_of(calendar.today)
 
-// Once a save has failed, the slot keeps its own value and hears no other tab. Its `change` then
-// saves only over the text that it started from, whereas `set` writes over anything.
 live store = storage.slot(
   store_key,
   @starting_sample,
@@ -26,30 +26,39 @@ pub live shown = @store.value
 
 // What was saved when this tab last looked.
 var last_seen = saved_text()
-live last_saved = read(@last_seen else "")
+live stored = contents_of(@last_seen)
 
-// A save can fail with nothing to lose, as when every change has been undone.
-pub live is_unsaved = @store.has_failed and @store.value != (@last_saved else @starting_sample)
+live tab_state = if @store.has_failed {
+  tab_states.after_failed_save(@shown, @stored, @starting_sample)
+} else {
+  TabState.following
+}
+
+pub live is_unsaved = @tab_state.is_unsaved
 
 fn saved_text() -> Text? { Storage.get(:unsent, store_key) }
+
+fn contents_of(text: Text?) -> Stored {
+  found = text else return :nothing
+  :readable(read(found) else return :unreadable)
+}
 
 // Takes notice of another tab's save, which the slot may not have heard of.
 pub fn catch_up() {
   @store.read_again()
   found = saved_text()
   if found == @last_seen { return }
-  was_unsaved = @is_unsaved
+  before = @tab_state
   @last_seen = found
   if found is not none { history.forget() }
-
-  // A tab with no work of its own to keep follows the others again.
-  if @store.has_failed and not (was_unsaved and @is_unsaved) and @last_saved is some(programme) {
-    start_from(programme)
+  if tab_states.follows_again(before, @tab_state) and @stored is :readable(programme) {
+    overwrite(programme)
   }
 }
 
-// This writes over whatever is saved, so it's only for when that loses nothing.
-fn start_from(programme: Programme) {
+// This writes over whatever is saved, so it's only for when that loses nothing. If it works, the
+// tab is following again.
+fn overwrite(programme: Programme) {
   @store.set(programme)
   @last_seen = saved_text()
 }
@@ -58,12 +67,7 @@ fn start_from(programme: Programme) {
 // it was before.
 pub fn save<E>(make_change: pure fn(edit Programme) fails E) -> Programme {
   catch_up()
-
-  // The text that the slot started from may have gone, and left nothing that this tab would erase.
-  if @store.has_failed and (@last_seen is none or @last_saved == @store.value) {
-    start_from(copy @store.value)
-  }
-
+  if @tab_state.may_overwrite { overwrite(copy @shown) }
   before = @store.change(programme => {
     earlier = copy programme
     make_change(edit programme)
@@ -82,7 +86,8 @@ pub fn try_again() {
   }
 }
 
+// Unless the tab is following, its slot may mean a text that another tab has since replaced. So the
+// slot's word only says when it's worth reading the text again.
 pub fn is_saved_text_unreadable() -> Bool {
-  // After a failed save, the slot may mean a text that another tab has since replaced.
   @store.is_unreadable and read(saved_text() else "") is none
 }
