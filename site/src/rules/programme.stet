@@ -1,7 +1,8 @@
-// Everything that the page saves, and the changes that can be made to it. If another tab has
-// removed a row, saving a change in its form puts it back, and anything else done to it does
-// nothing.
+// Everything that the page saves, and the changes that can be made to it. A change to a row that
+// another tab has removed does nothing, unless it's a form's, which drafts.stet decides.
 import json { Json }
+import ./answers { Meaning, Question }
+import ./drafts { Draft }
 import ./festival { Festival }
 import ./film { Film }
 import ./merge
@@ -53,25 +54,21 @@ pub fn Programme.set_festival(edit self, festival: Festival) {
   @festival = festival
 }
 
-// Adds the film, or changes the one that has this id and keeps its screenings. `opened` is none for
-// a new one.
-pub fn Programme.put_film(edit self, opened: Film?, entered: Film) {
+// Adds the film, or changes the one that has its id and keeps that one's screenings.
+pub fn Programme.put_film(edit self, draft: Draft<Film>) {
   spec before = old @films
-  spec is_untouched = opened?.details == entered.details and opened?.proposed == entered.proposed
   claim identical(self, Programme { ..old self, films: @films })
-  claim match before.find_where(film => film.id == entered.id) {
-    some(at) => replaces(@films, before, at, merge.films(before[at], opened else entered, entered))
-    none => is_untouched or @films == before + [entered]
+  claim match (draft, before.find_where(film => film.id == draft.entered().id)) {
+    (:changed(opened, entered), some(at)) =>
+      replaces(@films, before, at, merge.films(before[at], opened, entered))
+    (:new(entered) | :changed(_, entered), none) => @films == before + [entered]
+    else => @films == before
   }
 
   // An untouched form takes back nothing that another tab has done.
-  claim if is_untouched { @films == before }
+  claim if draft is :untouched(_) { @films == before }
 
-  if edit @films.first_where(film => film.id == entered.id) is some(film) {
-    film = merge.films(film, opened else entered, entered)
-  } else if opened?.details != entered.details or opened?.proposed != entered.proposed {
-    @films.push(entered)
-  }
+  draft.put_in(edit @films, film => film.id, merge.films)
 }
 
 pub fn Programme.change_film(edit self, id: Int, change: fn(edit Film)) {
@@ -84,17 +81,22 @@ pub fn Programme.change_section(edit self, id: Int, change: fn(edit Section)) {
   }
 }
 
-// `opened` is none for a new screening. An answer about a city's name is a change to its form too.
+// `given` has the answers about cities' names from the screening's form. Only those that its place
+// still asks for are saved, which leaves out one whose city was retyped, or that another tab has
+// answered first. One that's saved counts as a change to the form.
 pub fn Programme.put_screening(
   edit self,
   film_id: Int,
-  opened: Screening?,
-  entered: Screening,
-  has_answers: Bool = false,
+  draft: Draft<Screening>,
+  given: Map<Question, Meaning>,
 ) {
   spec before = old @films
-  spec is_untouched = opened == entered and not has_answers
-  claim identical(self, Programme { ..old self, films: @films })
+  spec entered = draft.entered()
+  spec is_answered = any it in entered.place.questions((old @festival).as_host()) { given.has(it) }
+  spec is_untouched = draft is :untouched(_) and not is_answered
+  claim identical(@sections, old @sections)
+  claim identical(@festival, Festival { ..old @festival, answers: @festival.answers })
+  claim if not is_answered { identical(@festival, old @festival) }
   claim match before.find_where(film => film.id == film_id) {
     some(at) =>
       replaces(@films, before, at, Film { ..before[at], screenings: @films[at].screenings })
@@ -102,28 +104,30 @@ pub fn Programme.put_screening(
   }
 
   claim if before.find_where(film => film.id == film_id) is some(at) {
-    match before[at].screenings.find_where(other => other.id == entered.id) {
-      some(position) => replaces(
+    match (draft, before[at].screenings.find_where(other => other.id == entered.id)) {
+      (:changed(opened, _), some(position)) => replaces(
         @films[at].screenings,
         before[at].screenings,
         position,
-        merge.screenings(before[at].screenings[position], opened else entered, entered),
+        merge.screenings(before[at].screenings[position], opened, entered),
       )
-      none => is_untouched or @films[at].screenings == before[at].screenings + [entered]
+      (_, some(_)) => @films[at].screenings == before[at].screenings
+      (_, none) => is_untouched or @films[at].screenings == before[at].screenings + [entered]
     }
   }
 
   // An untouched form takes back nothing that another tab has done.
   claim if is_untouched { @films == before }
 
-  @change_film(film_id, film => {
-    if film.screenings.find_where(other => other.id == entered.id) is some(position) {
-      film.screenings[position] =
-        merge.screenings(film.screenings[position], opened else entered, entered)
-    } else if opened != entered or has_answers {
-      film.screenings.push(entered)
-    }
-  })
+  asked = draft.entered().place.questions(@festival.as_host())
+  with_answers = if asked.any(it => given.has(it)) { draft.touched() } else { draft }
+  @change_film(
+    film_id,
+    film => with_answers.put_in(edit film.screenings, it => it.id, merge.screenings),
+  )
+  for question, meaning in given {
+    if asked.has(question) { @festival.answer(question, meaning) }
+  }
 }
 
 pub fn Programme.set_rule(edit self, section_id: Int, condition_id: Int, rule: Rule) {

@@ -69,18 +69,14 @@ test "setting a rule changes just that condition of that section" {
 
 test "changing a film keeps its screenings, and saving twice adds nothing" {
   var changed = small
+  renamed = Film { id: 1, details: Details { title: "Renamed" }, proposed: 52 }
   added = Film { id: 2, details: Details { title: "New" }, proposed: 53 }
   booking = Screening { ..shown_in(lisbon, 20), id: 7 }
   for _ in 0..2 {
-    changed.put_film(small.films[0], Film {
-      id: 1,
-      details: Details { title: "Renamed" },
-      proposed: 52,
-    })
-
-    changed.put_film(none, added)
-    changed.put_screening(1, none, booking)
-    changed.put_screening(99, none, booking)
+    changed.put_film(drafts.of_film(small.films[0], renamed))
+    changed.put_film(:new(added))
+    changed.put_screening(1, :new(booking), Map())
+    changed.put_screening(99, :new(booking), Map())
   }
 
   expect changed.films.map(it => "{it.details.title} {it.proposed} {it.screenings.size}")

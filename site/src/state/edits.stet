@@ -2,6 +2,7 @@
 import extra/sortable
 import ../rules/answers { Meaning, Question }
 import ../rules/days { Day }
+import ../rules/drafts { Draft }
 import ../rules/festival { Festival }
 import ../rules/film { Film }
 import ../rules/merge
@@ -19,9 +20,7 @@ pub fn propose(film_id: Int, day: Day) {
 // Ids are random, so two tabs don't choose the same one, and an old link never finds a new film.
 pub fn new_id() -> Int { Random.below(1 << 40) }
 
-pub fn put_film(opened: Film?, entered: Film) {
-  history.change(programme => programme.put_film(opened, entered))
-}
+pub fn put_film(draft: Draft<Film>) { history.change(programme => programme.put_film(draft)) }
 
 pub fn remove_film(id: Int, title: Str) {
   history.change_and_say(
@@ -30,21 +29,8 @@ pub fn remove_film(id: Int, title: Str) {
   )
 }
 
-// `given` has the answers from the screening's form. Those that it no longer asks for are left out,
-// as when the city was retyped, or another tab answered first.
-pub fn put_screening(
-  film_id: Int,
-  opened: Screening?,
-  entered: Screening,
-  given: Map<Question, Meaning>,
-) {
-  history.change(programme => {
-    asked = entered.place.questions(programme.festival.as_host())
-    programme.put_screening(film_id, opened, entered, has_answers: asked.any(it => given.has(it)))
-    for question, meaning in given {
-      if asked.has(question) { programme.festival.answer(question, meaning) }
-    }
-  })
+pub fn put_screening(film_id: Int, draft: Draft<Screening>, given: Map<Question, Meaning>) {
+  history.change(programme => programme.put_screening(film_id, draft, given))
 }
 
 pub fn remove_screening(film_id: Int, id: Int, event: Str) {

@@ -1,6 +1,7 @@
 import time
 import unicode
 import ../rules/days
+import ../rules/drafts
 import ../rules/film { Details, Film, Form, Minutes, Year }
 import ../rules/territory { Country }
 import ../state
@@ -36,7 +37,7 @@ pub view FilmForm(film: Film?, on.save: Int, on.close) {
 
     day = entries.day(@proposed, "Choose the day that you'd show it.")
     entered = Film { id: @id, details, proposed: day }
-    edits.put_film(@opened, entered)
+    edits.put_film(drafts.of_film(@opened, entered))
     on.save(@id)
     on.close()
   }

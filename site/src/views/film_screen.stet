@@ -38,21 +38,11 @@ view FilmDetail(film: Film) {
   live section = state.sections.first_where(it => @section_id == it.id)
   live counting = @section?.counting else state.festival.counting
 
-  fn add_screening() {
-    @editing = Screening { id: edits.new_id(), day: none, place: :venue(:world) }
-    @is_adding = true
-  }
-
-  fn edit_screening(screening: Screening) {
-    @editing = screening
-    @is_adding = false
-  }
-
   <title>"{film.details.title} · First Showing"</title>
   <FilmHeader film={film}/>
-  if film.screenings.is_empty() { <NoHistory on.add={add_screening()}/> }
+  if film.screenings.is_empty() { <NoHistory on.add={@is_adding = true}/> }
   <DayPicker film={film}/>
-  <FilmConcerns film={film} on.edit={edit_screening(value)}/>
+  <FilmConcerns film={film} on.edit={@editing = value}/>
   <Premieres
     film={film}
     counting={@counting}
@@ -64,8 +54,8 @@ view FilmDetail(film: Film) {
       <ScreeningList
         film={film}
         counting={@counting}
-        on.add={add_screening()}
-        on.edit={edit_screening(value)}
+        on.add={@is_adding = true}
+        on.edit={@editing = value}
       />
     </section>
     <section>
@@ -76,12 +66,14 @@ view FilmDetail(film: Film) {
     </section>
   </div>
   <SectionVerdicts film={film}/>
+  if @is_adding {
+    <ScreeningForm key="new" film_id={film.id} screening={none} on.close={@is_adding = false}/>
+  }
   if @editing is some(screening) {
     <ScreeningForm
       key={screening.id}
       film_id={film.id}
       screening={screening}
-      is_new={@is_adding}
       on.close={@editing = none}
     />
   }

@@ -2,36 +2,59 @@ import time
 import unicode
 import ../rules/answers { Meaning, Question }
 import ../rules/days
+import ../rules/drafts
 import ../rules/screening { Place, Screening }
 import ../state/edits
 import ./city_questions { PlaceQuestions }
 import ./entries
 import ./form_dialog { FormDialog }
-import ./place_entry
+import ./place_entry { PlaceEntry }
 import ./place_fields { EarlierRegions, PlaceFields }
 
-// `screening` is as it was when the form was opened.
-pub view ScreeningForm(film_id: Int, screening: Screening, is_new: Bool, on.close) {
-  var name = screening.event
-  var date: time.Date? = screening.day.map(day => days.date(day))
-  var entry = place_entry.of(screening.place)
-  var is_private = screening.is_private
-  var is_unfinished = screening.is_unfinished
+// What the form's fields hold. They start so for a new screening.
+data Fields {
+  event: Text = "",
+  date: time.Date? = none,
+  place: PlaceEntry = PlaceEntry {},
+  is_private: Bool = false,
+  is_unfinished: Bool = false,
+}
+
+fn fields_for(screening: Screening) -> Fields {
+  Fields {
+    event: screening.event,
+    date: screening.day.map(day => days.date(day)),
+    place: place_entry.of(screening.place),
+    is_private: screening.is_private,
+    is_unfinished: screening.is_unfinished,
+  }
+}
+
+fn Fields.screening(self, id: Int) -> Screening {
+  Screening {
+    id,
+    event: unicode.trim(@event),
+    day: entries.optional_day(@date),
+    place: @place.place(),
+    is_private: @is_private,
+    is_unfinished: @is_unfinished,
+  }
+}
+
+// Edits the screening, or adds one if that's none.
+pub view ScreeningForm(film_id: Int, screening: Screening?, on.close) {
+  var opened = screening.map(fields_for)
+  var id = screening?.id else edits.new_id()
+  var fields = @opened else Fields {}
   var given = Map<Question, Meaning>()
   var problem: Text? = none
-  live place: Place? = some(@entry.place()) catch _ { none }
+  live place: Place? = some(@fields.place.place()) catch _ { none }
 
+  // The fields are read in the same way before and after, so that tidying what a backup had, such
+  // as the space round a name, isn't taken for a change.
   fn save() {
-    entered = Screening {
-      id: screening.id,
-      event: unicode.trim(@name),
-      day: entries.optional_day(@date),
-      place: @entry.place(),
-      is_private: @is_private,
-      is_unfinished: @is_unfinished,
-    }
-
-    edits.put_screening(film_id, if is_new { none } else { as_entered(screening) }, entered, @given)
+    draft = drafts.of(@opened.map(it => it.screening(@id)), @fields.screening(@id))
+    edits.put_screening(film_id, draft, @given)
     on.close()
   }
 
@@ -42,30 +65,23 @@ pub view ScreeningForm(film_id: Int, screening: Screening, is_new: Bool, on.clos
     on.close={on.close()}
   >
     <div class="fields">
-      <label>"Event or platform" <input autofocus value={edit @name}/></label>
+      <label>"Event or platform" <input autofocus value={edit @fields.event}/></label>
       <label>
-        if @entry.kind == :venue { "Date" } else { "First day online" }
-        <input type="date" value={edit @date}/>
+        if @fields.place.kind == :venue { "Date" } else { "First day online" }
+        <input type="date" value={edit @fields.date}/>
         <small>"Leave it blank if it isn't known."</small>
       </label>
     </div>
-    <PlaceFields entry={edit @entry}/>
+    <PlaceFields entry={edit @fields.place}/>
     if @place is some(place) {
       <EarlierRegions regions={place.regions()}/>
       <PlaceQuestions place={place} given={edit @given}/>
     }
-    <label><input type="checkbox" checked={edit @is_private}/>"Private, by invitation only"</label>
     <label>
-      <input type="checkbox" checked={edit @is_unfinished}/>"Unfinished, a work in progress"
+      <input type="checkbox" checked={edit @fields.is_private}/>"Private, by invitation only"
+    </label>
+    <label>
+      <input type="checkbox" checked={edit @fields.is_unfinished}/>"Unfinished, a work in progress"
     </label>
   </FormDialog>
-}
-
-// What the form gives back if it's untouched. A backup may have space round a name, which it trims.
-fn as_entered(screening: Screening) -> Screening {
-  Screening {
-    ..screening,
-    event: unicode.trim(screening.event),
-    place: place_entry.of(screening.place).place(),
-  }
 }
