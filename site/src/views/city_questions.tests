@@ -1,7 +1,10 @@
 // The Salt Cartographer, which is film 1, is a world premiere on April 30, 2027.
 import test_tabs { BrowserTab, css, open_tab }
 import ../rules/fixtures { faro, lisbon, oporto }
-import ./staging { choose_backup, enter_screening, latest_days, open_changed, standings }
+import ./staging {
+  begin_screening, choose_backup, download_report, latest_days, move_festival, open_changed,
+  standings, store_text,
+}
 
 with test_tabs
 
@@ -10,19 +13,22 @@ const old_backup: Str = embed "backup_without_answers.json"
 
 fn listed(tab: BrowserTab) -> List<Text> { tab.texts(css(".city-question small")) }
 
+// The last card is the host city's.
+fn in_town(tab: BrowserTab) -> Text? { standings(tab).last() }
+
 fn answer(tab: BrowserTab, name: Str, button: Str) {
   tab.click(css("[aria-label='Is “{name}” Porto?'] button", text: button))
 }
 
 test "a name that can't matter yet sends no film for review, and is answered under Festival" {
   tab = open_tab("/?film=1")
-  enter_screening(tab, "2027-01-10", "Faro")
+  begin_screening(tab, "2027-01-10", city: "Faro", country: "Portugal")
   tab.click("Private, by invitation only")
   tab.click("Save")
-  enter_screening(tab, "2027-06-01", "Faro")
+  begin_screening(tab, "2027-06-01", city: "Faro", country: "Portugal")
   tab.click("Save")
   expect tab.texts(css(".outcome .answer")) == ["Eligible"] and tab.count(css(".concern")) == 0
-  expect latest_days(tab)[2] == "May 31, 2027"
+  expect latest_days(tab).last() == "May 31, 2027"
 
   tab.click("Festival")
   expect tab.texts(css(".city-question span"))[2] == "Is “Faro” Porto?"
@@ -34,7 +40,7 @@ test "a name that can't matter yet sends no film for review, and is answered und
   ]
   answer(tab, "Faro", "No, another city")
   tab.back()
-  expect latest_days(tab)[2] == "No limit"
+  expect latest_days(tab).last() == "No limit"
 }
 
 test "an answer can be changed, withdrawn and undone, and is saved" {
@@ -45,7 +51,7 @@ test "an answer can be changed, withdrawn and undone, and is saved" {
   expect listed(tab)[0] == "“Braga” counts as a different city from Porto."
   tab.click("Redo")
   tab.visit("/?film=7")
-  expect standings(tab)[2] == standing
+  expect in_town(tab) == standing
 }
 
 test "a name that no screening has is listed until its answer is withdrawn" {
@@ -72,20 +78,9 @@ test "two tabs keep each other's answers" {
   ]
 }
 
-fn report(tab: BrowserTab) -> Text {
-  tab.click("Download report")
-  (tab.downloads().last() else panic("nothing was downloaded")).text()
-}
-
-fn move_to(tab: BrowserTab, city: Str) {
-  tab.click("Edit festival")
-  tab.type("City", city)
-  tab.click("Save")
-}
-
 test "an old backup has no answers, and those given last until the festival moves" {
   tab = open_changed("/?screen=festival", whole => whole.festival.region = none)
-  of_sample = report(tab)
+  of_sample = download_report(tab)
   choose_backup(tab, old_backup)
   tab.click("Replace")
   tab.click("Films")
@@ -95,21 +90,21 @@ test "an old backup has no answers, and those given last until the festival move
 
   tab.click("Festival")
   for name in ["Lisbon", "Braga", "Coimbra"] { answer(tab, name, "No, another city") }
-  expect report(tab) == of_sample
+  expect download_report(tab) == of_sample
 
-  move_to(tab, "PORTO")
+  move_festival(tab, "PORTO")
   expect listed(tab)
     == ["Braga", "Coimbra", "Lisbon"].map(it => "“{it}” counts as a different city from PORTO.")
-  move_to(tab, "Oporto")
+  move_festival(tab, "Oporto")
   expect listed(tab) == List.filled(4, Text("Unanswered, so it could be Oporto."))
   tab.visit("/?film=8")
   expect tab.texts(css(".premiere:last-child h3")) == ["Oporto premiere"]
-  expect standings(tab)[2] == "In doubt"
+  expect in_town(tab) == "In doubt"
 }
 
 test "work that was saved before there were answers opens with none" {
   tab = open_tab("/?screen=festival")
-  tab.store(:unsent, "programme", old_backup)
+  store_text(tab, old_backup)
   tab.reload()
   expect listed(tab) == List.filled(3, Text("Unanswered, so it could be Porto."))
 }
@@ -134,15 +129,13 @@ test "a new festival keeps the answers just if it's in the same city" {
   expect listed(tab).size == kept
 }
 
-fn in_town(tab: BrowserTab) -> Text { standings(tab)[2] }
-
 test "a screening's form takes an answer, which is saved and undone with the screening" {
   (button, note, standing) = each(
     ("Yes, it's Porto", "“Oporto” counts as Porto.", "Lost"),
     ("No, another city", "“Oporto” counts as a different city from Porto.", "Holds"),
   )
   tab = open_tab("/?film=1")
-  enter_screening(tab, "2027-01-10", "Oporto")
+  begin_screening(tab, "2027-01-10", city: "Oporto", country: "Portugal")
   expect listed(tab) == ["Unanswered, so it could be Porto."]
   expect not tab.has_text(css(".form-dialog"), "different city")
   tab.click(button)
@@ -161,14 +154,14 @@ test "a screening's form takes an answer, which is saved and undone with the scr
 
 test "an answer in a form is dropped if it's withdrawn, its city is retyped or the form is left" {
   tab = open_tab("/?film=1")
-  enter_screening(tab, "2027-01-10", "Oporto")
+  begin_screening(tab, "2027-01-10", city: "Oporto", country: "Portugal")
   tab.click("No, another city")
   match each(0..3) {
     0 => tab.click("Withdraw")
     1 => tab.type("City", "Faro")
     else => {
       tab.press("escape")
-      enter_screening(tab, "2027-01-10", "Oporto")
+      begin_screening(tab, "2027-01-10", city: "Oporto", country: "Portugal")
     }
   }
 
@@ -180,14 +173,13 @@ test "an answer in a form is dropped if it's withdrawn, its city is retyped or t
 
 test "a form's answer doesn't outlast another tab's answer, or its moving the festival" {
   (first, second) = (open_tab("/?film=1"), open_tab("/?film=2"))
-  enter_screening(first, "2027-01-10", "Oporto")
+  begin_screening(first, "2027-01-10", city: "Oporto", country: "Portugal")
   first.click("No, another city")
   is_moved = each(false, true)
   if is_moved {
-    second.click("Festival")
-    move_to(second, "Gaia")
+    move_festival(second, "Gaia")
   } else {
-    enter_screening(second, "2027-01-10", "OPORTO")
+    begin_screening(second, "2027-01-10", city: "OPORTO", country: "Portugal")
     second.click("Yes, it's Porto")
     second.click("Save")
   }
@@ -208,7 +200,7 @@ test "a release's form asks about each city that it reached" {
 
 test "the tree has a name apart from the host city, unless it's answered as that city" {
   tab = open_tab("/?film=1")
-  enter_screening(tab, "2027-01-10", "Oporto")
+  begin_screening(tab, "2027-01-10", city: "Oporto", country: "Portugal")
   tab.click("Save")
   expect tab.texts(css(".territory"))[2..6]
     == ["Portugal Made here 1 4", "Porto 1?", "Oporto 1", "Lisbon 4"]
@@ -218,7 +210,7 @@ test "the tree has a name apart from the host city, unless it's answered as that
 
 test "the answers fit a small phone, however long the host's name is" {
   tab = open_tab("/?screen=festival")
-  move_to(tab, "Llanfairpwllgwyngyllgogerychwyrndrobwllllantysiliogogogoch")
+  move_festival(tab, "Llanfairpwllgwyngyllgogerychwyrndrobwllllantysiliogogogoch")
   tab.resize(340, 700)
   expect not tab.overflows_horizontally(css("html"))
   tab.visit("/")

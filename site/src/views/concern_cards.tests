@@ -1,7 +1,8 @@
 import test_tabs { BrowserTab, css, open_tab }
 import ../rules/answers
 import ./staging {
-  choose_backup, enter_screening, latest_days, open_changed, opens, standings, today,
+  begin_release, begin_screening, choose_backup, choose_day, latest_days, open_changed, opens,
+  reached, standings, to_chase, today, type_and_enter, world_country_city,
 }
 
 with test_tabs
@@ -10,7 +11,7 @@ test "the first screen names each clash and each question, with what to do" {
   tab = open_tab("/")
   expect tab.texts(css(".concern h3"))
     == ["A Grammar of Bees", "Night Bus to Tromsø", "Low Tide Radio"]
-  expect tab.texts(css(".concern p")) == [
+  expect to_chase(tab) == [
     "Campus film club (Coimbra, Portugal; undated) may spoil the International premiere. Find its date.",
     "Nordic Frames (Aarhus, Denmark; May 3, 2027) would spoil the World premiere. Ask to move it past May 5, 2027, or show the film before it.",
     "Irish Film Week (Braga, Portugal; Apr 18, 2027) would spoil the Portugal premiere. Ask to move it past May 8, 2027.",
@@ -20,7 +21,7 @@ test "the first screen names each clash and each question, with what to do" {
 test "a clash goes when the film is moved ahead of the booking" {
   tab = open_tab("/?film=2")
   expect tab.count(css(".concern")) == 1
-  tab.click(css(".ticket", showing: "May 2"))
+  choose_day(tab, "May 2")
   expect tab.count(css(".concern")) == 0
 }
 
@@ -43,7 +44,7 @@ test "a screening that only one section counts is explained by that section" {
   tab.click("Edit Cast and crew night")
   tab.type(css("input[type=date]"), "")
   tab.click("Save")
-  expect tab.texts(css(".concern p")) == [
+  expect to_chase(tab) == [
     "Cast and crew night (Lisbon, Portugal; undated) may spoil the World premiere that Main Competition asks for. Find its date.",
   ]
 }
@@ -59,8 +60,8 @@ test "a clash leads to its booking, and goes when that's moved" {
 
 test "a booking that spoils only the city's premiere has a card" {
   tab = open_tab("/?film=5")
-  tab.click(css(".ticket", showing: "May 7"))
-  expect tab.texts(css(".concern p")) == [
+  choose_day(tab, "May 7")
+  expect to_chase(tab) == [
     "Catch-up TV (Online in Portugal; May 7, 2027) would spoil the Porto premiere. Ask to move it past May 7, 2027, or show the film before it.",
   ]
 }
@@ -77,8 +78,7 @@ test "going first is suggested only if the festival has a day left before the bo
     whole.films[1].screenings[1].day = booked
   })
 
-  expect tab.texts(css(".concern p")).map(it => it.ends_with("or show the film before it."))
-    == [can_go_first]
+  expect to_chase(tab).map(it => it.ends_with("or show the film before it.")) == [can_go_first]
 }
 
 test "going first isn't suggested once the festival has closed" {
@@ -87,12 +87,12 @@ test "going first isn't suggested once the festival has closed" {
     whole.festival.closes = today - 1
   })
 
-  expect tab.texts(css(".concern p"))[0].ends_with("Ask to move it past May 5, 2027.")
+  expect to_chase(tab)[0].ends_with("Ask to move it past May 5, 2027.")
 }
 
 fn open_after_a_screening_in_oporto() -> BrowserTab {
   tab = open_tab("/?film=1")
-  enter_screening(tab, "2027-01-10", "Oporto")
+  begin_screening(tab, "2027-01-10", city: "Oporto", country: "Portugal")
   tab.click("Save")
   tab
 }
@@ -100,21 +100,22 @@ fn open_after_a_screening_in_oporto() -> BrowserTab {
 test "one click says that a name is another city, and can be undone" {
   tab = open_after_a_screening_in_oporto()
   tab.click("No, another city")
-  expect standings(tab) == ["Lost", "Lost", "Holds"] and latest_days(tab)[2] == "No limit"
+  expect world_country_city(standings(tab)) == ["Lost", "Lost", "Holds"]
+    and latest_days(tab).last() == "No limit"
   expect tab.texts(css(".outcome")) == ["Eligible It can play in Panorama."]
   expect tab.count(css(".concern")) == 0
   tab.press("ctrl+z")
-  expect standings(tab) == ["Lost", "Lost", "In doubt"]
+  expect world_country_city(standings(tab)) == ["Lost", "Lost", "In doubt"]
 }
 
 fn expect_oporto_is_porto(tab: BrowserTab) {
   tab.visit("/?film=1")
-  expect standings(tab) == ["Lost", "Lost", "Lost"]
-  expect latest_days(tab) == ["Jan 9, 2027", "Jan 9, 2027", "Jan 9, 2027"]
+  expect world_country_city(standings(tab)) == ["Lost", "Lost", "Lost"]
+  expect world_country_city(latest_days(tab)) == ["Jan 9, 2027", "Jan 9, 2027", "Jan 9, 2027"]
   expect tab.texts(css(".outcome")) == ["No section"]
   tab.visit("/?film=6")
-  expect standings(tab)[1..] == ["Lost", "Lost"]
-  expect latest_days(tab)[1..] == ["Apr 19, 2027", "Apr 19, 2027"]
+  expect world_country_city(standings(tab))[1..] == ["Lost", "Lost"]
+  expect world_country_city(latest_days(tab))[1..] == ["Apr 19, 2027", "Apr 19, 2027"]
   expect tab.texts(css(".concern .eyebrow")) == ["Booking clash"]
 }
 
@@ -123,10 +124,10 @@ test "a name that's answered as the host city is that city for every film, and i
   tab = open_after_a_screening_in_oporto()
   tab.click("Yes, it's Porto")
   tab.visit("/?film=6")
-  enter_screening(tab, "2027-04-20", " OPORTO ")
+  begin_screening(tab, "2027-04-20", city: " OPORTO ", country: "Portugal")
   expect not tab.is_visible("Yes, it's Porto") and tab.is_visible("“OPORTO” counts as Porto.")
   tab.click("Save")
-  expect standings(tab)[1..] == ["Lost", "Lost"]
+  expect world_country_city(standings(tab))[1..] == ["Lost", "Lost"]
   expect_oporto_is_porto(tab)
 
   tab.click("Festival")
@@ -139,25 +140,22 @@ test "a name that's answered as the host city is that city for every film, and i
 
 test "a release's city is asked about, unless the release reached the whole country" {
   tab = open_tab("/?film=6")
-  enter_screening(tab, "2027-06-01", "Faro")
+  begin_screening(tab, "2027-06-01", city: "Faro", country: "Portugal")
   tab.click("Save")
-  tab.click("Add screening")
-  tab.type(css("input[type=date]"), "2027-01-10")
-  tab.type("Where", "Online, in some territories")
-  tab.type("Territories reached", "Faro")
-  tab.press("enter")
+  begin_release(tab, "2027-01-10", reached)
+  type_and_enter(tab, reached, "Faro")
   tab.click("Save")
-  expect standings(tab)[1..] == ["Lost", "In doubt"]
-  expect tab.texts(css(".concern p")) == [
+  expect world_country_city(standings(tab))[1..] == ["Lost", "In doubt"]
+  expect to_chase(tab) == [
     "Online release (Online in Faro; Jan 10, 2027) may spoil the Porto premiere. Is “Faro” Porto?",
   ]
 
   tab.click("Update this screening")
-  tab.type("Territories reached", "Portugal")
-  tab.press("enter")
+  type_and_enter(tab, reached, "Portugal")
   expect tab.count(css(".city-question")) == 0
   tab.click("Save")
-  expect standings(tab)[1..] == ["Lost", "Lost"] and tab.count(css(".concern")) == 0
+  expect world_country_city(standings(tab))[1..] == ["Lost", "Lost"]
+    and tab.count(css(".concern")) == 0
 }
 
 test "the first screen takes an answer too, and a double click gives only one" {
@@ -171,7 +169,7 @@ test "the first screen takes an answer too, and a double click gives only one" {
   tab.resize(390, 800)
   expect not tab.overflows_horizontally(css("html"))
   tab.double_click(css(".concern:first-child button", text: "No, another city"))
-  expect tab.texts(css(".concern p")) == [
+  expect to_chase(tab) == [
     "Irish Film Week (Braga, Portugal; Feb 28, 2027) may spoil the Porto premiere. Is “Braga” Porto?",
   ]
 }

@@ -3,15 +3,18 @@ import json
 import random
 import test_tabs { BrowserTab, css, open_tab, wait }
 import ../rules/days
-import ../rules/programme { Programme }
+import ../rules/programme
 import ../rules/screening { Screening }
-import ./staging { billing, cards, choose_backup, open_changed }
+import ./staging {
+  billing, cards, choose_backup, choose_day, open_changed, saved, screenings, store, store_key,
+  store_text,
+}
 
 with test_tabs
 
-fn screenings(tab: BrowserTab) -> List<Text> { tab.texts(css(".screening strong")) }
-
-fn is_warned(tab: BrowserTab) -> Bool { tab.screen().contains("Your changes couldn't be saved") }
+fn warns_of_unsaved(tab: BrowserTab) -> Bool {
+  tab.screen().contains("Your changes couldn't be saved")
+}
 
 fn move_screening(tab: BrowserTab, event: Str, date: Str) {
   tab.click("Edit {event}")
@@ -31,7 +34,7 @@ test "another tab's save ends undoing in a tab whose own save failed" {
   expect first.is_disabled("Undo") and first.is_disabled("Redo")
   expect not first.is_visible("Undo that")
   first.press_in("Add screening", "ctrl+z")
-  expect screenings(first).is_empty() and is_warned(first)
+  expect screenings(first).is_empty() and warns_of_unsaved(first)
   second.reload()
   expect second.is_visible("Shown Dec 1, 2026 · Lisbon, Portugal")
   lost = "Lost, Nov 30, 2026"
@@ -44,13 +47,13 @@ test "unsaved work is warned of on every screen, and asked about at a reload, un
   tab.set_allowed(:dialogs, false)
   tab.set_storage_full(true)
   tab.click("Remove Tejo Open Air")
-  expect is_warned(tab)
+  expect warns_of_unsaved(tab)
   expect tab.texts(css("[role=alert] button")) == ["Download a backup"]
   move_screening(tab, "Nordic Frames", "2026-12-01")
-  expect is_warned(tab)
+  expect warns_of_unsaved(tab)
   for screen in ["Sections", "Festival", "Films"] {
     tab.click(screen)
-    expect tab.address().ends_with(screen.lower_ascii()) and is_warned(tab)
+    expect tab.address().ends_with(screen.lower_ascii()) and warns_of_unsaved(tab)
   }
 
   tab.click("Download a backup")
@@ -60,8 +63,8 @@ test "unsaved work is warned of on every screen, and asked about at a reload, un
 
   for _ in 0..3 { tab.back() }
   tab.set_storage_full(false)
-  tab.click(css(".ticket", showing: "Apr 30"))
-  expect not is_warned(tab)
+  choose_day(tab, "Apr 30")
+  expect not warns_of_unsaved(tab)
   tab.reload()
   expect tab.browser_messages().is_empty()
   expect screenings(tab) == ["Nordic Frames", "Buyers' preview", "Streaming release"]
@@ -109,12 +112,8 @@ fn open_session() -> List<BrowserTab> {
   })
 
   // This gives both tabs a warning about unread work to dismiss.
-  first.store(:unsent, "programme.unread", "damaged")
+  first.store(:unsent, "{store_key}.unread", "damaged")
   [first, open_tab("/?film=1")]
-}
-
-fn saved(tab: BrowserTab) -> Programme {
-  programme.read(tab.stored(:unsent, "programme") else "") else panic("nothing was saved")
 }
 
 fn saved_screenings(tab: BrowserTab) -> List<Text> {
@@ -138,7 +137,7 @@ fn take_turn(tabs: [BrowserTab], turn: Turn) {
       var whole = saved(tab)
       at = whole.films[0].screenings.find_where(it => it.event.starts_with("third")) else return
       _ = whole.films[0].screenings.remove(at)
-      tab.store(:unsent, "programme", json.encode(whole), is_heard: false)
+      store(tab, whole, is_heard: false)
     }
   }
 
@@ -204,16 +203,16 @@ fn expect_warned_just_of_unsaved_work(turns: [Turn]) {
   tabs = open_session()
   for turn in turns {
     (tab, other) = (tabs[Int(turn.by)], tabs[1 - Int(turn.by)])
-    (could_lose_work, was_following) = (is_warned(tab), not is_warned(other))
+    (could_lose_work, was_following) = (warns_of_unsaved(tab), not warns_of_unsaved(other))
     questions = tab.browser_messages().size
     take_turn(tabs, turn)
     expect tab.browser_messages()[questions..]
       == if turn.step == :reload and could_lose_work { ["Leave site?"] } else { [] }
     for it in tabs {
-      expect is_warned(it) == (screenings(it) != saved_screenings(it))
+      expect warns_of_unsaved(it) == (screenings(it) != saved_screenings(it))
     }
 
-    if was_following { expect not is_warned(other) }
+    if was_following { expect not warns_of_unsaved(other) }
   }
 }
 
@@ -228,12 +227,12 @@ test "a tab that has undone its unsaved work doesn't warn, and follows other tab
   (first, second) = (open_tab("/?film=6"), open_tab("/?film=6"))
   first.set_storage_full(true)
   first.click("Remove Rough Cut Lab")
-  expect is_warned(first)
+  expect warns_of_unsaved(first)
   first.click("Undo")
-  expect not is_warned(first)
+  expect not warns_of_unsaved(first)
   first.set_storage_full(false)
   move_screening(second, "Rough Cut Lab", "2026-12-01")
-  expect first.is_visible("Shown Dec 1, 2026 · Oaxaca, Mexico") and not is_warned(first)
+  expect first.is_visible("Shown Dec 1, 2026 · Oaxaca, Mexico") and not warns_of_unsaved(first)
   expect first.is_disabled("Redo")
 }
 
@@ -246,9 +245,9 @@ test "restoring the warning's backup in another tab saves the work, and ends the
   first.set_storage_full(false)
   choose_backup(second, first.downloads()[0].body)
   second.click("Replace")
-  expect not is_warned(first)
+  expect not warns_of_unsaved(first)
   first.click("Remove Nordic Frames")
-  expect saved(first).films[1].screenings.size == 2 and not is_warned(first)
+  expect saved(first).films[1].screenings.size == 2 and not warns_of_unsaved(first)
 }
 
 test "a tab that's been brought back to what another has saved can save again" {
@@ -257,14 +256,14 @@ test "a tab that's been brought back to what another has saved can save again" {
   first.set_storage_full(true)
   first.click("Remove Tejo Open Air")
   first.set_storage_full(false)
-  second.click(css(".ticket", showing: "May 1"))
+  choose_day(second, "May 1")
   second.click("Remove Tejo Open Air")
-  first.click(css(".ticket", showing: "May 2"))
-  expect is_warned(first)
-  first.click(css(".ticket", showing: "May 1"))
-  expect not is_warned(first)
-  first.click(css(".ticket", showing: "Apr 30"))
-  expect second.is_visible("Premieres on Apr 30, 2027") and not is_warned(first)
+  choose_day(first, "May 2")
+  expect warns_of_unsaved(first)
+  choose_day(first, "May 1")
+  expect not warns_of_unsaved(first)
+  choose_day(first, "Apr 30")
+  expect second.is_visible("Premieres on Apr 30, 2027") and not warns_of_unsaved(first)
 }
 
 test "unsaved work is saved by the next change if room was made by clearing the storage" {
@@ -273,10 +272,10 @@ test "unsaved work is saved by the next change if room was made by clearing the 
   tab.set_storage_full(true)
   tab.click("Remove Tejo Open Air")
   tab.set_storage_full(false)
-  tab.store(:unsent, "programme", none)
-  expect is_warned(tab)
-  tab.click(css(".ticket", showing: "Apr 30"))
-  expect saved(tab).films[1].screenings.size == 3 and not is_warned(tab)
+  store_text(tab, none)
+  expect warns_of_unsaved(tab)
+  choose_day(tab, "Apr 30")
+  expect saved(tab).films[1].screenings.size == 3 and not warns_of_unsaved(tab)
 }
 
 test "the warning follows Undo and Redo, and Redo saves once there's room" {
@@ -284,15 +283,15 @@ test "the warning follows Undo and Redo, and Redo saves once there's room" {
   tab = open_tab("/?film=6")
   tab.set_storage_full(true)
   tab.click("Remove Rough Cut Lab")
-  expect is_warned(tab)
+  expect warns_of_unsaved(tab)
   for (button, is_unsaved) in [("Undo", false), ("Redo", true), ("Undo", false)] {
     tab.click(button)
-    expect is_warned(tab) == is_unsaved
+    expect warns_of_unsaved(tab) == is_unsaved
   }
 
   tab.set_storage_full(false)
   tab.click("Redo")
-  expect not is_warned(tab)
+  expect not warns_of_unsaved(tab)
   tab.reload()
   expect tab.browser_messages().is_empty()
   expect screenings(tab).is_empty() and billing(tab) == ["World premiere"]

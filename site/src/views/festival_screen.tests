@@ -1,12 +1,11 @@
 import test_tabs { css, open_tab }
+import ./staging { enter_city, open_festival_form }
 
 with test_tabs
 
 test "moving the festival to another city works every premiere out again" {
-  tab = open_tab("/?screen=festival")
-  tab.click("Edit festival")
-  tab.type("Country", "Spain")
-  tab.type("City", "Vigo")
+  tab = open_festival_form()
+  enter_city(tab, "Vigo", country: "Spain")
   tab.click("Unfinished cuts")
   tab.click("Save")
   expect tab.texts(css(".facts dd")) == [
@@ -51,8 +50,7 @@ test "a new festival is checked, and starts with no films and the same sections"
 }
 
 test "films that new dates leave outside the festival are pointed out" {
-  tab = open_tab("/?screen=festival")
-  tab.click("Edit festival")
+  tab = open_festival_form()
   tab.type("Closes", "2027-05-05")
   tab.click("Save")
   tab.click("Films")
@@ -60,8 +58,7 @@ test "films that new dates leave outside the festival are pointed out" {
 }
 
 test "a film that's proposed for the day before the opening is pointed out too" {
-  tab = open_tab("/?screen=festival")
-  tab.click("Edit festival")
+  tab = open_festival_form()
   tab.type("Opens", "2027-05-01")
   tab.click("Save")
   tab.click("Films")
@@ -69,8 +66,7 @@ test "a film that's proposed for the day before the opening is pointed out too" 
 }
 
 test "the festival's switches outlast another edit, and a new section starts with them" {
-  tab = open_tab("/?screen=festival")
-  tab.click("Edit festival")
+  tab = open_festival_form()
   tab.click("Online releases")
   tab.click("Private showings")
   tab.click("Save")
@@ -85,8 +81,7 @@ test "the festival's switches outlast another edit, and a new section starts wit
 
 test "respelling the festival's city warns that the old name will be asked about" {
   warning = "The page will ask whether “Porto” is Oporto."
-  tab = open_tab("/?screen=festival")
-  tab.click("Edit festival")
+  tab = open_festival_form()
   tab.type("City", "Oporto")
   expect tab.is_visible(warning)
   tab.type("Country", "Spain")
@@ -96,8 +91,7 @@ test "respelling the festival's city warns that the old name will be asked about
 
 test "a festival can last 366 days, each with its ticket, and no longer" {
   set_time_limit(120s)
-  tab = open_tab("/?screen=festival")
-  tab.click("Edit festival")
+  tab = open_festival_form()
   tab.type("Closes", "2028-04-30")
   tab.click("Save")
   expect tab.is_visible("It can't last more than a year.")

@@ -1,5 +1,5 @@
 import test_tabs { css, open_tab }
-import ./staging { choose_backup }
+import ./staging { choose_backup, choose_day, download_report, store_text }
 
 with test_tabs
 
@@ -45,7 +45,7 @@ test "a backup carries the work to another browser, once that's agreed to" {
 
 test "restoring what's already here doesn't offer to undo the change before it" {
   tab = open_tab("/?film=2")
-  tab.click(css(".ticket", showing: "May 2"))
+  choose_day(tab, "May 2")
   tab.click("Festival")
   tab.click("Download backup")
   choose_backup(tab, tab.downloads()[0].body)
@@ -64,7 +64,7 @@ test "a file that isn't a backup changes nothing" {
 test "the page says so if what was saved can't be read" {
   tab = open_tab("/")
   expect tab.count(css(".alert.danger")) == 0
-  tab.store(:unsent, "programme", "damaged")
+  store_text(tab, "damaged")
   tab.reload()
   expect tab.has_text(css(".alert.danger"), "couldn't be read")
 }
@@ -75,8 +75,7 @@ test "the report judges a date outside the festival like any other, and doesn't 
   tab.type("Proposed date", "2027-05-20")
   tab.click("Save")
   tab.click("Festival")
-  tab.click("Download report")
-  report = tab.downloads()[0].text()
+  report = download_report(tab)
   expect report.lines()[8..] == [
     `"The Salt Cartographer","2027-05-20","Eligible","Home Ground; Panorama","","Lost","2027-05-19","Doesn't apply","Doesn't apply","Holds","2027-06-30","Holds","2027-06-30","Holds","No limit"`,
   ]

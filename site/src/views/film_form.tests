@@ -1,5 +1,5 @@
 import test_tabs { css, open_tab, role }
-import ./staging { standings }
+import ./staging { choose_day, standings, type_and_enter, world_country_city }
 
 with test_tabs
 
@@ -14,8 +14,7 @@ test "a new film opens on its own screen, and is reviewed until its facts are kn
   tab.click("Edit film")
   tab.type("Minutes", "25")
   tab.type("Form", "Documentary")
-  tab.type("Countries of production", "portugal")
-  tab.press("enter")
+  type_and_enter(tab, "Countries of production", "portugal")
   tab.click("Save")
   expect tab.texts(css(".outcome"))
     == ["Eligible It can play in Home Ground, Real Lives, and Short Cuts."]
@@ -52,7 +51,7 @@ test "an edit keeps all that it didn't touch, and a date outside the festival is
   tab.type("Proposed date", "2027-05-20")
   tab.click("Save")
   expect tab.is_visible("It's proposed for May 20, 2027, which is outside the festival.")
-  expect standings(tab) == ["Lost", "Holds", "Holds"]
+  expect world_country_city(standings(tab)) == ["Lost", "Holds", "Holds"]
 }
 
 test "a removed film comes back from its toast" {
@@ -68,7 +67,7 @@ test "a toast goes once there's a later change, which it would otherwise undo" {
   tab.click("Remove film")
   tab.click("Marrow")
   expect tab.is_visible("Undo that")
-  tab.click(css(".ticket", showing: "May 1"))
+  choose_day(tab, "May 1")
   expect not tab.is_visible("Undo that")
 }
 

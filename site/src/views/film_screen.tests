@@ -3,7 +3,7 @@ import ../rules/film { Details }
 import ../rules/fixtures { section_with }
 import ../rules/region { Region }
 import ../rules/screening { Screening }
-import ./staging { open_changed }
+import ./staging { enter_city, latest_days, open_changed, screenings, standings }
 
 with test_tabs
 
@@ -18,8 +18,8 @@ test "a film's screen gives each premiere's standing, latest day and reason" {
     "Portugal premiere",
     "Porto premiere",
   ]
-  expect tab.texts(css(".premiere .answer")) == ["Lost", "Lost", "Lost", "Holds", "Holds"]
-  expect tab.texts(css(".premiere strong"))
+  expect standings(tab) == ["Lost", "Lost", "Lost", "Holds", "Holds"]
+  expect latest_days(tab)
     == ["May 2, 2027", "May 2, 2027", "May 2, 2027", "Jun 13, 2027", "Jul 28, 2027"]
   expect tab.texts(css(".premiere .reason")) == [
     "Spoiled by Nordic Frames (Aarhus, Denmark; May 3, 2027).",
@@ -34,8 +34,8 @@ test "a film's screen gives each premiere's standing, latest day and reason" {
 
 test "an undated screening is named as the reason for a review" {
   tab = open_tab("/?film=3")
-  expect tab.texts(css(".premiere .answer")) == ["Lost", "In doubt", "Lost", "In doubt", "Holds"]
-  expect tab.texts(css(".premiere strong"))
+  expect standings(tab) == ["Lost", "In doubt", "Lost", "In doubt", "Holds"]
+  expect latest_days(tab)
     == ["Oct 31, 2026 at best", "Unknown", "Oct 31, 2026 at best", "Unknown", "No limit"]
   expect tab.texts(css(".verdict h3"))
     == ["Panorama", "Real Lives", "Main Competition", "Home Ground", "Short Cuts"]
@@ -57,11 +57,11 @@ test "an undated screening is named as the reason for a review" {
 
 test "the premieres can be seen as a section counts them" {
   tab = open_tab("/?film=6")
-  expect tab.texts(css(".premiere .answer")) == ["Lost", "Holds", "Holds", "Holds", "Holds"]
+  expect standings(tab) == ["Lost", "Holds", "Holds", "Holds", "Holds"]
   expect tab.texts(css(".verdict:first-child li:first-child"))
     == ["World premiere It holds on any day."]
   tab.type("Count showings as", "As Main Competition counts")
-  expect tab.texts(css(".premiere .answer")) == ["Holds", "Holds", "Holds", "Holds", "Holds"]
+  expect standings(tab) == ["Holds", "Holds", "Holds", "Holds", "Holds"]
   expect tab.is_visible("Every showing counts except private and unfinished ones.")
 }
 
@@ -118,8 +118,7 @@ test "a film with no history asks for it, and a first screening appears in the t
   tab = open_tab("/?film=6")
   tab.click("Remove Rough Cut Lab")
   tab.click("Add its first screening")
-  tab.type("Country", "Peru")
-  tab.type("City", "Lima")
+  enter_city(tab, "Lima", country: "Peru")
   tab.click("Save")
   expect not tab.is_visible("Add its first screening")
   expect tab.texts(css(".territory")) == [
@@ -135,8 +134,7 @@ test "a film with no history asks for it, and a first screening appears in the t
 
 test "a screening has one number everywhere, whatever order it was entered in" {
   tab = open_changed("/?film=7", whole => whole.films[6].screenings.reverse())
-  expect tab.texts(css(".screening strong"))
-    == ["Atlantic Reels", "Rental release", "Irish Film Week"]
+  expect screenings(tab) == ["Atlantic Reels", "Rental release", "Irish Film Week"]
   expect tab.texts(css(".territory"))[2..6]
     == ["Portugal 3", "Porto none", "Braga 3", "Ireland Made here 1 2"]
   expect tab.texts(css(".mark .pin[data-tip^='Irish Film Week']")) == ["3"]

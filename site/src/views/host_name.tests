@@ -3,30 +3,20 @@ import test_tabs { BrowserTab, css, open_tab }
 import ../rules/festival { Festival }
 import ../rules/region { Region }
 import ../rules/territory { City }
-import ./staging { billing, cards, open_changed }
+import ./staging {
+  begin_screening, billing, cards, download_report, move_festival, open_changed, open_festival_form,
+}
 
 with test_tabs
-
-fn move_festival(tab: BrowserTab, city: Str, country: Str, region: Str) {
-  tab.visit("/?screen=festival")
-  tab.click("Edit festival")
-  tab.type("Country", country)
-  tab.type("City", city)
-  tab.type("Region", region)
-  tab.click("Save")
-}
 
 fn premieres(tab: BrowserTab) -> List<Text> { tab.texts(css(".premiere h3")) }
 
 test "a film that has played in Esch is billed as the city's premiere, and not as the country's" {
   set_time_limit(120s)
   tab = open_tab("/")
-  move_festival(tab, "Luxembourg", "Luxembourg", "Europe")
+  move_festival(tab, "Luxembourg", country: "Luxembourg", region: "Europe")
   tab.visit("/?film=6")
-  tab.click("Add screening")
-  tab.type(css("input[type=date]"), "2026-12-10")
-  tab.type("Country", "Luxembourg")
-  tab.type("City", "Esch")
+  begin_screening(tab, "2026-12-10", city: "Esch", country: "Luxembourg")
   expect tab.is_visible("Is “Esch” Luxembourg (city)?")
   expect tab.is_visible("Unanswered, so it could be Luxembourg (city).")
   tab.click("Yes, it's Luxembourg (city)")
@@ -46,8 +36,7 @@ test "a film that has played in Esch is billed as the city's premiere, and not a
   tab.click("Sections")
   expect tab.texts(css("[aria-label=Territory] option"))[3..] == ["Luxembourg", "Luxembourg (city)"]
   tab.click("Festival")
-  tab.click("Download report")
-  report = tab.downloads()[0].text()
+  report = download_report(tab)
   headings = report.lines()[0].split(',').list()
   expect headings.size == 15 and Set.of(headings).size == 15
 }
@@ -55,17 +44,16 @@ test "a film that has played in Esch is billed as the city's premiere, and not a
 test "the city is marked just where its name compares as its country's" {
   set_time_limit(120s)
   tab = open_tab("/")
-  move_festival(tab, "SINGAPORE", "Singapore", "Asia")
+  move_festival(tab, "SINGAPORE", country: "Singapore", region: "Asia")
   tab.visit("/?film=6")
   expect premieres(tab)[3..] == ["Singapore premiere", "SINGAPORE (city) premiere"]
-  move_festival(tab, "Mexico City", "Mexico", "North America")
+  move_festival(tab, "Mexico City", country: "Mexico", region: "North America")
   tab.visit("/?film=6")
   expect premieres(tab)[3..] == ["Mexico premiere", "Mexico City premiere"]
 }
 
 test "the festival's form foretells the question as it will be asked" {
-  tab = open_tab("/?screen=festival")
-  tab.click("Edit festival")
+  tab = open_festival_form()
   tab.type("City", "Portugal")
   expect tab.is_visible("The page will ask whether “Porto” is Portugal (city).")
 }
@@ -93,12 +81,9 @@ test "a region can't be given the city's new name, though older work that has it
 test "a screening in the host city asks nothing, and counts in both rows that have its name" {
   set_time_limit(120s)
   tab = open_tab("/")
-  move_festival(tab, "Luxembourg", "Luxembourg", "Europe")
+  move_festival(tab, "Luxembourg", country: "Luxembourg", region: "Europe")
   tab.visit("/?film=6")
-  tab.click("Add screening")
-  tab.type(css("input[type=date]"), "2027-04-10")
-  tab.type("Country", "Luxembourg")
-  tab.type("City", "Luxembourg")
+  begin_screening(tab, "2027-04-10", city: "Luxembourg", country: "Luxembourg")
   expect tab.count(css(".city-question")) == 0
   tab.click("Save")
   expect tab.texts(css(".effects"))[1]

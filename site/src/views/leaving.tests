@@ -1,5 +1,6 @@
 // Back and Reload, while there's an entry that hasn't been saved.
 import test_tabs { open_tab }
+import ./staging { type_and_enter }
 
 with test_tabs
 
@@ -32,8 +33,7 @@ test "leaving is questioned just while there's an entry to lose, wherever it's t
   expect tab.browser_messages() == ["Leave site?"]
 
   tab.click(button)
-  tab.type(field, entry)
-  tab.press("enter")
+  type_and_enter(tab, field, entry)
   tab.reload()
   expect tab.browser_messages() == ["Leave site?"]
 }

@@ -1,11 +1,10 @@
 // A test's clock starts on March 1, 2027, so the sample festival runs from April 30 to May 8.
-import json
 import random
 import test_tabs { css, open_tab, wait }
 import ../rules/days { Day }
 import ../rules/film { Film }
 import ../rules/fixtures { porto, shown_in }
-import ./staging { open_changed, opens }
+import ./staging { download_report, open_changed, opens, store, today }
 
 with test_tabs
 
@@ -70,8 +69,7 @@ test "a film whose every premiere is in doubt is neither promised nor ruled out,
   expect tab.texts(css(".ticket"))[0] == "Fri Apr 30 In doubt 0 sections"
 
   tab.click("Festival")
-  tab.click("Download report")
-  report = tab.downloads()[0].text()
+  report = download_report(tab)
 
   // The CSV writer quotes all of a row that has a semicolon.
   expect report.lines()[1]
@@ -89,11 +87,11 @@ test "a search finds a section's films, and is kept while one of them is looked 
 
 test "a programme of 800 films is counted, and one of them can be changed" {
   set_time_limit(120s)
-  var large = sample.as_of(20_878)
+  var large = sample.as_of(today)
   eight = copy large.films
   large.films = List.filled_by(800, id => Film { ..eight[id % 8], id })
   tab = open_tab("/")
-  tab.store(:unsent, "programme", json.encode(large))
+  store(tab, large)
   expect tab.texts(css(".marquee dd")) == ["600", "100", "100"]
   tab.visit("/?film=2")
   tab.click("Remove Campus film club")

@@ -4,51 +4,18 @@ import ../rules/continents
 import ../rules/fixtures
 import ../rules/names { Name }
 import ../rules/screening { Place }
-import ./staging { billing, cards, choose_backup, open_changed, to_chase }
+import ./staging {
+  begin_release, billing, blocked, cards, choose_backup, enter_city, expect_entries, open_changed,
+  open_festival_form, reached, save_region, standings, to_chase, type_and_enter, world_country_city,
+}
 
 with test_tabs
-
-const reached = "Territories reached"
-const blocked = "Blocked in, if anywhere"
-
-fn begin_release(tab: BrowserTab, date: Str, field: Str) {
-  tab.click("Add screening")
-  tab.type(css("input[type=date]"), date)
-  tab.type(
-    "Where",
-    if field == blocked { "Online, worldwide" } else { "Online, in some territories" },
-  )
-}
-
-fn enter(tab: BrowserTab, field: Str, typed: Str) {
-  tab.type(field, typed)
-  tab.press("enter")
-}
-
-// Checks that the open form's field has just these entries.
-fn expect_entries(tab: BrowserTab, labels: [Text]) {
-  expect tab.count(css(".field [aria-label^='Remove: ']")) == labels.size
-  for label in labels { expect tab.is_visible("Remove: {label}") }
-}
-
-fn set_region(tab: BrowserTab, name: Str, countries: Str) {
-  tab.type("Region", "Your own")
-  tab.type("Region name", name)
-  tab.paste("Countries in the region", countries)
-  tab.click("Save")
-}
-
-fn open_festival_form() -> BrowserTab {
-  tab = open_tab("/?screen=festival")
-  tab.click("Edit festival")
-  tab
-}
 
 test "a release in Europe reads so, spoils what its countries would, and adds no rows" {
   set_time_limit(120s)
   tab = open_tab("/?film=6")
   begin_release(tab, "2027-04-10", reached)
-  enter(tab, reached, "europe")
+  type_and_enter(tab, reached, "europe")
   tab.click("Save")
   expect tab.is_visible("Booked for Apr 10, 2027 · Online in Europe")
   expect cards(tab)[1..] == List.filled(4, Text("Lost, Apr 9, 2027"))
@@ -75,7 +42,7 @@ test "a release that's blocked in Europe leaves its premiere, whatever else is b
   ]
   for (typed, described) in steps {
     tab.click("Edit Director's channel")
-    enter(tab, blocked, typed)
+    type_and_enter(tab, blocked, typed)
     tab.click("Save")
     expect tab.is_visible("Shown Dec 31, 2026 · Online worldwide except {described}")
     expect billing(tab) == ["Europe premiere"]
@@ -92,10 +59,9 @@ test "the region stays one entry after a reload or a backup, and one click remov
   set_time_limit(120s)
   tab = open_tab("/?film=1")
   begin_release(tab, "", reached)
-  for typed in ["Europe", "Canada"] { enter(tab, reached, typed) }
+  for typed in ["Europe", "Canada"] { type_and_enter(tab, reached, typed) }
   tab.click("Save")
-  expect tab.texts(css(".premiere .answer"))
-    == ["In doubt", "Doesn't apply", "In doubt", "In doubt", "In doubt"]
+  expect standings(tab) == ["In doubt", "Doesn't apply", "In doubt", "In doubt", "In doubt"]
   expect to_chase(tab) == [
     "Online release (Online in Europe and Canada; undated) may spoil the World premiere. Find its date.",
   ]
@@ -118,13 +84,12 @@ test "the region stays one entry after a reload or a backup, and one click remov
   expect_entries(other, ["Europe", "Canada"])
   other.click("Remove: Europe")
   other.click("Save")
-  expect other.texts(css(".premiere .answer"))
-    == ["In doubt", "Doesn't apply", "Holds", "Holds", "Holds"]
+  expect standings(other) == ["In doubt", "Doesn't apply", "Holds", "Holds", "Holds"]
   expect billing(other) == ["Europe premiere"] and cards(other)[2] == "Holds, Jun 30, 2027"
 }
 
 fn expect_refused(tab: BrowserTab, field: Str, typed: Str) {
-  enter(tab, field, typed)
+  type_and_enter(tab, field, typed)
   tab.click("Save")
   expect tab.is_visible("“{typed}” isn't in the list. Correct it, or remove it.")
 }
@@ -159,10 +124,10 @@ test "a festival with no region offers none" {
 test "a release can be blocked in a region of one's own" {
   set_time_limit(120s)
   tab = open_festival_form()
-  set_region(tab, "Iberia", "Portugal, Spain,")
+  save_region(tab, "Iberia", "Portugal, Spain,")
   tab.visit("/?film=6")
   begin_release(tab, "2027-01-10", blocked)
-  enter(tab, blocked, "Iberia")
+  type_and_enter(tab, blocked, "Iberia")
   tab.click("Save")
   expect tab.is_visible("Shown Jan 10, 2027 · Online worldwide except Iberia")
   expect cards(tab)[1..3] == ["Lost, Jan 9, 2027", "Holds, No limit"]
@@ -172,12 +137,11 @@ test "a release can be blocked in a region of one's own" {
 test "Enter takes the country that a region is named after, and the list has the region" {
   set_time_limit(120s)
   tab = open_festival_form()
-  tab.type("Country", "United Kingdom")
-  tab.type("City", "Belfast")
-  set_region(tab, "Ireland", "Ireland, United Kingdom,")
+  enter_city(tab, "Belfast", country: "United Kingdom")
+  save_region(tab, "Ireland", "Ireland, United Kingdom,")
   tab.visit("/?film=6")
   begin_release(tab, "2027-01-10", reached)
-  enter(tab, reached, "Ireland")
+  type_and_enter(tab, reached, "Ireland")
   tab.click("Save")
   expect billing(tab) == ["United Kingdom premiere"]
 
@@ -191,7 +155,7 @@ test "Enter takes the country that a region is named after, and the list has the
 
   // Changing another entry doesn't turn the region into the country.
   tab.click("Edit Online release")
-  enter(tab, reached, "Peru")
+  type_and_enter(tab, reached, "Peru")
   expect_entries(tab, ["Ireland (region)", "Peru"])
 }
 
@@ -207,7 +171,7 @@ test "a release keeps its region's countries when the festival's change, until i
 
   tab.click("Edit festival")
   tab.click("Remove: Russia")
-  enter(tab, "Countries in the region", "Cyprus")
+  type_and_enter(tab, "Countries in the region", "Cyprus")
   tab.click("Save")
   tab.visit("/?film=4")
   expect tab.is_visible("Shown Dec 31, 2026 · Online worldwide except Europe")
@@ -215,13 +179,13 @@ test "a release keeps its region's countries when the festival's change, until i
   expect notes(tab) == ["“Europe” {as_entered}, with Russia, and without Cyprus."]
 
   tab.click("Edit Director's channel")
-  enter(tab, blocked, "Japan")
+  type_and_enter(tab, blocked, "Japan")
   expect_entries(tab, ["Europe (earlier)", "Japan"])
   tab.click("Save")
   expect billing(tab) == ["Portugal premiere"]
 
   tab.click("Edit Director's channel")
-  enter(tab, blocked, "Europe")
+  type_and_enter(tab, blocked, "Europe")
   expect_entries(tab, ["Europe (earlier)", "Japan", "Europe"])
   tab.click("Remove: Europe (earlier)")
   tab.click("Save")
@@ -232,12 +196,12 @@ test "a region is the same one when a country has been removed and added again" 
   set_time_limit(120s)
   tab = open_tab("/?film=4")
   tab.click("Edit Director's channel")
-  enter(tab, blocked, "Europe")
+  type_and_enter(tab, blocked, "Europe")
   tab.click("Save")
   tab.click("Festival")
   tab.click("Edit festival")
   tab.click("Remove: Russia")
-  enter(tab, "Countries in the region", "Russia")
+  type_and_enter(tab, "Countries in the region", "Russia")
   expect tab.value("Region") == "Europe"
   tab.click("Save")
 
@@ -245,7 +209,7 @@ test "a region is the same one when a country has been removed and added again" 
   tab.click("Edit Director's channel")
   expect_entries(tab, ["Europe"])
   expect notes(tab).is_empty()
-  enter(tab, blocked, "Europe")
+  type_and_enter(tab, blocked, "Europe")
   expect_entries(tab, ["Europe"])
   tab.click("Save")
   expect tab.is_visible("Shown Dec 31, 2026 · Online worldwide except Europe")
@@ -281,19 +245,19 @@ test "a region that another tab replaces or removes is still what an open form h
   festival_tab = open_changed("/?screen=festival", whole => whole.festival.region = fixtures.iberia)
   tab = open_tab("/?film=6")
   begin_release(tab, "2027-01-10", reached)
-  enter(tab, reached, "Iberia")
+  type_and_enter(tab, reached, "Iberia")
   expect notes(tab).is_empty()
   festival_tab.click("Edit festival")
   festival_tab.type("Region", each("Europe", "None"))
   festival_tab.click("Save")
 
-  enter(tab, reached, "Peru")
+  type_and_enter(tab, reached, "Peru")
   expect_entries(tab, ["Iberia", "Peru"])
   expect notes(tab) == ["“Iberia” {as_entered}: Portugal and Spain."]
   tab.click("Save")
   tab.reload()
   expect tab.is_visible("Shown Jan 10, 2027 · Online in Iberia and Peru") and notes(tab).is_empty()
-  expect staging.standings(tab) == ["Lost", "Lost", "Lost"]
+  expect world_country_city(standings(tab)) == ["Lost", "Lost", "Lost"]
 }
 
 test "a long region name fits a phone, in a release's row and in its form" {
@@ -314,7 +278,7 @@ test "a long region name fits a phone, in a release's row and in its form" {
 test "a region whose name has a semicolon is picked from the list" {
   set_time_limit(120s)
   tab = open_festival_form()
-  set_region(tab, "North; South", "Portugal, Spain,")
+  save_region(tab, "North; South", "Portugal, Spain,")
   tab.visit("/?film=6")
   begin_release(tab, "2027-01-10", blocked)
   tab.type(blocked, "North")
@@ -328,10 +292,10 @@ test "a region whose name has a semicolon is picked from the list" {
 test "Enter takes a region whose name has a comma, if it's typed without that" {
   set_time_limit(120s)
   tab = open_festival_form()
-  set_region(tab, "Spain, Portugal", "Portugal, Spain,")
+  save_region(tab, "Spain, Portugal", "Portugal, Spain,")
   tab.visit("/?film=6")
   begin_release(tab, "2027-01-10", reached)
-  enter(tab, reached, "Spain Portugal")
+  type_and_enter(tab, reached, "Spain Portugal")
   expect_entries(tab, ["Spain Portugal"])
   tab.click("Save")
   expect tab.is_visible("Shown Jan 10, 2027 · Online in Spain, Portugal")

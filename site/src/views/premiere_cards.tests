@@ -1,29 +1,17 @@
 // The international and regional premieres, as a programmer meets them in the sample.
 import test_tabs { BrowserTab, css, open_tab }
-import ./staging { billing, cards, choose_backup, open_changed, to_chase }
+import ./staging {
+  begin_release, begin_screening, billing, cards, choose_backup, download_report, open_changed,
+  open_festival_form, reached, save_region, store_text, to_chase, type_and_enter,
+}
 
 with test_tabs
 
-fn add_screening(tab: BrowserTab, date: Str, city: Str, country: Str) {
-  tab.click("Add screening")
-  tab.type(css("input[type=date]"), date)
-  tab.type("Country", country)
-  tab.type("City", city)
-  tab.click("Save")
-}
-
-fn add_and_save(tab: BrowserTab, field: Str, country: Str) {
-  tab.type(field, country)
-  tab.press("enter")
-  tab.click("Save")
-}
-
 test "the report has both premieres between the world's and the country's" {
   tab = open_tab("/?screen=festival")
-  tab.click("Download report")
 
   // The CSV writer quotes all of a row that has a semicolon.
-  report = tab.downloads()[0].text().replace(`"`, "")
+  report = download_report(tab).replace(`"`, "")
   expect report.lines().map(line => line.split(',').list()[7..11].join(", ")) == [
     "International premiere, Latest day for International premiere, Europe premiere, Latest day for Europe premiere",
     "Doesn't apply, Doesn't apply, Holds, 2027-06-30",
@@ -43,33 +31,37 @@ test "an international premiere follows the film's countries, and outlasts a reg
   tab.click("Remove Director's channel")
   expect billing(tab) == ["International premiere"]
 
-  add_screening(tab, "2027-04-10", "Tokyo", "Japan")
+  begin_screening(tab, "2027-04-10", city: "Tokyo", country: "Japan")
+  tab.click("Save")
   expect cards(tab)[1] == "Lost, Apr 9, 2027" and billing(tab) == ["Europe premiere"]
   expect to_chase(tab) == [
     "Screening (Tokyo, Japan; Apr 10, 2027) would spoil the International premiere. Ask to move it past May 1, 2027.",
   ]
 
   tab.click("Edit film")
-  add_and_save(tab, "Countries of production", "Japan")
+  type_and_enter(tab, "Countries of production", "Japan")
+  tab.click("Save")
   expect billing(tab) == ["International premiere"] and to_chase(tab).is_empty()
 
   tab.click("Edit film")
-  add_and_save(tab, "Countries of production", "Spain")
-  add_screening(tab, "2027-01-10", "Madrid", "Spain")
+  type_and_enter(tab, "Countries of production", "Spain")
+  tab.click("Save")
+  begin_screening(tab, "2027-01-10", city: "Madrid", country: "Spain")
+  tab.click("Save")
   expect cards(tab)[2] == "Lost, Jan 9, 2027" and billing(tab) == ["International premiere"]
 }
 
 test "a release counts once it reaches abroad, and a screening with no country raises a doubt" {
   set_time_limit(120s)
   tab = open_tab("/?film=6")
-  tab.click("Add screening")
-  tab.type(css("input[type=date]"), "2027-01-10")
-  tab.type("Where", "Online, in some territories")
-  add_and_save(tab, "Territories reached", "Mexico")
+  begin_release(tab, "2027-01-10", reached)
+  type_and_enter(tab, reached, "Mexico")
+  tab.click("Save")
   expect billing(tab) == ["International premiere"]
 
   tab.click("Edit Online release")
-  add_and_save(tab, "Territories reached", "Guatemala")
+  type_and_enter(tab, reached, "Guatemala")
+  tab.click("Save")
   expect cards(tab)[1] == "Lost, Jan 9, 2027" and billing(tab) == ["Europe premiere"]
 
   tab.click("Edit Online release")
@@ -96,7 +88,8 @@ test "a section that asks for an international premiere asks a home film for a w
   expect cards(tab)[1] == "Doesn't apply, Doesn't apply"
   expect tab.texts(css(".premiere .reason"))[1]
     == "A home film has none. It was made in Portugal and Cabo Verde."
-  add_screening(tab, "2027-01-10", "Praia", "Cabo Verde")
+  begin_screening(tab, "2027-01-10", city: "Praia", country: "Cabo Verde")
+  tab.click("Save")
   expect billing(tab) == ["Europe premiere"]
   expect tab.texts(
     css(".verdict:last-child h3, .verdict:last-child .answer, .verdict:last-child li")
@@ -139,12 +132,8 @@ fn expect_braga_spoils(tab: BrowserTab, premiere: Str, latest_in_region: Str) {
 
 test "a change of region works the premieres out again, and is saved, backed up and undone" {
   set_time_limit(120s)
-  tab = open_tab("/?screen=festival")
-  tab.click("Edit festival")
-  tab.type("Region", "Your own")
-  tab.type("Region name", "Iberia")
-  tab.paste("Countries in the region", "Portugal, Spain,")
-  tab.click("Save")
+  tab = open_festival_form()
+  save_region(tab, "Iberia", "Portugal, Spain,")
   tab.click("Films")
   expect tab.texts(css(".billing"))[5] == "Iberia premiere"
     and tab.texts(css(".latest"))[5] == "Jun 13, 2027"
@@ -152,7 +141,8 @@ test "a change of region works the premieres out again, and is saved, backed up 
 
   tab.click("Festival")
   tab.click("Edit festival")
-  add_and_save(tab, "Countries in the region", "Andorra")
+  type_and_enter(tab, "Countries in the region", "Andorra")
+  tab.click("Save")
   tab.click("Undo")
   expect tab.is_visible("Iberia, 2 countries")
   tab.click("Redo")
@@ -189,8 +179,7 @@ test "an old backup has no regional premiere anywhere, but has the international
   expect watching.count(css(".verdict li")) == 12 and not watching.has_text(css("main"), "Europe")
 
   expect tab.texts(css(".facts dt")) == ["Where", "When", "For billing"]
-  tab.click("Download report")
-  report = tab.downloads()[0].text()
+  report = download_report(tab)
   expect report.lines().all(line => line.split(',').list().size == 13)
   tab.click("Sections")
   expect tab.texts(css("[aria-label=Territory] option"))
@@ -202,7 +191,7 @@ test "an old backup has no regional premiere anywhere, but has the international
 
 test "work that was saved before there were regions opens with none" {
   tab = open_tab("/?screen=festival")
-  tab.store(:unsent, "programme", old_backup)
+  store_text(tab, old_backup)
   tab.reload()
   expect tab.texts(css(".facts dt")) == ["Where", "When", "For billing"]
     and tab.count(css(".alert")) == 0

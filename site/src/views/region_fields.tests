@@ -1,20 +1,9 @@
 import test_tabs { BrowserTab, css, open_tab }
-import ./staging { choose_backup }
+import ./staging { choose_backup, enter_city, open_festival_form, type_and_enter }
 
 with test_tabs
 
 const countries_field = "Countries in the region"
-
-fn open_form() -> BrowserTab {
-  tab = open_tab("/?screen=festival")
-  tab.click("Edit festival")
-  tab
-}
-
-fn move_to_toronto(tab: BrowserTab) {
-  tab.type("Country", "Canada")
-  tab.type("City", "Toronto")
-}
 
 fn refusal(tab: BrowserTab) -> List<Text> {
   tab.click("Save")
@@ -22,8 +11,8 @@ fn refusal(tab: BrowserTab) -> List<Text> {
 }
 
 test "a move out of the region is refused until another is chosen" {
-  tab = open_form()
-  move_to_toronto(tab)
+  tab = open_festival_form()
+  enter_city(tab, "Toronto", country: "Canada")
   expect refusal(tab) == ["Europe has to include Canada, where the festival is."]
   tab.type("Region", "North America")
   expect tab.value("Region name") == "North America"
@@ -33,7 +22,7 @@ test "a move out of the region is refused until another is chosen" {
 }
 
 test "a region needs the host's country, and choosing a continent again puts it back" {
-  tab = open_form()
+  tab = open_festival_form()
   tab.click("Remove: Portugal")
   expect refusal(tab) == ["Europe has to include Portugal, where the festival is."]
   tab.type("Region", "Europe")
@@ -41,7 +30,7 @@ test "a region needs the host's country, and choosing a continent again puts it 
 }
 
 test "a region needs a name of its own, and countries that are in the list" {
-  tab = open_form()
+  tab = open_festival_form()
   tab.type("Region name", " ")
   expect refusal(tab) == ["Give the region a name."]
   for name in ["World", "international", "Portugal", "PORTO"] {
@@ -56,7 +45,7 @@ test "a region needs a name of its own, and countries that are in the list" {
 }
 
 test "a region of one's own can be entered, removed and undone" {
-  tab = open_form()
+  tab = open_festival_form()
   if each(true, false) { tab.type("Region", "Your own") } else { tab.click("Clear the countries") }
   tab.type("Region name", " Iberia ")
   tab.paste(countries_field, "Portugal, Spain,")
@@ -77,11 +66,11 @@ test "a new festival's form starts with no region" {
 }
 
 test "two tabs can't part the host from its region, but can change one each" {
-  (first, second) = (open_form(), open_form())
+  (first, second) = (open_festival_form(), open_festival_form())
   first.type("Region name", "Old World")
   is_moved_out = each(true, false)
   if is_moved_out {
-    move_to_toronto(second)
+    enter_city(second, "Toronto", country: "Canada")
     second.type("Region", "North America")
   } else {
     second.type("City", "Lisbon")
@@ -108,7 +97,7 @@ fn ask_panorama_for_europe() -> BrowserTab {
 }
 
 test "putting a country back doesn't count as changing the region, so another tab's change stays" {
-  (first, second) = (open_form(), open_form())
+  (first, second) = (open_festival_form(), open_festival_form())
   first.click("Remove: Russia")
   first.paste(countries_field, "Russia,")
   second.type("Region name", "European")
@@ -141,7 +130,7 @@ test "nor can a new festival, which keeps the sections" {
   tab = ask_panorama_for_europe()
   tab.click("Festival")
   tab.click("Start a new festival")
-  move_to_toronto(tab)
+  enter_city(tab, "Toronto", country: "Canada")
   for (field, entry) in [("Name", "Next"), ("Opens", "2028-05-01"), ("Closes", "2028-05-02")] {
     tab.type(field, entry)
   }
@@ -154,17 +143,16 @@ test "nor can a new festival, which keeps the sections" {
 }
 
 test "a region isn't removed if another tab's section has asked for it meanwhile" {
-  tab = open_form()
+  tab = open_festival_form()
   tab.type("Region", "None")
   other = ask_panorama_for_europe()
   expect refusal(tab) == [panorama_needs_it] and other.value("Territory") == "region"
 }
 
 test "on a phone, a refusal is in sight although the form is longer than the screen" {
-  tab = open_form()
+  tab = open_festival_form()
   tab.resize(390, 700)
-  tab.type("Name", "")
-  tab.press("enter")
+  type_and_enter(tab, "Name", "")
   problem = tab.bounding_box(css(".form-dialog [role=alert]"))
   expect problem.y >= 0.0 and problem.y + problem.height <= 700.0
   expect not tab.overflows_horizontally(css(".form-dialog"))

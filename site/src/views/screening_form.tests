@@ -3,29 +3,25 @@ import test_tabs { BrowserTab, css, open_tab }
 import ../rules/fixtures { lisbon }
 import ../rules/screening { Place }
 import ../rules/territory { City }
-import ./staging { latest_days, open_changed, standings }
+import ./staging {
+  begin_release, begin_screening, blocked, latest_days, open_changed, reached, standings, to_chase,
+  type_and_enter, world_country_city,
+}
 
 with test_tabs
 
-fn begin(tab: BrowserTab, date: Str) {
-  tab.click("Add screening")
-  tab.type(css("input[type=date]"), date)
-}
-
 test "a booking in a city spoils the premiere of each territory that it's in" {
   tab = open_tab("/?film=1")
-  begin(tab, "2027-04-30")
-  tab.type("Country", "Portugal")
-  tab.type("City", "Braga")
+  begin_screening(tab, "2027-04-30", city: "Braga", country: "Portugal")
   expect tab.is_visible("“Braga” counts as a different city from Porto.")
   tab.click("Save")
-  expect standings(tab) == ["Lost", "Lost", "Holds"]
+  expect world_country_city(standings(tab)) == ["Lost", "Lost", "Holds"]
 
   tab.click("Edit Screening")
   tab.type("City", " porto ")
   tab.click("Save")
-  expect standings(tab) == ["Lost", "Lost", "Lost"]
-  expect latest_days(tab) == ["Apr 29, 2027", "Apr 29, 2027", "Apr 29, 2027"]
+  expect world_country_city(standings(tab)) == ["Lost", "Lost", "Lost"]
+  expect world_country_city(latest_days(tab)) == ["Apr 29, 2027", "Apr 29, 2027", "Apr 29, 2027"]
 
   tab.click("Edit Screening")
   tab.click("Unfinished, a work in progress")
@@ -36,39 +32,35 @@ test "a booking in a city spoils the premiere of each territory that it's in" {
   tab.click("Edit Screening")
   tab.click("Private, by invitation only")
   tab.click("Save")
-  expect standings(tab) == ["Holds", "Holds", "Holds"]
+  expect world_country_city(standings(tab)) == ["Holds", "Holds", "Holds"]
   expect tab.count(css(".screening")) == 4
 }
 
 test "an online release counts where it reached" {
   tab = open_tab("/?film=1")
-  begin(tab, "2027-01-10")
-  tab.type("Where", "Online, in some territories")
+  begin_release(tab, "2027-01-10", reached)
   tab.click("Save")
   expect tab.is_visible("Choose the territories that it reached.")
-  tab.type("Territories reached", "portugal")
-  tab.press("enter")
+  type_and_enter(tab, reached, "portugal")
   tab.click("Save")
-  expect standings(tab) == ["Lost", "Lost", "Lost"]
+  expect world_country_city(standings(tab)) == ["Lost", "Lost", "Lost"]
 
   tab.click("Edit Online release")
   tab.type("Where", "Online, worldwide")
-  tab.type("Blocked in, if anywhere", "portugal")
-  tab.press("enter")
+  type_and_enter(tab, blocked, "portugal")
   tab.click("Save")
-  expect standings(tab) == ["Lost", "Holds", "Holds"]
+  expect world_country_city(standings(tab)) == ["Lost", "Holds", "Holds"]
 }
 
 test "a city needs its country, and a country alone leaves the city in doubt" {
   tab = open_tab("/?film=1")
-  begin(tab, "2027-01-10")
-  tab.type("City", "Faro")
+  begin_screening(tab, "2027-01-10", city: "Faro")
   tab.click("Save")
   expect tab.is_visible("Choose the country that Faro is in.")
   tab.type("City", "")
   tab.type("Country", "Portugal")
   tab.click("Save")
-  expect standings(tab) == ["Lost", "Lost", "In doubt"]
+  expect world_country_city(standings(tab)) == ["Lost", "Lost", "In doubt"]
   expect tab.texts(css(".effects"))[0] == "Spoils World, Europe, Portugal May spoil Porto"
   expect tab.texts(css(".territory")).has("Porto 1?")
 }
@@ -84,7 +76,7 @@ test "finding a screening's date ends the review, one way or the other" {
 
 test "a form that's left or saved untouched changes nothing" {
   tab = open_tab("/?film=7")
-  begin(tab, "2027-01-10")
+  begin_screening(tab, "2027-01-10")
   tab.press("escape")
   for event in ["Atlantic Reels", "Rental release"] {
     tab.click("Edit {event}")
@@ -99,23 +91,23 @@ test "a form that's left or saved untouched changes nothing" {
 test "removing a booking gives the premiere back, and a double click removes only one" {
   tab = open_tab("/?film=2")
   tab.double_click("Remove Nordic Frames")
-  expect standings(tab) == ["Holds", "Holds", "Holds"] and tab.count(css(".screening")) == 3
+  expect world_country_city(standings(tab)) == ["Holds", "Holds", "Holds"]
+    and tab.count(css(".screening")) == 3
   tab.click("Undo that")
-  expect standings(tab) == ["Lost", "Holds", "Holds"]
+  expect world_country_city(standings(tab)) == ["Lost", "Holds", "Holds"]
 }
 
 test "a territory that's typed but not picked is kept, and one that's unknown stops the form" {
   tab = open_tab("/?film=1")
-  begin(tab, "2027-01-10")
-  tab.type("Where", "Online, in some territories")
-  tab.paste("Territories reached", "spain, Benelux, SPAIN,")
+  begin_release(tab, "2027-01-10", reached)
+  tab.paste(reached, "spain, Benelux, SPAIN,")
   tab.click("Save")
   expect tab.is_visible("“Benelux” isn't in the list. Correct it, or remove it.")
   tab.click("Remove: Benelux")
-  tab.type("Territories reached", "Iberia")
+  tab.type(reached, "Iberia")
   tab.click("Save")
   tab.click("Remove: Iberia")
-  tab.type("Territories reached", "portugal")
+  tab.type(reached, "portugal")
   tab.click("Save")
   expect tab.is_visible("Shown Jan 10, 2027 · Online in Spain and Portugal")
 }
@@ -126,7 +118,7 @@ test "a release keeps its territories when its date is changed" {
   tab.type(css("input[type=date]"), "2027-05-04")
   tab.click("Save")
   expect tab.is_visible("Booked for May 4, 2027 · Online in Portugal")
-  expect standings(tab) == ["Lost", "Lost", "Lost"]
+  expect world_country_city(standings(tab)) == ["Lost", "Lost", "Lost"]
 }
 
 test "a screening of any kind and place is the same after it's opened and saved" {
@@ -158,11 +150,11 @@ test "a screening of any kind and place is the same after it's opened and saved"
 
 test "a screening with no place puts the country and the city in doubt, and its country is asked for" {
   tab = open_tab("/?film=1")
-  begin(tab, "2027-01-10")
+  begin_screening(tab, "2027-01-10")
   tab.click("Save")
-  expect standings(tab) == ["Lost", "In doubt", "In doubt"]
+  expect world_country_city(standings(tab)) == ["Lost", "In doubt", "In doubt"]
   expect tab.texts(css(".outcome")) == ["Needs review"]
-  expect tab.texts(css(".concern p"))
+  expect to_chase(tab)
     == ["Screening (Place unknown; Jan 10, 2027) may spoil the Europe premiere. Find its country."]
 }
 
@@ -171,7 +163,7 @@ fn chased_after(tab: BrowserTab, field: Str, entry: Str) -> List<Text> {
   tab.click("Edit Screening")
   tab.type(field, entry)
   tab.click("Save")
-  tab.texts(css(".concern p"))
+  to_chase(tab)
 }
 
 test "a screening's date is asked for, then its country, and then its city if that still matters" {
@@ -179,8 +171,7 @@ test "a screening's date is asked for, then its country, and then its city if th
   tab.click("Add screening")
   tab.click("Save")
   world = "the World premiere that Main Competition asks for"
-  expect tab.texts(css(".concern p"))
-    == ["Screening (Place unknown; undated) may spoil {world}. Find its date."]
+  expect to_chase(tab) == ["Screening (Place unknown; undated) may spoil {world}. Find its date."]
   expect chased_after(tab, css("input[type=date]"), "2027-01-10") == [
     "Screening (Place unknown; Jan 10, 2027) may spoil the International premiere. Find its country.",
   ]
@@ -191,45 +182,36 @@ test "a screening's date is asked for, then its country, and then its city if th
 }
 
 test "a release elsewhere leaves the host's premieres alone" {
-  (reached, in_portugal) = each(("Spain", "Holds"), ("Lisbon", "Lost"))
+  (territory, in_portugal) = each(("Spain", "Holds"), ("Lisbon", "Lost"))
   tab = open_tab("/?film=1")
-  begin(tab, "2027-01-10")
-  tab.type("Where", "Online, in some territories")
-  tab.type("Territories reached", reached)
-  tab.press("enter")
+  begin_release(tab, "2027-01-10", reached)
+  type_and_enter(tab, reached, territory)
   tab.click("Save")
-  expect standings(tab) == ["Lost", in_portugal, "Holds"]
+  expect world_country_city(standings(tab)) == ["Lost", in_portugal, "Holds"]
 }
 
 test "a blocked country that's unknown stops the form" {
   tab = open_tab("/?film=1")
-  begin(tab, "2027-01-10")
-  tab.type("Where", "Online, worldwide")
-  tab.type("Blocked in, if anywhere", "Iberia")
+  begin_release(tab, "2027-01-10", blocked)
+  tab.type(blocked, "Iberia")
   tab.click("Save")
   expect tab.is_visible("“Iberia” isn't in the list. Correct it, or remove it.")
 }
 
 test "a question mark or a dash for the city leaves it in doubt, as a blank does" {
   tab = open_tab("/?film=1")
-  begin(tab, "2027-01-10")
-  tab.type("Country", "Portugal")
-  tab.type("City", each("?", "-"))
+  begin_screening(tab, "2027-01-10", city: each("?", "-"), country: "Portugal")
   is_called_different = tab.has_text(css(".form-dialog"), "counts as a different city")
   is_asked_about = tab.count(css(".city-question")) > 0
   tab.click("Save")
-  expect standings(tab) == ["Lost", "Lost", "In doubt"]
+  expect world_country_city(standings(tab)) == ["Lost", "Lost", "In doubt"]
   expect not is_called_different and not is_asked_about
 }
 
 test "a release in the UK or the US isn't entered as somewhere else" {
   tab = open_tab("/?film=1")
-  begin(tab, "2027-01-10")
-  tab.type("Where", "Online, in some territories")
-  for typed in ["UK", "US"] {
-    tab.type("Territories reached", typed)
-    tab.press("enter")
-  }
+  begin_release(tab, "2027-01-10", reached)
+  for typed in ["UK", "US"] { type_and_enter(tab, reached, typed) }
 
   tab.click("Save")
   expect tab.texts(css(".screening small"))[0]
@@ -238,54 +220,42 @@ test "a release in the UK or the US isn't entered as somewhere else" {
 
 test "a city that's typed just as the list shows it isn't entered as its whole country" {
   tab = open_tab("/?film=1")
-  begin(tab, "2027-01-10")
-  tab.type("Where", "Online, in some territories")
-  tab.type("Territories reached", "Lisb")
+  begin_release(tab, "2027-01-10", reached)
+  tab.type(reached, "Lisb")
   listed = tab.texts(css("[role=option]", showing: "Lisbon"))[0]
-  tab.type("Territories reached", "")
-  tab.paste("Territories reached", listed)
+  tab.type(reached, "")
+  tab.paste(reached, listed)
   tab.click("Save")
-  expect standings(tab) == ["Lost", "Lost", "Holds"]
+  expect world_country_city(standings(tab)) == ["Lost", "Lost", "Holds"]
 }
 
 test "a city that may be the host's under another name leaves its premiere in doubt" {
   set_time_limit(120s)
   tab = open_tab("/?film=1")
-  begin(tab, "2027-01-10")
-  tab.type("Country", "Portugal")
   city = each("Oporto", "Porto, Portugal", "TBC", "Unknown")
-  tab.type("City", city)
+  begin_screening(tab, "2027-01-10", city: city, country: "Portugal")
   tab.click("Save")
-  expect standings(tab) == ["Lost", "Lost", "In doubt"]
+  expect world_country_city(standings(tab)) == ["Lost", "Lost", "In doubt"]
   expect tab.texts(css(".outcome")) == ["Needs review"]
   expect tab.texts(css(".verdict:has(.answer.is-in_doubt) h3")) == ["Panorama"]
-  expect tab.texts(css(".concern p")) == [
+  expect to_chase(tab) == [
     "Screening ({city}, Portugal; Jan 10, 2027) may spoil the Porto premiere. Is “{city}” Porto?",
   ]
 }
 
-fn begin_release() -> BrowserTab {
-  tab = open_tab("/?film=1")
-  begin(tab, "2027-01-10")
-  tab.type("Where", "Online, in some territories")
-  tab
-}
-
 test "Enter leaves part of a name, or unusual initials, to stop the form" {
   typed = each("Korea", "America", "SA", "GB")
-  tab = begin_release()
-  tab.type("Territories reached", typed)
-  tab.press("enter")
+  tab = open_tab("/?film=1")
+  begin_release(tab, "2027-01-10", reached)
+  type_and_enter(tab, reached, typed)
   tab.click("Save")
   expect tab.is_visible("“{typed}” isn't in the list. Correct it, or remove it.")
 }
 
 test "Enter takes a whole name, or the usual initials" {
-  tab = begin_release()
-  for typed in ["south korea", "UK", "Guinea"] {
-    tab.type("Territories reached", typed)
-    tab.press("enter")
-  }
+  tab = open_tab("/?film=1")
+  begin_release(tab, "2027-01-10", reached)
+  for typed in ["south korea", "UK", "Guinea"] { type_and_enter(tab, reached, typed) }
 
   tab.click("Save")
   expect tab.is_visible("Shown Jan 10, 2027 · Online in South Korea, United Kingdom, and Guinea")
@@ -293,8 +263,9 @@ test "Enter takes a whole name, or the usual initials" {
 
 test "part of a name offers each match, which a click or the arrow keys take" {
   (presses, country) = each((1, "North Korea"), (2, "South Korea"))
-  tab = begin_release()
-  tab.type("Territories reached", "Korea")
+  tab = open_tab("/?film=1")
+  begin_release(tab, "2027-01-10", reached)
+  tab.type(reached, "Korea")
   expect tab.texts(css("[role=option]"))
     == ["Leave it as “Korea”", "North Korea", "South Korea", "Seoul (South Korea)"]
   if each(true, false) {
@@ -313,10 +284,9 @@ test "a release that reached a city called “?” isn't entered as its whole co
     whole.films[1].screenings[0].place = :venue(:city(City { name: "?", country: "Portugal" }))
   })
 
-  begin(tab, "2027-01-10")
-  tab.type("Where", "Online, in some territories")
-  tab.type("Territories reached", "Portugal")
+  begin_release(tab, "2027-01-10", reached)
+  tab.type(reached, "Portugal")
   tab.click(css("[role=option]", text: "? (Portugal)"))
   tab.click("Save")
-  expect standings(tab) == ["Lost", "Lost", "In doubt"]
+  expect world_country_city(standings(tab)) == ["Lost", "Lost", "In doubt"]
 }

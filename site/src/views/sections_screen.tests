@@ -1,4 +1,5 @@
 import test_tabs { BrowserTab, css, open_tab, role }
+import ./staging { type_and_enter }
 
 with test_tabs
 
@@ -43,8 +44,7 @@ test "a section is built from the menus, and saved" {
   expect eligible(tab).size == 6
   add_condition(tab, "Excluded form")
   add_condition(tab, "Longest running time")
-  tab.type("Most minutes", "104")
-  tab.press("enter")
+  type_and_enter(tab, "Most minutes", "104")
   expect eligible(tab) == ["The Salt Cartographer", "Night Bus to Tromsø", "Low Tide Radio"]
   tab.type("Territory", "the world")
   expect eligible(tab) == ["The Salt Cartographer"]
@@ -57,11 +57,9 @@ test "a section is built from the menus, and saved" {
 
 test "a condition can be changed to another kind, or removed" {
   tab = open_tab("/?screen=sections")
-  tab.type("Fewest minutes", "105")
-  tab.press("enter")
+  type_and_enter(tab, "Fewest minutes", "105")
   expect eligible(tab) == ["Marrow"]
-  tab.type("Earliest year", "2027")
-  tab.press("enter")
+  type_and_enter(tab, "Earliest year", "2027")
   expect eligible(tab).is_empty()
   tab.click("Remove condition 3")
   tab.click("Remove condition 1")

@@ -1,5 +1,6 @@
 import test_tabs { css, open_tab }
 import ../rules/region { Region }
+import ./staging { blocked, reached, type_and_enter }
 
 const capitals: List<Text> =
   territory.countries.map(country => country.bytes.filter(it => it is 'A'..='Z').utf8_lossy())
@@ -36,8 +37,8 @@ test "in every such field, Enter adds nothing that wasn't asked for" with test_t
   set_time_limit(120s)
   (button, kind, field) = each(
     ("Edit film", "", "Countries of production"),
-    ("Add screening", "Online, in some territories", "Territories reached"),
-    ("Add screening", "Online, worldwide", "Blocked in, if anywhere"),
+    ("Add screening", "Online, in some territories", reached),
+    ("Add screening", "Online, worldwide", blocked),
   )
   tab = open_tab("/?film=6")
   tab.click(button)
@@ -45,8 +46,7 @@ test "in every such field, Enter adds nothing that wasn't asked for" with test_t
 
   // The second time, what's named has left the list, and only partial matches are in it.
   for typed in ["Mexico", "Guinea", "UK", "Korea", "Guinea", "UK", "Korea"] {
-    tab.type(field, typed)
-    tab.press("enter")
+    type_and_enter(tab, field, typed)
   }
 
   tab.click(field)

@@ -8,7 +8,10 @@ import ../rules/programme { Programme }
 import ../rules/screening { Counting, Screening }
 import ../rules/territory { City }
 import ../sample
-import ./staging { billing, cards, open_changed, opens, standings, today }
+import ./staging {
+  billing, cards, open_changed, opens, saved, screenings, standings, store, today,
+  world_country_city,
+}
 
 with test_tabs
 
@@ -22,7 +25,7 @@ test "renaming a screening keeps the date that another tab has given it" {
   first.click("Save")
   expect second.texts(css(".screening .description"))[1]
     == "Harbour Nights Booked for Apr 1, 2027 · Sydney, Australia"
-  expect standings(second) == ["Lost", "Holds", "Holds"]
+  expect world_country_city(standings(second)) == ["Lost", "Holds", "Holds"]
 }
 
 // Returns the tab whose form is open, and the one that has removed its screening.
@@ -76,7 +79,7 @@ test "an untouched form leaves out a film whose removal its tab hasn't heard of"
   tab.click("Edit film")
   var whole = sample.as_of(today)
   whole.films.retain(film => film.id != 2)
-  tab.store(:unsent, "programme", json.encode(whole), is_heard: false)
+  store(tab, whole, is_heard: false)
   tab.click("Save")
   expect tab.is_visible("This film isn't in the programme.")
 }
@@ -117,19 +120,19 @@ fn changed_throughout() -> Programme {
 }
 
 // Opens a form while `first` is saved, and then saves one entry over `second`.
-fn enter(
+fn save_entry_over(
   tab: BrowserTab,
   button: Str,
   entry: (Str, Str),
   first: Programme,
   second: Programme,
 ) -> Programme {
-  tab.store(:unsent, "programme", json.encode(first))
+  store(tab, first)
   tab.click(button)
-  tab.store(:unsent, "programme", json.encode(second))
+  store(tab, second)
   tab.type(entry.0, entry.1)
   tab.click("Save")
-  programme.read(tab.stored(:unsent, "programme") else "") else panic("nothing was saved")
+  saved(tab)
 }
 
 // With entries in two fields, every field of the form is left alone at least once.
@@ -137,9 +140,9 @@ fn expect_same_as_in_a_fresh_form(address: Str, button: Str, entries: [(Str, Str
   tab = open_tab(address)
   (earlier, later) = (sample.as_of(today), changed_throughout())
   for entry in entries {
-    fresh = enter(tab, button, entry, later, later)
+    fresh = save_entry_over(tab, button, entry, later, later)
     expect fresh != later
-    expect enter(tab, button, entry, earlier, later) == fresh
+    expect save_entry_over(tab, button, entry, earlier, later) == fresh
   }
 }
 
@@ -173,7 +176,7 @@ test "a form closes when another tab removes its film, and stays closed when tha
   expect first.is_visible("This film isn't in the programme.") and not first.is_visible("Save")
   second.click("Undo that")
   expect first.texts(css("h1")) == ["Night Bus to Tromsø"] and not first.is_visible("Save")
-  expect first.texts(css(".screening strong"))
+  expect screenings(first)
     == ["Buyers' preview", "Nordic Frames", "Tejo Open Air", "Streaming release"]
   expect first.is_disabled("Undo")
 }

@@ -1,5 +1,6 @@
 import random
 import test_tabs { BrowserTab, becomes_true, css, open_tab }
+import ./staging { saved_text, store_text }
 
 with test_tabs
 
@@ -19,24 +20,24 @@ fn offered(tab: BrowserTab) -> List<Text> {
   texts
 }
 
-fn is_warned(tab: BrowserTab) -> Bool {
+fn warns_of_unread(tab: BrowserTab) -> Bool {
   tab.count(css(".alert.danger"), showing: "couldn't be read") == 1
 }
 
 test "work that can't be read stays in reach through a change and a reload, until it's dismissed" {
   broken = `{"festival": broken`
   tab = open_tab("/?film=1")
-  tab.store(:unsent, "programme", broken)
+  store_text(tab, broken)
   tab.reload()
   expect offered(tab) == [broken]
   tab.click("Remove film")
-  expect is_warned(tab)
+  expect warns_of_unread(tab)
   tab.reload()
-  expect is_warned(tab) and offered(tab) == [broken]
+  expect warns_of_unread(tab) and offered(tab) == [broken]
   tab.click("Dismiss and delete")
-  expect not is_warned(tab)
+  expect not warns_of_unread(tab)
   tab.reload()
-  expect not is_warned(tab) and tab.count(css("tbody .title")) == 7
+  expect not warns_of_unread(tab) and tab.count(css("tbody .title")) == 7
 }
 
 // Each of these is downloaded to the letter.
@@ -49,13 +50,13 @@ data Turn { is_in_second_tab: Bool, step: Step }
 fn take_step(tab: BrowserTab, step: Step) {
   match step {
     :damage(which) => {
-      tab.store(:unsent, "programme", damaged[which])
+      store_text(tab, damaged[which])
       tab.reload()
     }
     :change => tab.click("Private showings")
     :undo => if tab.is_enabled("Undo") { tab.click("Undo") }
     :reload => tab.reload()
-    :dismiss => if is_warned(tab) { tab.click("Dismiss and delete") }
+    :dismiss => if warns_of_unread(tab) { tab.click("Dismiss and delete") }
   }
 }
 
@@ -70,7 +71,7 @@ fn expect_unread_work_in_reach(turns: [Turn]) {
     if turn.step == :dismiss { expected = Set() }
     for tab in tabs {
       found = offered(tab)
-      expect is_warned(tab) == (expected.size > 0)
+      expect warns_of_unread(tab) == (expected.size > 0)
       expect found.size == expected.size and found.all(text => expected.has(text))
     }
   }
@@ -101,26 +102,26 @@ test "what another tab saves over the damage isn't offered as unread" {
 
 test "dismissing the warning keeps a change that the old work left no room to save" {
   tab = open_tab("/?film=1")
-  tab.store(:unsent, "programme", "damaged")
+  store_text(tab, "damaged")
   tab.set_storage_full(true)
   tab.click("Remove film")
   expect offered(tab) == ["damaged"]
   tab.set_storage_full(false)
   tab.click("Dismiss and delete")
   tab.reload()
-  expect not is_warned(tab) and tab.count(css("tbody .title")) == 7
+  expect not warns_of_unread(tab) and tab.count(css("tbody .title")) == 7
 }
 
 test "a tab that failed to save doesn't take another's later save for unread work" {
   first = open_tab("/?film=1")
-  first.store(:unsent, "programme", "damaged")
+  store_text(first, "damaged")
   first.set_storage_full(true)
   first.click("Remove film")
   first.set_storage_full(false)
   second = open_tab("/?film=2")
   second.click("Remove film")
-  saved = second.stored(:unsent, "programme")
+  later = saved_text(second)
   expect offered(first) == ["damaged"]
   first.click("Dismiss and delete")
-  expect second.stored(:unsent, "programme") == saved
+  expect saved_text(second) == later
 }
