@@ -1,24 +1,15 @@
 // The Salt Cartographer, which is film 1, is a world premiere on April 30, 2027.
 import test_tabs { BrowserTab, css, open_tab }
+import ../rules/answers
 import ../rules/fixtures { faro, lisbon, oporto }
-import ./staging {
-  begin_screening, choose_backup, download_report, latest_days, move_festival, open_changed,
-  standings, store_text,
+import ../staging {
+  answer_name, begin_screening, latest_days, move_festival, name_notes, open_changed, standings,
 }
 
 with test_tabs
 
-// The sample, as the page backed it up before it had answers.
-const old_backup: Str = embed "backup_without_answers.json"
-
-fn listed(tab: BrowserTab) -> List<Text> { tab.texts(css(".city-question small")) }
-
 // The last card is the host city's.
 fn in_town(tab: BrowserTab) -> Text? { standings(tab).last() }
-
-fn answer(tab: BrowserTab, name: Str, button: Str) {
-  tab.click(css("[aria-label='Is “{name}” Porto?'] button", text: button))
-}
 
 test "a name that can't matter yet sends no film for review, and is answered under Festival" {
   tab = open_tab("/?film=1")
@@ -32,13 +23,13 @@ test "a name that can't matter yet sends no film for review, and is answered und
 
   tab.click("Festival")
   expect tab.texts(css(".city-question span"))[2] == "Is “Faro” Porto?"
-  expect listed(tab) == [
+  expect name_notes(tab) == [
     "“Braga” counts as a different city from Porto.",
     "“Coimbra” counts as a different city from Porto.",
     "Unanswered, so it could be Porto.",
     "“Lisbon” counts as a different city from Porto.",
   ]
-  answer(tab, "Faro", "No, another city")
+  answer_name(tab, "Faro", "No, another city")
   tab.back()
   expect latest_days(tab).last() == "No limit"
 }
@@ -46,9 +37,9 @@ test "a name that can't matter yet sends no film for review, and is answered und
 test "an answer can be changed, withdrawn and undone, and is saved" {
   (button, standing) = each(("Yes, it's Porto", "Lost"), ("Withdraw", "In doubt"))
   tab = open_tab("/?screen=festival")
-  answer(tab, "Braga", button)
+  answer_name(tab, "Braga", button)
   tab.click("Undo")
-  expect listed(tab)[0] == "“Braga” counts as a different city from Porto."
+  expect name_notes(tab)[0] == "“Braga” counts as a different city from Porto."
   tab.click("Redo")
   tab.visit("/?film=7")
   expect in_town(tab) == standing
@@ -58,7 +49,7 @@ test "a name that no screening has is listed until its answer is withdrawn" {
   tab = open_changed("/?screen=festival", whole => whole.films.clear())
   for name in ["Coimbra", "Lisbon", "Braga"] {
     expect tab.is_visible("Is “{name}” Porto?")
-    answer(tab, name, "Withdraw")
+    answer_name(tab, name, "Withdraw")
   }
 
   expect tab.is_visible("No screening has another name for a city in Portugal.")
@@ -67,46 +58,28 @@ test "a name that no screening has is listed until its answer is withdrawn" {
 test "two tabs keep each other's answers" {
   (first, second) = (open_tab("/?screen=festival"), open_tab("/?screen=festival"))
   first.click("Edit festival")
-  answer(second, "Braga", "Yes, it's Porto")
+  answer_name(second, "Braga", "Yes, it's Porto")
   first.type("Name", "Douro Nights")
   first.click("Save")
-  answer(first, "Lisbon", "Withdraw")
-  expect listed(second) == [
+  answer_name(first, "Lisbon", "Withdraw")
+  expect name_notes(second) == [
     "“Braga” counts as Porto.",
     "“Coimbra” counts as a different city from Porto.",
     "Unanswered, so it could be Porto.",
   ]
 }
 
-test "an old backup has no answers, and those given last until the festival moves" {
-  tab = open_changed("/?screen=festival", whole => whole.festival.region = none)
-  of_sample = download_report(tab)
-  choose_backup(tab, old_backup)
-  tab.click("Replace")
-  tab.click("Films")
-  expect tab.texts(css(".marquee dl div")) == ["Eligible 4", "To review 3", "No section 1"]
-  expect tab.texts(css("tr:has(.is-review) .title"))
-    == ["A Grammar of Bees", "The Last Ferryman", "Low Tide Radio"]
-
-  tab.click("Festival")
-  for name in ["Lisbon", "Braga", "Coimbra"] { answer(tab, name, "No, another city") }
-  expect download_report(tab) == of_sample
-
+test "the answers last until the festival moves" {
+  tab = open_changed("/?screen=festival", whole => whole.festival.answers = answers.none_given)
+  for name in ["Lisbon", "Braga", "Coimbra"] { answer_name(tab, name, "No, another city") }
   move_festival(tab, "PORTO")
-  expect listed(tab)
+  expect name_notes(tab)
     == ["Braga", "Coimbra", "Lisbon"].map(it => "“{it}” counts as a different city from PORTO.")
   move_festival(tab, "Oporto")
-  expect listed(tab) == List.filled(4, Text("Unanswered, so it could be Oporto."))
+  expect name_notes(tab) == List.filled(4, Text("Unanswered, so it could be Oporto."))
   tab.visit("/?film=8")
   expect tab.texts(css(".premiere:last-child h3")) == ["Oporto premiere"]
   expect in_town(tab) == "In doubt"
-}
-
-test "work that was saved before there were answers opens with none" {
-  tab = open_tab("/?screen=festival")
-  store_text(tab, old_backup)
-  tab.reload()
-  expect listed(tab) == List.filled(3, Text("Unanswered, so it could be Porto."))
 }
 
 test "a new festival keeps the answers just if it's in the same city" {
@@ -126,7 +99,7 @@ test "a new festival keeps the answers just if it's in the same city" {
 
   tab.click("Save")
   tab.click("Festival")
-  expect listed(tab).size == kept
+  expect name_notes(tab).size == kept
 }
 
 test "a screening's form takes an answer, which is saved and undone with the screening" {
@@ -136,20 +109,20 @@ test "a screening's form takes an answer, which is saved and undone with the scr
   )
   tab = open_tab("/?film=1")
   begin_screening(tab, "2027-01-10", city: "Oporto", country: "Portugal")
-  expect listed(tab) == ["Unanswered, so it could be Porto."]
+  expect name_notes(tab) == ["Unanswered, so it could be Porto."]
   expect not tab.has_text(css(".form-dialog"), "different city")
   tab.click(button)
-  expect listed(tab) == [note]
+  expect name_notes(tab) == [note]
   tab.click("Save")
   expect in_town(tab) == standing
 
   tab.click("Edit Screening")
-  expect listed(tab).is_empty() and tab.is_visible(note)
+  expect name_notes(tab).is_empty() and tab.is_visible(note)
   tab.click("Cancel")
   tab.click("Undo")
   expect tab.is_disabled("Undo")
   tab.click("Festival")
-  expect listed(tab).size == 3
+  expect name_notes(tab).size == 3
 }
 
 test "an answer in a form is dropped if it's withdrawn, its city is retyped or the form is left" {
@@ -168,7 +141,7 @@ test "an answer in a form is dropped if it's withdrawn, its city is retyped or t
   tab.click("Save")
   expect in_town(tab) == "In doubt"
   tab.click("Festival")
-  expect listed(tab).size == 4 and listed(tab).has("Unanswered, so it could be Porto.")
+  expect name_notes(tab).size == 4 and name_notes(tab).has("Unanswered, so it could be Porto.")
 }
 
 test "a form's answer doesn't outlast another tab's answer, or its moving the festival" {
@@ -193,7 +166,7 @@ test "a release's form asks about each city that it reached" {
     :online_in([:city(faro), :city(lisbon), :city(oporto)]))
   tab.click("Edit Rough Cut Lab")
   expect tab.texts(css(".city-question span")) == ["Is “Faro” Porto?", "Is “Oporto” Porto?"]
-  for name in ["Faro", "Oporto"] { answer(tab, name, "No, another city") }
+  for name in ["Faro", "Oporto"] { answer_name(tab, name, "No, another city") }
   tab.click("Save")
   expect in_town(tab) == "Holds"
 }

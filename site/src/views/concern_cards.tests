@@ -1,6 +1,6 @@
 import test_tabs { BrowserTab, css, open_tab }
 import ../rules/answers
-import ./staging {
+import ../staging {
   begin_release, begin_screening, choose_backup, choose_day, latest_days, open_changed, opens,
   reached, standings, to_chase, today, type_and_enter, world_country_city,
 }

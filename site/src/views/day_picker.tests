@@ -1,5 +1,5 @@
 import test_tabs { css, open_tab }
-import ./staging { choose_day, chosen_day, standings, world_country_city }
+import ../staging { choose_day, chosen_day, standings, world_country_city }
 
 with test_tabs
 

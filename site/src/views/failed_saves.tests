@@ -5,7 +5,7 @@ import test_tabs { BrowserTab, css, open_tab, wait }
 import ../rules/days
 import ../rules/programme
 import ../rules/screening { Screening }
-import ./staging {
+import ../staging {
   billing, cards, choose_backup, choose_day, open_changed, saved, screenings, store, store_key,
   store_text,
 }

@@ -1,5 +1,5 @@
 import test_tabs { css, open_tab }
-import ./staging { enter_city, open_festival_form }
+import ../staging { enter_city, open_festival_form }
 
 with test_tabs
 

@@ -1,5 +1,5 @@
 import test_tabs { css, open_tab }
-import ./staging { choose_backup, choose_day, download_report, store_text }
+import ../staging { choose_backup, choose_day, download_report, store_text }
 
 with test_tabs
 

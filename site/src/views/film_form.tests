@@ -1,5 +1,5 @@
 import test_tabs { css, open_tab, role }
-import ./staging { choose_day, standings, type_and_enter, world_country_city }
+import ../staging { choose_day, standings, type_and_enter, world_country_city }
 
 with test_tabs
 

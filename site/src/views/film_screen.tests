@@ -3,7 +3,7 @@ import ../rules/film { Details }
 import ../rules/fixtures { section_with }
 import ../rules/region { Region }
 import ../rules/screening { Screening }
-import ./staging { enter_city, latest_days, open_changed, screenings, standings }
+import ../staging { enter_city, latest_days, open_changed, screenings, standings }
 
 with test_tabs
 

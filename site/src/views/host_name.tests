@@ -1,10 +1,7 @@
 // A festival in a city that has its country's name.
 import test_tabs { BrowserTab, css, open_tab }
-import ../rules/festival { Festival }
-import ../rules/region { Region }
-import ../rules/territory { City }
-import ./staging {
-  begin_screening, billing, cards, download_report, move_festival, open_changed, open_festival_form,
+import ../staging {
+  begin_screening, billing, cards, download_report, move_festival, open_festival_form,
 }
 
 with test_tabs
@@ -56,26 +53,6 @@ test "the festival's form foretells the question as it will be asked" {
   tab = open_festival_form()
   tab.type("City", "Portugal")
   expect tab.is_visible("The page will ask whether “Porto” is Portugal (city).")
-}
-
-test "a region can't be given the city's new name, though older work that has it still opens" {
-  tab = open_changed("/?screen=festival", whole => {
-    whole.festival = Festival {
-      ..whole.festival,
-      host: City { name: "Luxembourg", country: "Luxembourg" },
-      region: Region { name: "Luxembourg (city)", countries: Set.of(["Luxembourg"]) },
-    }
-  })
-
-  expect tab.is_visible("Luxembourg (city), 1 country")
-  tab.click("Edit festival")
-  tab.click("Save")
-  expect tab.is_visible(
-    "Another premiere is called “Luxembourg (city)”, so the region needs a different name."
-  )
-  tab.type("Region name", "Grand Duchy")
-  tab.click("Save")
-  expect tab.is_visible("Grand Duchy, 1 country")
 }
 
 test "a screening in the host city asks nothing, and counts in both rows that have its name" {

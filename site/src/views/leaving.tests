@@ -1,6 +1,6 @@
 // Back and Reload, while there's an entry that hasn't been saved.
 import test_tabs { open_tab }
-import ./staging { type_and_enter }
+import ../staging { type_and_enter }
 
 with test_tabs
 

@@ -4,7 +4,7 @@ import test_tabs { css, open_tab, wait }
 import ../rules/days { Day }
 import ../rules/film { Film }
 import ../rules/fixtures { porto, shown_in }
-import ./staging { download_report, open_changed, opens, store, today }
+import ../staging { download_report, open_changed, opens, store, today }
 
 with test_tabs
 

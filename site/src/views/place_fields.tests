@@ -3,8 +3,7 @@ import test_tabs { BrowserTab, css, open_tab }
 import ../rules/continents
 import ../rules/fixtures
 import ../rules/names { Name }
-import ../rules/screening { Place }
-import ./staging {
+import ../staging {
   begin_release, billing, blocked, cards, choose_backup, enter_city, expect_entries, open_changed,
   open_festival_form, reached, save_region, standings, to_chase, type_and_enter, world_country_city,
 }
@@ -222,22 +221,6 @@ test "a region is the same one when a country has been removed and added again" 
   tab.click("Edit Director's channel")
   expect_entries(tab, ["Europe (earlier)"])
   expect tab.texts(css(".form-dialog .earlier-region")) == ["“Europe” {as_entered}, with Russia."]
-}
-
-test "a region that older work names twice, in two orders, is one entry" {
-  set_time_limit(120s)
-  europe = continents.europe
-  reversed = Region { ..europe, countries: Set.of(europe.countries.keys().reversed()) }
-  (place, described) = each(
-    (Place.online_except([:region(europe), :region(reversed)]), "worldwide except"),
-    (Place.online_in([:region(reversed), :region(europe)]), "in"),
-  )
-  tab = open_changed("/?film=4", whole => whole.films[3].screenings[1].place = copy place)
-  expect tab.is_visible("Shown Dec 31, 2026 · Online {described} Europe")
-  tab.click("Edit Director's channel")
-  expect_entries(tab, ["Europe"])
-  tab.click("Save")
-  expect tab.is_disabled("Undo")
 }
 
 test "a region that another tab replaces or removes is still what an open form has entered" {

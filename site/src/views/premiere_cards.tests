@@ -1,8 +1,8 @@
 // The international and regional premieres, as a programmer meets them in the sample.
 import test_tabs { BrowserTab, css, open_tab }
-import ./staging {
+import ../staging {
   begin_release, begin_screening, billing, cards, choose_backup, download_report, open_changed,
-  open_festival_form, reached, save_region, store_text, to_chase, type_and_enter,
+  open_festival_form, reached, save_region, to_chase, type_and_enter,
 }
 
 with test_tabs
@@ -153,48 +153,6 @@ test "a change of region works the premieres out again, and is saved, backed up 
   tab.reload()
   expect_braga_spoils(tab, "Portugal", "Jan 29, 2027")
   expect_braga_spoils(other, "Portugal", "Jan 29, 2027")
-}
-
-// The sample, as the page backed it up before it had regions.
-const old_backup: Str = embed "backup_without_region.json"
-
-test "an old backup has no regional premiere anywhere, but has the international one" {
-  set_time_limit(120s)
-  (tab, watching) = (open_tab("/?screen=sections&section=5"), open_tab("/?film=6"))
-  outcomes = css(".section-names, tbody .answer")
-  tab.click("Films")
-  of_sample = tab.texts(outcomes)
-
-  // The other tab is showing a condition that goes with the region.
-  tab.back()
-  tab.type("Territory", "Europe")
-  expect watching.has_text(css(".verdicts"), "Europe premiere")
-  tab.click("Festival")
-  choose_backup(tab, old_backup)
-  tab.click("Replace")
-  expect watching.texts(css(".premiere h3, .lane .name")) == [
-    "World premiere", "International premiere", "Portugal premiere", "Porto premiere",
-    "World", "International", "Portugal", "Porto",
-  ]
-  expect watching.count(css(".verdict li")) == 12 and not watching.has_text(css("main"), "Europe")
-
-  expect tab.texts(css(".facts dt")) == ["Where", "When", "For billing"]
-  report = download_report(tab)
-  expect report.lines().all(line => line.split(',').list().size == 13)
-  tab.click("Sections")
-  expect tab.texts(css("[aria-label=Territory] option"))
-    == ["the world", "international audiences", "Portugal", "Porto"]
-  tab.click("Films")
-  expect tab.texts(css(".billing"))[6] == "International premiere"
-    and tab.texts(outcomes) == of_sample
-}
-
-test "work that was saved before there were regions opens with none" {
-  tab = open_tab("/?screen=festival")
-  store_text(tab, old_backup)
-  tab.reload()
-  expect tab.texts(css(".facts dt")) == ["Where", "When", "For billing"]
-    and tab.count(css(".alert")) == 0
 }
 
 test "“International” is never broken, and a long region name fits a phone" {

@@ -1,5 +1,5 @@
 import test_tabs { BrowserTab, css, open_tab }
-import ./staging { choose_backup, enter_city, open_festival_form, type_and_enter }
+import ../staging { choose_backup, enter_city, open_festival_form, type_and_enter }
 
 with test_tabs
 

@@ -3,7 +3,7 @@ import test_tabs { BrowserTab, css, open_tab }
 import ../rules/fixtures { lisbon }
 import ../rules/screening { Place }
 import ../rules/territory { City }
-import ./staging {
+import ../staging {
   begin_release, begin_screening, blocked, latest_days, open_changed, reached, standings, to_chase,
   type_and_enter, world_country_city,
 }

@@ -1,5 +1,5 @@
 import test_tabs { BrowserTab, css, open_tab, role }
-import ./staging { type_and_enter }
+import ../staging { type_and_enter }
 
 with test_tabs
 

@@ -1,6 +1,6 @@
 import test_tabs { css, open_tab }
 import ../rules/region { Region }
-import ./staging { blocked, reached, type_and_enter }
+import ../staging { blocked, reached, type_and_enter }
 
 const capitals: List<Text> =
   territory.countries.map(country => country.bytes.filter(it => it is 'A'..='Z').utf8_lossy())

@@ -8,7 +8,7 @@ import ../rules/programme { Programme }
 import ../rules/screening { Counting, Screening }
 import ../rules/territory { City }
 import ../sample
-import ./staging {
+import ../staging {
   billing, cards, open_changed, opens, saved, screenings, standings, store, today,
   world_country_city,
 }

@@ -1,6 +1,6 @@
 import random
 import test_tabs { BrowserTab, becomes_true, css, open_tab }
-import ./staging { saved_text, store_text }
+import ../staging { saved_text, store_text }
 
 with test_tabs
 

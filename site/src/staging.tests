@@ -1,9 +1,9 @@
 // What the page's tests share: ways to set it up, to use it, and to read it.
 import json
 import test_tabs { BrowserTab, css, open_tab }
-import ../rules/days { Day }
-import ../rules/programme { Programme }
-import ../sample
+import ./rules/days { Day }
+import ./rules/programme { Programme }
+import ./sample
 
 // A test's clock starts on March 1, 2027, so the sample festival opens on April 30.
 pub const today: Day = 20_878
@@ -107,6 +107,14 @@ pub fn save_region(tab: BrowserTab, name: Str, countries: Str) {
   tab.type("Region name", name)
   tab.paste("Countries in the region", countries)
   tab.click("Save")
+}
+
+// Questions about cities' names, in a form or under Festival
+
+pub fn name_notes(tab: BrowserTab) -> List<Text> { tab.texts(css(".city-question small")) }
+
+pub fn answer_name(tab: BrowserTab, name: Str, button: Str) {
+  tab.click(css("[aria-label='Is “{name}” Porto?'] button", text: button))
 }
 
 // A film's screen
