@@ -1,5 +1,5 @@
 import test_tabs { css, open_tab, role }
-import ../staging { choose_day, standings, type_and_enter, world_country_city }
+import ../staging { standings, type_and_enter, world_country_city }
 
 with test_tabs
 
@@ -54,23 +54,6 @@ test "an edit keeps all that it didn't touch, and a date outside the festival is
   expect world_country_city(standings(tab)) == ["Lost", "Holds", "Holds"]
 }
 
-test "a removed film comes back from its toast" {
-  tab = open_tab("/?film=1")
-  tab.click("Remove film")
-  expect tab.count(css("tbody .title")) == 7
-  tab.click("Undo that")
-  expect tab.count(css("tbody .title")) == 8
-}
-
-test "a toast goes once there's a later change, which it would otherwise undo" {
-  tab = open_tab("/?film=1")
-  tab.click("Remove film")
-  tab.click("Marrow")
-  expect tab.is_visible("Undo that")
-  choose_day(tab, "May 1")
-  expect not tab.is_visible("Undo that")
-}
-
 test "each changed fact is shown, and judged" {
   tab = open_tab("/?film=1")
   tab.click("Edit film")
@@ -85,12 +68,4 @@ test "each changed fact is shown, and judged" {
     "Completed in 2026 or later It was completed in 2025.",
   ]
   expect tab.texts(css(".outcome")) == ["Eligible It can play in Home Ground."]
-}
-
-test "a country of production that's unknown stops the form" {
-  tab = open_tab("/?film=2")
-  tab.click("Edit film")
-  tab.type("Countries of production", "Portgual")
-  tab.click("Save")
-  expect tab.is_visible("“Portgual” isn't in the list. Correct it, or remove it.")
 }

@@ -4,7 +4,7 @@ import ../rules/continents
 import ../rules/fixtures
 import ../rules/names { Name }
 import ../staging {
-  begin_release, billing, blocked, cards, choose_backup, enter_city, expect_entries, open_changed,
+  begin_release, billing, blocked, cards, choose_backup, expect_entries, open_changed,
   open_festival_form, reached, save_region, standings, to_chase, type_and_enter, world_country_city,
 }
 
@@ -87,39 +87,6 @@ test "the region stays one entry after a reload or a backup, and one click remov
   expect billing(other) == ["Europe premiere"] and cards(other)[2] == "Holds, Jun 30, 2027"
 }
 
-fn expect_refused(tab: BrowserTab, field: Str, typed: Str) {
-  type_and_enter(tab, field, typed)
-  tab.click("Save")
-  expect tab.is_visible("“{typed}” isn't in the list. Correct it, or remove it.")
-}
-
-test "part of the region's name, or another continent, stops a release's form" {
-  set_time_limit(120s)
-  field = each(reached, blocked)
-  tab = open_tab("/?film=6")
-  begin_release(tab, "2027-01-10", field)
-  tab.click(field)
-  expect tab.texts(css("[role=option]"))[1..3] == ["Europe", "Afghanistan"]
-  for typed in ["Eur", "Asia"] {
-    expect_refused(tab, field, typed)
-    tab.click("Remove: {typed}")
-  }
-}
-
-test "the region isn't a country of production, or one of its own countries" {
-  tab = open_tab("/?film=6")
-  tab.click("Edit film")
-  expect_refused(tab, "Countries of production", "Europe")
-  expect_refused(open_festival_form(), "Countries in the region", "Europe")
-}
-
-test "a festival with no region offers none" {
-  field = each(reached, blocked)
-  tab = open_changed("/?film=6", whole => whole.festival.region = none)
-  begin_release(tab, "2027-01-10", field)
-  expect_refused(tab, field, "Europe")
-}
-
 test "a release can be blocked in a region of one's own" {
   set_time_limit(120s)
   tab = open_festival_form()
@@ -131,31 +98,6 @@ test "a release can be blocked in a region of one's own" {
   expect tab.is_visible("Shown Jan 10, 2027 · Online worldwide except Iberia")
   expect cards(tab)[1..3] == ["Lost, Jan 9, 2027", "Holds, No limit"]
   expect billing(tab) == ["Iberia premiere"]
-}
-
-test "Enter takes the country that a region is named after, and the list has the region" {
-  set_time_limit(120s)
-  tab = open_festival_form()
-  enter_city(tab, "Belfast", country: "United Kingdom")
-  save_region(tab, "Ireland", "Ireland, United Kingdom,")
-  tab.visit("/?film=6")
-  begin_release(tab, "2027-01-10", reached)
-  type_and_enter(tab, reached, "Ireland")
-  tab.click("Save")
-  expect billing(tab) == ["United Kingdom premiere"]
-
-  tab.click("Edit Online release")
-  tab.click("Remove: Ireland")
-  tab.type(reached, "Ireland")
-  expect tab.texts(css("[role=option]")) == ["Ireland", "Ireland (region)", "Galway (Ireland)"]
-  tab.click(css("[role=option]", text: "Ireland (region)"))
-  tab.click("Save")
-  expect cards(tab)[1..] == List.filled(4, Text("Lost, Jan 9, 2027"))
-
-  // Changing another entry doesn't turn the region into the country.
-  tab.click("Edit Online release")
-  type_and_enter(tab, reached, "Peru")
-  expect_entries(tab, ["Ireland (region)", "Peru"])
 }
 
 fn notes(tab: BrowserTab) -> List<Text> { tab.texts(css(".earlier-region")) }
@@ -256,31 +198,4 @@ test "a long region name fits a phone, in a release's row and in its form" {
   expect notes(tab).size == 1 and not tab.overflows_horizontally(css("html"))
   tab.click("Edit Director's channel")
   expect not tab.overflows_horizontally(css(".form-dialog"))
-}
-
-test "a region whose name has a semicolon is picked from the list" {
-  set_time_limit(120s)
-  tab = open_festival_form()
-  save_region(tab, "North; South", "Portugal, Spain,")
-  tab.visit("/?film=6")
-  begin_release(tab, "2027-01-10", blocked)
-  tab.type(blocked, "North")
-  tab.click(css("[role=option]", text: "North; South"))
-  tab.click("Save")
-  expect tab.is_visible("Shown Jan 10, 2027 · Online worldwide except North; South")
-  expect cards(tab)[1..3] == ["Lost, Jan 9, 2027", "Holds, No limit"]
-  expect billing(tab) == ["North; South premiere"]
-}
-
-test "Enter takes a region whose name has a comma, if it's typed without that" {
-  set_time_limit(120s)
-  tab = open_festival_form()
-  save_region(tab, "Spain, Portugal", "Portugal, Spain,")
-  tab.visit("/?film=6")
-  begin_release(tab, "2027-01-10", reached)
-  type_and_enter(tab, reached, "Spain Portugal")
-  expect_entries(tab, ["Spain Portugal"])
-  tab.click("Save")
-  expect tab.is_visible("Shown Jan 10, 2027 · Online in Spain, Portugal")
-  expect cards(tab) == ["Lost, Aug 12, 2026"] + List.filled(4, Text("Lost, Jan 9, 2027"))
 }

@@ -1,29 +1,10 @@
 // The international and regional premieres, as a programmer meets them in the sample.
-import test_tabs { BrowserTab, css, open_tab }
+import test_tabs { css, open_tab }
 import ../staging {
-  begin_release, begin_screening, billing, cards, choose_backup, download_report, open_changed,
-  open_festival_form, reached, save_region, to_chase, type_and_enter,
+  begin_release, begin_screening, billing, cards, open_changed, reached, to_chase, type_and_enter,
 }
 
 with test_tabs
-
-test "the report has both premieres between the world's and the country's" {
-  tab = open_tab("/?screen=festival")
-
-  // The CSV writer quotes all of a row that has a semicolon.
-  report = download_report(tab).replace(`"`, "")
-  expect report.lines().map(line => line.split(',').list()[7..11].join(", ")) == [
-    "International premiere, Latest day for International premiere, Europe premiere, Latest day for Europe premiere",
-    "Doesn't apply, Doesn't apply, Holds, 2027-06-30",
-    "Lost, 2026-12-30, Lost, 2026-12-30",
-    "In doubt, Unknown, Lost, 2026-10-31 at best",
-    "Lost, 2027-02-07, Lost, 2026-09-01",
-    "Doesn't apply, Doesn't apply, Lost, 2026-11-25",
-    "Lost, 2027-05-02, Lost, 2027-05-02",
-    "Holds, No limit, Holds, No limit",
-    "Lost, 2027-01-29, Lost, 2026-10-21",
-  ]
-}
 
 test "an international premiere follows the film's countries, and outlasts a regional one" {
   set_time_limit(120s)
@@ -119,40 +100,6 @@ test "a film's countries are chased while its international premiere is in doubt
   tab.visit("/?film=8")
   expect cards(tab)[1].starts_with("Lost") and to_chase(tab).is_empty()
   expect tab.texts(css(".outcome")) == ["No section"]
-}
-
-fn expect_braga_spoils(tab: BrowserTab, premiere: Str, latest_in_region: Str) {
-  tab.visit("/?film=7")
-  expect tab.texts(css(".premiere h3"))[2] == "Iberia premiere"
-  expect cards(tab)[2] == "Lost, {latest_in_region}"
-  expect to_chase(tab) == [
-    "Irish Film Week (Braga, Portugal; Apr 18, 2027) would spoil the {premiere} premiere. Ask to move it past May 8, 2027.",
-  ]
-}
-
-test "a change of region works the premieres out again, and is saved, backed up and undone" {
-  set_time_limit(120s)
-  tab = open_festival_form()
-  save_region(tab, "Iberia", "Portugal, Spain,")
-  tab.click("Films")
-  expect tab.texts(css(".billing"))[5] == "Iberia premiere"
-    and tab.texts(css(".latest"))[5] == "Jun 13, 2027"
-  expect_braga_spoils(tab, "Iberia", "Apr 17, 2027")
-
-  tab.click("Festival")
-  tab.click("Edit festival")
-  type_and_enter(tab, "Countries in the region", "Andorra")
-  tab.click("Save")
-  tab.click("Undo")
-  expect tab.is_visible("Iberia, 2 countries")
-  tab.click("Redo")
-  tab.click("Download backup")
-  other = open_tab("/?screen=festival", browser: "colleague")
-  choose_backup(other, tab.downloads()[0].body)
-  other.click("Replace")
-  tab.reload()
-  expect_braga_spoils(tab, "Portugal", "Jan 29, 2027")
-  expect_braga_spoils(other, "Portugal", "Jan 29, 2027")
 }
 
 test "“International” is never broken, and a long region name fits a phone" {

@@ -1,5 +1,7 @@
 import test_tabs { BrowserTab, css, open_tab }
-import ../staging { choose_backup, enter_city, open_festival_form, type_and_enter }
+import ../staging {
+  cards, choose_backup, enter_city, open_festival_form, save_region, to_chase, type_and_enter,
+}
 
 with test_tabs
 
@@ -156,4 +158,38 @@ test "on a phone, a refusal is in sight although the form is longer than the scr
   problem = tab.bounding_box(css(".form-dialog [role=alert]"))
   expect problem.y >= 0.0 and problem.y + problem.height <= 700.0
   expect not tab.overflows_horizontally(css(".form-dialog"))
+}
+
+fn expect_braga_spoils(tab: BrowserTab, premiere: Str, latest_in_region: Str) {
+  tab.visit("/?film=7")
+  expect tab.texts(css(".premiere h3"))[2] == "Iberia premiere"
+  expect cards(tab)[2] == "Lost, {latest_in_region}"
+  expect to_chase(tab) == [
+    "Irish Film Week (Braga, Portugal; Apr 18, 2027) would spoil the {premiere} premiere. Ask to move it past May 8, 2027.",
+  ]
+}
+
+test "a change of region works the premieres out again, and is saved, backed up and undone" {
+  set_time_limit(120s)
+  tab = open_festival_form()
+  save_region(tab, "Iberia", "Portugal, Spain,")
+  tab.click("Films")
+  expect tab.texts(css(".billing"))[5] == "Iberia premiere"
+    and tab.texts(css(".latest"))[5] == "Jun 13, 2027"
+  expect_braga_spoils(tab, "Iberia", "Apr 17, 2027")
+
+  tab.click("Festival")
+  tab.click("Edit festival")
+  type_and_enter(tab, "Countries in the region", "Andorra")
+  tab.click("Save")
+  tab.click("Undo")
+  expect tab.is_visible("Iberia, 2 countries")
+  tab.click("Redo")
+  tab.click("Download backup")
+  other = open_tab("/?screen=festival", browser: "colleague")
+  choose_backup(other, tab.downloads()[0].body)
+  other.click("Replace")
+  tab.reload()
+  expect_braga_spoils(tab, "Portugal", "Jan 29, 2027")
+  expect_braga_spoils(other, "Portugal", "Jan 29, 2027")
 }

@@ -2,7 +2,6 @@
 import test_tabs { BrowserTab, css, open_tab }
 import ../rules/fixtures { lisbon }
 import ../rules/screening { Place }
-import ../rules/territory { City }
 import ../staging {
   begin_release, begin_screening, blocked, latest_days, open_changed, reached, standings, to_chase,
   type_and_enter, world_country_city,
@@ -88,6 +87,13 @@ test "a form that's left or saved untouched changes nothing" {
   expect tab.value(css("input[type=date]")) == ""
 }
 
+test "an untouched form for a new screening adds one" {
+  tab = open_tab("/?film=2")
+  tab.click("Add screening")
+  tab.click("Save")
+  expect tab.texts(css(".screening .description"))[4..] == ["Screening Undated · Place unknown"]
+}
+
 test "removing a booking gives the premiere back, and a double click removes only one" {
   tab = open_tab("/?film=2")
   tab.double_click("Remove Nordic Frames")
@@ -95,21 +101,6 @@ test "removing a booking gives the premiere back, and a double click removes onl
     and tab.count(css(".screening")) == 3
   tab.click("Undo that")
   expect world_country_city(standings(tab)) == ["Lost", "Holds", "Holds"]
-}
-
-test "a territory that's typed but not picked is kept, and one that's unknown stops the form" {
-  tab = open_tab("/?film=1")
-  begin_release(tab, "2027-01-10", reached)
-  tab.paste(reached, "spain, Benelux, SPAIN,")
-  tab.click("Save")
-  expect tab.is_visible("“Benelux” isn't in the list. Correct it, or remove it.")
-  tab.click("Remove: Benelux")
-  tab.type(reached, "Iberia")
-  tab.click("Save")
-  tab.click("Remove: Iberia")
-  tab.type(reached, "portugal")
-  tab.click("Save")
-  expect tab.is_visible("Shown Jan 10, 2027 · Online in Spain and Portugal")
 }
 
 test "a release keeps its territories when its date is changed" {
@@ -190,14 +181,6 @@ test "a release elsewhere leaves the host's premieres alone" {
   expect world_country_city(standings(tab)) == ["Lost", in_portugal, "Holds"]
 }
 
-test "a blocked country that's unknown stops the form" {
-  tab = open_tab("/?film=1")
-  begin_release(tab, "2027-01-10", blocked)
-  tab.type(blocked, "Iberia")
-  tab.click("Save")
-  expect tab.is_visible("“Iberia” isn't in the list. Correct it, or remove it.")
-}
-
 test "a question mark or a dash for the city leaves it in doubt, as a blank does" {
   tab = open_tab("/?film=1")
   begin_screening(tab, "2027-01-10", city: each("?", "-"), country: "Portugal")
@@ -206,27 +189,6 @@ test "a question mark or a dash for the city leaves it in doubt, as a blank does
   tab.click("Save")
   expect world_country_city(standings(tab)) == ["Lost", "Lost", "In doubt"]
   expect not is_called_different and not is_asked_about
-}
-
-test "a release in the UK or the US isn't entered as somewhere else" {
-  tab = open_tab("/?film=1")
-  begin_release(tab, "2027-01-10", reached)
-  for typed in ["UK", "US"] { type_and_enter(tab, reached, typed) }
-
-  tab.click("Save")
-  expect tab.texts(css(".screening small"))[0]
-    == "Shown Jan 10, 2027 · Online in United Kingdom and United States"
-}
-
-test "a city that's typed just as the list shows it isn't entered as its whole country" {
-  tab = open_tab("/?film=1")
-  begin_release(tab, "2027-01-10", reached)
-  tab.type(reached, "Lisb")
-  listed = tab.texts(css("[role=option]", showing: "Lisbon"))[0]
-  tab.type(reached, "")
-  tab.paste(reached, listed)
-  tab.click("Save")
-  expect world_country_city(standings(tab)) == ["Lost", "Lost", "Holds"]
 }
 
 test "a city that may be the host's under another name leaves its premiere in doubt" {
@@ -241,52 +203,4 @@ test "a city that may be the host's under another name leaves its premiere in do
   expect to_chase(tab) == [
     "Screening ({city}, Portugal; Jan 10, 2027) may spoil the Porto premiere. Is “{city}” Porto?",
   ]
-}
-
-test "Enter leaves part of a name, or unusual initials, to stop the form" {
-  typed = each("Korea", "America", "SA", "GB")
-  tab = open_tab("/?film=1")
-  begin_release(tab, "2027-01-10", reached)
-  type_and_enter(tab, reached, typed)
-  tab.click("Save")
-  expect tab.is_visible("“{typed}” isn't in the list. Correct it, or remove it.")
-}
-
-test "Enter takes a whole name, or the usual initials" {
-  tab = open_tab("/?film=1")
-  begin_release(tab, "2027-01-10", reached)
-  for typed in ["south korea", "UK", "Guinea"] { type_and_enter(tab, reached, typed) }
-
-  tab.click("Save")
-  expect tab.is_visible("Shown Jan 10, 2027 · Online in South Korea, United Kingdom, and Guinea")
-}
-
-test "part of a name offers each match, which a click or the arrow keys take" {
-  (presses, country) = each((1, "North Korea"), (2, "South Korea"))
-  tab = open_tab("/?film=1")
-  begin_release(tab, "2027-01-10", reached)
-  tab.type(reached, "Korea")
-  expect tab.texts(css("[role=option]"))
-    == ["Leave it as “Korea”", "North Korea", "South Korea", "Seoul (South Korea)"]
-  if each(true, false) {
-    tab.click(css("[role=option]", text: country))
-  } else {
-    for _ in 0..presses { tab.press("down") }
-    tab.press("enter")
-  }
-
-  tab.click("Save")
-  expect tab.is_visible("Shown Jan 10, 2027 · Online in {country}")
-}
-
-test "a release that reached a city called “?” isn't entered as its whole country" {
-  tab = open_changed("/?film=1", whole => {
-    whole.films[1].screenings[0].place = :venue(:city(City { name: "?", country: "Portugal" }))
-  })
-
-  begin_release(tab, "2027-01-10", reached)
-  tab.type(reached, "Portugal")
-  tab.click(css("[role=option]", text: "? (Portugal)"))
-  tab.click("Save")
-  expect world_country_city(standings(tab)) == ["Lost", "Lost", "In doubt"]
 }

@@ -6,7 +6,7 @@ with test_tabs
 
 // Downloads all that the warning offers.
 fn offered(tab: BrowserTab) -> List<Text> {
-  var texts = List<Text>()
+  var downloaded = List<Text>()
   for label in tab.texts(css(".alert:not(.unsaved) button"))
       .filter(it => it.starts_with("Download")) {
     earlier = tab.downloads().size
@@ -14,14 +14,22 @@ fn offered(tab: BrowserTab) -> List<Text> {
 
     // After ten in a row, a download waits its turn.
     expect becomes_true(2s, () => tab.downloads().size > earlier)
-    texts.push(tab.downloads()[earlier].text())
+    downloaded.push(tab.downloads()[earlier].text())
   }
 
-  texts
+  downloaded
 }
 
 fn warns_of_unread(tab: BrowserTab) -> Bool {
   tab.count(css(".alert.danger"), showing: "couldn't be read") == 1
+}
+
+test "the page says so if what was saved can't be read" {
+  tab = open_tab("/")
+  expect tab.count(css(".alert.danger")) == 0
+  store_text(tab, "damaged")
+  tab.reload()
+  expect tab.has_text(css(".alert.danger"), "couldn't be read")
 }
 
 test "work that can't be read stays in reach through a change and a reload, until it's dismissed" {

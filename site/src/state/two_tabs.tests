@@ -84,13 +84,6 @@ test "an untouched form leaves out a film whose removal its tab hasn't heard of"
   expect tab.is_visible("This film isn't in the programme.")
 }
 
-test "an untouched form for a new screening adds one" {
-  tab = open_tab("/?film=2")
-  tab.click("Add screening")
-  tab.click("Save")
-  expect tab.texts(css(".screening .description"))[4..] == ["Screening Undated · Place unknown"]
-}
-
 // The sample, with every field changed in the festival, its first film and one of its screenings.
 fn changed_throughout() -> Programme {
   var whole = sample.as_of(today)
