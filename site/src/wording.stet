@@ -7,7 +7,7 @@ import ./rules/festival { Festival }
 import ./rules/film { Details }
 import ./rules/premiere { Deadline, Standing }
 import ./rules/region { Region }
-import ./rules/release { Reach, once_each }
+import ./rules/release { Reach }
 import ./rules/screening { Counting, Place, Screening }
 import ./rules/territory { Country, Level, Territory }
 
@@ -59,12 +59,8 @@ pub fn full_name_of(territory: Territory) -> Text {
 }
 
 pub fn entry_name(entry: Reach) -> Text {
-  match entry {
-    :world => "World"
-    :country(country) => country
-    :city(city) => city.name
-    :region(region) => region.name
-  }
+  if entry is :region(region) { return region.name }
+  name_of(entry.territory() else panic("every other entry is a territory"))
 }
 
 pub fn place(shown_at: Place) -> Text {
@@ -72,11 +68,13 @@ pub fn place(shown_at: Place) -> Text {
     :venue(:world) => "Place unknown"
     :venue(:country(country)) => "{country}, city unknown"
     :venue(city) => full_name_of(city)
-    :online_in(reached) => "Online in {locale.list(once_each(reached).map(entry_name))}"
+    :online_in(_) => "Online in {entry_list(shown_at)}"
     :online_except(blocked) if blocked.is_empty() => "Online worldwide"
-    :online_except(blocked) => "Online worldwide except {locale.list(once_each(blocked).map(it => entry_name(it.as_reach())))}"
+    :online_except(_) => "Online worldwide except {entry_list(shown_at)}"
   }
 }
+
+fn entry_list(shown_at: Place) -> Text { locale.list(shown_at.entries().map(entry_name)) }
 
 // Says what a region in a release stands for, unless that's just what the festival's does now.
 pub fn earlier_region(entered: Region, current: Region?) -> Text? {

@@ -130,6 +130,16 @@ test "a region that older work names twice, in two orders, is one entry" {
   expect tab.is_disabled("Undo")
 }
 
+test "an earlier region that older work names twice has one note" {
+  twice = Place.online_except([:region(continents.europe), :region(continents.europe)])
+  tab = open_changed("/?film=4", whole => {
+    whole.films[3].screenings[1].place = copy twice
+    whole.festival.region = Region { name: "Europe", countries: Set.of(["Portugal"]) }
+  })
+
+  expect tab.count(css(".earlier-region")) == 1
+}
+
 test "a region can't be given the city's new name, though older work that has it still opens" {
   tab = open_changed("/?screen=festival", whole => {
     whole.festival = Festival {

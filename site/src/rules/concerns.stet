@@ -130,7 +130,7 @@ fn open_questions(film: Film, festival: Festival, sections: [Section]) -> List<C
     }
   }
 
-  once_each(raised)
+  first_for_each_name(raised)
 }
 
 fn questions_raised(
@@ -166,7 +166,7 @@ fn questions_raised(
     .map(question => Concern.unanswered(question, screening, threatened))
 }
 
-fn once_each(raised: [Concern]) -> List<Concern> {
+fn first_for_each_name(raised: [Concern]) -> List<Concern> {
   claim every kept in result {
     any it in raised { identical(it, kept) }
   }

@@ -88,9 +88,7 @@ pub fn festivals(saved: Festival, opened: Festival, entered: Festival) -> Festiv
 
 spec fn is_sound(festival: Festival) -> Bool {
   if festival.region is some(region) {
-    region.countries.has(festival.host.country)
-      and region.has_own_name(festival.host)
-      and not region.has_label_of(festival.host)
+    region.countries.has(festival.host.country) and region.has_own_name(festival.host)
   }
 }
 

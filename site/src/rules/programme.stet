@@ -16,14 +16,14 @@ pub data Programme { festival: Festival, sections: List<Section>, films: List<Fi
 Programme is Json
 
 // Returns none unless the text is a whole programme, in which no two rows of a list share an id,
-// and no two premieres a name.
+// and any region has a name that saved work may have.
 pub fn read(text: Str) -> Programme? {
   found = try json.try_decode<Programme>(text)
   is_sound = are_distinct(found.films.map(film => film.id))
     and are_distinct(found.sections.map(section => section.id))
     and found.films.all(film => are_distinct(film.screenings.map(it => it.id)))
     and found.sections.all(section => are_distinct(section.conditions.map(it => it.id)))
-    and (found.festival.region?.has_own_name(found.festival.host) else true)
+    and (found.festival.region?.has_readable_name(found.festival.host) else true)
   if is_sound { found } else { none }
 }
 

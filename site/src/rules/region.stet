@@ -19,23 +19,29 @@ pub Region is StandIn {
 pub type Misfit = lacks_host(region: Name, host: Country) | name_taken(Name)
 
 pub fn Region.check_for(self, host: City) {
-  claim succeeds
-    == (@countries.has(host.country) and @has_own_name(host) and not @has_label_of(host))
+  claim succeeds == (@countries.has(host.country) and @has_own_name(host))
 
   if not @countries.has(host.country) { fail Misfit.lacks_host(@name, host.country) }
-  if not @has_own_name(host) or @has_label_of(host) { fail Misfit.name_taken(@name) }
+  if not @has_own_name(host) { fail Misfit.name_taken(@name) }
 }
 
 // No other premiere is called the same.
 pub fn Region.has_own_name(self, host: City) -> Bool {
-  key = names.key(@name)
-  key is not "world" | "international"
-    and key != names.key(host.country)
-    and key != names.key(host.name)
+  claim result == (@has_readable_name(host) and names.key(@name) != names.key(host.label()))
+
+  @is_named_apart_from(host.country, host.label())
 }
 
-// Saved work isn't held to this, since a region could once be called "Luxembourg (city)".
-pub fn Region.has_label_of(self, host: City) -> Bool { names.key(@name) == names.key(host.label()) }
+// Saved work is held only to this, which was the rule before a host could be labelled
+// "Luxembourg (city)". So a region that already had that name still opens.
+pub fn Region.has_readable_name(self, host: City) -> Bool {
+  @is_named_apart_from(host.country, host.name)
+}
+
+fn Region.is_named_apart_from(self, country: Str, city: Str) -> Bool {
+  key = names.key(@name)
+  key is not "world" | "international" and key != names.key(country) and key != names.key(city)
+}
 
 pub proof fn order_makes_no_difference(first: Region, second: Region) {
   claim (first == second)

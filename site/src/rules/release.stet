@@ -44,16 +44,6 @@ pub fn is_blocked(country: Country, blocked: [Block]) -> Bool {
   })
 }
 
-// Older saved work may name one region twice, with its countries in two orders.
-pub fn once_each<T: Equal + Copy>(entries: [T]) -> List<T> {
-  var kept = List<T>()
-  for entry in entries {
-    if not kept.has(entry) { kept.push(entry) }
-  }
-
-  kept
-}
-
 pub fn Block.as_reach(self) -> Reach {
   match self {
     :country(country) => :country(country)

@@ -2,7 +2,7 @@
 import ./answers { Host, Question }
 import ./days { Day }
 import ./region { Region }
-import ./release { Block, Reached, any_reached }
+import ./release { Block, Reach, Reached, any_reached }
 import ./saved_place { SavedPlace }
 import ./territory { City, Country, Territory }
 
@@ -33,15 +33,37 @@ pub fn Place.cities(self) -> List<City> {
   }
 }
 
-// The regions that it names.
-pub fn Place.regions(self) -> List<Region> {
+// What a release names as reached or as blocked, each once.
+pub fn Place.entries(self) -> List<Reach> {
   match self {
+    :venue(_) => []
+    :online_in(reached) => without_repeats(reached)
+    :online_except(blocked) => without_repeats(blocked).map(it => it.as_reach())
+  }
+}
+
+// The regions that it names, each once. That's quicker than `entries` if there are many countries.
+pub fn Place.regions(self) -> List<Region> {
+  named: List<Region> = match self {
     :venue(_) => []
     :online_in(reached) =>
       reached.filter_map(it => if it is :region(region) { region } else { none })
     :online_except(blocked) =>
       blocked.filter_map(it => if it is :region(region) { region } else { none })
   }
+
+  without_repeats(named)
+}
+
+// Older saved work may name one region twice, with its countries in two orders. The place itself
+// keeps both, so that such work is saved as it was.
+fn without_repeats<T: Equal + Copy>(entries: [T]) -> List<T> {
+  var kept = List<T>()
+  for entry in entries {
+    if not kept.has(entry) { kept.push(entry) }
+  }
+
+  kept
 }
 
 // A screening may be past or planned, and the rules treat both alike. An online release's day is
@@ -105,7 +127,7 @@ pub fn Place.presence_in(self, territory: Territory, host: Host) -> Presence {
     :online_in(reached)
       if any_reached(reached, part => under_another_name(part, territory, host) == :unknown) =>
         :unknown
-    :online_except(blocked) if not is_blocked(territory, blocked) => :inside
+    :online_except(blocked) if not is_in_blocked_country(territory, blocked) => :inside
     else => :outside
   }
 }
@@ -140,7 +162,7 @@ pub fn Place.questions(self, host: Host) -> List<Question> {
   @cities().filter(city => host.is_unanswered(city)).map(city => host.question(city))
 }
 
-fn is_blocked(territory: Territory, blocked: [Block]) -> Bool {
+fn is_in_blocked_country(territory: Territory, blocked: [Block]) -> Bool {
   territory.country_of() is some(country) and release.is_blocked(country, blocked)
 }
 

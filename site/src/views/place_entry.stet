@@ -1,7 +1,7 @@
 // What the fields for a screening's place hold. Each kind keeps its entries while another is
 // chosen.
 import ../rules/names
-import ../rules/release { Block, Reach, Reached, once_each }
+import ../rules/release { Block, Reach, Reached }
 import ../rules/screening { Place }
 import ../rules/territory { City, Country, Territory }
 import ./entries { Mistake }
@@ -27,8 +27,11 @@ pub fn of(place: Place) -> PlaceEntry {
     :venue(:world) => PlaceEntry {}
     :venue(:country(country)) => PlaceEntry { country }
     :venue(:city(city)) => PlaceEntry { country: city.country, city: city.name }
-    :online_in(reached) => PlaceEntry { kind: :online_in, reached: once_each(reached) }
-    :online_except(blocked) => PlaceEntry { kind: :online_except, blocked: once_each(blocked) }
+    :online_in(_) => PlaceEntry { kind: :online_in, reached: place.entries() }
+    :online_except(_) => PlaceEntry {
+      kind: :online_except,
+      blocked: place.entries().filter_map(it => it.as_block()),
+    }
   }
 }
 

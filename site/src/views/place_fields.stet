@@ -2,7 +2,7 @@ import text_search
 import widgets/combobox
 import ../rules/atlas
 import ../rules/region { Region }
-import ../rules/release { Reach, once_each }
+import ../rules/release { Reach }
 import ../rules/territory { City }
 import ../state
 import ../wording
@@ -73,7 +73,7 @@ view VenueFields(cities: [City], edit country: Text, edit city: Text) {
 
 // A note for each of a release's regions that the festival no longer has in that form.
 pub view EarlierRegions(regions: [Region]) {
-  for index, region in once_each(regions) key index {
+  for index, region in regions key index {
     note = wording.earlier_region(region, state.festival.region) else continue
     <div class="earlier-region"><small class="muted">{note}</small></div>
   }
