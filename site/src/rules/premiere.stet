@@ -93,6 +93,9 @@ pub fn Premiere.clashes(self, history: [Screening], day: Day, today: Day) -> Lis
     history.has(booking) and not booking.is_past(today) and @effect_of(booking, day) == :spoils
   }
 
+  // The claim above is about the very values in the result. But concerns.stet finds a booking with
+  // `has`, which also matches one whose region lists its countries in another order
+  // (promises/terms.stet). This says that such a booking spoils the premiere too.
   claim every booking in history {
     if result.has(booking) { @effect_of(booking, day) == :spoils }
   }

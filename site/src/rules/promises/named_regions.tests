@@ -1,9 +1,9 @@
-import ./concerns { Concern }
-import ./fixtures { faro, film_with, iberia, in_iberia, in_porto, paris, section_with, shown }
-import ./region { Region }
-import ./release { Reached }
-import ./screening { Counting }
-import ./section { Rule }
+import ../concerns { Concern }
+import ../fixtures { faro, film_with, iberia, in_iberia, in_porto, paris, section_with, shown }
+import ../region { Region }
+import ../release { Reached }
+import ../screening { Counting }
+import ../section { Rule }
 
 // The festival's region, an earlier one of that name, one that lacks the host, and some entries
 // that are inside them or not.
