@@ -1,5 +1,5 @@
 import test_tabs { css, open_tab, role }
-import ../staging { standings, type_and_enter, world_country_city }
+import ../staging { open_changed, saved, standings, type_and_enter, world_country_city }
 
 with test_tabs
 
@@ -68,4 +68,11 @@ test "each changed fact is shown, and judged" {
     "Completed in 2026 or later It was completed in 2025.",
   ]
   expect tab.texts(css(".outcome")) == ["Eligible It can play in Home Ground."]
+}
+
+test "saving trims the space that a backup had round a title, which is a change" {
+  tab = open_changed("/?film=6", whole => whole.films[5].details.title = "Marrow ")
+  tab.click("Edit film")
+  tab.click("Save")
+  expect saved(tab).films[5].details.title == "Marrow" and tab.is_enabled("Undo")
 }
