@@ -11,7 +11,7 @@ fn field<T: Equal + Copy>(saved: T, opened: T, entered: T) -> T {
 pub fn films(saved: Film, opened: Film, entered: Film) -> Film {
   claim result.id == saved.id and result.screenings == saved.screenings
   claim if entered == opened { result == saved }
-  claim if saved == opened {
+  claim if saved.details == opened.details and saved.proposed == opened.proposed {
     result.details == entered.details and result.proposed == entered.proposed
   }
 
